@@ -1,0 +1,21 @@
+// Who is asking, and what they may see and do. A route that's only for the office takes a `Staff`.
+// Every other test of the caller is here.
+import codec
+import server/auth
+import server/config
+import server/http
+import ./state { database, office_role }
+
+// Office staff are named in a setting, so no request can make more of them. Everyone else has a
+// token that the office issued.
+pub fn sign_in(office_tokens: config.Tokens, request: http.SignInRequest) -> auth.SignIn<Text> {
+  if auth.verify_token(request.bearer(), office_tokens) is some(staff) {
+    return auth.by_proof(staff, office_role)
+  }
+
+  auth.by_hash(request.bearer(), hash => {
+    (id, _) =
+      database.state().people.find(it => it.token_hash, codec.hex(hash)) else return :unknown
+    :found(id, 0)
+  })
+}

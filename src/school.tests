@@ -1,0 +1,19 @@
+// Helpers for the tests that run the real server on a simulated network, disk and clock.
+import json
+import server/scenarios { Reply, TestClient, as_user }
+
+const office_token = "the-office's-token-in-tests"
+
+pub const server_settings: List<Text> = ["OFFICE_TOKENS=clerk:{office_token}"]
+
+pub fn office() -> TestClient {
+  as_user("office").with_header("authorization", "Bearer {office_token}")
+}
+
+// A teacher or a guardian who is signed in.
+pub data User { id: Text, client: TestClient }
+
+pub fn add_person(name: Str, role: Str) -> User {
+  reply = office().post("/people", json.object().put("name", name).put("role", role).finish())
+  User { id: reply.text_at("id"), client: as_user(name).with_login(reply) }
+}

@@ -1,0 +1,50 @@
+// The stored data, and the rules that every change to it follows. Rows are kept in memory, and each
+// change is synced to a log on disk before its response is sent.
+import error
+import json { Json }
+import server/saved_state { Tx }
+import server/store
+
+// The role that office staff sign in with. Teachers and guardians have 0.
+pub const office_role = 1
+
+pub type Name = Text where 1 <= it.size <= 200
+
+pub type Role = teacher | guardian
+pub Role is Json
+
+// A teacher or a guardian. Without a token's hash, they can't sign in.
+pub data Person { name: Name, role: Role, token_hash: Text? }
+
+pub data PersonIndexes { token_hash: store.Index<Text> }
+
+pub PersonIndexes is store.Indexes<Text, Person> {
+  fn add_keys(edit self, _id: Text, person: Person) {
+    if person.token_hash is some(hash) { @token_hash.add_unique(hash) }
+  }
+}
+
+pub type State {
+  pub people: store.Table<Text, Person, store.InMemory, PersonIndexes> = store.Table(),
+}
+
+pub State is store.Tables
+
+pub const database = saved_state.Database<State>.new()
+
+pub State is saved_state.Stored {
+  // A token may be revoked while a request that used it is still running.
+  fn check_caller(self, user: saved_state.AppUser, _now: Moment) {
+    hash = user.key_hash else return
+    if @people.get(user.id)?.token_hash != some(hash) { fail error.new(401, code: "token_revoked") }
+  }
+
+  // This runs after every change, whichever route made it. If a rule is broken, nothing is saved.
+  fn rules(before: State, after: State, edit tx: Tx) {
+    State { people } = after  // A new table won't compile until it's listed here.
+    is_office = tx.role == office_role
+
+    office_keeps_records = people.all_changes(before.people, (_, _, _) => is_office)
+    tx.guard_rule("only the office changes the school's records", office_keeps_records)
+  }
+}
