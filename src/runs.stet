@@ -1,0 +1,79 @@
+// Finds a student's runs of absences.
+//
+// Each unexcused day ends a window of school days. If that window holds too many unexcused days,
+// they're all in one run, and windows that share an unexcused day are in the same run. Other
+// windows needn't be tested, since each holds no more than the one that ends on its last unexcused
+// day.
+import time { DayNumber }
+
+// The days from `first` to `last`, including both.
+pub data Span { first: DayNumber, last: DayNumber } where first <= last
+
+pub fn Span.has(self, day: DayNumber) -> Bool { @first <= day <= @last }
+pub fn Span.covers(self, other: Span) -> Bool { @first <= other.first and other.last <= @last }
+pub fn Span.overlaps(self, other: Span) -> Bool { @first <= other.last and other.first <= @last }
+
+pub fn Span.joined(self, other: Span) -> Span {
+  Span { first: min(@first, other.first), last: max(@last, other.last) }
+}
+
+// An unexcused day, with the first day of the window that it ends, and how many unexcused days in
+// that window are too many.
+pub data Absence { day: DayNumber, window_start: DayNumber, too_many: Int }
+  where window_start <= day
+
+fn Absence.window(self) -> Span { Span { first: @window_start, last: @day } }
+
+pub spec fn is_in_window(absence: Absence, end: Absence) -> Bool {
+  end.window_start <= absence.day <= end.day
+}
+
+pub spec fn ends_full_window(end: Absence, absences: [Absence]) -> Bool {
+  absences.count(absence => is_in_window(absence, end)) >= end.too_many
+}
+
+// If the window that `end` ends holds too many absences, returns the span from the first to the
+// last.
+fn full_window(end: Absence, absences: [Absence]) -> Span? {
+  claim (result is not none) == ends_full_window(end, absences)
+  claim if result is some(span) {
+    span.last == end.day
+      and every absence in absences { span.has(absence.day) == is_in_window(absence, end) }
+  }
+
+  window = end.window()
+  if absences.count(absence => window.has(absence.day)) < end.too_many { return none }
+
+  var first = end.day
+  for absence in absences {
+    if window.has(absence.day) { first = min(first, absence.day) }
+  }
+
+  Span { first, last: end.day }
+}
+
+pub spec fn are_apart(spans: [Span]) -> Bool {
+  every i in 0..spans.size {
+    every j in 0..i { not spans[i].overlaps(spans[j]) }
+  }
+}
+
+// Returns the runs with this window added, as one run with all those that it overlaps.
+fn with_window(runs: [Span], window: Span) -> List<Span> {
+  var joined = window, others = List<Span>()
+  for run in runs {
+    if run.overlaps(window) { joined = joined.joined(run) } else { others.push(run) }
+  }
+
+  others + [joined]
+}
+
+// Returns each run, as the span from its first absence to its last.
+pub fn find(absences: [Absence]) -> List<Span> {
+  var runs = List<Span>()
+  for end in absences {
+    if full_window(end, absences) is some(window) { runs = with_window(runs, window) }
+  }
+
+  runs
+}
