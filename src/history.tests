@@ -1,0 +1,49 @@
+import time { DayNumber }
+
+fn span(first: DayNumber, last: DayNumber) -> Span { Span { first, last } }
+
+// Revises an empty history for each list of runs in turn, and describes the alerts.
+fn after(steps: [List<Span>]) -> Text {
+  var alerts = List<Alert>()
+  for current_runs in steps { alerts = revise(alerts, current_runs) }
+
+  alerts.map(alert => "{alert.status.name} {alert.span.first}-{alert.span.last}").join(", ")
+}
+
+test "a run that grows keeps its alert, and a separate run gets its own" {
+  expect after([[span(3, 5)], [span(3, 6)], [span(1, 6)]]) == "open 1-6"
+  expect after([[span(1, 3)], [span(1, 3), span(9, 11)]]) == "open 1-3, open 9-11"
+}
+
+test "an alert is withdrawn with its run, and reopened if that comes back" {
+  expect after([[span(1, 3)], []]) == "withdrawn 1-3"
+  expect after([[span(1, 3)], [], [span(3, 5)]]) == "open 1-5"
+  expect after([[span(1, 3)], [], [span(4, 6)]]) == "withdrawn 1-3, open 4-6"
+}
+
+test "the halves of a run that's split share its alert" {
+  expect after([[span(1, 12)], [span(1, 3), span(10, 12)]]) == "open 1-12"
+  expect after([[span(1, 12)], [span(1, 3)], [span(1, 3), span(10, 12)]]) == "open 1-12"
+}
+
+test "runs that join keep one alert, even if they part again" {
+  apart: List<Span> = [span(1, 3), span(9, 11)]
+  expect after([apart, [span(1, 11)]]) == "open 1-11, merged 9-11"
+  expect after([apart, [span(1, 11)], apart]) == "open 1-11, merged 9-11"
+}
+
+test "an open alert is kept in preference to an older one that was withdrawn" {
+  expect after([[span(1, 3)], [span(9, 11)], [span(3, 11)]]) == "merged 1-3, open 1-11"
+}
+
+type Day = Int where 0 <= it <= 30
+
+test "revising again for the same runs changes nothing" (steps: List<List<Day>>) {
+  var alerts = List<Alert>()
+  for days in steps {
+    current_runs =
+      runs.find(days.map(day => runs.Absence { day, window_start: day - 3, too_many: 2 }))
+    alerts = revise(alerts, current_runs)
+    expect revise(alerts, current_runs) == alerts
+  }
+}
