@@ -3,7 +3,7 @@
 import codec
 import server/auth
 import server/config
-import server/http
+import server/http { SignedIn }
 import ./state { database, office_role }
 
 // Office staff are named in a setting, so no request can make more of them. Everyone else has a
@@ -19,3 +19,5 @@ pub fn sign_in(office_tokens: config.Tokens, request: http.SignInRequest) -> aut
     :found(id, 0)
   })
 }
+
+pub fn is_office(caller: SignedIn<Text>) -> Bool { caller.role == office_role }

@@ -8,11 +8,15 @@ import server/config
 import server/http
 import server/saved_state
 import ./access
+import ./classes
 import ./people
 import ./state { database, office_role }
+import ./students
 
 fn add_routes(edit router: http.Router<Text>) {
   people.add_routes(edit router)
+  students.add_routes(edit router)
+  classes.add_routes(edit router)
   router.health("/healthz", () => true)
 }
 

@@ -1,6 +1,7 @@
 // These tests run the real server on a simulated network, disk and clock.
-import server/scenarios { anonymous, as_user, kill, start }
-import ./school { add_person, office }
+import json
+import server/scenarios { Reply, anonymous, as_user, kill, start }
+import ./school { add_class, add_person, add_student, office, User }
 
 with scenarios
 
@@ -44,5 +45,40 @@ test "a list comes in pages" {
     rest = office().get("/people?limit=2&cursor={first.text_at("next")}")
     expect first.int_at("items.size") == 2 and rest.int_at("items.size") == 1
     expect not rest.contains("next")
+  })
+}
+
+test "a guardian is shown their own children, for as long as they're the guardian" {
+  with_server(() => {
+    (gil, tess) = (add_person("Gil", "guardian"), add_person("Tess", "teacher"))
+    sam = add_student("Sam", [gil.id, gil.id])
+    _ = add_student("Zoe", [])
+    expect office().get("/students").int_at("items.size") == 2
+    expect gil.client.get("/students").json_at("items") == "[\{\"id\":\"{sam}\",\"name\":\"Sam\"}]"
+    expect tess.client.get("/students").int_at("items.size") == 0
+
+    with_teacher = json.object().put("name", "Sam").put("guardians", [tess.id]).finish()
+    expect office().put("/students/{sam}", with_teacher).text_at("error") == "not_a_guardian"
+    expect office().put("/students/{sam}", `{"name":"Sam","guardians":[]}`).status() == 200
+    expect gil.client.get("/students").int_at("items.size") == 0
+  })
+}
+
+fn hand_over(class: Str, teacher: User) -> Reply {
+  office()
+    .put("/classes/{class}", json.object().put("name", "Art").put("teacher", teacher.id).finish())
+}
+
+test "a teacher is shown their own classes, which the office can hand over" {
+  with_server(() => {
+    (tess, tom) = (add_person("Tess", "teacher"), add_person("Tom", "teacher"))
+    art = add_class("Art", "1", tess)
+    expect tess.client.get("/classes").contains(art)
+      and not tom.client.get("/classes").contains(art)
+
+    expect hand_over(art, add_person("Gil", "guardian")).text_at("error") == "not_a_teacher"
+    expect hand_over(art, tom).status() == 200
+    expect tom.client.get("/classes").contains(art)
+      and not tess.client.get("/classes").contains(art)
   })
 }

@@ -6,13 +6,17 @@ import server/auth
 import server/http { Request, Response, Staff }
 import server/verbs { Verbs }
 import ./paging { Page, PageQuery }
-import ./state { database, Name, Person, Role }
+import ./state { database, Name, Person, Role, State }
 
 pub fn add_routes(edit router: http.Router<Text>) {
   router.read("GET /people", list)
   router.write("POST /people", add)
   router.write("POST /people/:id/token", replace_token)
   router.write("DELETE /people/:id/token", revoke_token)
+}
+
+pub fn has_role(state: State, id: Str, role: Role) -> Bool {
+  state.people.get(id)?.role == some(role)
 }
 
 data NewPerson is Json { name: Name, role: Role }

@@ -17,3 +17,14 @@ pub fn add_person(name: Str, role: Str) -> User {
   reply = office().post("/people", json.object().put("name", name).put("role", role).finish())
   User { id: reply.text_at("id"), client: as_user(name).with_login(reply) }
 }
+
+pub fn add_student(name: Str, guardians: [Text]) -> Text {
+  office()
+    .post("/students", json.object().put("name", name).put("guardians", guardians).finish())
+    .text_at("id")
+}
+
+pub fn add_class(name: Str, period: Str, teacher: User) -> Text {
+  fields = json.object().put("name", name).put("period", period).put("teacher", teacher.id)
+  office().post("/classes", fields.finish()).text_at("id")
+}

@@ -8,6 +8,9 @@ import server/store
 // The role that office staff sign in with. Teachers and guardians have 0.
 pub const office_role = 1
 
+// The server makes every id. This limit is for those that a client sends.
+pub type Id = Text where it.size <= 64
+
 pub type Name = Text where 1 <= it.size <= 200
 
 pub type Role = teacher | guardian
@@ -24,8 +27,34 @@ pub PersonIndexes is store.Indexes<Text, Person> {
   }
 }
 
+pub type Guardians = List<Id> where it.size <= 20
+
+pub data Student { name: Name, guardians: Guardians }
+
+pub data StudentIndexes { guardian: store.Index<Text> }
+
+pub StudentIndexes is store.Indexes<Text, Student> {
+  fn add_keys(edit self, _id: Text, student: Student) {
+    for guardian in student.guardians { @guardian.add(guardian) }
+  }
+}
+
+// What the school calls a period, such as "3" or "homeroom".
+pub type PeriodName = Text where 1 <= it.size <= 40
+
+// A class meets on each school day that has its period.
+pub data Class { name: Name, period: PeriodName, teacher: Text }
+
+pub data ClassIndexes { teacher: store.Index<Text> }
+
+pub ClassIndexes is store.Indexes<Text, Class> {
+  fn add_keys(edit self, _id: Text, class: Class) { @teacher.add(class.teacher) }
+}
+
 pub type State {
   pub people: store.Table<Text, Person, store.InMemory, PersonIndexes> = store.Table(),
+  pub students: store.Table<Text, Student, store.InMemory, StudentIndexes> = store.Table(),
+  pub classes: store.Table<Text, Class, store.InMemory, ClassIndexes> = store.Table(),
 }
 
 pub State is store.Tables
@@ -41,10 +70,13 @@ pub State is saved_state.Stored {
 
   // This runs after every change, whichever route made it. If a rule is broken, nothing is saved.
   fn rules(before: State, after: State, edit tx: Tx) {
-    State { people } = after  // A new table won't compile until it's listed here.
+    // A new table won't compile until it's listed here.
+    State { people, students, classes } = after
     is_office = tx.role == office_role
 
     office_keeps_records = people.all_changes(before.people, (_, _, _) => is_office)
+      and students.all_changes(before.students, (_, _, _) => is_office)
+      and classes.all_changes(before.classes, (_, _, _) => is_office)
     tx.guard_rule("only the office changes the school's records", office_keeps_records)
   }
 }

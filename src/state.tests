@@ -4,6 +4,8 @@
 fn school() -> State {
   var state = State {}
   state.people.put("tess", Person { name: "Tess", role: :teacher, token_hash: "a1" })
+  state.students.put("sam", Student { name: "Sam", guardians: ["gil"] })
+  state.classes.put("art", Class { name: "Art", period: "1", teacher: "tess" })
   state
 }
 
@@ -18,6 +20,8 @@ fn is_allowed(user_id: Str, make_edit: fn(edit State)) -> Bool {
 }
 
 test "only the office changes the school's records" {
-  user = each("office", "tess", "")
+  user = each("office", "tess", "gil", "")
   expect is_allowed(user, state => state.people.remove("tess")) == (user == "office")
+  expect is_allowed(user, state => state.students.remove("sam")) == (user == "office")
+  expect is_allowed(user, state => state.classes.remove("art")) == (user == "office")
 }
