@@ -8,6 +8,7 @@ import server/config
 import server/http
 import server/saved_state
 import ./access
+import ./calendar
 import ./classes
 import ./people
 import ./state { database, office_role }
@@ -17,10 +18,11 @@ fn add_routes(edit router: http.Router<Text>) {
   people.add_routes(edit router)
   students.add_routes(edit router)
   classes.add_routes(edit router)
+  calendar.add_routes(edit router)
   router.health("/healthz", () => true)
 }
 
-fn main() {
+pub fn main() {
   system.private_file_modes()  // so that this machine's other users can't read what it saves
   host = settings.host("HOST") else "127.0.0.1"
   port = settings.port("PORT") else 8080

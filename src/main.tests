@@ -1,11 +1,9 @@
 // These tests run the real server on a simulated network, disk and clock.
 import json
 import server/scenarios { Reply, anonymous, as_user, kill, start }
-import ./school { add_class, add_person, add_student, office, User }
+import ./school { add_class, add_person, add_student, office, User, with_server }
 
 with scenarios
-
-fn with_server(scene: fn()) { scenarios.run(main, settings: school.server_settings, scene) }
 
 test "only the office adds people, whose tokens outlast a crash" {
   with_server(() => {

@@ -44,6 +44,8 @@ pub fn tally(lessons: [Lesson]) -> Tally {
 pub data Thresholds { tardy_minutes: Minutes, half_day_percent: Percent, absent_percent: Percent }
   where half_day_percent <= absent_percent, "half_day_percent can't be over absent_percent"
 
+pub Thresholds is Json
+
 // From best to worst.
 pub type Status = present | tardy | half_day | absent
 pub Status is Json

@@ -2,8 +2,10 @@
 // change is synced to a log on disk before its response is sent.
 import error
 import json { Json }
+import time { Date }
 import server/saved_state { Tx }
 import server/store
+import ./rollup { Minutes, Thresholds }
 
 // The role that office staff sign in with. Teachers and guardians have 0.
 pub const office_role = 1
@@ -51,15 +53,49 @@ pub ClassIndexes is store.Indexes<Text, Class> {
   fn add_keys(edit self, _id: Text, class: Class) { @teacher.add(class.teacher) }
 }
 
+pub data Period { name: PeriodName, minutes: Minutes }
+pub Period is Json
+
+pub type Periods = List<Period>
+  where 1 <= it.size <= 50, "has to have 1 to 50 periods",
+    it.sum(period => Int(period.minutes)) <= 24 * 60, "has to fit in a day",
+    it.all(period => it.count(other => other.name == period.name) == 1), "can't repeat a name"
+
+pub data SchoolDay { periods: Periods }
+
+// So many unexcused days in any `window_days` school days in a row raise an alert. Windows of one
+// day would share no absence, and so make a new run of each day.
+pub data AlertRule { window_days: Int, unexcused_days: Int }
+  where window_days >= 2, "window_days has to be at least 2",
+    1 <= unexcused_days <= window_days, "unexcused_days has to be from 1 to window_days"
+
+pub AlertRule is Json
+
+pub data Policy { thresholds: Thresholds, alert: AlertRule }
+
 pub type State {
   pub people: store.Table<Text, Person, store.InMemory, PersonIndexes> = store.Table(),
   pub students: store.Table<Text, Student, store.InMemory, StudentIndexes> = store.Table(),
   pub classes: store.Table<Text, Class, store.InMemory, ClassIndexes> = store.Table(),
+  pub days: store.Table<Date, SchoolDay> = store.Table(),
+
+  // Each holds from its date until the next one's.
+  pub policies: store.Table<Date, Policy> = store.Table(),
 }
 
 pub State is store.Tables
 
 pub const database = saved_state.Database<State>.new()
+
+pub fn State.policy_on(self, date: Date) -> Policy? {
+  for row in @policies.all().through(date).reversed() { return row.value() }
+
+  none
+}
+
+pub fn State.every_day_has_policy(self) -> Bool {
+  @days.all().limit(1).keys().all(first => @policy_on(first) is not none)
+}
 
 pub State is saved_state.Stored {
   // A token may be revoked while a request that used it is still running.
@@ -71,12 +107,16 @@ pub State is saved_state.Stored {
   // This runs after every change, whichever route made it. If a rule is broken, nothing is saved.
   fn rules(before: State, after: State, edit tx: Tx) {
     // A new table won't compile until it's listed here.
-    State { people, students, classes } = after
+    State { people, students, classes, days, policies } = after
     is_office = tx.role == office_role
 
     office_keeps_records = people.all_changes(before.people, (_, _, _) => is_office)
       and students.all_changes(before.students, (_, _, _) => is_office)
       and classes.all_changes(before.classes, (_, _, _) => is_office)
+      and days.all_changes(before.days, (_, _, _) => is_office)
+      and policies.all_changes(before.policies, (_, _, _) => is_office)
     tx.guard_rule("only the office changes the school's records", office_keeps_records)
+
+    tx.guard_rule("every school day has a policy", after.every_day_has_policy())
   }
 }

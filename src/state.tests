@@ -1,11 +1,22 @@
 // These tests break each rule in `State.rules` on purpose. The routes never do, so nothing else
 // would notice if a rule were weakened or removed.
 
+fn date(day: Int) -> Date { Date.of(2027, 2, day) else panic("that's a date") }
+
+const usual_day = SchoolDay { periods: [Period { name: "1", minutes: 50 }] }
+
+const usual_policy = Policy {
+  thresholds: Thresholds { tardy_minutes: 10, half_day_percent: 25, absent_percent: 50 },
+  alert: AlertRule { window_days: 5, unexcused_days: 3 },
+}
+
 fn school() -> State {
   var state = State {}
   state.people.put("tess", Person { name: "Tess", role: :teacher, token_hash: "a1" })
   state.students.put("sam", Student { name: "Sam", guardians: ["gil"] })
   state.classes.put("art", Class { name: "Art", period: "1", teacher: "tess" })
+  state.policies.put(date(2), usual_policy)
+  state.days.put(date(2), usual_day)
   state
 }
 
@@ -24,4 +35,11 @@ test "only the office changes the school's records" {
   expect is_allowed(user, state => state.people.remove("tess")) == (user == "office")
   expect is_allowed(user, state => state.students.remove("sam")) == (user == "office")
   expect is_allowed(user, state => state.classes.remove("art")) == (user == "office")
+  expect is_allowed(user, state => state.days.remove(date(2))) == (user == "office")
+  expect is_allowed(user, state => state.policies.put(date(3), usual_policy)) == (user == "office")
+}
+
+test "every school day has a policy" {
+  expect not is_allowed("office", state => state.days.put(date(1), usual_day))
+  expect not is_allowed("office", state => state.policies.remove(date(2)))
 }

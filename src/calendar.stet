@@ -1,0 +1,91 @@
+// The office says which dates are school days, how long their periods are, and which policy they're
+// judged by.
+import error
+import json { Json }
+import time { Date }
+import server/http { Request, Response, SignedIn, Staff }
+import server/verbs { Verbs }
+import ./paging { Page, PageQuery }
+import ./rollup { Thresholds }
+import ./state { AlertRule, database, Period, Periods, Policy, SchoolDay, State }
+
+pub fn add_routes(edit router: http.Router<Text>) {
+  router.read("GET /policies", list_policies)
+  router.write("PUT /policies/:from", put_policy)
+  router.write("DELETE /policies/:from", remove_policy)
+  router.read("GET /days", list_days)
+  router.write("PUT /days/:date", put_day)
+  router.write("DELETE /days/:date", remove_day)
+}
+
+data PolicyView is Json { from: Date, thresholds: Thresholds, alert: AlertRule }
+
+fn policy_view(from: Date, policy: Policy) -> PolicyView {
+  PolicyView { from, thresholds: policy.thresholds, alert: policy.alert }
+}
+
+fn list_policies(_: SignedIn<Text>, request: Request, query: PageQuery) -> Page<PolicyView> {
+  database.read(request, state => {
+    paging.reply(
+      state.policies.all()
+        .page(query.cursor, query.limit, (from, policy) => policy_view(from, policy))
+    )
+  })
+}
+
+data PolicyFields is Json { thresholds: Thresholds, alert: AlertRule }
+
+fn put_policy(caller: Staff<Text>, request: Request, from: Date, fields: PolicyFields) -> Response {
+  policy = Policy { thresholds: fields.thresholds, alert: fields.alert }
+  database.write(request, caller, (state, _) => {
+    state.policies.put(from, policy)
+    http.json_of(200, policy_view(from, policy))
+  })
+}
+
+fn remove_policy(caller: Staff<Text>, request: Request, from: Date) -> Response {
+  database.write(request, caller, (state, _) => {
+    if not state.policies.has(from) { fail error.not_found() }
+
+    state.policies.remove(from)
+    check_days_have_policy(state)
+    http.empty(204)
+  })
+}
+
+fn check_days_have_policy(state: State) {
+  if not state.every_day_has_policy() {
+    fail error.conflict(
+      "a policy has to start on or before the first school day",
+      code: "no_policy",
+    )
+  }
+}
+
+data DayView is Json { date: Date, periods: List<Period> }
+
+fn list_days(_: SignedIn<Text>, request: Request, query: PageQuery) -> Page<DayView> {
+  database.read(request, state => {
+    paging.reply(state.days.all()
+      .page(query.cursor, query.limit, (date, day) => DayView { date, periods: day.periods }))
+  })
+}
+
+data DayFields is Json { periods: Periods }
+
+fn put_day(caller: Staff<Text>, request: Request, date: Date, day: DayFields) -> Response {
+  database.write(request, caller, (state, _) => {
+    state.days.put(date, SchoolDay { periods: day.periods })
+    check_days_have_policy(state)
+    http.json_of(200, DayView { date, periods: day.periods })
+  })
+}
+
+fn remove_day(caller: Staff<Text>, request: Request, date: Date) -> Response {
+  database.write(request, caller, (state, _) => {
+    if not state.days.has(date) { fail error.not_found() }
+
+    state.days.remove(date)
+    http.empty(204)
+  })
+}
