@@ -1,10 +1,11 @@
 // Who is asking, and what they may see and do. A route that's only for the office takes a `Staff`.
 // Every other test of the caller is here.
 import codec
+import error
 import server/auth
 import server/config
 import server/http { SignedIn }
-import ./state { database, office_role }
+import ./state { database, office_role, State }
 
 // Office staff are named in a setting, so no request can make more of them. Everyone else has a
 // token that the office issued.
@@ -21,3 +22,14 @@ pub fn sign_in(office_tokens: config.Tokens, request: http.SignInRequest) -> aut
 }
 
 pub fn is_office(caller: SignedIn<Text>) -> Bool { caller.role == office_role }
+
+// Someone else's child gets 404, as if they didn't exist.
+pub fn check_may_see_student(state: State, caller: SignedIn<Text>, student: Str) {
+  may_see = if is_office(caller) {
+    state.students.has(student)
+  } else {
+    state.is_guardian(caller.id, student)
+  }
+
+  if not may_see { fail error.not_found() }
+}

@@ -11,6 +11,7 @@ import ./access
 import ./calendar
 import ./classes
 import ./people
+import ./schedules
 import ./state { database, office_role }
 import ./students
 
@@ -19,6 +20,7 @@ fn add_routes(edit router: http.Router<Text>) {
   students.add_routes(edit router)
   classes.add_routes(edit router)
   calendar.add_routes(edit router)
+  schedules.add_routes(edit router)
   router.health("/healthz", () => true)
 }
 

@@ -40,3 +40,8 @@ pub fn policy(absent_percent: Int = 50, window_days: Int = 5, unexcused_days: In
   alert = json.object().put("window_days", window_days).put("unexcused_days", unexcused_days)
   json.object().object("thresholds", thresholds).object("alert", alert).finish()
 }
+
+pub fn enroll(student: Str, from: Str, classes: [Text]) -> Reply {
+  office()
+    .put("/students/{student}/schedules/{from}", json.object().put("classes", classes).finish())
+}

@@ -73,6 +73,11 @@ pub AlertRule is Json
 
 pub data Policy { thresholds: Thresholds, alert: AlertRule }
 
+pub type ClassIds = List<Id> where it.size <= 100
+
+// A student who leaves the school gets a schedule with no classes.
+pub data Schedule { classes: ClassIds }
+
 pub type State {
   pub people: store.Table<Text, Person, store.InMemory, PersonIndexes> = store.Table(),
   pub students: store.Table<Text, Student, store.InMemory, StudentIndexes> = store.Table(),
@@ -81,11 +86,18 @@ pub type State {
 
   // Each holds from its date until the next one's.
   pub policies: store.Table<Date, Policy> = store.Table(),
+
+  // By student. Each holds from its date until their next one's.
+  pub schedules: store.Table<(Text, Date), Schedule> = store.Table(),
 }
 
 pub State is store.Tables
 
 pub const database = saved_state.Database<State>.new()
+
+pub fn State.is_guardian(self, user_id: Str, student: Str) -> Bool {
+  @students.get(student) is some(child) and child.guardians.has(user_id)
+}
 
 pub fn State.policy_on(self, date: Date) -> Policy? {
   for row in @policies.all().through(date).reversed() { return row.value() }
@@ -107,7 +119,7 @@ pub State is saved_state.Stored {
   // This runs after every change, whichever route made it. If a rule is broken, nothing is saved.
   fn rules(before: State, after: State, edit tx: Tx) {
     // A new table won't compile until it's listed here.
-    State { people, students, classes, days, policies } = after
+    State { people, students, classes, days, policies, schedules } = after
     is_office = tx.role == office_role
 
     office_keeps_records = people.all_changes(before.people, (_, _, _) => is_office)
@@ -115,6 +127,7 @@ pub State is saved_state.Stored {
       and classes.all_changes(before.classes, (_, _, _) => is_office)
       and days.all_changes(before.days, (_, _, _) => is_office)
       and policies.all_changes(before.policies, (_, _, _) => is_office)
+      and schedules.all_changes(before.schedules, (_, _, _) => is_office)
     tx.guard_rule("only the office changes the school's records", office_keeps_records)
 
     tx.guard_rule("every school day has a policy", after.every_day_has_policy())

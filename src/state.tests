@@ -17,6 +17,7 @@ fn school() -> State {
   state.classes.put("art", Class { name: "Art", period: "1", teacher: "tess" })
   state.policies.put(date(2), usual_policy)
   state.days.put(date(2), usual_day)
+  state.schedules.put(("sam", date(2)), Schedule { classes: ["art"] })
   state
 }
 
@@ -35,6 +36,7 @@ test "only the office changes the school's records" {
   expect is_allowed(user, state => state.people.remove("tess")) == (user == "office")
   expect is_allowed(user, state => state.students.remove("sam")) == (user == "office")
   expect is_allowed(user, state => state.classes.remove("art")) == (user == "office")
+  expect is_allowed(user, state => state.schedules.remove(("sam", date(2)))) == (user == "office")
   expect is_allowed(user, state => state.days.remove(date(2))) == (user == "office")
   expect is_allowed(user, state => state.policies.put(date(3), usual_policy)) == (user == "office")
 }
