@@ -5,7 +5,8 @@ import error
 import server/auth
 import server/config
 import server/http { SignedIn }
-import ./state { database, office_role, State }
+import server/saved_state { Tx }
+import ./state { Class, database, office_role, State }
 
 // Office staff are named in a setting, so no request can make more of them. Everyone else has a
 // token that the office issued.
@@ -32,4 +33,20 @@ pub fn check_may_see_student(state: State, caller: SignedIn<Text>, student: Str)
   }
 
   if not may_see { fail error.not_found() }
+}
+
+pub fn class_to_see(state: State, caller: SignedIn<Text>, id: Str) -> Class {
+  if not is_office(caller) and not state.teaches(caller.id, id) { fail error.not_found() }
+
+  error.found(state.classes.get(id))
+}
+
+pub fn class_to_mark(state: State, tx: Tx, id: Str) -> Class {
+  if tx.role == office_role {
+    fail error.forbidden("only its teacher marks a class", code: "not_the_teacher")
+  }
+
+  if not state.teaches(tx.user_id, id) { fail error.not_found() }
+
+  error.found(state.classes.get(id))
 }

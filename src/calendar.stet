@@ -2,7 +2,9 @@
 // judged by.
 import error
 import json { Json }
+import settings
 import time { Date }
+import zone { Zone }
 import server/http { Request, Response, SignedIn, Staff }
 import server/verbs { Verbs }
 import ./paging { Page, PageQuery }
@@ -17,6 +19,9 @@ pub fn add_routes(edit router: http.Router<Text>) {
   router.write("PUT /days/:date", put_day)
   router.write("DELETE /days/:date", remove_day)
 }
+
+// The date at the school.
+pub fn today() -> Date { settings.Given<Zone>.get().to_local(Clock.now()).date }
 
 data PolicyView is Json { from: Date, thresholds: Thresholds, alert: AlertRule }
 

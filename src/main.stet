@@ -4,12 +4,14 @@
 import cores
 import settings
 import system
+import zone
 import server/config
 import server/http
 import server/saved_state
 import ./access
 import ./calendar
 import ./classes
+import ./marks
 import ./people
 import ./schedules
 import ./state { database, office_role }
@@ -21,6 +23,7 @@ fn add_routes(edit router: http.Router<Text>) {
   classes.add_routes(edit router)
   calendar.add_routes(edit router)
   schedules.add_routes(edit router)
+  marks.add_routes(edit router)
   router.health("/healthz", () => true)
 }
 
@@ -29,11 +32,12 @@ pub fn main() {
   host = settings.host("HOST") else "127.0.0.1"
   port = settings.port("PORT") else 8080
   office_tokens = config.tokens_from_env("OFFICE_TOKENS")
+  school_zone = zone.local(system.time_zone())
   http_config = http.Config { max_body: 65_536, staff_role: office_role, logged_params: ["id"] }
 
   // Check the settings first, since opening the data may upgrade it, and that can't be undone.
   http_config.validate(host)
-  with saved_state.Store = database.open() {
+  with saved_state.Store = database.open(), settings.Given = settings.give(school_zone) {
     cores.each(config.core_count(port), _ => {
       http.serve(
         host,

@@ -45,3 +45,33 @@ pub fn enroll(student: Str, from: Str, classes: [Text]) -> Reply {
   office()
     .put("/students/{student}/schedules/{from}", json.object().put("classes", classes).finish())
 }
+
+// A day of February 2027, which is the month before a scene begins. The 1st is a Monday.
+pub fn feb(day: Int) -> Text { "2027-02-{day.zero_pad(2)}" }
+
+// One student, who takes a class of 30 minutes and one of 90 from the same teacher.
+pub data School { teacher: User, guardian: User, student: Text, short: Text, long: Text }
+
+pub const usual_day = `{"periods":[{"name":"1","minutes":30},{"name":"2","minutes":90}]}`
+
+// Opens the school on the weekdays from February 1 to `last_day`, under the usual `policy`.
+pub fn open_school(last_day: Int = 5, name: Str = "") -> School {
+  expect office().put("/policies/{feb(1)}", policy()).status() == 200
+  for day in 1..=last_day {
+    if 1 <= day % 7 <= 5 {
+      expect office().put("/days/{feb(day)}", usual_day).status() == 200
+    }
+  }
+
+  (teacher, guardian) = (add_person("{name} Tess", "teacher"), add_person("{name} Gil", "guardian"))
+  (short, long) = (add_class("{name} Art", "1", teacher), add_class("{name} Math", "2", teacher))
+  student = add_student("{name} Sam", [guardian.id])
+  expect enroll(student, feb(1), [short, long]).status() == 200
+  School { teacher, guardian, student, short, long }
+}
+
+pub fn School.mark(self, class: Str, date: Str, mark: Str, minutes_late: Int? = none) -> Reply {
+  fields =
+    json.object().put("student", @student).put("mark", mark).put("minutes_late", minutes_late)
+  @teacher.client.post("/classes/{class}/marks/{date}", "\{\"marks\":[{fields.finish()}]}")
+}

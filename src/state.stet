@@ -5,7 +5,7 @@ import json { Json }
 import time { Date }
 import server/saved_state { Tx }
 import server/store
-import ./rollup { Minutes, Thresholds }
+import ./rollup { Mark, Minutes, Thresholds }
 
 // The role that office staff sign in with. Teachers and guardians have 0.
 pub const office_role = 1
@@ -63,6 +63,10 @@ pub type Periods = List<Period>
 
 pub data SchoolDay { periods: Periods }
 
+pub fn SchoolDay.period(self, name: Str) -> Period? {
+  @periods.first_where(period => period.name == name)
+}
+
 // So many unexcused days in any `window_days` school days in a row raise an alert. Windows of one
 // day would share no absence, and so make a new run of each day.
 pub data AlertRule { window_days: Int, unexcused_days: Int }
@@ -78,6 +82,16 @@ pub type ClassIds = List<Id> where it.size <= 100
 // A student who leaves the school gets a schedule with no classes.
 pub data Schedule { classes: ClassIds }
 
+pub data ScheduleIndexes { class: store.Index<Text> }
+
+pub ScheduleIndexes is store.Indexes<(Text, Date), Schedule> {
+  fn add_keys(edit self, _key: (Text, Date), schedule: Schedule) {
+    for class in schedule.classes { @class.add(class) }
+  }
+}
+
+pub data Marking { mark: Mark, by: Text, at: Moment }
+
 pub type State {
   pub people: store.Table<Text, Person, store.InMemory, PersonIndexes> = store.Table(),
   pub students: store.Table<Text, Student, store.InMemory, StudentIndexes> = store.Table(),
@@ -88,7 +102,11 @@ pub type State {
   pub policies: store.Table<Date, Policy> = store.Table(),
 
   // By student. Each holds from its date until their next one's.
-  pub schedules: store.Table<(Text, Date), Schedule> = store.Table(),
+  pub schedules: store.Table<(Text, Date), Schedule, store.InMemory, ScheduleIndexes> =
+    store.Table(),
+
+  // By student, date and class.
+  pub marks: store.Table<(Text, Date, Text), Marking> = store.Table(),
 }
 
 pub State is store.Tables
@@ -97,6 +115,24 @@ pub const database = saved_state.Database<State>.new()
 
 pub fn State.is_guardian(self, user_id: Str, student: Str) -> Bool {
   @students.get(student) is some(child) and child.guardians.has(user_id)
+}
+
+pub fn State.teaches(self, user_id: Str, class: Str) -> Bool {
+  @classes.get(class) is some(found) and found.teacher == user_id
+}
+
+pub fn State.classes_of(self, student: Str, date: Date) -> List<Text> {
+  for row in @schedules.all().under(student).through((student, date)).reversed() {
+    return row.value().classes
+  }
+
+  []
+}
+
+pub fn State.students_in(self, class: Str, date: Date) -> List<Text> {
+  var ever_in_class = @schedules.all_with_key(it => it.class, class).keys().map(key => key.0)
+  ever_in_class.dedup()
+  ever_in_class.filter(student => @classes_of(student, date).has(class))
 }
 
 pub fn State.policy_on(self, date: Date) -> Policy? {
@@ -119,7 +155,7 @@ pub State is saved_state.Stored {
   // This runs after every change, whichever route made it. If a rule is broken, nothing is saved.
   fn rules(before: State, after: State, edit tx: Tx) {
     // A new table won't compile until it's listed here.
-    State { people, students, classes, days, policies, schedules } = after
+    State { people, students, classes, days, policies, schedules, marks } = after
     is_office = tx.role == office_role
 
     office_keeps_records = people.all_changes(before.people, (_, _, _) => is_office)
@@ -129,6 +165,10 @@ pub State is saved_state.Stored {
       and policies.all_changes(before.policies, (_, _, _) => is_office)
       and schedules.all_changes(before.schedules, (_, _, _) => is_office)
     tx.guard_rule("only the office changes the school's records", office_keeps_records)
+
+    by_own_teacher =
+      marks.all_changes(before.marks, ((_, _, class), _, _) => before.teaches(tx.user_id, class))
+    tx.guard_rule("only a class's teacher changes its marks", by_own_teacher)
 
     tx.guard_rule("every school day has a policy", after.every_day_has_policy())
   }

@@ -18,6 +18,12 @@ fn school() -> State {
   state.policies.put(date(2), usual_policy)
   state.days.put(date(2), usual_day)
   state.schedules.put(("sam", date(2)), Schedule { classes: ["art"] })
+  state.marks.put(("sam", date(2), "art"), Marking {
+    mark: :absent,
+    by: "tess",
+    at: Moment.epoch(),
+  })
+
   state
 }
 
@@ -44,4 +50,14 @@ test "only the office changes the school's records" {
 test "every school day has a policy" {
   expect not is_allowed("office", state => state.days.put(date(1), usual_day))
   expect not is_allowed("office", state => state.policies.remove(date(2)))
+}
+
+test "only a class's teacher changes its marks" {
+  user = each("office", "tess", "tom", "gil", "")
+  late = Marking { mark: :late(5), by: user, at: Moment.epoch() }
+  expect is_allowed(user, state => state.marks.put(("sam", date(2), "art"), late))
+    == (user == "tess")
+  expect is_allowed(user, state => state.marks.put(("zoe", date(2), "art"), late))
+    == (user == "tess")
+  expect is_allowed(user, state => state.marks.remove(("sam", date(2), "art"))) == (user == "tess")
 }

@@ -1,0 +1,111 @@
+// A teacher reads the roll of one of their classes on a date, and marks it.
+import error
+import json { Json }
+import time { Date }
+import server/http { Request, Response, SignedIn }
+import server/verbs { Verbs }
+import ./access
+import ./calendar
+import ./rollup { Mark, Minutes }
+import ./state { Class, database, Id, Marking, Period, State }
+
+pub fn add_routes(edit router: http.Router<Text>) {
+  router.read("GET /classes/:id/marks/:date", show_roll)
+  router.write("POST /classes/:id/marks/:date", mark)
+}
+
+pub type Presence = present | late | absent
+pub Presence is Json
+
+pub fn presence(mark: Mark?) -> Presence {
+  match mark {
+    none => :present
+    some(:late(_)) => :late
+    some(:absent) => :absent
+  }
+}
+
+pub fn minutes_late(mark: Mark?) -> Int? {
+  if mark is some(:late(minutes)) { minutes } else { none }
+}
+
+fn period_of(state: State, class: Class, date: Date) -> Period {
+  state.days.get(date)?.period(class.period)
+    else fail error.conflict("the class doesn't meet on that date", code: "no_such_period")
+}
+
+data RollEntry is Json {
+  student: Text,
+  name: Text,
+  mark: Presence,
+  minutes_late: Int?,
+  marked_by: Text?,
+  marked_at: Moment?,
+}
+
+data Roll is Json { period: Text, minutes: Int, students: List<RollEntry> }
+
+fn show_roll(caller: SignedIn<Text>, request: Request, id: Str, date: Date) -> Roll {
+  database.read(request, state => {
+    period = period_of(state, access.class_to_see(state, caller, id), date)
+    students = state.students_in(id, date).map(student => {
+      name = state.students.get(student)?.name else panic("students are never removed")
+      marking = state.marks.get((student, date, id))
+      RollEntry {
+        student,
+        name,
+        mark: presence(marking?.mark),
+        minutes_late: minutes_late(marking?.mark),
+        marked_by: marking?.by,
+        marked_at: marking?.at,
+      }
+    })
+
+    Roll { period: period.name, minutes: period.minutes, students }
+  })
+}
+
+data NewMark { student: Id, mark: Presence, minutes_late: Minutes? }
+  where (mark is :late) == (minutes_late is not none), "a mark has minutes_late just if it's late"
+
+data NewMarks is Json { marks: List<NewMark> }
+
+// Saves all of the marks or none. Students who aren't listed keep the marks that they have.
+fn mark(caller: SignedIn<Text>, request: Request, id: Str, date: Date, new: NewMarks) -> Response {
+  if Set.of(new.marks.map(each => each.student)).size < new.marks.size {
+    fail error.bad_request("a student is listed twice", code: "repeated_student")
+  }
+
+  today = calendar.today()
+  database.write(request, caller, (state, tx) => {
+    period = period_of(state, access.class_to_mark(state, tx, id), date)
+    if date > today {
+      fail error.conflict("that date hasn't come yet", code: "future_date")
+    }
+
+    for each in new.marks {
+      if not state.classes_of(each.student, date).has(id) {
+        fail error.conflict("a student isn't in the class on that date", code: "not_in_class")
+      }
+
+      key = (each.student, date, id)
+      if each.to_mark(period) is some(mark) {
+        state.marks.put(key, Marking { mark, by: tx.user_id, at: tx.now })
+      } else {
+        state.marks.remove(key)
+      }
+    }
+
+    http.empty(204)
+  })
+}
+
+// Being present is stored as no mark at all.
+fn NewMark.to_mark(self, period: Period) -> Mark? {
+  minutes = @minutes_late else return if @mark is :absent { :absent } else { none }
+  if minutes > period.minutes {
+    fail error.bad_request("minutes_late is longer than the period", code: "later_than_period")
+  }
+
+  :late(minutes)
+}
