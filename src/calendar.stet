@@ -23,6 +23,12 @@ pub fn add_routes(edit router: http.Router<Text>) {
 // The date at the school.
 pub fn today() -> Date { settings.Given<Zone>.get().to_local(Clock.now()).date }
 
+pub fn check_has_come(date: Date, today: Date) {
+  if date > today {
+    fail error.conflict("that date hasn't come yet", code: "future_date")
+  }
+}
+
 data PolicyView is Json { from: Date, thresholds: Thresholds, alert: AlertRule }
 
 fn policy_view(from: Date, policy: Policy) -> PolicyView {

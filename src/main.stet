@@ -9,6 +9,7 @@ import server/config
 import server/http
 import server/saved_state
 import ./access
+import ./attendance
 import ./calendar
 import ./classes
 import ./marks
@@ -24,6 +25,7 @@ fn add_routes(edit router: http.Router<Text>) {
   calendar.add_routes(edit router)
   schedules.add_routes(edit router)
   marks.add_routes(edit router)
+  attendance.add_routes(edit router)
   router.health("/healthz", () => true)
 }
 

@@ -79,10 +79,7 @@ fn mark(caller: SignedIn<Text>, request: Request, id: Str, date: Date, new: NewM
   today = calendar.today()
   database.write(request, caller, (state, tx) => {
     period = period_of(state, access.class_to_mark(state, tx, id), date)
-    if date > today {
-      fail error.conflict("that date hasn't come yet", code: "future_date")
-    }
-
+    calendar.check_has_come(date, today)
     for each in new.marks {
       if not state.classes_of(each.student, date).has(id) {
         fail error.conflict("a student isn't in the class on that date", code: "not_in_class")

@@ -75,3 +75,9 @@ pub fn School.mark(self, class: Str, date: Str, mark: Str, minutes_late: Int? = 
     json.object().put("student", @student).put("mark", mark).put("minutes_late", minutes_late)
   @teacher.client.post("/classes/{class}/marks/{date}", "\{\"marks\":[{fields.finish()}]}")
 }
+
+// The student's status on each day, in order.
+pub fn School.statuses(self) -> Text {
+  days = office().get("/students/{@student}/attendance")
+  List.filled_by(days.int_at("items.size"), i => days.text_at("items.{i}.status")).join(" ")
+}

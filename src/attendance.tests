@@ -1,0 +1,61 @@
+import server/scenarios
+import ./school {
+  add_person, add_student, enroll, feb, office, open_school, policy, usual_day, with_server,
+}
+
+with scenarios
+
+test "a day's status comes from the minutes missed, and an unmarked period was attended" {
+  with_server(() => {
+    school = open_school()
+    expect school.mark(school.long, feb(2), "late", minutes_late: 10).status() == 204
+    expect school.mark(school.short, feb(3), "absent").status() == 204
+    expect school.mark(school.long, feb(4), "absent").status() == 204
+    expect school.statuses() == "present tardy half_day absent present"
+
+    day = school.guardian.client.get(
+      "/students/{school.student}/attendance?from={feb(4)}&through={feb(4)}"
+    )
+    expect day.int_at("items.size") == 1 and day.json_at("items.0.is_unexcused_day") == "true"
+    expect day.int_at("items.0.scheduled_minutes") == 120
+      and day.int_at("items.0.missed_minutes") == 90
+    expect add_person("Other", "guardian").client
+        .get("/students/{school.student}/attendance")
+        .status()
+      == 404
+  })
+}
+
+test "a day is judged by its own policy, periods and schedule" {
+  with_server(() => {
+    school = open_school()
+    for day in 1..=5 {
+      expect school.mark(school.short, feb(day), "absent").status() == 204
+    }
+
+    expect office().put("/days/{feb(2)}", usual_day.replace("90", "30")).status() == 200
+    expect enroll(school.student, feb(3), [school.long]).status() == 200
+    expect enroll(school.student, feb(4), [school.short, school.long]).status() == 200
+    expect office().put("/policies/{feb(5)}", policy(absent_percent: 25)).status() == 200
+    expect school.statuses() == "half_day absent present half_day absent"
+  })
+}
+
+test "there's no status for a day that's still to come, or for a student with no classes" {
+  with_server(() => {
+    school = open_school(last_day: 1)
+    _ = add_student("Zoe", [])
+    expect office().put("/days/2027-03-02", usual_day).status() == 200
+    expect school.statuses() == "present"
+    expect office()
+        .get("/students/{school.student}/attendance?from=2027-03-02&through=2028-01-01")
+        .int_at("items.size")
+      == 0
+    expect office().get("/days/2027-03-02/attendance").status() == 409
+    expect office().get("/days/{feb(2)}/attendance").status() == 404
+
+    whole_school = office().get("/days/{feb(1)}/attendance")
+    expect whole_school.int_at("items.size") == 1
+      and whole_school.text_at("items.0.student") == school.student
+  })
+}
