@@ -6,7 +6,7 @@ import server/auth
 import server/config
 import server/http { SignedIn }
 import server/saved_state { Tx }
-import ./state { Class, database, office_role, State }
+import ./state { Class, database, Excuse, office_role, State }
 
 // Office staff are named in a setting, so no request can make more of them. Everyone else has a
 // token that the office issued.
@@ -49,4 +49,18 @@ pub fn class_to_mark(state: State, tx: Tx, id: Str) -> Class {
   if not state.teaches(tx.user_id, id) { fail error.not_found() }
 
   error.found(state.classes.get(id))
+}
+
+pub fn check_may_excuse(state: State, tx: Tx, student: Str) {
+  if tx.role == office_role {
+    fail error.forbidden("only a guardian sends an excuse", code: "not_the_guardian")
+  }
+
+  if not state.is_guardian(tx.user_id, student) { fail error.not_found() }
+}
+
+// A reason may be private, so a child's guardians don't see each other's excuses.
+pub fn may_see_excuse(state: State, caller: SignedIn<Text>, excuse: Excuse) -> Bool {
+  is_office(caller)
+    or (excuse.letter.by == caller.id and state.is_guardian(caller.id, excuse.letter.student))
 }

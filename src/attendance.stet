@@ -23,6 +23,7 @@ data PeriodView is Json {
   minutes: Int,
   mark: Presence,
   minutes_late: Int?,
+  is_excused: Bool,
 }
 
 data DayView is Json {
@@ -57,6 +58,7 @@ fn view(state: State, student: Str, date: Date) -> DayView? {
       minutes: each.lesson.minutes,
       mark: marks.presence(each.lesson.mark),
       minutes_late: marks.minutes_late(each.lesson.mark),
+      is_excused: each.lesson.is_excused,
     }),
   }
 }

@@ -9,18 +9,17 @@ pub data Attended { period: Text, class: Text, lesson: Lesson }
 // class doesn't count, as happens if the office changes a schedule or a day after it was marked.
 pub fn periods(state: State, student: Str, date: Date) -> List<Attended> {
   day = state.days.get(date) else return []
-  class_by_period = Map.of(state.classes_of(student, date), id => {
-    class = state.classes.get(id) else panic("classes are never removed")
-    (class.period, id)
-  })
-
+  classes = state.classes_by_period(student, date)
+  excuses =
+    state.excuses.all_by(it => it.student_and_end).under(student).from((student, date)).values()
   day.periods.filter_map(period => {
-    class = try class_by_period.get(period.name)
+    class = try classes.get(period.name)
     mark = state.marks.get((student, date, class))?.mark
+    is_excused = excuses.any(excuse => excuse.covers(date, period.name))
     Attended {
       period: period.name,
       class,
-      lesson: Lesson { minutes: period.minutes, mark, is_excused: false },
+      lesson: Lesson { minutes: period.minutes, mark, is_excused },
     }
   })
 }

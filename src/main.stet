@@ -12,6 +12,7 @@ import ./access
 import ./attendance
 import ./calendar
 import ./classes
+import ./excuses
 import ./marks
 import ./people
 import ./schedules
@@ -26,6 +27,7 @@ fn add_routes(edit router: http.Router<Text>) {
   schedules.add_routes(edit router)
   marks.add_routes(edit router)
   attendance.add_routes(edit router)
+  excuses.add_routes(edit router)
   router.health("/healthz", () => true)
 }
 

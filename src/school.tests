@@ -81,3 +81,13 @@ pub fn School.statuses(self) -> Text {
   days = office().get("/students/{@student}/attendance")
   List.filled_by(days.int_at("items.size"), i => days.text_at("items.{i}.status")).join(" ")
 }
+
+pub fn excuse_json(student: Str, from: Str, through: Str, periods: List<Text>? = none) -> Text {
+  dates = json.object().put("student", student).put("from", from).put("through", through)
+  dates.put("periods", periods).put("reason", "A fever").finish()
+}
+
+// Returns the excuse's id.
+pub fn School.send_excuse(self, from: Str, through: Str, periods: List<Text>? = none) -> Text {
+  @guardian.client.post("/excuses", excuse_json(@student, from, through, periods)).text_at("id")
+}

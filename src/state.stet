@@ -92,6 +92,51 @@ pub ScheduleIndexes is store.Indexes<(Text, Date), Schedule> {
 
 pub data Marking { mark: Mark, by: Text, at: Moment }
 
+pub type Reason = Text where 1 <= it.size <= 2_000
+pub type PeriodNames = List<PeriodName> where 1 <= it.size <= 50
+
+// What a guardian sent. Without `periods`, it's for whole days.
+pub data Letter {
+  student: Text,
+  from: Date,
+  through: Date,
+  periods: PeriodNames?,
+  reason: Reason,
+  by: Text,
+  at: Moment,
+}
+
+pub data Decision { is_approved: Bool, by: Text, at: Moment }
+pub data Excuse { letter: Letter, decision: Decision? }
+
+pub type ExcuseStatus = pending | approved | denied
+pub ExcuseStatus is Json
+
+pub fn Excuse.status(self) -> ExcuseStatus {
+  decision = @decision else return :pending
+  if decision.is_approved { :approved } else { :denied }
+}
+
+pub fn Excuse.covers(self, date: Date, period: Str) -> Bool {
+  claim if result { @decision is some(decision) and decision.is_approved }
+
+  @status() is :approved
+    and @letter.from <= date <= @letter.through
+    and (@letter.periods is none or @letter.periods is some(periods) and periods.has(period))
+}
+
+pub data ExcuseIndexes {
+  student_and_end: store.Index<(Text, Date)>,
+  pending_from: store.Index<Text>,
+}
+
+pub ExcuseIndexes is store.Indexes<Text, Excuse> {
+  fn add_keys(edit self, _id: Text, excuse: Excuse) {
+    @student_and_end.add((excuse.letter.student, excuse.letter.through))
+    if excuse.decision is none { @pending_from.add(excuse.letter.by) }
+  }
+}
+
 pub type State {
   pub people: store.Table<Text, Person, store.InMemory, PersonIndexes> = store.Table(),
   pub students: store.Table<Text, Student, store.InMemory, StudentIndexes> = store.Table(),
@@ -107,6 +152,7 @@ pub type State {
 
   // By student, date and class.
   pub marks: store.Table<(Text, Date, Text), Marking> = store.Table(),
+  pub excuses: store.Table<Text, Excuse, store.InMemory, ExcuseIndexes> = store.Table(),
 }
 
 pub State is store.Tables
@@ -127,6 +173,13 @@ pub fn State.classes_of(self, student: Str, date: Date) -> List<Text> {
   }
 
   []
+}
+
+pub fn State.classes_by_period(self, student: Str, date: Date) -> Map<Text, Text> {
+  Map.of(@classes_of(student, date), id => {
+    class = @classes.get(id) else panic("classes are never removed")
+    (class.period, id)
+  })
 }
 
 pub fn State.students_in(self, class: Str, date: Date) -> List<Text> {
@@ -155,7 +208,7 @@ pub State is saved_state.Stored {
   // This runs after every change, whichever route made it. If a rule is broken, nothing is saved.
   fn rules(before: State, after: State, edit tx: Tx) {
     // A new table won't compile until it's listed here.
-    State { people, students, classes, days, policies, schedules, marks } = after
+    State { people, students, classes, days, policies, schedules, marks, excuses } = after
     is_office = tx.role == office_role
 
     office_keeps_records = people.all_changes(before.people, (_, _, _) => is_office)
@@ -169,6 +222,27 @@ pub State is saved_state.Stored {
     by_own_teacher =
       marks.all_changes(before.marks, ((_, _, class), _, _) => before.teaches(tx.user_id, class))
     tx.guard_rule("only a class's teacher changes its marks", by_own_teacher)
+
+    sent_by_guardian = excuses.all_changes(before.excuses, (_, was, now) => match (was, now) {
+      (none, some(new)) =>
+        new.letter.by == tx.user_id and before.is_guardian(tx.user_id, new.letter.student)
+      else => was?.letter == now?.letter
+    })
+
+    tx.guard_rule("an excuse stays as the child's own guardian sent it", sent_by_guardian)
+
+    office_decides = excuses.all_changes(
+      before.excuses,
+      (_, was, now) => is_office or was?.decision == now?.decision,
+    )
+    tx.guard_rule("only the office decides on an excuse", office_decides)
+
+    // A request may break this rule. It has a message, so that gets 409 and not 500.
+    tx.guard_rule(
+      "a guardian has at most 200 excuses waiting",
+      excuses.count_by(it => it.pending_from, tx.user_id) <= 200,
+      message: "You have too many excuses waiting for the office.",
+    )
 
     tx.guard_rule("every school day has a policy", after.every_day_has_policy())
   }

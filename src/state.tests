@@ -10,6 +10,20 @@ const usual_policy = Policy {
   alert: AlertRule { window_days: 5, unexcused_days: 3 },
 }
 
+fn excuse_by(by: Str) -> Excuse {
+  letter = Letter {
+    student: "sam",
+    from: date(2),
+    through: date(2),
+    periods: none,
+    reason: "A fever",
+    by,
+    at: Moment.epoch(),
+  }
+
+  Excuse { letter, decision: none }
+}
+
 fn school() -> State {
   var state = State {}
   state.people.put("tess", Person { name: "Tess", role: :teacher, token_hash: "a1" })
@@ -24,6 +38,7 @@ fn school() -> State {
     at: Moment.epoch(),
   })
 
+  state.excuses.put("first", excuse_by("gil"))
   state
 }
 
@@ -60,4 +75,33 @@ test "only a class's teacher changes its marks" {
   expect is_allowed(user, state => state.marks.put(("zoe", date(2), "art"), late))
     == (user == "tess")
   expect is_allowed(user, state => state.marks.remove(("sam", date(2), "art"))) == (user == "tess")
+}
+
+test "an excuse stays as the child's own guardian sent it" {
+  user = each("office", "tess", "gil", "")
+  expect is_allowed(user, state => state.excuses.put("new", excuse_by(user))) == (user == "gil")
+  expect not is_allowed(user, state => state.excuses.put("new", excuse_by("pat")))
+  expect not is_allowed(user, state => state.excuses.remove("first"))
+
+  var longer = excuse_by("gil")
+  longer.letter.through = date(9)
+  expect not is_allowed(user, state => state.excuses.put("first", longer))
+}
+
+test "only the office decides on an excuse" {
+  user = each("office", "tess", "gil", "")
+  approved = Excuse {
+    ..excuse_by("gil"),
+    decision: Decision { is_approved: true, by: user, at: Moment.epoch() },
+  }
+
+  expect is_allowed(user, state => state.excuses.put("first", approved)) == (user == "office")
+  expect not is_allowed(user, state => state.excuses.put("new", approved))
+}
+
+test "a guardian has at most 200 excuses waiting" {
+  more = each(199, 200)
+  is_saved =
+    is_allowed("gil", state => for i in 0..more { state.excuses.put("{i}", excuse_by("gil")) })
+  expect is_saved == (more == 199)
 }

@@ -1,0 +1,122 @@
+// Guardians send excuses, and the office approves or denies them.
+import error
+import json { Json }
+import time { Date }
+import server/http { Request, Response, SignedIn, Staff }
+import server/verbs { Verbs }
+import ./access
+import ./paging { Page, PageQuery }
+import ./state { database, Decision, Excuse, ExcuseStatus, Id, Letter, PeriodNames, Reason, State }
+
+pub fn add_routes(edit router: http.Router<Text>) {
+  router.read("GET /excuses", list)
+  router.write("POST /excuses", send)
+  router.write("POST /excuses/:id/approve", approve)
+  router.write("POST /excuses/:id/deny", deny)
+}
+
+data ExcuseView is Json {
+  id: Text,
+  student: Text,
+  from: Date,
+  through: Date,
+  periods: PeriodNames?,
+  reason: Text,
+  status: ExcuseStatus,
+  sent_by: Text,
+  sent_at: Moment,
+  decided_by: Text?,
+  decided_at: Moment?,
+}
+
+fn view(id: Str, excuse: Excuse) -> ExcuseView {
+  Letter { student, from, through, periods, reason, by, at } = excuse.letter
+  ExcuseView {
+    id,
+    student,
+    from,
+    through,
+    periods,
+    reason,
+    status: excuse.status(),
+    sent_by: by,
+    sent_at: at,
+    decided_by: excuse.decision?.by,
+    decided_at: excuse.decision?.at,
+  }
+}
+
+data Filter is http.Query { status: ExcuseStatus? }
+
+// Oldest first.
+fn list(
+  caller: SignedIn<Text>,
+  request: Request,
+  filter: Filter,
+  query: PageQuery,
+) -> Page<ExcuseView> {
+  database.read(request, state => {
+    page = state.excuses.all().page(query.cursor, query.limit, (id, excuse) => {
+      is_wanted = filter.status is none or filter.status == some(excuse.status())
+      if is_wanted and access.may_see_excuse(state, caller, excuse) {
+        view(id, excuse)
+      } else {
+        none
+      }
+    })
+
+    paging.reply(page)
+  })
+}
+
+data NewExcuse { student: Id, from: Date, through: Date, periods: PeriodNames?, reason: Reason }
+  where from <= through, "through can't be before from"
+
+NewExcuse is Json
+
+// Otherwise an excuse for a misspelled period could be approved, and excuse nothing.
+fn check_periods(state: State, new: NewExcuse) {
+  periods = new.periods else return
+  classes = state.classes_by_period(new.student, new.from)
+  if not periods.all(period => classes.has(period)) {
+    fail error.bad_request(
+      "the student has no class in one of those periods",
+      code: "unknown_period",
+    )
+  }
+}
+
+fn send(caller: SignedIn<Text>, request: Request, new: NewExcuse) -> Response {
+  database.write(request, caller, (state, tx) => {
+    access.check_may_excuse(state, tx, new.student)
+    check_periods(state, new)
+
+    NewExcuse { student, from, through, periods, reason } = new
+    letter = Letter { student, from, through, periods, reason, by: tx.user_id, at: tx.now }
+    id = tx.new_id()
+    excuse = Excuse { letter, decision: none }
+    state.excuses.insert(id, excuse)
+    http.json_of(201, view(id, excuse))
+  })
+}
+
+fn approve(caller: Staff<Text>, request: Request, id: Str) -> Response {
+  decide(caller, request, id, is_approved: true)
+}
+
+fn deny(caller: Staff<Text>, request: Request, id: Str) -> Response {
+  decide(caller, request, id, is_approved: false)
+}
+
+// The office may change its mind. Repeating a decision keeps the record of who made it first.
+fn decide(caller: Staff<Text>, request: Request, id: Str, is_approved: Bool) -> Response {
+  database.write(request, caller, (state, tx) => {
+    var excuse = error.found(state.excuses.get(id))
+    if excuse.decision?.is_approved != some(is_approved) {
+      excuse.decision = Decision { is_approved, by: tx.user_id, at: tx.now }
+      state.excuses.put(id, excuse)
+    }
+
+    http.json_of(200, view(id, excuse))
+  })
+}

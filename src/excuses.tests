@@ -1,0 +1,85 @@
+import json
+import server/scenarios
+import ./school {
+  add_person, add_student, excuse_json, feb, office, open_school, School, with_server,
+}
+
+with scenarios
+
+fn unexcused_minutes(school: School, day: Int) -> Int {
+  office()
+    .get("/students/{school.student}/attendance?from={feb(day)}")
+    .int_at("items.0.unexcused_minutes")
+}
+
+test "an excuse counts only while the office has approved it" {
+  with_server(() => {
+    school = open_school()
+    for day in 1..=4 {
+      expect school.mark(school.long, feb(day), "absent").status() == 204
+    }
+
+    id = school.send_excuse(feb(2), feb(3))
+    for client in [school.guardian.client, school.teacher.client] {
+      expect client.post("/excuses/{id}/approve", "").status() == 403
+    }
+
+    expect unexcused_minutes(school, 2) == 90
+    expect office().get("/excuses?status=pending").text_at("items.0.id") == id
+
+    expect office().post("/excuses/{id}/approve", "").text_at("decided_by") == "clerk"
+    expect [1, 2, 3, 4].map(day => unexcused_minutes(school, day)) == [90, 0, 0, 90]
+    expect school.statuses() == "absent absent absent absent present"
+    expect office().get("/excuses?status=pending").int_at("items.size") == 0
+
+    expect office().post("/excuses/{id}/deny", "").status() == 200
+    expect unexcused_minutes(school, 2) == 90
+    expect school.guardian.client.get("/excuses").text_at("items.0.status") == "denied"
+  })
+}
+
+test "an excuse for some periods leaves the others unexcused, and may come before the marks" {
+  with_server(() => {
+    school = open_school()
+    id = school.send_excuse(feb(1), feb(1), periods: ["2"])
+    expect office().post("/excuses/{id}/approve", "").status() == 200
+    for class in [school.short, school.long] {
+      expect school.mark(class, feb(1), "absent").status() == 204
+    }
+
+    expect unexcused_minutes(school, 1) == 30
+  })
+}
+
+test "an excuse has to name real periods, and dates in order" {
+  with_server(() => {
+    school = open_school()
+    for bad in [
+      excuse_json(school.student, feb(2), feb(1)),
+      excuse_json(school.student, feb(1), feb(1), periods: ["3"]),
+      excuse_json(school.student, feb(1), feb(1), periods: []),
+    ] {
+      expect school.guardian.client.post("/excuses", bad).status() == 400
+    }
+  })
+}
+
+test "guardians send excuses for their own children, and see only those that they sent" {
+  with_server(() => {
+    school = open_school()
+    (gil, pat) = (school.guardian, add_person("Pat", "guardian"))
+    _ = add_student("Zoe", [pat.id])
+    body = excuse_json(school.student, feb(1), feb(1))
+    expect pat.client.post("/excuses", body).status() == 404
+    expect school.teacher.client.post("/excuses", body).status() == 404
+    expect office().post("/excuses", body).status() == 403
+    expect gil.client.post("/excuses", body).status() == 201
+
+    to_pat = json.object().put("name", "Sam").put("guardians", [pat.id]).finish()
+    expect office().put("/students/{school.student}", to_pat).status() == 200
+    expect gil.client.post("/excuses", body).status() == 404
+    for client in [gil.client, pat.client, school.teacher.client] {
+      expect client.get("/excuses").int_at("items.size") == 0
+    }
+  })
+}
