@@ -9,6 +9,7 @@ import server/config
 import server/http
 import server/saved_state
 import ./access
+import ./alerts
 import ./attendance
 import ./calendar
 import ./classes
@@ -28,6 +29,7 @@ fn add_routes(edit router: http.Router<Text>) {
   marks.add_routes(edit router)
   attendance.add_routes(edit router)
   excuses.add_routes(edit router)
+  alerts.add_routes(edit router)
   router.health("/healthz", () => true)
 }
 

@@ -91,3 +91,19 @@ pub fn excuse_json(student: Str, from: Str, through: Str, periods: List<Text>? =
 pub fn School.send_excuse(self, from: Str, through: Str, periods: List<Text>? = none) -> Text {
   @guardian.client.post("/excuses", excuse_json(@student, from, through, periods)).text_at("id")
 }
+
+// Marks the student absent from their long class, which is enough for an unexcused day.
+pub fn School.miss(self, days: [Int]) {
+  for day in days { expect @mark(@long, feb(day), "absent").status() == 204 }
+}
+
+// Describes the student's alerts, each by its number, its status and its days of the month.
+pub fn School.alerts(self) -> Text {
+  alerts = office().get("/alerts?student={@student}")
+  described = List.filled_by(alerts.int_at("items.size"), i => {
+    (from, through) = (alerts.text_at("items.{i}.from"), alerts.text_at("items.{i}.through"))
+    "{alerts.int_at("items.{i}.number")} {alerts.text_at("items.{i}.status")} {from[8..]}-{through[8..]}"
+  })
+
+  described.sorted().join(", ")
+}

@@ -5,7 +5,9 @@ import json { Json }
 import time { Date }
 import server/saved_state { Tx }
 import server/store
-import ./rollup { Mark, Minutes, Thresholds }
+import ./history { Alert }
+import ./recalculation
+import ./rollup { Mark, Minutes, Tally, Thresholds }
 
 // The role that office staff sign in with. Teachers and guardians have 0.
 pub const office_role = 1
@@ -137,6 +139,14 @@ pub ExcuseIndexes is store.Indexes<Text, Excuse> {
   }
 }
 
+pub data SavedAlert { alert: Alert, raised_at: Moment, changed_at: Moment }
+
+pub data AlertIndexes { changed_at: store.Index<Moment> }
+
+pub AlertIndexes is store.Indexes<(Text, Int), SavedAlert> {
+  fn add_keys(edit self, _key: (Text, Int), saved: SavedAlert) { @changed_at.add(saved.changed_at) }
+}
+
 pub type State {
   pub people: store.Table<Text, Person, store.InMemory, PersonIndexes> = store.Table(),
   pub students: store.Table<Text, Student, store.InMemory, StudentIndexes> = store.Table(),
@@ -153,6 +163,11 @@ pub type State {
   // By student, date and class.
   pub marks: store.Table<(Text, Date, Text), Marking> = store.Table(),
   pub excuses: store.Table<Text, Excuse, store.InMemory, ExcuseIndexes> = store.Table(),
+
+  // Only recalculation.stet edits these two. A student has a tally for each day with any unexcused
+  // minutes, and their alerts are numbered from 1.
+  pub tallies: store.Table<(Text, Date), Tally> = store.Table(),
+  pub alerts: store.Table<(Text, Int), SavedAlert, store.InMemory, AlertIndexes> = store.Table(),
 }
 
 pub State is store.Tables
@@ -205,10 +220,26 @@ pub State is saved_state.Stored {
     if @people.get(user.id)?.token_hash != some(hash) { fail error.new(401, code: "token_revoked") }
   }
 
+  fn add_to_change(before: State, edit after: State, edit tx: Tx) {
+    recalculation.run(before, edit after, tx.now)
+  }
+
   // This runs after every change, whichever route made it. If a rule is broken, nothing is saved.
   fn rules(before: State, after: State, edit tx: Tx) {
     // A new table won't compile until it's listed here.
-    State { people, students, classes, days, policies, schedules, marks, excuses } = after
+    State {
+      people,
+      students,
+      classes,
+      days,
+      policies,
+      schedules,
+      marks,
+      excuses,
+      tallies: _,
+      alerts,
+    } = after
+
     is_office = tx.role == office_role
 
     office_keeps_records = people.all_changes(before.people, (_, _, _) => is_office)
@@ -236,6 +267,19 @@ pub State is saved_state.Stored {
       (_, was, now) => is_office or was?.decision == now?.decision,
     )
     tx.guard_rule("only the office decides on an excuse", office_decides)
+
+    one_alert_for_a_run = alerts.all_changes(
+      before.alerts,
+      ((student, _), was, now) => match (was, now) {
+        (_, none) => false
+        (some(earlier), some(later)) => later.alert.span.covers(earlier.alert.span)
+        (none, some(new)) => not before.alerts.all()
+          .under(student)
+          .values()
+          .any(earlier => earlier.alert.span.overlaps(new.alert.span))
+      },
+    )
+    tx.guard_rule("an alert keeps its days, and no new alert has any of them", one_alert_for_a_run)
 
     // A request may break this rule. It has a message, so that gets 409 and not 500.
     tx.guard_rule(

@@ -1,5 +1,6 @@
 // These tests break each rule in `State.rules` on purpose. The routes never do, so nothing else
 // would notice if a rule were weakened or removed.
+import ./runs
 
 fn date(day: Int) -> Date { Date.of(2027, 2, day) else panic("that's a date") }
 
@@ -24,6 +25,15 @@ fn excuse_by(by: Str) -> Excuse {
   Excuse { letter, decision: none }
 }
 
+fn alert(first: Int, last: Int) -> SavedAlert {
+  span = runs.Span { first: date(first).day_number(), last: date(last).day_number() }
+  SavedAlert {
+    alert: Alert { span, status: :open },
+    raised_at: Moment.epoch(),
+    changed_at: Moment.epoch(),
+  }
+}
+
 fn school() -> State {
   var state = State {}
   state.people.put("tess", Person { name: "Tess", role: :teacher, token_hash: "a1" })
@@ -39,6 +49,7 @@ fn school() -> State {
   })
 
   state.excuses.put("first", excuse_by("gil"))
+  state.alerts.put(("sam", 1), alert(2, 4))
   state
 }
 
@@ -104,4 +115,12 @@ test "a guardian has at most 200 excuses waiting" {
   is_saved =
     is_allowed("gil", state => for i in 0..more { state.excuses.put("{i}", excuse_by("gil")) })
   expect is_saved == (more == 199)
+}
+
+test "an alert keeps its days, and no new alert has any of them" {
+  expect is_allowed("tess", state => state.alerts.put(("sam", 1), alert(2, 5)))
+  expect not is_allowed("tess", state => state.alerts.put(("sam", 1), alert(3, 5)))
+  expect not is_allowed("office", state => state.alerts.remove(("sam", 1)))
+  expect is_allowed("tess", state => state.alerts.put(("sam", 2), alert(5, 7)))
+  expect not is_allowed("tess", state => state.alerts.put(("sam", 2), alert(4, 7)))
 }

@@ -1,0 +1,54 @@
+// The office reads the alerts, which recalculation.stet raises and withdraws.
+import json { Json }
+import time { Date }
+import server/http { Request, Staff }
+import server/verbs { Verbs }
+import ./history { Status }
+import ./paging { Page, PageQuery }
+import ./recalculation
+import ./state { database, SavedAlert, State }
+
+pub fn add_routes(edit router: http.Router<Text>) { router.read("GET /alerts", list) }
+
+data AlertView is Json {
+  student: Text,
+  number: Int,
+  status: Status,
+  from: Date,
+  through: Date,
+  unexcused_days: List<Date>,
+  raised_at: Moment,
+  changed_at: Moment,
+}
+
+fn view(state: State, student: Str, number: Int, saved: SavedAlert) -> AlertView {
+  span = saved.alert.span
+  days = recalculation.unexcused_days(state, student).map(((date, _)) => date)
+  AlertView {
+    student,
+    number,
+    status: saved.alert.status,
+    from: Date.from_day_number(span.first),
+    through: Date.from_day_number(span.last),
+    unexcused_days: days.filter(date => span.has(date.day_number())),
+    raised_at: saved.raised_at,
+    changed_at: saved.changed_at,
+  }
+}
+
+data Filter is http.Query { status: Status?, student: Text? }
+
+// The latest to change comes first, so an old alert that's reopened isn't overlooked.
+fn list(_: Staff<Text>, request: Request, filter: Filter, query: PageQuery) -> Page<AlertView> {
+  database.read(request, state => {
+    latest_first = state.alerts.all_by(it => it.changed_at).reversed()
+    page = latest_first.page(query.cursor, query.limit, ((student, number), saved) => {
+      if filter.status is some(wanted) and wanted != saved.alert.status { return none }
+      if filter.student is some(wanted) and wanted != student { return none }
+
+      view(state, student, number, saved)
+    })
+
+    paging.reply(page)
+  })
+}

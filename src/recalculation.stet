@@ -1,0 +1,102 @@
+// Brings the tallies and alerts up to date with whatever a change edited. It runs as part of every
+// change, so no route can forget it, and a crash can't save an edit without its alerts.
+import time { Date }
+import server/store
+import ./daily
+import ./history
+import ./runs { Absence }
+import ./state { AlertRule, Letter, SavedAlert, State }
+
+pub fn run(before: State, edit after: State, now: Moment) {
+  var students = students_with_moved_windows(before, after)
+  for (student, date) in stale_days(before, after) {
+    tally = daily.tally(daily.periods(after, student, date))
+    if tally.unexcused > 0 {
+      after.tallies.put((student, date), tally)
+    } else {
+      after.tallies.remove((student, date))
+    }
+
+    students.add(student)
+  }
+
+  if students.is_empty() { return }
+
+  school_days = after.days.all().keys()
+  for student in students { revise_alerts(edit after, student, school_days, now) }
+}
+
+fn changed_keys<K: store.SavedKey, V: Copy + Owned + Equal, By: store.Indexes<K, V>>(
+  before: store.Table<K, V, store.InMemory, By>,
+  after: store.Table<K, V, store.InMemory, By>,
+) -> List<K> {
+  var keys = List<K>()
+  _ = after.all_changes(before, (key, _, _) => {
+    keys.push(key)
+    true
+  })
+
+  keys
+}
+
+// Returns each student and date whose minutes may have changed. Only a day with a mark can have
+// missed any.
+fn stale_days(before: State, after: State) -> Set<(Text, Date)> {
+  var marks = changed_keys(before.marks, after.marks)
+  for id in changed_keys(before.excuses, after.excuses) {
+    // The rules go on to refuse a change that removes or rewrites an excuse.
+    Letter { student, from, through, .. } = after.excuses.get(id)?.letter else continue
+    marks.append(after.marks.all().from((student, from)).through((student, through)).keys())
+  }
+
+  for (student, from) in changed_keys(before.schedules, after.schedules) {
+    marks.append(after.marks.all().under(student).from((student, from)).keys())
+  }
+
+  for date in changed_keys(before.days, after.days) {
+    for student in after.students.all().keys() {
+      marks.append(after.marks.all().under((student, date)).keys())
+    }
+  }
+
+  Set.of(marks.map(((student, date, _)) => (student, date)))
+}
+
+// A school day that's added or removed, or a policy, affects the windows that end from its date on.
+fn students_with_moved_windows(before: State, after: State) -> Set<Text> {
+  dates = changed_keys(before.days, after.days) + changed_keys(before.policies, after.policies)
+  first = dates.min() else return Set()
+  Set.of(after.students.all().keys().filter(student => {
+    after.tallies.all().under(student).from((student, first)).count() > 0
+  }))
+}
+
+// Returns the student's unexcused days, in order, each with the rule for the window that it ends.
+pub fn unexcused_days(state: State, student: Str) -> List<(Date, AlertRule)> {
+  state.tallies.all().under(student).to_list().filter_map((((_, date), tally)) => {
+    policy = state.policy_on(date) else panic("every school day has a policy")
+    if tally.is_unexcused_day(policy.thresholds) { (date, policy.alert) } else { none }
+  })
+}
+
+// Returns the first of the `length` school days that end with `last`, or the first that there is.
+fn window_start(school_days: [Date], last: Date, length: Int) -> Date {
+  school_days[max(school_days.partition_point(day => day <= last) - length, 0)]
+}
+
+// Goes through the student's whole history, so it doesn't matter how long ago the edited day was.
+fn revise_alerts(edit state: State, student: Str, school_days: [Date], now: Moment) {
+  absences = unexcused_days(state, student).map(((date, rule)) => Absence {
+    day: date.day_number(),
+    window_start: window_start(school_days, date, rule.window_days).day_number(),
+    too_many: rule.unexcused_days,
+  })
+
+  saved = state.alerts.all().under(student).values()
+  for at, alert in history.revise(saved.map(each => each.alert), runs.find(absences)) {
+    if saved.get(at)?.alert == some(alert) { continue }
+
+    raised_at = saved.get(at)?.raised_at else now
+    state.alerts.put((student, at + 1), SavedAlert { alert, raised_at, changed_at: now })
+  }
+}
