@@ -1,0 +1,194 @@
+// Runs generated edits on the real server, and on a model that works everything out afresh from the
+// words of SPEC.md and README.md. The model tries every window, and shares no code with the server.
+import server/scenarios { kill, start }
+import ./school { enroll, feb, office, open_school, policy, School, usual_day, with_server }
+
+with scenarios
+
+type Day = Int where 1 <= it <= 12
+type Lateness = Int where 1 <= it <= 30
+type Pick = Int where 0 <= it <= 3
+
+type Action =
+  | miss(Day)
+  | miss_short(Day)
+  | come_late(Day, Lateness)
+  | attend(Day)
+  | excuse(Day, Pick, is_long_only: Bool)
+  | decide(Pick, is_approved: Bool)
+  | close(Day)
+  | open(Day, is_short: Bool)
+  | schedule(Day, takes_long: Bool)
+  | set_policy(Pick)
+  | crash
+
+type Actions = List<Action> where it.size <= 24
+
+data ModelPolicy { absent_percent: Int, window: Int, too_many: Int }
+
+const policies = [
+  ModelPolicy { absent_percent: 50, window: 3, too_many: 2 },
+  ModelPolicy { absent_percent: 25, window: 2, too_many: 1 },
+  ModelPolicy { absent_percent: 75, window: 5, too_many: 3 },
+  ModelPolicy { absent_percent: 100, window: 4, too_many: 2 },
+]
+
+data ModelExcuse { id: Text, from: Int, through: Int, is_long_only: Bool, is_approved: Bool }
+
+// The maps go by the day of the month. The short class always has 30 minutes.
+data Model {
+  policy: ModelPolicy = policies[0],
+  long_minutes: Map<Int, Int> = Map.of([1, 2, 3, 4, 5, 8, 9, 10, 11, 12], day => (day, 90)),
+  takes_long_from: Map<Int, Bool> = Map.of_pairs([(1, true)]),
+  missed_long: Set<Int> = Set(),
+  minutes_late_short: Map<Int, Int> = Map(),
+  excuses: List<ModelExcuse> = [],
+  windows_ever_full: List<(Int, Int)> = [],
+  alerts_raised: Int = 0,
+}
+
+fn Model.takes_long(self, day: Int) -> Bool {
+  latest = @takes_long_from.keys().filter(from => from <= day).max() else panic("day 1 has one")
+  @long_minutes.has(day) and @takes_long_from.get(latest) == some(true)
+}
+
+fn Model.minutes(self, day: Int, skips_excused: Bool) -> (Int, Int) {
+  excuses =
+    @excuses.filter(each => skips_excused and each.is_approved and each.from <= day <= each.through)
+  long = if @takes_long(day) { @long_minutes.get(day) else 0 } else { 0 }
+  var missed = 0
+  if @missed_long.has(day) and excuses.is_empty() { missed += long }
+  if excuses.all(each => each.is_long_only) { missed += @minutes_late_short.get(day) else 0 }
+  (missed, 30 + long)
+}
+
+fn Model.status(self, day: Int, skips_excused: Bool) -> Text {
+  (missed, scheduled) = @minutes(day, skips_excused)
+  percent = missed * 100 / scheduled
+  if percent >= @policy.absent_percent { return "absent" }
+  if percent >= 25 { "half_day" } else if missed >= 10 { "tardy" } else { "present" }
+}
+
+// The first and last unexcused day of each window that has too many.
+fn Model.full_windows(self) -> List<(Int, Int)> {
+  days = @long_minutes.keys().sorted()
+  var full = List<(Int, Int)>()
+  for size in 1..=days.size {
+    unexcused =
+      days[..size].last_items(@policy.window).filter(day => @status(day, true) == "absent")
+    if unexcused.size >= @policy.too_many {
+      full.push((unexcused[0], unexcused[unexcused.size - 1]))
+    }
+  }
+
+  full
+}
+
+fn runs_in(windows: [(Int, Int)]) -> List<(Int, Int)> {
+  var found = List<(Int, Int)>()
+  for (first, last) in windows.sorted() {
+    if edit found.last() is some(run) and first <= run.1 {
+      run.1 = max(run.1, last)
+    } else {
+      found.push((first, last))
+    }
+  }
+
+  found
+}
+
+fn Model.check(edit self, school: School) {
+  expect school.statuses()
+    == @long_minutes.keys().sorted().map(day => @status(day, false)).join(" ")
+
+  full = @full_windows()
+  earlier = runs_in(@windows_ever_full)
+  @windows_ever_full.extend(full)
+  var expected = List<Text>()
+  for (first, last) in runs_in(@windows_ever_full) {
+    if not earlier.any(run => first <= run.0 <= last) { @alerts_raised += 1 }
+
+    status = if full.any(window => first <= window.0 <= last) { "open" } else { "withdrawn" }
+    expected.push("{status} {first.zero_pad(2)}-{last.zero_pad(2)}")
+  }
+
+  shown =
+    school.alerts().split(',').filter_map(alert => alert.trim().cut(' ').1.map(rest => "{rest}"))
+  expect shown.size == @alerts_raised
+  expect shown.filter(alert => not alert.starts_with("merged")).sorted() == expected.sorted()
+}
+
+fn Model.act(edit self, school: School, action: Action) {
+  match action {
+    :miss(day) => {
+      expect school.mark(school.long, feb(day), "absent").status()
+        == if @takes_long(day) { 204 } else { 409 }
+      if @takes_long(day) { @missed_long.add(day) }
+    }
+    :attend(day) => {
+      expect school.mark(school.long, feb(day), "present").status()
+        == if @takes_long(day) { 204 } else { 409 }
+      if @takes_long(day) { @missed_long.retain(other => other != day) }
+    }
+    :miss_short(day) => if @long_minutes.has(day) {
+      expect school.mark(school.short, feb(day), "absent").status() == 204
+      @minutes_late_short[day] = 30
+    }
+    :come_late(day, minutes) => if @long_minutes.has(day) {
+      expect school.mark(school.short, feb(day), "late", minutes).status() == 204
+      @minutes_late_short[day] = minutes
+    }
+    :excuse(from, more, is_long_only) => if @takes_long(from) or not is_long_only {
+      through = from + more
+      id = school.send_excuse(feb(from), feb(through), if is_long_only { ["2"] } else { none })
+      @excuses.push(ModelExcuse { id, from, through, is_long_only, is_approved: false })
+    }
+    :decide(pick, is_approved) => if not @excuses.is_empty() {
+      edit excuse = @excuses[pick % @excuses.size]
+      excuse.is_approved = is_approved
+      expect office()
+          .post("/excuses/{excuse.id}/{if is_approved { "approve" } else { "deny" }}", "")
+          .status()
+        == 200
+    }
+    :close(day) => if @long_minutes.swap_remove(day) is not none {
+      expect office().delete("/days/{feb(day)}").status() == 204
+    }
+    :open(day, is_short) => {
+      minutes = if is_short { 20 } else { 90 }
+      @long_minutes[day] = minutes
+      expect office().put("/days/{feb(day)}", usual_day.replace("90", "{minutes}")).status() == 200
+    }
+    :schedule(day, takes_long) => {
+      @takes_long_from[day] = takes_long
+      classes: List<Text> = if takes_long { [school.short, school.long] } else { [school.short] }
+      expect enroll(school.student, feb(day), classes).status() == 200
+    }
+    :set_policy(pick) => {
+      @policy = policies[pick]
+      fields = policy(@policy.absent_percent, @policy.window, @policy.too_many)
+      expect office().put("/policies/{feb(1)}", fields).status() == 200
+    }
+    :crash => {
+      kill()
+      start([])
+    }
+  }
+}
+
+// The absences come first, since few generated actions would reach an alert by themselves.
+test "the server agrees with a model of the spec" (is_absent: [Bool; 12], actions: Actions) {
+  set_time_limit(5m)
+  with_server(() => {
+    school = open_school(last_day: 12)
+    var model = Model {}, steps: List<Action> = [:set_policy(0)]
+    for day in 1..=12 {
+      if is_absent[day - 1] { steps.push(:miss(day)) }
+    }
+
+    for action in steps + actions {
+      model.act(school, action)
+      model.check(school)
+    }
+  })
+}
