@@ -1,7 +1,14 @@
 // These tests run the real server on a simulated network, disk and clock.
 import json
-import server/scenarios { Reply, anonymous, as_user, kill, start }
-import ./school { add_class, add_person, add_student, office, User, with_server }
+import tasks
+import server/access_test { Customer }
+import server/request_search
+import server/scenarios { TestClient, Reply, anonymous, as_user, kill, start }
+import server/two_worlds
+import ./school {
+  excuse_json, feb, open_school, School, add_class, add_person, add_student, office, User,
+  with_server,
+}
 
 with scenarios
 
@@ -59,6 +66,9 @@ test "a guardian is shown their own children, for as long as they're the guardia
     expect office().put("/students/{sam}", with_teacher).text_at("error") == "not_a_guardian"
     expect office().put("/students/{sam}", `{"name":"Sam","guardians":[]}`).status() == 200
     expect gil.client.get("/students").int_at("items.size") == 0
+    for part in ["attendance", "schedules"] {
+      expect gil.client.get("/students/{sam}/{part}").status() == 404
+    }
   })
 }
 
@@ -78,5 +88,136 @@ test "a teacher is shown their own classes, which the office can hand over" {
     expect hand_over(art, tom).status() == 200
     expect tom.client.get("/classes").contains(art)
       and not tess.client.get("/classes").contains(art)
+  })
+}
+
+// The fewest steps to a student whose alert hangs on one pending excuse. Returns that excuse's id.
+fn raise_alert(school: School) -> Text {
+  school.miss([1, 2, 3])
+  school.send_excuse(feb(2), feb(2))
+}
+
+// `simulate` runs its part many times. With `only: []`, just the order of the server's tasks
+// changes.
+test "marks that arrive at the same time raise one alert" {
+  with_server(() => {
+    school = open_school()
+    statuses = simulate(
+      only: [],
+      () => tasks.map_index(5, i => school.mark(school.long, feb(i + 1), "absent").status()),
+    )
+    expect statuses.all(status => status == 204)
+    expect school.alerts() == "1 open 01-05"
+  })
+}
+
+test "an approval that races with a new absence leaves the one alert open" {
+  with_server(() => {
+    school = open_school()
+    id = raise_alert(school)
+    statuses = simulate(only: [], () => tasks.map_index(2, i => {
+      if i == 0 {
+        office().post("/excuses/{id}/approve", "").status()
+      } else {
+        school.mark(school.long, feb(4), "absent").status()
+      }
+    }))
+
+    expect statuses == [200, 204]
+    expect school.alerts() == "1 open 01-04"
+  })
+}
+
+test "a mark that races with the loss of its token is saved first or not at all" {
+  with_server(() => {
+    school = open_school()
+    roll = "/classes/{school.long}/marks/{feb(1)}"
+    seen = simulate(only: [], () => tasks.map_index(2, i => {
+      if i == 0 {
+        return school.mark(school.long, feb(1), "absent").status() == 204
+      }
+
+      expect office().delete("/people/{school.teacher.id}/token").status() == 204
+      office().get(roll).contains("absent")
+    }))
+
+    expect seen[0] == seen[1]
+  })
+}
+
+// Each run has a different fault: a crash, a power loss, a full disk or a failed sync.
+test "whatever fails, an approval is saved with its withdrawal, and is kept if it was acknowledged" {
+  with_server(() => {
+    school = open_school()
+    id = raise_alert(school)
+    reply = simulate(() => office().post("/excuses/{id}/approve", ""))
+
+    is_approved = office().get("/excuses").text_at("items.0.status") == "approved"
+    expect is_approved or reply.end is not :status(200)
+    expect school.alerts() == if is_approved { "1 withdrawn 01-03" } else { "1 open 01-03" }
+  })
+}
+
+test "whatever fails, a mark that's sent again raises one alert" {
+  with_server(() => {
+    school = open_school()
+    school.miss([1, 2])
+    reply = simulate(() => school.mark(school.long, feb(3), "absent"))
+    if reply.end is :status(204) { expect school.alerts() == "1 open 01-03" }
+
+    school.miss([3])
+    expect school.alerts() == "1 open 01-03"
+  })
+}
+
+// A "customer" here is one family and their child's teacher. The next two tests find each route by
+// themselves. If one of them can't make a request work, send that route one here.
+fn set_up_customer(name: Str) -> Customer {
+  school = open_school(last_day: 3, name)
+  expect office().post("/excuses/{raise_alert(school)}/approve", "").status() == 200
+  _ = school.send_excuse(feb(1), feb(1), periods: ["1", "2"])
+  Customer {
+    people: [school.guardian.client, school.teacher.client],
+    staff: [office()],
+    staff_only: [
+      "/people/*",
+      "/alerts",
+      "/excuses/:id/*",
+      "/days/:date/*",
+      "/policies/:from",
+      "/students/:id/schedules/:from",
+      "POST /students",
+      "PUT /students/:id",
+      "POST /classes",
+      "PUT /classes/:id",
+    ],
+  }
+}
+
+test "each route keeps families and classes apart" {
+  set_time_limit(5m)
+  access_test.run(with_server, set_up_customer)
+}
+
+test "no sequence of requests breaks a rule" (seed: request_search.Seed) {
+  set_time_limit(5m)
+  request_search.run(with_server, seed, set_up_customer)
+}
+
+test "no other guardian or teacher can tell that a child was absent or excused" {
+  set_time_limit(5m)
+  two_worlds.run(with_server, worlds => {
+    (own, other) = (open_school(last_day: 1, "ann"), open_school(last_day: 1, "bo"))
+    outsiders: List<TestClient> = [other.guardian.client, other.teacher.client, anonymous()]
+    _ = worlds.secretly(
+      owner: own.teacher.client,
+      outsiders,
+      () => own.mark(own.long, feb(1), "absent"),
+    )
+    _ = worlds.secretly(
+      owner: own.guardian.client,
+      outsiders,
+      () => own.guardian.client.post("/excuses", excuse_json(own.student, feb(1), feb(1))),
+    )
   })
 }
