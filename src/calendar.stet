@@ -13,11 +13,15 @@ import ./state { AlertRule, database, Period, Periods, Policy, SchoolDay, State 
 
 pub fn add_routes(edit router: http.Router<Text>) {
   router.read("GET /policies", list_policies)
-  router.write("PUT /policies/:from", put_policy)
-  router.write("DELETE /policies/:from", remove_policy)
   router.read("GET /days", list_days)
-  router.write("PUT /days/:date", put_day)
-  router.write("DELETE /days/:date", remove_day)
+
+  // One of these may recalculate years of alerts for the whole school.
+  router.with(http.Options { cpu: 10s }, group => {
+    group.write("PUT /policies/:from", put_policy)
+    group.write("DELETE /policies/:from", remove_policy)
+    group.write("PUT /days/:date", put_day)
+    group.write("DELETE /days/:date", remove_day)
+  })
 }
 
 // The date at the school.

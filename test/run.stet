@@ -1,20 +1,30 @@
-// Tries the built server, with real sockets and files. It's run in an empty folder, with the
-// program's path in PROGRAM, a free port in PORT, and its address in URL.
+// Runs a large school's year through the built server, with real sockets and files, and then makes
+// the edits that recalculate the most. It's run in an empty folder, with the program's path in
+// PROGRAM, a free port in PORT, and its address in URL.
 import exec
 import json { Json }
 import settings
+import time { Date }
 import web
 
 const office_token: Literal = "the-office-token-of-this-script"
 
-data Added is Json { id: Text }
+const student_count = 2_000
+const day_count = 180
+const periods: List<Text> = ["1", "2", "3", "4", "5", "6", "7"]
+
+data Added is Json { id: Text, token: Text = "" }
+data Period is Json { name: Text, minutes: Int }
+data Mark is Json { student: Text, mark: Text }
+data Alert is Json { status: Text }
+data Page<T> { items: List<T>, next: Text? }
+Page<T: Json> is Json
 
 // Starts the server, and waits until it says that it's ready.
 fn start() -> exec.Child {
   program = settings.program("PROGRAM") else panic("PROGRAM isn't set")
   options = exec.Start {
     output: :pipe,
-    error: :inherit,
     overrides: exec.any_environment(),
     settings: [exec.EnvVar { name: "OFFICE_TOKENS", value: "clerk:{office_token}" }],
   }
@@ -24,10 +34,121 @@ fn start() -> exec.Child {
   server
 }
 
-fn main() {
+fn client(token: Str) -> web.Client {
   url = settings.url("URL") else panic("URL isn't set")
-  server = start()
-  office = web.Client { site: web.site(url), auth: web.bearer_from_secret(office_token, url) }
-  _ = office.post_json<Added>("/people", `{"name":"Tess","role":"teacher"}`)
+  web.Client { site: web.site(url), auth: web.bearer_from_secret(copy token, url) }
+}
+
+fn send(from: web.Client, method: Literal, path: Url, body: Str = "") {
+  _ = from.request(path, web.Request { method, body: :bytes("application/json", copy body.bytes) })
+}
+
+fn timed<E>(what: Str, work: fn() fails E) {
+  started = Clock.monotonic()
+  work()
+  Console.print("{what}: {(Clock.monotonic() - started).ms()} ms")
+}
+
+fn date(day: Int) -> Date {
+  Date.of(2025, 9, 1)?.plus_days(day) else panic("that's a date")
+}
+
+fn set_policy(office: web.Client, unexcused_days: Int) {
+  thresholds =
+    json.object().put("tardy_minutes", 10).put("half_day_percent", 25).put("absent_percent", 50)
+  alert = json.object().put("window_days", 20).put("unexcused_days", unexcused_days)
+  send(
+    office,
+    "PUT",
+    "/policies/{date(0)}",
+    json.object().object("thresholds", thresholds).object("alert", alert).finish(),
+  )
+}
+
+fn set_day(office: web.Client, day: Int) {
+  body = json.object().put("periods", periods.map(name => Period { name, minutes: 50 }))
+  send(office, "PUT", "/days/{date(day)}", body.finish())
+}
+
+fn check_alerts(office: web.Client, open: Int, withdrawn: Int) {
+  var alerts = List<Alert>(), cursor = ""
+  loop {
+    page = office.get_json<Page<Alert>>("/alerts?limit=500&cursor={cursor}")
+    alerts.extend(page.items)
+    cursor = page.next else break
+  }
+
+  if alerts.size != open + withdrawn or alerts.count(alert => alert.status == "open") != open {
+    panic("the alerts are wrong")
+  }
+}
+
+fn main() {
+  var server = start()
+  office = client(office_token)
+  teacher = office.post_json<Added>("/people", `{"name":"Tess","role":"teacher"}`)
+  guardian = office.post_json<Added>("/people", `{"name":"Gil","role":"guardian"}`)
+  set_policy(office, 2)
+  for day in 0..day_count { set_day(office, day) }
+
+  // Everyone shares their classes, which takes fewer requests and makes each one harder.
+  classes = periods.map(period => {
+    class = json.object().put("name", "Class").put("period", period).put("teacher", teacher.id)
+    office.post_json<Added>("/classes", class.finish()).id
+  })
+
+  students = List.filled_by(student_count, _ => {
+    student = json.object().put("name", "Sam").put("guardians", [guardian.id])
+    id = office.post_json<Added>("/students", student.finish()).id
+    send(
+      office,
+      "PUT",
+      "/students/{id}/schedules/{date(0)}",
+      json.object().put("classes", classes).finish(),
+    )
+    id
+  })
+
+  // Each student misses every tenth day, which is one run that lasts all year.
+  marker = client(teacher.token)
+  timed(
+    "marking the year",
+    () => for day in 0..day_count {
+      marks = List.filled_by(student_count / 10, i => Mark {
+        student: students[i * 10 + day % 10],
+        mark: "absent",
+      })
+
+      for class in classes {
+        send(
+          marker,
+          "POST",
+          "/classes/{class}/marks/{date(day)}",
+          json.object().put("marks", marks).finish(),
+        )
+      }
+    },
+  )
+
+  timed("listing the alerts", () => check_alerts(office, open: student_count, withdrawn: 0))
+  timed("a roll", () => _ = marker.get("/classes/{classes[0]}/marks/{date(0)}"))
+  timed("a day's attendance", () => _ = office.get("/days/{date(0)}/attendance?limit=500"))
+  timed("a student's year", () => _ = office.get("/students/{students[0]}/attendance?limit=500"))
+  timed("removing a past day", () => send(office, "DELETE", "/days/{date(1)}"))
+  timed("putting it back", () => set_day(office, 1))
+
+  timed("loosening the policy", () => set_policy(office, 3))
+  check_alerts(office, open: 0, withdrawn: student_count)
+  timed("tightening it again", () => set_policy(office, 2))
+
+  dates = json.object().put("from", "0001-01-01").put("through", "9999-12-31")
+  letter = dates.put("student", students[0]).put("reason", "a".repeat(2_000))
+  excuse = client(guardian.token).post_json<Added>("/excuses", letter.finish())
+  timed("approving the longest excuse", () => send(office, "POST", "/excuses/{excuse.id}/approve"))
+
+  // It's all really on the disk.
+  _ = exec.stop(server, :kill, 0s)
+  timed("starting again", () => server = start())
+  check_alerts(office, open: student_count - 1, withdrawn: 1)
   if exec.stop(server, :term, 10s) is not :exited(0) { panic("the server didn't stop cleanly") }
 }
