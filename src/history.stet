@@ -4,7 +4,7 @@
 // touches any of those days belongs to that alert. That's what stops a second alert when a run
 // grows, is split by an excuse, or falls under the limit and then passes it again.
 import json { Json }
-import ./runs { Span }
+import ./runs { Absence, are_apart, ends_full_window, has_window, Span }
 
 // An alert is `merged`, for good, once its run has joined that of another alert.
 pub type Status = open | withdrawn | merged
@@ -14,8 +14,49 @@ pub data Alert { span: Span, status: Status }
 
 fn Alert.owns(self, run: Span) -> Bool { @status is not :merged and @span.overlaps(run) }
 
+// Each day that an alert has ever spanned belongs to exactly one that isn't merged.
+fn is_sound(alerts: [Alert]) -> Bool {
+  are_separate = every i in 0..alerts.size {
+    every j in 0..i {
+      alerts[i].status is :merged or not alerts[j].owns(alerts[i].span)
+    }
+  }
+
+  are_separate and every _, alert in alerts {
+    any _, keeper in alerts {
+      keeper.status is not :merged and keeper.span.covers(alert.span)
+    }
+  }
+}
+
+spec fn has_open_alert(alerts: [Alert], run: Span) -> Bool {
+  any alert in alerts { alert.status is :open and alert.span.covers(run) }
+}
+
+spec fn keeps_days(before: [Alert], after: [Alert]) -> Bool {
+  before.size <= after.size and every i in 0..before.size { after[i].span.covers(before[i].span) }
+}
+
+spec fn is_first_for(span: Span, earlier: [Alert]) -> Bool {
+  every alert in earlier { not alert.span.overlaps(span) }
+}
+
 // Gives the run one open alert, which is new only if the run belongs to none.
 fn open_for(edit alerts: List<Alert>, run: Span) {
+  proved require is_sound(alerts)
+  claim is_sound(alerts) and keeps_days(old alerts, alerts) and has_open_alert(alerts, run)
+  claim every alert in old alerts {
+    if alert.status is :open { has_open_alert(alerts, alert.span) }
+  }
+
+  claim every i in 0..(old alerts).size {
+    (old alerts)[i].owns(run) or alerts[i] == (old alerts)[i]
+  }
+
+  claim every i in (old alerts).size..alerts.size {
+    alerts[i] == Alert { span: run, status: :open } and is_first_for(run, old alerts)
+  }
+
   // The office may already be following up an open alert, so that's the one to keep.
   kept = alerts.find_where(alert => alert.owns(run) and alert.status is :open)
     else alerts.find_where(alert => alert.owns(run))
@@ -25,7 +66,28 @@ fn open_for(edit alerts: List<Alert>, run: Span) {
   }
 
   var span = run
-  for edit alert in alerts {
+  spec before = alerts
+  for i, edit alert in alerts {
+    invariant alerts.size == before.size and span.covers(run)
+    invariant every j in 0..alerts.size {
+      alerts[j]
+        == if j < i and before[j].owns(run) {
+          Alert { ..before[j], status: :merged }
+        } else {
+          before[j]
+        }
+    }
+
+    invariant every j in 0..i {
+      if before[j].owns(run) { span.covers(before[j].span) }
+    }
+
+    invariant every j in 0..before.size {
+      if before[j].status is not :merged and not before[j].owns(run) {
+        not before[j].span.overlaps(span)
+      }
+    }
+
     if alert.owns(run) {
       span = span.joined(alert.span)
       alert.status = :merged
@@ -37,9 +99,33 @@ fn open_for(edit alerts: List<Alert>, run: Span) {
 
 // Returns the alerts as they should be for these runs. Each keeps its place, and new ones come
 // last.
-pub fn revise(before: [Alert], current_runs: [Span]) -> List<Alert> {
+fn revise(before: [Alert], current_runs: [Span]) -> List<Alert> {
+  require is_sound(before)
+  proved require are_apart(current_runs)
+  claim is_sound(result) and keeps_days(before, result)
+  claim every run in current_runs { has_open_alert(result, run) }
+  claim every alert in result {
+    if alert.status is :open {
+      any run in current_runs { alert.span.covers(run) }
+    }
+  }
+
+  claim every i in before.size..result.size {
+    result[i].status is :open and is_first_for(result[i].span, before)
+  }
+
   var alerts = copy before
-  for run in current_runs { open_for(edit alerts, run) }
+  for at, run in current_runs {
+    invariant is_sound(alerts) and keeps_days(before, alerts)
+    invariant every done in current_runs[..at] { has_open_alert(alerts, done) }
+    invariant every i in before.size..alerts.size {
+      alerts[i].status is :open
+        and is_first_for(alerts[i].span, before)
+        and current_runs[..at].has(alerts[i].span)
+    }
+
+    open_for(edit alerts, run)
+  }
 
   for edit alert in alerts {
     if alert.status is :open and not current_runs.any(run => alert.span.overlaps(run)) {
@@ -48,4 +134,33 @@ pub fn revise(before: [Alert], current_runs: [Span]) -> List<Alert> {
   }
 
   alerts
+}
+
+// Returns a student's alerts as they should be, now that these are all of their unexcused days.
+pub fn for_absences(before: [Alert], absences: [Absence]) -> List<Alert> {
+  require is_sound(before)
+  claim is_sound(result) and keeps_days(before, result)
+
+  // Every full window has an open alert, and every open alert has a full window.
+  claim every end in absences {
+    if ends_full_window(end, absences) {
+      any alert in result {
+        alert.status is :open and has_window(alert.span, end, absences)
+      }
+    }
+  }
+
+  claim every alert in result {
+    if alert.status is :open {
+      any end in absences { alert.span.has(end.day) and ends_full_window(end, absences) }
+    }
+  }
+
+  // The harm: the office is never alerted about a day that any other alert, even a withdrawn one,
+  // has.
+  claim every i in before.size..result.size {
+    every j in 0..i { not result[i].span.overlaps(result[j].span) }
+  }
+
+  revise(before, runs.find(absences))
 }

@@ -93,7 +93,7 @@ fn revise_alerts(edit state: State, student: Str, school_days: [Date], now: Mome
   })
 
   saved = state.alerts.all().under(student).values()
-  for at, alert in history.revise(saved.map(each => each.alert), runs.find(absences)) {
+  for at, alert in history.for_absences(saved.map(each => each.alert), absences) {
     if saved.get(at)?.alert == some(alert) { continue }
 
     raised_at = saved.get(at)?.raised_at else now

@@ -60,18 +60,64 @@ pub spec fn are_apart(spans: [Span]) -> Bool {
 
 // Returns the runs with this window added, as one run with all those that it overlaps.
 fn with_window(runs: [Span], window: Span) -> List<Span> {
+  proved require are_apart(runs)
+  claim are_apart(result)
+  claim any run in result { run.covers(window) }
+  claim every earlier in runs {
+    any run in result { run.covers(earlier) }
+  }
+
+  claim every run in result {
+    run.last == window.last or any earlier in runs { run.last == earlier.last }
+  }
+
   var joined = window, others = List<Span>()
-  for run in runs {
+  for at, run in runs {
+    invariant joined.covers(window) and are_apart(others)
+    invariant joined.last == window.last or any earlier in runs { joined.last == earlier.last }
+    invariant every other in others { runs[..at].has(other) and not other.overlaps(joined) }
+    invariant every later in runs[at..] { later.overlaps(joined) == later.overlaps(window) }
+    invariant every earlier in runs[..at] { joined.covers(earlier) or others.has(earlier) }
+
     if run.overlaps(window) { joined = joined.joined(run) } else { others.push(run) }
   }
 
   others + [joined]
 }
 
+// Whether the span has every absence in the window that `end` ends.
+pub spec fn has_window(span: Span, end: Absence, absences: [Absence]) -> Bool {
+  every absence in absences {
+    if is_in_window(absence, end) { span.has(absence.day) }
+  }
+}
+
 // Returns each run, as the span from its first absence to its last.
 pub fn find(absences: [Absence]) -> List<Span> {
+  claim are_apart(result)
+  claim every end in absences {
+    if ends_full_window(end, absences) {
+      any run in result { has_window(run, end, absences) }
+    }
+  }
+
+  claim every run in result {
+    any end in absences { end.day == run.last and ends_full_window(end, absences) }
+  }
+
   var runs = List<Span>()
-  for end in absences {
+  for at, end in absences {
+    invariant are_apart(runs)
+    invariant every done in absences[..at] {
+      if ends_full_window(done, absences) {
+        any run in runs { has_window(run, done, absences) }
+      }
+    }
+
+    invariant every run in runs {
+      any done in absences { done.day == run.last and ends_full_window(done, absences) }
+    }
+
     if full_window(end, absences) is some(window) { runs = with_window(runs, window) }
   }
 
