@@ -22,7 +22,7 @@ pub fn sign_in(office_tokens: config.Tokens, request: http.SignInRequest) -> aut
   })
 }
 
-pub fn is_office(caller: SignedIn<Text>) -> Bool { caller.role == office_role }
+pub fn is_office(caller: SignedIn<Text>) -> Bool { caller.role >= office_role }
 
 // Someone else's child gets 404, as if they didn't exist.
 pub fn check_may_see_student(state: State, caller: SignedIn<Text>, student: Str) {
@@ -42,7 +42,7 @@ pub fn class_to_see(state: State, caller: SignedIn<Text>, id: Str) -> Class {
 }
 
 pub fn class_to_mark(state: State, tx: Tx, id: Str) -> Class {
-  if tx.role == office_role {
+  if tx.role >= office_role {
     fail error.forbidden("only its teacher marks a class", code: "not_the_teacher")
   }
 
@@ -52,7 +52,7 @@ pub fn class_to_mark(state: State, tx: Tx, id: Str) -> Class {
 }
 
 pub fn check_may_excuse(state: State, tx: Tx, student: Str) {
-  if tx.role == office_role {
+  if tx.role >= office_role {
     fail error.forbidden("only a guardian sends an excuse", code: "not_the_guardian")
   }
 

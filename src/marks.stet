@@ -80,24 +80,34 @@ fn mark(caller: SignedIn<Text>, request: Request, id: Str, date: Date, new: NewM
   database.write(request, caller, (state, tx) => {
     period = period_of(state, access.class_to_mark(state, tx, id), date)
     calendar.check_has_come(date, today)
-    for each in new.marks {
-      if not state.classes_of(each.student, date).has(id) {
-        fail error.conflict("a student isn't in the class on that date", code: "not_in_class")
-      }
-
-      key = (each.student, date, id)
-      if each.to_mark(period) is some(mark) {
-        state.marks.put(key, Marking { mark, by: tx.user_id, at: tx.now })
-      } else {
-        state.marks.remove(key)
-      }
+    if not new.marks.all(each => state.classes_of(each.student, date).has(id)) {
+      fail error.conflict("a student isn't in the class on that date", code: "not_in_class")
     }
 
+    marks = new.marks.map(each => (each.student, each.to_mark(period)))
+    save(edit state, id, date, marks, tx.user_id, tx.now)
     http.empty(204)
   })
 }
 
 // Being present is stored as no mark at all.
+fn save(edit state: State, class: Str, date: Date, marks: [(Id, Mark?)], by: Str, at: Moment) {
+  claim identical(state, State { ..old state, marks: state.marks })
+  claim state.marks.has_same_origin((old state).marks)
+  claim every key: (Text, Date, Text) {
+    key.2 == class or identical(state.marks.row(key), (old state).marks.row(key))
+  }
+
+  for (student, given) in marks {
+    key = (student, date, class)
+    if given is some(mark) {
+      state.marks.put(key, Marking { mark, by, at })
+    } else {
+      state.marks.remove(key)
+    }
+  }
+}
+
 fn NewMark.to_mark(self, period: Period) -> Mark? {
   minutes = @minutes_late else return if @mark is :absent { :absent } else { none }
   if minutes > period.minutes {

@@ -8,6 +8,8 @@ import ./runs { Absence }
 import ./state { AlertRule, Letter, SavedAlert, State }
 
 pub fn run(before: State, edit after: State, now: Moment) {
+  claim identical(after, State { ..old after, tallies: after.tallies, alerts: after.alerts })
+
   var students = students_with_moved_windows(before, after)
   for (student, date) in stale_days(before, after) {
     tally = daily.tally(daily.periods(after, student, date))

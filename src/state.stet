@@ -124,7 +124,8 @@ pub fn Excuse.covers(self, date: Date, period: Str) -> Bool {
 
   @status() is :approved
     and @letter.from <= date <= @letter.through
-    and (@letter.periods is none or @letter.periods is some(periods) and periods.has(period))
+    and (@letter.periods is none
+      or @letter.periods is some(periods) and periods.any(name => name == period))
 }
 
 pub data ExcuseIndexes {
@@ -175,7 +176,7 @@ pub State is store.Tables
 pub const database = saved_state.Database<State>.new()
 
 pub fn State.is_guardian(self, user_id: Str, student: Str) -> Bool {
-  @students.get(student) is some(child) and child.guardians.has(user_id)
+  @students.get(student) is some(child) and child.guardians.any(id => id == user_id)
 }
 
 pub fn State.teaches(self, user_id: Str, class: Str) -> Bool {
@@ -240,7 +241,7 @@ pub State is saved_state.Stored {
       alerts,
     } = after
 
-    is_office = tx.role == office_role
+    is_office = tx.role >= office_role
 
     office_keeps_records = people.all_changes(before.people, (_, _, _) => is_office)
       and students.all_changes(before.students, (_, _, _) => is_office)
@@ -248,11 +249,14 @@ pub State is saved_state.Stored {
       and days.all_changes(before.days, (_, _, _) => is_office)
       and policies.all_changes(before.policies, (_, _, _) => is_office)
       and schedules.all_changes(before.schedules, (_, _, _) => is_office)
-    tx.guard_rule("only the office changes the school's records", office_keeps_records)
+    kept_office_keeps_records =
+      tx.keeps_rule("only the office changes the school's records", office_keeps_records)
+    proved require kept_office_keeps_records
 
     by_own_teacher =
       marks.all_changes(before.marks, ((_, _, class), _, _) => before.teaches(tx.user_id, class))
-    tx.guard_rule("only a class's teacher changes its marks", by_own_teacher)
+    kept_by_own_teacher = tx.keeps_rule("only a class's teacher changes its marks", by_own_teacher)
+    proved require kept_by_own_teacher
 
     sent_by_guardian = excuses.all_changes(before.excuses, (_, was, now) => match (was, now) {
       (none, some(new)) =>
@@ -260,13 +264,16 @@ pub State is saved_state.Stored {
       else => was?.letter == now?.letter
     })
 
-    tx.guard_rule("an excuse stays as the child's own guardian sent it", sent_by_guardian)
+    kept_sent_by_guardian =
+      tx.keeps_rule("an excuse stays as the child's own guardian sent it", sent_by_guardian)
+    proved require kept_sent_by_guardian
 
     office_decides = excuses.all_changes(
       before.excuses,
       (_, was, now) => is_office or was?.decision == now?.decision,
     )
-    tx.guard_rule("only the office decides on an excuse", office_decides)
+    kept_office_decides = tx.keeps_rule("only the office decides on an excuse", office_decides)
+    proved require kept_office_decides
 
     one_alert_for_a_run = alerts.all_changes(
       before.alerts,
