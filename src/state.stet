@@ -295,6 +295,13 @@ pub State is saved_state.Stored {
       message: "You have too many excuses waiting for the office.",
     )
 
+    // Recalculation counts on this, and doesn't look at changes to classes.
+    keeps_period = classes.all_changes(
+      before.classes,
+      (_, was, now) => was is none or was?.period == now?.period,
+    )
+    tx.guard_rule("a class stays, in the period that it began in", keeps_period)
+
     tx.guard_rule("every school day has a policy", after.every_day_has_policy())
   }
 }

@@ -67,7 +67,12 @@ test "only the office changes the school's records" {
   user = each("office", "tess", "gil", "")
   expect is_allowed(user, state => state.people.remove("tess")) == (user == "office")
   expect is_allowed(user, state => state.students.remove("sam")) == (user == "office")
-  expect is_allowed(user, state => state.classes.remove("art")) == (user == "office")
+  expect is_allowed(user, state => state.classes.put("art", Class {
+    name: "Art",
+    period: "1",
+    teacher: "tom",
+  })) == (user == "office")
+
   expect is_allowed(user, state => state.schedules.remove(("sam", date(2)))) == (user == "office")
   expect is_allowed(user, state => state.days.remove(date(2))) == (user == "office")
   expect is_allowed(user, state => state.policies.put(date(3), usual_policy)) == (user == "office")
@@ -123,4 +128,10 @@ test "an alert keeps its days, and no new alert has any of them" {
   expect not is_allowed("office", state => state.alerts.remove(("sam", 1)))
   expect is_allowed("tess", state => state.alerts.put(("sam", 2), alert(5, 7)))
   expect not is_allowed("tess", state => state.alerts.put(("sam", 2), alert(4, 7)))
+}
+
+test "a class stays, in the period that it began in" {
+  moved = Class { name: "Art", period: "2", teacher: "tess" }
+  expect not is_allowed("office", state => state.classes.put("art", moved))
+  expect not is_allowed("office", state => state.classes.remove("art"))
 }
