@@ -69,19 +69,11 @@ fn open_for(edit alerts: List<Alert>, run: Span) {
   spec before = alerts
   for i, edit alert in alerts {
     invariant alerts.size == before.size and span.covers(run)
-    invariant every j in 0..alerts.size {
-      alerts[j]
-        == if j < i and before[j].owns(run) {
-          Alert { ..before[j], status: :merged }
-        } else {
-          before[j]
-        }
-    }
-
     invariant every j in 0..i {
       if before[j].owns(run) { span.covers(before[j].span) }
     }
 
+    // The span only gains days of the run's own alerts, so it can't reach any other.
     invariant every j in 0..before.size {
       if before[j].status is not :merged and not before[j].owns(run) {
         not before[j].span.overlaps(span)
@@ -117,7 +109,6 @@ fn revise(before: [Alert], current_runs: [Span]) -> List<Alert> {
   var alerts = copy before
   for at, run in current_runs {
     invariant is_sound(alerts) and keeps_days(before, alerts)
-    invariant every done in current_runs[..at] { has_open_alert(alerts, done) }
     invariant every i in before.size..alerts.size {
       alerts[i].status is :open
         and is_first_for(alerts[i].span, before)

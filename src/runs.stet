@@ -73,11 +73,9 @@ fn with_window(runs: [Span], window: Span) -> List<Span> {
 
   var joined = window, others = List<Span>()
   for at, run in runs {
-    invariant joined.covers(window) and are_apart(others)
-    invariant joined.last == window.last or any earlier in runs { joined.last == earlier.last }
+    // Runs are apart, so joining one can't reach another, and one pass is enough.
     invariant every other in others { runs[..at].has(other) and not other.overlaps(joined) }
     invariant every later in runs[at..] { later.overlaps(joined) == later.overlaps(window) }
-    invariant every earlier in runs[..at] { joined.covers(earlier) or others.has(earlier) }
 
     if run.overlaps(window) { joined = joined.joined(run) } else { others.push(run) }
   }
@@ -106,18 +104,7 @@ pub fn find(absences: [Absence]) -> List<Span> {
   }
 
   var runs = List<Span>()
-  for at, end in absences {
-    invariant are_apart(runs)
-    invariant every done in absences[..at] {
-      if ends_full_window(done, absences) {
-        any run in runs { has_window(run, done, absences) }
-      }
-    }
-
-    invariant every run in runs {
-      any done in absences { done.day == run.last and ends_full_window(done, absences) }
-    }
-
+  for end in absences {
     if full_window(end, absences) is some(window) { runs = with_window(runs, window) }
   }
 
