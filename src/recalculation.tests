@@ -1,5 +1,6 @@
 // Runs generated edits on the real server, and on a model that works everything out afresh from the
 // words of SPEC.md and README.md. The model tries every window, and shares no code with the server.
+import random
 import server/scenarios { kill, start }
 import ./school { enroll, feb, office, open_school, policy, School, usual_day, with_server }
 
@@ -187,6 +188,38 @@ test "the server agrees with a model of the spec" (is_absent: [Bool; 12], action
     }
 
     for action in steps + actions {
+      model.act(school, action)
+      model.check(school)
+    }
+  })
+}
+
+fn draw_action(edit rng: random.Rng) -> Action {
+  (day, pick, heads) = (1 + rng.below(12), rng.below(4), rng.below(2) == 0)
+  match rng.below(16) {
+    0..=2 => :miss(day)
+    3 => :miss_short(day)
+    4 => :come_late(day, 1 + rng.below(30))
+    5..=6 => :attend(day)
+    7 => :excuse(day, pick, heads)
+    8..=10 => :decide(pick, heads)
+    11 => :close(day)
+    12..=13 => :open(day, heads)
+    14 => :schedule(day, heads)
+    else => :set_policy(pick)
+  }
+}
+
+// Generated lists are short, and seldom approve an excuse or move a day that an alert depends on.
+test "the server agrees with the model through long runs of edits" {
+  set_time_limit(5m)
+  var rng = random.new(each(0..24))
+  actions = List.filled_by(120, _ => draw_action(edit rng))
+  with_server(() => {
+    school = open_school(last_day: 12)
+    var model = Model {}
+    model.act(school, :set_policy(0))
+    for action in actions {
       model.act(school, action)
       model.check(school)
     }
