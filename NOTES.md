@@ -21,3 +21,33 @@ SPEC.md doesn't settle these. Each says what the program does today.
 6. A guardian sees nothing about other people's children.
 7. Whatever the service has said is saved survives a crash, along with the alerts that follow
    from it.
+
+## Other rules
+- A class can't be marked for a date that hasn't come in the school's time zone, and such a date has
+  no status. Any earlier school day can be marked or corrected.
+- Marks that are sent together are all saved or all refused. Students who aren't listed keep theirs.
+- `present` clears a mark, so a period that was marked present looks the same as one that nobody
+  marked. Only the latest mark is kept, with who made it and when.
+- Lateness can't be longer than the period. If the period is shortened afterward, it counts as the
+  whole period.
+- A class has one teacher and one period. Whoever teaches it now may mark any of its days, and a
+  former teacher none. A course that meets in two periods is two classes.
+- A student takes at most one class in a period.
+- If the office changes a day or a schedule so that a marked class is no longer on it, the mark
+  stays but doesn't count. It counts again if the change is undone.
+- A window counts the school's days, including any on which the student had no class.
+- A day is judged by the policy for its own date, and a window by the policy for its last unexcused
+  day. Replacing a policy changes the past days that it covers.
+- A policy has to start on or before the first school day. A window is at least 2 days long.
+- An excuse may be for past or future dates, and covers lateness too. Any periods that it names
+  have to be on the student's schedule for its first date. It can't be edited or taken back.
+- The office may change its decision on an excuse. A day stays excused while any approved excuse
+  covers it.
+- A guardian sees only the excuses that they sent, and only while the child is theirs. Their excuses
+  stand after they're removed as a guardian.
+- Someone else's student or class gets 404. Teachers see no excuses, and only the office sees alerts.
+- Someone who is both a teacher and a guardian is two people, with two tokens.
+- People, students, classes, excuses and alerts are never deleted.
+- Sizes: a body has up to 64 KiB, a name 200 bytes, a period's name 40 and a reason 2,000. A day has
+  up to 50 periods, a schedule 100 classes and a student 20 guardians. A guardian may have 200
+  excuses waiting.

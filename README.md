@@ -2,3 +2,114 @@
 
 An HTTP service that turns class period marks and approved excuses into daily attendance, and
 raises one alert for each run of too many unexcused days.
+
+## Running it
+    stet build
+    OFFICE_TOKENS=clerk:replace-this-with-a-random-token tmp/main
+
+| Setting | What it is | Default |
+|-|-|-|
+| `OFFICE_TOKENS` | The office staff, as `name:token` pairs with commas between | Required |
+| `TZ` | The school's time zone, such as `America/Chicago` | The machine's |
+| `HOST`, `PORT` | Where it listens | 127.0.0.1, 8080 |
+| `HOSTS` | The host names that it answers to | Local ones |
+| `DATA` | The folder for its data | `data` |
+
+In another shell, with curl and jq, this raises an alert and then withdraws it:
+
+```sh
+office=replace-this-with-a-random-token
+api() { curl -s -H "Authorization: Bearer $1" -X "$2" "127.0.0.1:8080$3" --json "${4:-}"; echo; }
+
+api $office PUT /policies/2026-09-01 '{
+  "thresholds": {"tardy_minutes": 10, "half_day_percent": 25, "absent_percent": 50},
+  "alert": {"window_days": 10, "unexcused_days": 3}}'
+for day in 01 02 03; do
+  api $office PUT /days/2026-09-$day '{"periods": [{"name": "1", "minutes": 90}]}'
+done
+
+tess=$(api $office POST /people '{"name": "Tess", "role": "teacher"}')
+gil=$(api $office POST /people '{"name": "Gil", "role": "guardian"}')
+math=$(api $office POST /classes "$(echo "$tess" | jq '{name: "Math", period: "1", teacher: .id}')" | jq -r .id)
+sam=$(api $office POST /students "$(echo "$gil" | jq '{name: "Sam", guardians: [.id]}')" | jq -r .id)
+api $office PUT /students/$sam/schedules/2026-09-01 '{"classes": ["'$math'"]}'
+
+for day in 01 02 03; do
+  api $(echo "$tess" | jq -r .token) POST /classes/$math/marks/2026-09-$day \
+    '{"marks": [{"student": "'$sam'", "mark": "absent"}]}'
+done
+api $office GET /alerts    # "status":"open"
+
+excuse=$(api $(echo "$gil" | jq -r .token) POST /excuses \
+  '{"student": "'$sam'", "from": "2026-09-02", "through": "2026-09-02", "reason": "A fever"}' | jq -r .id)
+api $office POST /excuses/$excuse/approve
+api $office GET /alerts    # "status":"withdrawn"
+```
+
+## How it decides
+**A day's status.** A student misses all of a period that they're marked `absent` from, and the
+minutes that they're `late`. An unmarked period was attended. The day is `absent` or `half_day` if
+they missed at least that percentage of their own scheduled minutes, or else `tardy` if they missed
+at least `tardy_minutes`, or else `present`. An excuse doesn't change the status. The day is an
+*unexcused day* if the minutes that no approved excuse covers are enough for `absent` by themselves.
+
+**Alerts.** A window is `window_days` school days in a row, and it's full if it has at least
+`unexcused_days` unexcused days. Full windows that share an unexcused day are one *run*, and a full
+window that shares none begins the next. Every mark, decision, schedule, school day or policy that's
+saved recalculates the students whom it affects, in the same step.
+
+An alert remembers every day that its run has ever spanned, and any run that touches those days
+belongs to it. It's `open` while it has a full window and `withdrawn` when it has none. So if a run
+grows, is split by an excuse, or drops under the limit and passes it again, it keeps its one alert.
+If a late mark joins two runs, one alert takes over and the other is `merged`.
+
+## Routes
+Send `Authorization: Bearer TOKEN`. Bodies are JSON, and dates look like 2026-09-01. An error has a
+code in `error`, and a `message`. A list is `{items, next}`, and takes `?limit=` (100, or up to 500)
+and `?cursor=`, which is the last page's `next`. A write may have an `Idempotency-Key` header.
+
+| Route | Who | Body or query |
+|-|-|-|
+| `GET /people`, `POST /people` | Office | `{name, role}`, where the role is `teacher` or `guardian`. The reply has their `token`, shown only this once |
+| `POST`, `DELETE /people/:id/token` | Office | Replaces or revokes the token |
+| `POST /students`, `PUT /students/:id` | Office | `{name, guardians}` |
+| `GET /students` | Office, or a guardian for their children | |
+| `POST /classes`, `PUT /classes/:id` | Office | `{name, teacher, period}`. A class keeps its period, so PUT leaves that out |
+| `GET /classes` | Office, or a teacher for their own | |
+| `PUT`, `DELETE /policies/:from` | Office | `{thresholds, alert}`, as above. It holds until the next one |
+| `PUT`, `DELETE /days/:date` | Office | `{periods: [{name, minutes}]}`. A class meets on each day that has its period |
+| `GET /policies`, `GET /days` | Anyone signed in | |
+| `PUT`, `DELETE /students/:id/schedules/:from` | Office | `{classes}`. It holds until the next one, and is empty for a student who leaves |
+| `GET /students/:id/schedules` | Office, or their guardian | |
+| `POST /classes/:id/marks/:date` | Its teacher | `{marks: [{student, mark, minutes_late}]}`. A mark is `present`, `absent` or `late`, and only `late` has minutes |
+| `GET /classes/:id/marks/:date` | Office, or its teacher | The roll, with its marks |
+| `GET /students/:id/attendance` | Office, or their guardian | `?from=&through=`, both optional |
+| `GET /days/:date/attendance` | Office | |
+| `POST /excuses` | The student's guardian | `{student, from, through, reason, periods}`. Without `periods`, it's for whole days |
+| `GET /excuses` | Office, or a guardian for those they sent | `?status=` `pending`, `approved` or `denied` |
+| `POST /excuses/:id/approve`, `/deny` | Office | |
+| `GET /alerts` | Office | `?status=&student=`. The latest to change comes first. An alert is known by its `student` and `number` |
+| `GET /healthz` | Anyone | |
+
+## What's proved, and what's tested
+**Proved,** for every input:
+- Whichever route is called, only a class's teacher changes its marks, only a child's guardian adds
+  an excuse, nobody rewrites or removes one, and only the office decides on one or changes the
+  school's records. These are also checked at every change. They trust sign-in, which is tested.
+- Given a day's periods, its status and whether it's an unexcused day follow the thresholds exactly.
+  A longer absence misses more minutes, missing more never gives a better status, and a day whose
+  marks are all excused never counts. An excuse that isn't approved covers no period.
+- Given a student's unexcused days and the window that each one ends, every full window is inside an
+  open alert, and every open alert has the last day of a full window. No alert loses a day, and no
+  new alert has a day of any other.
+
+**Checked at every change:** a saved alert is never removed or shortened, and a new one has no day
+of an earlier one. Every school day has a policy, and a class keeps its period.
+
+**Only tested:**
+- Gathering a day's periods, marks and excuses, counting a window back through the calendar,
+  choosing whom to recalculate, and that a separate run gets an alert of its own. Long runs of
+  random edits compare these with a model that tries every window.
+- Who may read what, requests that race, and crashes and disk failures in the middle of a write.
+- Size. With a year of 2,000 students and 250,000 marks, recalculating the whole school took about
+  50 ms, and a restart half a second.
