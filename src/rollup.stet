@@ -11,6 +11,12 @@ pub type Mark = absent | late(Minutes)
 pub data Lesson { minutes: Minutes, mark: Mark?, is_excused: Bool }
 
 pub fn Lesson.missed(self) -> Int {
+  claim 0 <= result <= @minutes and (result == 0) == (@mark is none)
+  claim if @mark is some(:absent) { result == @minutes }
+  claim if @mark is some(:late(minutes)) {
+    result == minutes or (minutes > @minutes and result == @minutes)
+  }
+
   match @mark {
     none => 0
     some(:absent) => @minutes
@@ -20,6 +26,8 @@ pub fn Lesson.missed(self) -> Int {
 }
 
 pub fn Lesson.unexcused(self) -> Int {
+  claim if @is_excused { result == 0 } else { result == @missed() }
+
   if @is_excused { 0 } else { @missed() }
 }
 

@@ -13,6 +13,14 @@ pub fn Span.has(self, day: DayNumber) -> Bool { @first <= day <= @last }
 pub fn Span.covers(self, other: Span) -> Bool { @first <= other.first and other.last <= @last }
 pub fn Span.overlaps(self, other: Span) -> Bool { @first <= other.last and other.first <= @last }
 
+// The claims about alerts share these three tests with the code, so this ties them to single days.
+pub proof fn spans_are_their_days(a: Span, b: Span, day: DayNumber) {
+  claim a.has(day) == (day >= a.first and day <= a.last)
+  claim if a.has(day) and b.has(day) { a.overlaps(b) }
+  claim if a.overlaps(b) { a.has(b.first) or b.has(a.first) }
+  claim a.covers(b) == (a.has(b.first) and a.has(b.last))
+}
+
 pub fn Span.joined(self, other: Span) -> Span {
   Span { first: min(@first, other.first), last: max(@last, other.last) }
 }
