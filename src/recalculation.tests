@@ -10,6 +10,8 @@ type Day = Int where 1 <= it <= 12
 type Lateness = Int where 1 <= it <= 30
 type Pick = Int where 0 <= it <= 3
 
+type Classes = both | short_only | neither
+
 type Action =
   | miss(Day)
   | miss_short(Day)
@@ -19,7 +21,7 @@ type Action =
   | decide(Pick, is_approved: Bool)
   | close(Day)
   | open(Day, is_short: Bool)
-  | schedule(Day, takes_long: Bool)
+  | schedule(Day, Classes)
   | set_policy(Pick)
   | crash
 
@@ -40,17 +42,26 @@ data ModelExcuse { id: Text, from: Int, through: Int, is_long_only: Bool, is_app
 data Model {
   policy: ModelPolicy = policies[0],
   long_minutes: Map<Int, Int> = Map.of([1, 2, 3, 4, 5, 8, 9, 10, 11, 12], day => (day, 90)),
-  takes_long_from: Map<Int, Bool> = Map.of_pairs([(1, true)]),
+  classes_from: Map<Int, Classes> = Map.of_pairs([(1, Classes.both)]),
   missed_long: Set<Int> = Set(),
   minutes_late_short: Map<Int, Int> = Map(),
   excuses: List<ModelExcuse> = [],
-  windows_ever_full: List<(Int, Int)> = [],
+  alert_dates: List<(Int, Int)> = [],
   alerts_raised: Int = 0,
 }
 
-fn Model.takes_long(self, day: Int) -> Bool {
-  latest = @takes_long_from.keys().filter(from => from <= day).max() else panic("day 1 has one")
-  @long_minutes.has(day) and @takes_long_from.get(latest) == some(true)
+fn Model.classes(self, day: Int) -> Classes {
+  if not @long_minutes.has(day) { return :neither }
+
+  latest = @classes_from.keys().filter(from => from <= day).max() else panic("day 1 has one")
+  @classes_from.get(latest) else panic("that's a key")
+}
+
+fn Model.takes_long(self, day: Int) -> Bool { @classes(day) is :both }
+fn Model.has_class(self, day: Int) -> Bool { @classes(day) is not :neither }
+
+fn Model.days_with_class(self) -> List<Int> {
+  @long_minutes.keys().sorted().filter(day => @has_class(day))
 }
 
 fn Model.minutes(self, day: Int, skips_excused: Bool) -> (Int, Int) {
@@ -75,8 +86,8 @@ fn Model.full_windows(self) -> List<(Int, Int)> {
   days = @long_minutes.keys().sorted()
   var full = List<(Int, Int)>()
   for size in 1..=days.size {
-    unexcused =
-      days[..size].last_items(@policy.window).filter(day => @status(day, true) == "absent")
+    unexcused = days[..size].last_items(@policy.window)
+      .filter(day => @has_class(day) and @status(day, true) == "absent")
     if unexcused.size >= @policy.too_many {
       full.push((unexcused[0], unexcused[unexcused.size - 1]))
     }
@@ -85,9 +96,9 @@ fn Model.full_windows(self) -> List<(Int, Int)> {
   full
 }
 
-fn runs_in(windows: [(Int, Int)]) -> List<(Int, Int)> {
+fn join_overlaps(spans: [(Int, Int)]) -> List<(Int, Int)> {
   var found = List<(Int, Int)>()
-  for (first, last) in windows.sorted() {
+  for (first, last) in spans.sorted() {
     if edit found.last() is some(run) and first <= run.1 {
       run.1 = max(run.1, last)
     } else {
@@ -98,20 +109,46 @@ fn runs_in(windows: [(Int, Int)]) -> List<(Int, Int)> {
   found
 }
 
+fn Model.stretches(self) -> List<List<Int>> {
+  var found: List<List<Int>> = [[]]
+  for day in @days_with_class() {
+    if @status(day, false) == "absent" { found[found.size - 1].push(day) } else { found.push([]) }
+  }
+
+  found
+}
+
+// Widens the span over each of the others that it shares a day or a stretch with. Returns none if
+// there's no such other.
+fn Model.widened(self, span: (Int, Int), others: [(Int, Int)]) -> (Int, Int)? {
+  stretches = @stretches().filter(days => days.any(day => span.0 <= day <= span.1))
+  linked = others.filter(((first, last)) => {
+    (first <= span.1 and span.0 <= last)
+      or stretches.any(days => days.any(day => first <= day <= last))
+  })
+
+  first = try linked.map(each => each.0).min()
+  last = try linked.map(each => each.1).max()
+  (min(first, span.0), max(last, span.1))
+}
+
 fn Model.check(edit self, school: School) {
-  expect school.statuses()
-    == @long_minutes.keys().sorted().map(day => @status(day, false)).join(" ")
+  expect school.statuses() == @days_with_class().map(day => @status(day, false)).join(" ")
 
   full = @full_windows()
-  earlier = runs_in(@windows_ever_full)
-  @windows_ever_full.extend(full)
-  var expected = List<Text>()
-  for (first, last) in runs_in(@windows_ever_full) {
-    if not earlier.any(run => first <= run.0 <= last) { @alerts_raised += 1 }
-
-    status = if full.any(window => first <= window.0 <= last) { "open" } else { "withdrawn" }
-    expected.push("{status} {first.zero_pad(2)}-{last.zero_pad(2)}")
+  runs = join_overlaps(full.filter_map(window => @widened(window, full)))
+  var dates = copy @alert_dates
+  for run in runs {
+    with_its_alerts = @widened(run, @alert_dates)
+    if with_its_alerts is none { @alerts_raised += 1 }
+    dates.push(with_its_alerts else run)
   }
+
+  @alert_dates = join_overlaps(dates)
+  expected = @alert_dates.map(((first, last)) => {
+    status = if full.any(window => first <= window.0 <= last) { "open" } else { "withdrawn" }
+    "{status} {first.zero_pad(2)}-{last.zero_pad(2)}"
+  })
 
   shown =
     school.alerts().split(',').filter_map(alert => alert.trim().cut(' ').1.map(rest => "{rest}"))
@@ -131,11 +168,11 @@ fn Model.act(edit self, school: School, action: Action) {
         == if @takes_long(day) { 204 } else { 409 }
       if @takes_long(day) { @missed_long.retain(other => other != day) }
     }
-    :miss_short(day) => if @long_minutes.has(day) {
+    :miss_short(day) => if @has_class(day) {
       expect school.mark(school.short, feb(day), "absent").status() == 204
       @minutes_late_short[day] = 30
     }
-    :come_late(day, minutes) => if @long_minutes.has(day) {
+    :come_late(day, minutes) => if @has_class(day) {
       expect school.mark(school.short, feb(day), "late", minutes).status() == 204
       @minutes_late_short[day] = minutes
     }
@@ -160,10 +197,15 @@ fn Model.act(edit self, school: School, action: Action) {
       @long_minutes[day] = minutes
       expect office().put("/days/{feb(day)}", usual_day.replace("90", "{minutes}")).status() == 200
     }
-    :schedule(day, takes_long) => {
-      @takes_long_from[day] = takes_long
-      classes: List<Text> = if takes_long { [school.short, school.long] } else { [school.short] }
-      expect enroll(school.student, feb(day), classes).status() == 200
+    :schedule(day, classes) => {
+      @classes_from[day] = classes
+      ids: List<Text> = match classes {
+        :both => [school.short, school.long]
+        :short_only => [school.short]
+        :neither => []
+      }
+
+      expect enroll(school.student, feb(day), ids).status() == 200
     }
     :set_policy(pick) => {
       @policy = policies[pick]
@@ -205,7 +247,7 @@ fn draw_action(edit rng: random.Rng) -> Action {
     8..=10 => :decide(pick, heads)
     11 => :close(day)
     12..=13 => :open(day, heads)
-    14 => :schedule(day, heads)
+    14 => :schedule(day, if heads { :both } else if pick < 2 { :short_only } else { :neither })
     else => :set_policy(pick)
   }
 }
@@ -220,6 +262,29 @@ test "the server agrees with the model through long runs of edits" {
     var model = Model {}
     model.act(school, :set_policy(0))
     for action in actions {
+      model.act(school, action)
+      model.check(school)
+    }
+  })
+}
+
+// The runs above begin with no absences, and so seldom have a long stretch.
+test "the server agrees with the model for a child who is mostly away" {
+  set_time_limit(5m)
+  var rng = random.new(each(0..24))
+  with_server(() => {
+    school = open_school(last_day: 12)
+    var model = Model {}, steps: List<Action> = [:set_policy(rng.below(4))]
+    for pick in 0..4 {
+      steps.push(:excuse(1 + rng.below(12), rng.below(4), false))
+      steps.push(:decide(pick, true))
+    }
+
+    for day in 1..=12 {
+      if rng.below(6) > 0 { steps.push(:miss(day)) }
+    }
+
+    for action in steps + List.filled_by(60, _ => draw_action(edit rng)) {
       model.act(school, action)
       model.check(school)
     }

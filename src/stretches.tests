@@ -1,5 +1,6 @@
 // A school in 2026 that's open on the weekdays from September 7 through October 2, and raises an
 // alert for 3 unexcused days in 10.
+import random
 import server/scenarios { kill, start, wait }
 import ./school { add_class, add_person, add_student, enroll, office, policy, School, with_server }
 
@@ -89,5 +90,37 @@ test "runs on both sides of a long excuse are one run" {
     expect school.alerts() == "1 open 07-30"
     expect unexcused_days()
       == `["2026-09-07","2026-09-08","2026-09-09","2026-09-28","2026-09-29","2026-09-30"]`
+  })
+}
+
+// Generated inputs seldom approve enough to part two runs, so this draws its own. An excuse begins
+// up to 8 days before the day that it's approved on, and may reach into the future.
+test "a child who hasn't come back gets no second alert, whenever their excuses are approved" {
+  set_time_limit(5m)
+  var rng = random.new(each(0..24))
+  (window_days, limit) = (3 + rng.below(8), 1 + rng.below(3))
+  with_server(() => {
+    school = open_in_september()
+    rule = policy(window_days: window_days, unexcused_days: limit)
+    expect office().put("/policies/{sep(7)}", rule).status() == 200
+
+    var excused = Set<Int>()
+    for today in 7..=32 {
+      if rng.below(5) == 0 {
+        first = max(today - rng.below(9), 7)
+        last = min(first + rng.below(12), 32)
+        excuse(school, first, last)
+        excused.extend(weekdays(first, last))
+      }
+
+      mark(school, "absent", today, today)
+      is_over_limit = weekdays(7, today).any(end => {
+        weekdays(7, end).last_items(window_days).count(day => not excused.has(day)) >= limit
+      })
+
+      alerts = school.alerts()
+      expect alerts.split(',').count() <= 1
+      expect alerts.contains("open") == is_over_limit
+    }
   })
 }
