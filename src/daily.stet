@@ -1,6 +1,6 @@
 // Gathers what's stored about one student's day, for rollup.stet to add up.
 import time { Date }
-import ./rollup { Lesson, Tally }
+import ./rollup { Lesson, Status, Tally }
 import ./state { State }
 
 pub data Attended { period: Text, class: Text, lesson: Lesson }
@@ -25,3 +25,12 @@ pub fn periods(state: State, student: Str, date: Date) -> List<Attended> {
 }
 
 pub fn tally(attended: [Attended]) -> Tally { rollup.tally(attended.map(each => each.lesson)) }
+
+// Returns none if the student had no class that day.
+pub fn status(state: State, student: Str, date: Date) -> Status? {
+  attended = periods(state, student, date)
+  if attended.is_empty() { return none }
+
+  policy = state.policy_on(date) else panic("every school day has a policy")
+  tally(attended).status(policy.thresholds)
+}

@@ -1,10 +1,14 @@
 // Keeps one student's alerts in step with their runs of absences.
 //
 // An alert is never removed, and remembers every day that its run has ever spanned. A run that
-// touches any of those days belongs to that alert. That's what stops a second alert when a run
-// grows, is split by an excuse, or falls under the limit and then passes it again.
+// touches any of those days, or is in a stretch with one, belongs to that alert. That's what stops
+// a second alert when a run grows, is split by an excuse, or falls under the limit and then passes
+// it again.
 import json { Json }
+import time { DayNumber }
+import ./rollup
 import ./runs { Absence, are_apart, ends_full_window, has_window, Span }
+import ./stretches
 
 // An alert is `merged`, for good, once its run has joined that of another alert.
 pub type Status = open | withdrawn | merged
@@ -12,13 +16,17 @@ pub Status is Json
 
 pub data Alert { span: Span, status: Status }
 
-fn Alert.owns(self, run: Span) -> Bool { @status is not :merged and @span.overlaps(run) }
+fn Alert.holds_any(self, days: Span) -> Bool { @status is not :merged and @span.overlaps(days) }
+
+fn Alert.owns(self, run: Span, stretch_days: [DayNumber]) -> Bool {
+  @status is not :merged and (@span.overlaps(run) or stretch_days.any(day => @span.has(day)))
+}
 
 // Each day that an alert has ever spanned belongs to exactly one that isn't merged.
 fn is_sound(alerts: [Alert]) -> Bool {
   are_separate = every i in 0..alerts.size {
     every j in 0..i {
-      alerts[i].status is :merged or not alerts[j].owns(alerts[i].span)
+      alerts[i].status is :merged or not alerts[j].holds_any(alerts[i].span)
     }
   }
 
@@ -41,16 +49,28 @@ spec fn is_first_for(span: Span, earlier: [Alert]) -> Bool {
   every alert in earlier { not alert.span.overlaps(span) }
 }
 
+// Returns the days of the run's stretches, as far out as there's another alert for them to reach.
+fn stretch_days_of(
+  run: Span,
+  alerts: [Alert],
+  status_on: fn(DayNumber) -> rollup.Status?,
+) -> List<DayNumber> {
+  var within = run
+  for alert in alerts {
+    if alert.status is not :merged and not alert.span.overlaps(run) {
+      within = within.joined(alert.span)
+    }
+  }
+
+  stretches.days_around(run, within, status_on)
+}
+
 // Gives the run one open alert, which is new only if the run belongs to none.
-fn open_for(edit alerts: List<Alert>, run: Span) {
+fn open_for(edit alerts: List<Alert>, run: Span, stretch_days: [DayNumber]) {
   proved require is_sound(alerts)
   claim is_sound(alerts) and keeps_days(old alerts, alerts) and has_open_alert(alerts, run)
   claim every alert in old alerts {
     if alert.status is :open { has_open_alert(alerts, alert.span) }
-  }
-
-  claim every i in 0..(old alerts).size {
-    (old alerts)[i].owns(run) or alerts[i] == (old alerts)[i]
   }
 
   claim every i in (old alerts).size..alerts.size {
@@ -58,32 +78,22 @@ fn open_for(edit alerts: List<Alert>, run: Span) {
   }
 
   // The office may already be following up an open alert, so that's the one to keep.
-  kept = alerts.find_where(alert => alert.owns(run) and alert.status is :open)
-    else alerts.find_where(alert => alert.owns(run))
+  kept = alerts.find_where(alert => alert.owns(run, stretch_days) and alert.status is :open)
+    else alerts.find_where(alert => alert.owns(run, stretch_days))
   at = kept else {
     alerts.push(Alert { span: run, status: :open })
     return
   }
 
   var span = run
-  spec before = alerts
-  for i, edit alert in alerts {
-    invariant alerts.size == before.size and span.covers(run)
-    invariant every j in 0..i {
-      if before[j].owns(run) { span.covers(before[j].span) }
-    }
+  for alert in alerts {
+    if alert.owns(run, stretch_days) { span = span.joined(alert.span) }
+  }
 
-    // The span only gains days of the run's own alerts, so it can't reach any other.
-    invariant every j in 0..before.size {
-      if before[j].status is not :merged and not before[j].owns(run) {
-        not before[j].span.overlaps(span)
-      }
-    }
-
-    if alert.owns(run) {
-      span = span.joined(alert.span)
-      alert.status = :merged
-    }
+  // Besides the run's own alerts, this takes in any between them on whose days the student no
+  // longer has a class.
+  for edit alert in alerts {
+    if span.covers(alert.span) { alert.status = :merged }
   }
 
   alerts[at] = Alert { span, status: :open }
@@ -91,7 +101,11 @@ fn open_for(edit alerts: List<Alert>, run: Span) {
 
 // Returns the alerts as they should be for these runs. Each keeps its place, and new ones come
 // last.
-fn revise(before: [Alert], current_runs: [Span]) -> List<Alert> {
+fn revise(
+  before: [Alert],
+  current_runs: [Span],
+  status_on: fn(DayNumber) -> rollup.Status?,
+) -> List<Alert> {
   require is_sound(before)
   proved require are_apart(current_runs)
   claim is_sound(result) and keeps_days(before, result)
@@ -115,7 +129,7 @@ fn revise(before: [Alert], current_runs: [Span]) -> List<Alert> {
         and current_runs[..at].has(alerts[i].span)
     }
 
-    open_for(edit alerts, run)
+    open_for(edit alerts, run, stretch_days_of(run, alerts, status_on))
   }
 
   for edit alert in alerts {
@@ -128,7 +142,11 @@ fn revise(before: [Alert], current_runs: [Span]) -> List<Alert> {
 }
 
 // Returns a student's alerts as they should be, now that these are all of their unexcused days.
-pub fn for_absences(before: [Alert], absences: [Absence]) -> List<Alert> {
+pub fn for_absences(
+  before: [Alert],
+  absences: [Absence],
+  status_on: fn(DayNumber) -> rollup.Status?,
+) -> List<Alert> {
   require is_sound(before)
   claim is_sound(result) and keeps_days(before, result)
 
@@ -153,5 +171,5 @@ pub fn for_absences(before: [Alert], absences: [Absence]) -> List<Alert> {
     every j in 0..i { not result[i].span.overlaps(result[j].span) }
   }
 
-  revise(before, runs.find(absences))
+  revise(before, stretches.join(runs.find(absences), status_on), status_on)
 }

@@ -1,11 +1,10 @@
-import time { DayNumber }
-
 fn span(first: DayNumber, last: DayNumber) -> Span { Span { first, last } }
 
-// Revises an empty history for each list of runs in turn, and describes the alerts.
+// Revises an empty history for each list of runs in turn, and describes the alerts. The student
+// comes to school on every day outside a run.
 fn after(steps: [List<Span>]) -> Text {
   var alerts = List<Alert>()
-  for current_runs in steps { alerts = revise(alerts, current_runs) }
+  for current_runs in steps { alerts = revise(alerts, current_runs, _ => :present) }
 
   alerts.map(alert => "{alert.status.name} {alert.span.first}-{alert.span.last}").join(", ")
 }
@@ -38,12 +37,27 @@ test "an open alert is kept in preference to an older one that was withdrawn" {
 
 type Day = Int where 0 <= it <= 30
 
-test "revising again for the same runs changes nothing" (steps: List<List<Day>>) {
+test "revising again for the same runs changes nothing" (
+  steps: List<List<Day>>,
+  others: [rollup.Status?; 31],
+) {
   var alerts = List<Alert>()
   for days in steps {
-    current_runs =
-      runs.find(days.map(day => runs.Absence { day, window_start: day - 3, too_many: 2 }))
-    alerts = revise(alerts, current_runs)
-    expect revise(alerts, current_runs) == alerts
+    absences = days.map(day => runs.Absence { day, window_start: day - 3, too_many: 2 })
+    var statuses = others
+    for day in days { statuses[day] = :absent }
+
+    alerts = for_absences(alerts, absences, day => statuses[day])
+    expect for_absences(alerts, absences, day => statuses[day]) == alerts
   }
+}
+
+test "an alert that grows along a stretch takes in one that lies on days without a class" {
+  before = [
+    Alert { span: span(1, 3), status: :withdrawn },
+    Alert { span: span(5, 7), status: :open },
+  ]
+
+  expect revise(before, [span(9, 11)], day => if 4 <= day <= 8 { none } else { :absent })
+    == [Alert { span: span(1, 11), status: :open }, Alert { span: span(5, 7), status: :merged }]
 }

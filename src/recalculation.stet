@@ -10,7 +10,7 @@ import ./state { AlertRule, Letter, SavedAlert, State }
 pub fn run(before: State, edit after: State, now: Moment) {
   claim identical(after, State { ..old after, tallies: after.tallies, alerts: after.alerts })
 
-  var students = students_with_moved_windows(before, after)
+  var students = students_affected_by_calendar(before, after)
   for (student, date) in stale_days(before, after) {
     tally = daily.tally(daily.periods(after, student, date))
     if tally.unexcused > 0 {
@@ -64,12 +64,13 @@ fn stale_days(before: State, after: State) -> Set<(Text, Date)> {
   Set.of(marks.map(((student, date, _)) => (student, date)))
 }
 
-// A school day that's added or removed, or a policy, affects the windows that end from its date on.
-fn students_with_moved_windows(before: State, after: State) -> Set<Text> {
+// A school day or a policy affects the windows and the stretches that end from its date on. Those
+// end on a day with a mark, which for a stretch may be excused.
+fn students_affected_by_calendar(before: State, after: State) -> Set<Text> {
   dates = changed_keys(before.days, after.days) + changed_keys(before.policies, after.policies)
   first = dates.min() else return Set()
   Set.of(after.students.all().keys().filter(student => {
-    after.tallies.all().under(student).from((student, first)).count() > 0
+    after.marks.all().under(student).from((student, first)).limit(1).count() > 0
   }))
 }
 
@@ -95,7 +96,13 @@ fn revise_alerts(edit state: State, student: Str, school_days: [Date], now: Mome
   })
 
   saved = state.alerts.all().under(student).values()
-  for at, alert in history.for_absences(saved.map(each => each.alert), absences) {
+  revised = history.for_absences(
+    saved.map(each => each.alert),
+    absences,
+    day => daily.status(state, student, Date.from_day_number(day)),
+  )
+
+  for at, alert in revised {
     if saved.get(at)?.alert == some(alert) { continue }
 
     raised_at = saved.get(at)?.raised_at else now

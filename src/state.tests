@@ -135,3 +135,32 @@ test "a class stays, in the period that it began in" {
   expect not is_allowed("office", state => state.classes.put("art", moved))
   expect not is_allowed("office", state => state.classes.remove("art"))
 }
+
+// An earlier release raised an alert for each week of such an absence. Excused days have no tally.
+test "alerts that were saved apart in one stretch are joined by the student's next changed mark" {
+  absent = Marking { mark: :absent, by: "tess", at: Moment.epoch() }
+  var before = school(), approved = excuse_by("gil")
+  approved.letter.through = date(9)
+  approved.decision = Decision { is_approved: true, by: "office", at: Moment.epoch() }
+  before.excuses.put("first", approved)
+  for day in 2..=13 { before.days.put(date(day), usual_day) }
+  for day in 2..=12 { before.marks.put(("sam", date(day), "art"), absent) }
+  for day in 10..=12 {
+    before.tallies.put(("sam", date(day)), Tally { scheduled: 50, missed: 50, unexcused: 50 })
+  }
+
+  for at, first in [2, 6, 10] {
+    var saved = alert(first, first + 2)
+    if first < 10 { saved.alert.status = :withdrawn }
+    before.alerts.put(("sam", at + 1), saved)
+  }
+
+  var after = copy before
+  after.marks.put(("sam", date(13), "art"), Marking { ..absent, mark: :late(5) })
+  recalculation.run(before, edit after, Moment.epoch())
+  expect after.alerts.all().values().map(saved => saved.alert) == [
+    Alert { ..alert(2, 4).alert, status: :merged },
+    Alert { ..alert(6, 8).alert, status: :merged },
+    alert(2, 12).alert,
+  ]
+}

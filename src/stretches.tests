@@ -93,6 +93,115 @@ test "runs on both sides of a long excuse are one run" {
   })
 }
 
+// Leaves September 14 alone, between a week that's excused after its alert and three more absences.
+fn miss_days_around_the_14th(school: School) {
+  mark(school, "absent", 7, 11)
+  excuse(school, 7, 11)
+  mark(school, "absent", 15, 17)
+}
+
+test "a day that's unmarked, tardy or a half day breaks a stretch" {
+  minutes_late = each(0, 10, 100)
+  with_server(() => {
+    school = open_in_september()
+    if minutes_late > 0 {
+      expect school.mark(school.long, sep(14), "late", minutes_late).status() == 204
+    }
+
+    miss_days_around_the_14th(school)
+    expect school.alerts() == "1 withdrawn 07-11, 2 open 15-17"
+  })
+}
+
+test "a late mark that mends a stretch merges its alerts for good" {
+  with_server(() => {
+    school = open_in_september()
+    miss_days_around_the_14th(school)
+    for presence in ["absent", "present"] {
+      mark(school, presence, 14, 14)
+      expect school.alerts() == "1 merged 07-11, 2 open 07-17"
+    }
+  })
+}
+
+test "removing the day that broke a stretch merges its alerts" {
+  with_server(() => {
+    school = open_in_september()
+    miss_days_around_the_14th(school)
+    expect office().delete("/days/{sep(14)}").status() == 204
+    expect school.alerts() == "1 merged 07-11, 2 open 07-17"
+  })
+}
+
+test "a day on which the student has no class doesn't break a stretch" {
+  with_server(() => {
+    school = open_in_september()
+    set_day(14, "3")
+    miss_days_around_the_14th(school)
+    expect school.alerts() == "1 open 07-17"
+  })
+}
+
+test "an alert whose days were corrected to present is in no stretch" {
+  with_server(() => {
+    school = open_in_september()
+    mark(school, "absent", 7, 9)
+    mark(school, "present", 7, 9)
+    mark(school, "absent", 10, 14)
+    expect school.alerts() == "1 withdrawn 07-09, 2 open 10-14"
+  })
+}
+
+test "a stretch alone raises no alert" {
+  with_server(() => {
+    school = open_in_september()
+    excuse(school, 7, 32)
+    mark(school, "absent", 7, 32)
+    expect school.alerts() == ""
+  })
+}
+
+test "the office's edits mend a stretch even if every later day is excused" {
+  edit_made = each(0..4)
+  with_server(() => {
+    school = open_in_september()
+    mark(school, "absent", 7, 9)
+    expect school.mark(school.long, sep(21), "late", 100).status() == 204
+    excuse(school, 10, 21)
+    mark(school, "absent", 10, 18)
+    mark(school, "absent", 22, 24)
+    excuse(school, 22, 24)
+    expect school.alerts() == "1 open 07-09, 2 withdrawn 22-24"
+
+    match edit_made {
+      0 => expect office().delete("/days/{sep(21)}").status() == 204
+      1 => set_day(21, "3")
+      2 => expect office().put("/policies/{sep(21)}", policy(absent_percent: 30)).status() == 200
+      else => {
+        expect enroll(school.student, sep(22), [school.long]).status() == 200
+        expect enroll(school.student, sep(21), []).status() == 200
+      }
+    }
+
+    expect school.alerts() == "1 open 07-24, 2 merged 22-24"
+  })
+}
+
+test "an alert that has lost its school days is merged only when another grows over it" {
+  with_server(() => {
+    school = open_in_september()
+    excuse(school, 7, 7)
+    mark(school, "absent", 7, 10)
+    for day in 8..=10 { set_day(day, "3") }
+    mark(school, "absent", 11, 15)
+    expect school.alerts() == "1 withdrawn 08-10, 2 open 11-15"
+
+    excuses = office().get("/excuses")
+    expect office().post("/excuses/{excuses.text_at("items.0.id")}/deny", "").status() == 200
+    expect school.alerts() == "1 merged 08-10, 2 open 07-15"
+  })
+}
+
 // Generated inputs seldom approve enough to part two runs, so this draws its own. An excuse begins
 // up to 8 days before the day that it's approved on, and may reach into the future.
 test "a child who hasn't come back gets no second alert, whenever their excuses are approved" {
