@@ -26,8 +26,21 @@ pub fn periods(state: State, student: Str, date: Date) -> List<Attended> {
 
 pub fn tally(attended: [Attended]) -> Tally { rollup.tally(attended.map(each => each.lesson)) }
 
+fn has_class(state: State, student: Str, date: Date) -> Bool {
+  day = state.days.get(date) else return false
+  state.classes_of(student, date).any(id => {
+    class = state.classes.get(id) else panic("classes are never removed")
+    day.period(class.period) is not none
+  })
+}
+
 // Returns none if the student had no class that day.
 pub fn status(state: State, student: Str, date: Date) -> Status? {
+  // Most days have no mark, and gathering their periods would be most of a recalculation's work.
+  if state.marks.count_under((student, date)) == 0 {
+    return if has_class(state, student, date) { :present } else { none }
+  }
+
   attended = periods(state, student, date)
   if attended.is_empty() { return none }
 
