@@ -11,7 +11,12 @@ import ./state { Class, database, Id, Marking, Period, State }
 
 pub fn add_routes(edit router: http.Router<Text>) {
   router.read("GET /classes/:id/marks/:date", show_roll)
-  router.write("POST /classes/:id/marks/:date", mark)
+
+  // Recalculating may read a year's stretch for each of a thousand students.
+  router.with(
+    http.Options { cpu: 10s },
+    group => group.write("POST /classes/:id/marks/:date", mark),
+  )
 }
 
 pub type Presence = present | late | absent

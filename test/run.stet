@@ -11,6 +11,7 @@ const office_token: Literal = "the-office-token-of-this-script"
 
 const student_count = 2_000
 const day_count = 180
+const largest_roll = 1_000  // This nearly fills a request's body.
 const periods: List<Text> = ["1", "2", "3", "4", "5", "6", "7"]
 
 data Added is Json { id: Text, token: Text = "" }
@@ -53,9 +54,11 @@ fn date(day: Int) -> Date {
   Date.of(2025, 9, 1)?.plus_days(day) else panic("that's a date")
 }
 
-fn set_policy(office: web.Client, unexcused_days: Int) {
-  thresholds =
-    json.object().put("tardy_minutes", 10).put("half_day_percent", 25).put("absent_percent", 50)
+fn set_policy(office: web.Client, unexcused_days: Int, absent_percent: Int = 50) {
+  thresholds = json.object()
+    .put("tardy_minutes", 10)
+    .put("half_day_percent", 10)
+    .put("absent_percent", absent_percent)
   alert = json.object().put("window_days", 20).put("unexcused_days", unexcused_days)
   send(
     office,
@@ -81,6 +84,30 @@ fn check_alerts(office: web.Client, open: Int, withdrawn: Int) {
   if alerts.size != open + withdrawn or alerts.count(alert => alert.status == "open") != open {
     panic("the alerts are wrong")
   }
+}
+
+// Keeps these students away all year, and excuses all but its ends, which are then two runs in one
+// stretch.
+fn keep_away(office: web.Client, guardian: Added, teacher: Added, class: Str, students: [Text]) {
+  (sender, marker) = (client(guardian.token), client(teacher.token))
+  for student in students {
+    dates = json.object().put("from", date(10)).put("through", date(day_count - 11))
+    letter = dates.put("student", student).put("reason", "A long illness")
+    excuse = sender.post_json<Added>("/excuses", letter.finish())
+    send(office, "POST", "/excuses/{excuse.id}/approve")
+  }
+
+  marks = json.object().put("marks", students.map(student => Mark { student, mark: "absent" }))
+  body = marks.finish()
+  for day in 0..day_count - 1 {
+    send(marker, "POST", "/classes/{class}/marks/{date(day)}", body)
+  }
+
+  timed("making one class a whole day's absence", () => set_policy(office, 2, absent_percent: 10))
+  timed(
+    "the largest roll, of students who were away all year",
+    () => send(marker, "POST", "/classes/{class}/marks/{date(day_count - 1)}", body),
+  )
 }
 
 fn main() {
@@ -145,6 +172,8 @@ fn main() {
   letter = dates.put("student", students[0]).put("reason", "a".repeat(2_000))
   excuse = client(guardian.token).post_json<Added>("/excuses", letter.finish())
   timed("approving the longest excuse", () => send(office, "POST", "/excuses/{excuse.id}/approve"))
+
+  keep_away(office, guardian, teacher, classes[0], students.last_items(largest_roll))
 
   // It's all really on the disk.
   _ = exec.stop(server, :kill, 0s)
