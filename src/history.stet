@@ -7,8 +7,8 @@
 import json { Json }
 import time { DayNumber }
 import ./rollup
-import ./runs { Absence, are_apart, ends_full_window, has_window, Span }
-import ./stretches
+import ./runs { Absence, ends_full_window, has_window, Span }
+import ./stretches { adjoins, are_all_parted, are_parted, came_between }
 
 // An alert is `merged`, for good, once its run has joined that of another alert.
 pub type Status = open | withdrawn | merged
@@ -45,8 +45,16 @@ spec fn keeps_days(before: [Alert], after: [Alert]) -> Bool {
   before.size <= after.size and every i in 0..before.size { after[i].span.covers(before[i].span) }
 }
 
-spec fn is_first_for(span: Span, earlier: [Alert]) -> Bool {
-  every alert in earlier { not alert.span.overlaps(span) }
+spec fn is_first_for(
+  span: Span,
+  earlier: [Alert],
+  status_on: fn(DayNumber) -> rollup.Status?,
+) -> Bool {
+  opaque
+  every alert in earlier {
+    not alert.span.overlaps(span)
+      and every day: DayNumber { not (alert.span.has(day) and adjoins(day, span, status_on)) }
+  }
 }
 
 // Returns the days of the run's stretches, as far out as there's another alert for them to reach.
@@ -55,8 +63,21 @@ fn stretch_days_of(
   alerts: [Alert],
   status_on: fn(DayNumber) -> rollup.Status?,
 ) -> List<DayNumber> {
+  claim every day in result { adjoins(day, run, status_on) }
+  claim every alert in alerts {
+    every day: DayNumber {
+      if alert.status is not :merged and alert.span.has(day) and adjoins(day, run, status_on) {
+        alert.owns(run, result)
+      }
+    }
+  }
+
   var within = run
-  for alert in alerts {
+  for at, alert in alerts {
+    invariant every earlier in alerts[..at] {
+      earlier.status is :merged or earlier.span.overlaps(run) or within.covers(earlier.span)
+    }
+
     if alert.status is not :merged and not alert.span.overlaps(run) {
       within = within.joined(alert.span)
     }
@@ -66,16 +87,22 @@ fn stretch_days_of(
 }
 
 // Gives the run one open alert, which is new only if the run belongs to none.
-fn open_for(edit alerts: List<Alert>, run: Span, stretch_days: [DayNumber]) {
+fn open_for(edit alerts: List<Alert>, run: Span, status_on: fn(DayNumber) -> rollup.Status?) {
   proved require is_sound(alerts)
   claim is_sound(alerts) and keeps_days(old alerts, alerts) and has_open_alert(alerts, run)
   claim every alert in old alerts {
     if alert.status is :open { has_open_alert(alerts, alert.span) }
   }
 
-  claim every i in (old alerts).size..alerts.size {
-    alerts[i] == Alert { span: run, status: :open } and is_first_for(run, old alerts)
+  claim every i in 0..(old alerts).size {
+    if are_parted((old alerts)[i].span, run, status_on) { alerts[i] == (old alerts)[i] }
   }
+
+  claim every i in (old alerts).size..alerts.size {
+    alerts[i] == Alert { span: run, status: :open } and is_first_for(run, old alerts, status_on)
+  }
+
+  stretch_days = stretch_days_of(run, alerts, status_on)
 
   // The office may already be following up an open alert, so that's the one to keep.
   kept = alerts.find_where(alert => alert.owns(run, stretch_days) and alert.status is :open)
@@ -86,13 +113,42 @@ fn open_for(edit alerts: List<Alert>, run: Span, stretch_days: [DayNumber]) {
   }
 
   var span = run
-  for alert in alerts {
+  for i, alert in alerts {
+    invariant span.covers(run)
+    invariant every j in 0..i {
+      if alerts[j].owns(run, stretch_days) { span.covers(alerts[j].span) }
+    }
+
+    // The span begins and ends in the run or its own alerts, so it can't cut into any other.
+    invariant every other in alerts {
+      if other.status is not :merged and not other.owns(run, stretch_days) {
+        not other.span.has(span.first) and not other.span.has(span.last)
+      }
+    }
+
+    invariant every other in alerts {
+      if other.status is not :merged and are_parted(other.span, run, status_on) {
+        not other.span.overlaps(span)
+      }
+    }
+
     if alert.owns(run, stretch_days) { span = span.joined(alert.span) }
   }
 
   // Besides the run's own alerts, this takes in any between them on whose days the student no
   // longer has a class.
-  for edit alert in alerts {
+  spec before = alerts
+  for i, edit alert in alerts {
+    invariant alerts.size == before.size
+    invariant every j in 0..alerts.size {
+      alerts[j]
+        == if j < i and span.covers(before[j].span) {
+          Alert { ..before[j], status: :merged }
+        } else {
+          before[j]
+        }
+    }
+
     if span.covers(alert.span) { alert.status = :merged }
   }
 
@@ -107,7 +163,7 @@ fn revise(
   status_on: fn(DayNumber) -> rollup.Status?,
 ) -> List<Alert> {
   require is_sound(before)
-  proved require are_apart(current_runs)
+  proved require are_all_parted(current_runs, status_on)
   claim is_sound(result) and keeps_days(before, result)
   claim every run in current_runs { has_open_alert(result, run) }
   claim every alert in result {
@@ -117,7 +173,9 @@ fn revise(
   }
 
   claim every i in before.size..result.size {
-    result[i].status is :open and is_first_for(result[i].span, before)
+    result[i].status is :open
+      and is_first_for(result[i].span, before, status_on)
+      and every j in before.size..i { are_parted(result[j].span, result[i].span, status_on) }
   }
 
   var alerts = copy before
@@ -125,11 +183,16 @@ fn revise(
     invariant is_sound(alerts) and keeps_days(before, alerts)
     invariant every i in before.size..alerts.size {
       alerts[i].status is :open
-        and is_first_for(alerts[i].span, before)
+        and is_first_for(alerts[i].span, before, status_on)
+        and (every j in before.size..i { are_parted(alerts[j].span, alerts[i].span, status_on) })
         and current_runs[..at].has(alerts[i].span)
     }
 
-    open_for(edit alerts, run, stretch_days_of(run, alerts, status_on))
+    prove if is_first_for(run, alerts, status_on) { is_first_for(run, before, status_on) }
+    spec earlier = alerts
+    open_for(edit alerts, run, status_on)
+    prove every i in before.size..earlier.size { are_parted(earlier[i].span, run, status_on) }
+    prove every i in before.size..earlier.size { alerts[i] == earlier[i] }
   }
 
   for edit alert in alerts {
@@ -169,6 +232,23 @@ pub fn for_absences(
   // has.
   claim every i in before.size..result.size {
     every j in 0..i { not result[i].span.overlaps(result[j].span) }
+  }
+
+  // Nor is it alerted again about a child who hasn't come back. They came to school between a new
+  // alert and each absence in a saved one, and between any two new ones.
+  claim every i in before.size..result.size {
+    every alert in before {
+      every day: DayNumber {
+        if alert.span.has(day) and status_on(day) is some(:absent) {
+          came_between(day, result[i].span.first, status_on)
+            or came_between(result[i].span.last, day, status_on)
+        }
+      }
+    }
+  }
+
+  claim every i in before.size..result.size {
+    every j in before.size..i { are_parted(result[j].span, result[i].span, status_on) }
   }
 
   revise(before, stretches.join(runs.find(absences), status_on), status_on)

@@ -5,10 +5,36 @@
 // so it's asked only about days that could link a run to something else.
 import time { DayNumber }
 import ./rollup { Status }
-import ./runs { are_apart, Span }
+import ./runs { Span }
 
 // Whether the student came to school on a day that's after `earlier` and before `later`.
-fn came_between(earlier: DayNumber, later: DayNumber, status_on: fn(DayNumber) -> Status?) -> Bool {
+pub spec fn came_between(earlier: Int, later: Int, status_on: fn(DayNumber) -> Status?) -> Bool {
+  any day: DayNumber {
+    earlier < day < later and status_on(day) is some(status) and status is not :absent
+  }
+}
+
+pub spec fn are_parted(a: Span, b: Span, status_on: fn(DayNumber) -> Status?) -> Bool {
+  came_between(a.last, b.first, status_on) or came_between(b.last, a.first, status_on)
+}
+
+// Whether the spans are in order, and the student came to school between every two.
+pub spec fn are_all_parted(spans: [Span], status_on: fn(DayNumber) -> Status?) -> Bool {
+  every i in 0..spans.size {
+    every j in 0..i { came_between(spans[j].last, spans[i].first, status_on) }
+  }
+}
+
+// Whether the student was absent that day, and didn't come to school between it and the run.
+pub spec fn adjoins(day: DayNumber, run: Span, status_on: fn(DayNumber) -> Status?) -> Bool {
+  status_on(day) is some(:absent)
+    and not came_between(day, run.first, status_on)
+    and not came_between(run.last, day, status_on)
+}
+
+fn came_back(earlier: DayNumber, later: DayNumber, status_on: fn(DayNumber) -> Status?) -> Bool {
+  claim result == came_between(earlier, later, status_on)
+
   for day in earlier + 1..later {
     if status_on(day) is some(:present | :tardy | :half_day) { return true }
   }
@@ -18,9 +44,32 @@ fn came_between(earlier: DayNumber, later: DayNumber, status_on: fn(DayNumber) -
 
 // Makes one run of those that have days in the same stretch, and returns the runs in order.
 pub fn join(found: [Span], status_on: fn(DayNumber) -> Status?) -> List<Span> {
+  claim are_all_parted(result, status_on)
+  claim every run in found {
+    any whole in result { whole.covers(run) }
+  }
+
+  claim every whole in result {
+    any run in found { run.last == whole.last }
+  }
+
+  in_order = found.sorted_by(run => run.first)
   var joined = List<Span>()
-  for run in found.sorted_by(each => each.first) {
-    if edit joined.last() is some(latest) and not came_between(latest.last, run.first, status_on) {
+  for at, run in in_order {
+    invariant are_all_parted(joined, status_on)
+    invariant every whole in joined {
+      every later in in_order[at..] { whole.first <= later.first }
+    }
+
+    invariant every earlier in in_order[..at] {
+      any whole in joined { whole.covers(earlier) }
+    }
+
+    invariant every whole in joined {
+      any earlier in found { earlier.last == whole.last }
+    }
+
+    if edit joined.last() is some(latest) and not came_back(latest.last, run.first, status_on) {
       latest = latest.joined(run)
     } else {
       joined.push(run)
@@ -37,8 +86,19 @@ pub fn days_around(
   within: Span,
   status_on: fn(DayNumber) -> Status?,
 ) -> List<DayNumber> {
+  claim every day in result { adjoins(day, run, status_on) }
+  claim every day: DayNumber {
+    if within.has(day) and not run.has(day) and adjoins(day, run, status_on) { result.has(day) }
+  }
+
   var days = List<DayNumber>()
   for day in reverse within.first..run.first {
+    invariant not came_between(day - 1, run.first, status_on)
+    invariant every seen in days { adjoins(seen, run, status_on) }
+    invariant every seen: DayNumber {
+      if day <= seen < run.first and status_on(seen) is some(:absent) { days.has(seen) }
+    }
+
     status = status_on(day) else continue
     if status is not :absent { break }
 
@@ -46,6 +106,14 @@ pub fn days_around(
   }
 
   for day in run.last + 1..within.last + 1 {
+    invariant not came_between(run.last, day, status_on)
+    invariant every seen in days { adjoins(seen, run, status_on) }
+    invariant every seen: DayNumber {
+      if within.first <= seen < day and not run.has(seen) and adjoins(seen, run, status_on) {
+        days.has(seen)
+      }
+    }
+
     status = status_on(day) else continue
     if status is not :absent { break }
 
