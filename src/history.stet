@@ -188,9 +188,12 @@ fn revise(
         and current_runs[..at].has(alerts[i].span)
     }
 
+    // Alerts only grow, so a run that's new to them now is new to them as they were.
     prove if is_first_for(run, alerts, status_on) { is_first_for(run, before, status_on) }
     spec earlier = alerts
     open_for(edit alerts, run, status_on)
+
+    // An alert that was just raised is for an earlier run, so this one leaves it alone.
     prove every i in before.size..earlier.size { are_parted(earlier[i].span, run, status_on) }
     prove every i in before.size..earlier.size { alerts[i] == earlier[i] }
   }

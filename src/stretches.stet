@@ -65,10 +65,6 @@ pub fn join(found: [Span], status_on: fn(DayNumber) -> Status?) -> List<Span> {
       any whole in joined { whole.covers(earlier) }
     }
 
-    invariant every whole in joined {
-      any earlier in found { earlier.last == whole.last }
-    }
-
     if edit joined.last() is some(latest) and not came_back(latest.last, run.first, status_on) {
       latest = latest.joined(run)
     } else {
@@ -94,7 +90,6 @@ pub fn days_around(
   var days = List<DayNumber>()
   for day in reverse within.first..run.first {
     invariant not came_between(day - 1, run.first, status_on)
-    invariant every seen in days { adjoins(seen, run, status_on) }
     invariant every seen: DayNumber {
       if day <= seen < run.first and status_on(seen) is some(:absent) { days.has(seen) }
     }
@@ -107,7 +102,6 @@ pub fn days_around(
 
   for day in run.last + 1..within.last + 1 {
     invariant not came_between(run.last, day, status_on)
-    invariant every seen in days { adjoins(seen, run, status_on) }
     invariant every seen: DayNumber {
       if within.first <= seen < day and not run.has(seen) and adjoins(seen, run, status_on) {
         days.has(seen)
