@@ -1,13 +1,10 @@
 # Notes
 
 ## Open questions
-SPEC.md doesn't settle these. Each says what the program does today.
-- **Do half days count toward an alert?** No. A day counts only if its unexcused minutes reach the
-  school's threshold for `absent`. A school that wants less to count can lower that threshold.
-- **If a withdrawn alert holds again, may it be shown again?** Yes. The same alert is reopened,
-  with the number that it had. Staying silent would hide a student who is over the limit.
-- **May the office correct a mark?** No. It can give the class to another teacher, who then may.
-- **Does the count start again each school year?** No. The window rolls on across any holiday.
+- **If an alert's days all stop being class days, is a later run still its own?** Today, no. If the
+  office takes them off the calendar or the schedule, no stretch has a day of that alert. So it's
+  withdrawn, and a later run gets a new one, even if the child hasn't come back. It's `merged` if
+  another alert grows over its dates.
 
 ## What must always hold
 1. Only a class's own teacher marks it.
@@ -17,12 +14,18 @@ SPEC.md doesn't settle these. Each says what the program does today.
    one, and missing more never makes a day look better.
 4. A student with too many unexcused days in a window has an open alert, and no alert stays open
    without such a window, however late an excuse or a correction comes.
-5. The same run of absences never produces a second alert.
+5. The same run of absences never produces a second alert. A child who hasn't come back to school
+   gets no second alert, whenever their excuses are approved.
 6. A guardian sees nothing about other people's children.
 7. Whatever the service has said is saved survives a crash, along with the alerts that follow
    from it.
 
 ## Other rules
+- Half days don't count toward an alert.
+- The window rolls on across any holiday, and across school years.
+- The office doesn't mark. It can give the class to another teacher, who then may.
+- Alerts that were saved apart in one stretch are joined when the student is next recalculated, as
+  by a changed mark, and only if a run belongs to them.
 - A class can't be marked for a date that hasn't come in the school's time zone, and such a date has
   no status. Any earlier school day can be marked or corrected.
 - Marks that are sent together are all saved or all refused. Students who aren't listed keep theirs.

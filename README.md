@@ -54,14 +54,25 @@ at least `tardy_minutes`, or else `present`. An excuse doesn't change the status
 *unexcused day* if the minutes that no approved excuse covers are enough for `absent` by themselves.
 
 **Alerts.** A window is `window_days` school days in a row, and it's full if it has at least
-`unexcused_days` unexcused days. Full windows that share an unexcused day are one *run*, and a full
-window that shares none begins the next. Every mark, decision, schedule, school day or policy that's
-saved recalculates the students whom it affects, in the same step.
+`unexcused_days` unexcused days. Every mark, decision, schedule, school day or policy that's saved
+recalculates the students whom it affects, in the same step.
 
-An alert remembers every day that its run has ever spanned, and any run that touches those days
-belongs to it. It's `open` while it has a full window and `withdrawn` when it has none. So if a run
+A *stretch* is a student's `absent` days, excused or not, with no `present`, `tardy` or `half_day`
+day between them. Weekends, holidays and days when they have no class don't break it. **A day that
+nobody marked was attended, so it breaks a stretch until it's marked.** Stretches go by the marks,
+calendar, schedules and policies as they stand now.
+
+Full windows that share an unexcused day are one *run*, and so are runs that have days in the same
+stretch. So a run ends on the last unexcused day of its last full window. The next begins only with
+a full window that shares no unexcused day with it, after the student has come back to school.
+
+An alert remembers every day that its run has ever spanned. A run belongs to it if they share a day,
+or if one stretch has days of both. The alert then keeps its `number` and `raised_at`, and its `from`
+and `through` grow just enough to cover the run. It's `open` while it has a full window and
+`withdrawn` when it has none, so a stretch alone never raises an alert or keeps one open. If a run
 grows, is split by an excuse, or drops under the limit and passes it again, it keeps its one alert.
-If a late mark joins two runs, one alert takes over and the other is `merged`.
+If a run belongs to several alerts, as after a late mark, one takes over their dates and the others
+are `merged`.
 
 ## Routes
 Send `Authorization: Bearer TOKEN`. Bodies are JSON, and dates look like 2026-09-01. An error has a
@@ -102,14 +113,19 @@ and `?cursor=`, which is the last page's `next`. A write may have an `Idempotenc
 - Given a student's unexcused days and the window that each one ends, every full window is inside an
   open alert, and every open alert has the last day of a full window. No alert loses a day, and no
   new alert has a day of any other.
+- Given each day's status too, a student gets a new alert only if they came to school between it
+  and every `absent` day in the alerts that they already have. They also came between any two that
+  are raised together.
 
 **Checked at every change:** a saved alert is never removed or shortened, and a new one has no day
 of an earlier one. Every school day has a policy, and a class keeps its period.
 
 **Only tested:**
-- Gathering a day's periods, marks and excuses, counting a window back through the calendar,
-  choosing whom to recalculate, and that a separate run gets an alert of its own. Long runs of
-  random edits compare these with a model that tries every window.
+- Gathering a day's periods, marks and excuses, finding its status for a stretch, counting a window
+  back through the calendar, and choosing whom to recalculate. Also that a separate run gets an
+  alert of its own, that a run's alerts are merged, and that their dates grow no further than they
+  need. Long runs of random edits compare these with a model that tries every window.
 - Who may read what, requests that race, and crashes and disk failures in the middle of a write.
 - Size. With a year of 2,000 students and 250,000 marks, recalculating the whole school took about
-  50 ms, and a restart half a second.
+  50 ms, and a restart half a second. A student who was away all year adds 1 to 3 ms to each change
+  that recalculates them.
