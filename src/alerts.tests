@@ -85,3 +85,48 @@ test "a change to the calendar, a schedule or the policy recalculates the window
       and school.alerts() == "1 withdrawn 01-08"
   })
 }
+
+// The store keeps students in the order that they were added, so the excused one has a neighbor on
+// each side.
+test "one child's approved excuse covers no other child" {
+  with_server(() => {
+    sam = open_school()
+    (zoe, kit) = (sam.classmate("Zoe"), sam.classmate("Kit"))
+    expect office().post("/excuses/{zoe.send_excuse(feb(1), feb(5))}/approve", "").status() == 200
+    for child in [sam, zoe, kit] { child.miss([1, 2, 3]) }
+
+    expect zoe.alerts() == ""
+    expect sam.alerts() == "1 open 01-03" and kit.alerts() == "1 open 01-03"
+  })
+}
+
+// Missing the long class is 75% of a day.
+test "a day counts toward an alert by the thresholds for its own date" {
+  with_server(() => {
+    school = open_school()
+    expect office().put("/policies/{feb(3)}", policy(absent_percent: 80)).status() == 200
+    expect office().put("/policies/{feb(5)}", policy()).status() == 200
+    school.miss([1, 2, 3, 4])
+    expect school.alerts() == ""
+
+    school.miss([5])
+    expect office().get("/alerts").json_at("items.0.unexcused_days")
+      == `["2027-02-01","2027-02-02","2027-02-05"]`
+  })
+}
+
+test "deleting a policy recalculates the days that it covered" {
+  with_server(() => {
+    school = open_school()
+    later = "/policies/{feb(3)}"
+    expect office().put(later, policy(absent_percent: 80)).status() == 200
+    school.miss([1, 2, 3])
+    expect school.alerts() == ""
+    expect office().delete(later).status() == 204 and school.alerts() == "1 open 01-03"
+
+    expect office().put(later, policy(unexcused_days: 2)).status() == 200
+    expect school.mark(school.long, feb(1), "present").status() == 204
+    expect school.alerts() == "1 open 01-03"
+    expect office().delete(later).status() == 204 and school.alerts() == "1 withdrawn 01-03"
+  })
+}

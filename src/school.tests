@@ -70,6 +70,14 @@ pub fn open_school(last_day: Int = 5, name: Str = "") -> School {
   School { teacher, guardian, student, short, long }
 }
 
+// Adds a student to the same classes, with a guardian of their own.
+pub fn School.classmate(self, name: Str) -> School {
+  guardian = add_person("{name}'s guardian", "guardian")
+  student = add_student(name, [guardian.id])
+  expect enroll(student, feb(1), [@short, @long]).status() == 200
+  School { ..self, guardian, student }
+}
+
 pub fn School.mark(self, class: Str, date: Str, mark: Str, minutes_late: Int? = none) -> Reply {
   fields =
     json.object().put("student", @student).put("mark", mark).put("minutes_late", minutes_late)
