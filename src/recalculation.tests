@@ -22,7 +22,9 @@ type Action =
   | close(Day)
   | open(Day, is_short: Bool)
   | schedule(Day, Classes)
-  | set_policy(Pick)
+  | remove_schedule(Pick)
+  | set_policy(Day, Pick)
+  | remove_policy(Pick)
   | crash
 
 type Actions = List<Action> where it.size <= 24
@@ -40,7 +42,7 @@ data ModelExcuse { id: Text, from: Int, through: Int, is_long_only: Bool, is_app
 
 // The maps go by the day of the month. The short class always has 30 minutes.
 data Model {
-  policy: ModelPolicy = policies[0],
+  policy_from: Map<Int, ModelPolicy> = Map(),
   long_minutes: Map<Int, Int> = Map.of([1, 2, 3, 4, 5, 8, 9, 10, 11, 12], day => (day, 90)),
   classes_from: Map<Int, Classes> = Map.of_pairs([(1, Classes.both)]),
   missed_long: Set<Int> = Set(),
@@ -50,11 +52,17 @@ data Model {
   alerts_raised: Int = 0,
 }
 
+fn latest(starts: [Int], day: Int) -> Int? { starts.filter(from => from <= day).max() }
+
+fn Model.policy(self, day: Int) -> ModelPolicy? {
+  @policy_from.get(try latest(@policy_from.keys(), day))
+}
+
 fn Model.classes(self, day: Int) -> Classes {
   if not @long_minutes.has(day) { return :neither }
 
-  latest = @classes_from.keys().filter(from => from <= day).max() else panic("day 1 has one")
-  @classes_from.get(latest) else panic("that's a key")
+  from = latest(@classes_from.keys(), day) else return :neither
+  @classes_from.get(from) else panic("that's a key")
 }
 
 fn Model.takes_long(self, day: Int) -> Bool { @classes(day) is :both }
@@ -77,19 +85,28 @@ fn Model.minutes(self, day: Int, skips_excused: Bool) -> (Int, Int) {
 fn Model.status(self, day: Int, skips_excused: Bool) -> Text {
   (missed, scheduled) = @minutes(day, skips_excused)
   percent = missed * 100 / scheduled
-  if percent >= @policy.absent_percent { return "absent" }
+  rule = @policy(day) else panic("every school day has a policy")
+  if percent >= rule.absent_percent { return "absent" }
   if percent >= 25 { "half_day" } else if missed >= 10 { "tardy" } else { "present" }
 }
 
-// The first and last unexcused day of each window that has too many.
+fn Model.unexcused_days(self) -> List<Int> {
+  @days_with_class().filter(day => @status(day, true) == "absent")
+}
+
+// The first and last unexcused day of each window that has too many, by the policy for that last
+// day.
 fn Model.full_windows(self) -> List<(Int, Int)> {
   days = @long_minutes.keys().sorted()
+  unexcused_days = @unexcused_days()
   var full = List<(Int, Int)>()
-  for size in 1..=days.size {
-    unexcused = days[..size].last_items(@policy.window)
-      .filter(day => @has_class(day) and @status(day, true) == "absent")
-    if unexcused.size >= @policy.too_many {
-      full.push((unexcused[0], unexcused[unexcused.size - 1]))
+  for rule in policies {
+    for size in 1..=days.size {
+      unexcused = days[..size].last_items(rule.window).filter(day => unexcused_days.has(day))
+      last = unexcused.last() else continue
+      if @policy(last) == some(rule) and unexcused.size >= rule.too_many {
+        full.push((unexcused[0], last))
+      }
     }
   }
 
@@ -194,8 +211,10 @@ fn Model.act(edit self, school: School, action: Action) {
     }
     :open(day, is_short) => {
       minutes = if is_short { 20 } else { 90 }
-      @long_minutes[day] = minutes
-      expect office().put("/days/{feb(day)}", usual_day.replace("90", "{minutes}")).status() == 200
+      has_policy = @policy(day) is not none
+      if has_policy { @long_minutes[day] = minutes }
+      reply = office().put("/days/{feb(day)}", usual_day.replace("90", "{minutes}"))
+      expect reply.status() == if has_policy { 200 } else { 409 }
     }
     :schedule(day, classes) => {
       @classes_from[day] = classes
@@ -207,10 +226,23 @@ fn Model.act(edit self, school: School, action: Action) {
 
       expect enroll(school.student, feb(day), ids).status() == 200
     }
-    :set_policy(pick) => {
-      @policy = policies[pick]
-      fields = policy(@policy.absent_percent, @policy.window, @policy.too_many)
-      expect office().put("/policies/{feb(1)}", fields).status() == 200
+    :remove_schedule(pick) => if not @classes_from.is_empty() {
+      from = @classes_from.keys()[pick % @classes_from.size]
+      _ = @classes_from.swap_remove(from)
+      expect office().delete("/students/{school.student}/schedules/{feb(from)}").status() == 204
+    }
+    :set_policy(from, pick) => {
+      rule = policies[pick]
+      @policy_from[from] = rule
+      fields = policy(rule.absent_percent, rule.window, rule.too_many)
+      expect office().put("/policies/{feb(from)}", fields).status() == 200
+    }
+    :remove_policy(pick) => if not @policy_from.is_empty() {
+      from = @policy_from.keys()[pick % @policy_from.size]
+      others = @policy_from.keys().filter(other => other != from)
+      is_needed = @long_minutes.keys().any(day => latest(others, day) is none)
+      if not is_needed { _ = @policy_from.swap_remove(from) }
+      expect office().delete("/policies/{feb(from)}").status() == if is_needed { 409 } else { 204 }
     }
     :crash => {
       kill()
@@ -224,7 +256,7 @@ test "the server agrees with a model of the spec" (is_absent: [Bool; 12], action
   set_time_limit(5m)
   with_server(() => {
     school = open_school(last_day: 12)
-    var model = Model {}, steps: List<Action> = [:set_policy(0)]
+    var model = Model {}, steps: List<Action> = [:set_policy(1, 0)]
     for day in 1..=12 {
       if is_absent[day - 1] { steps.push(:miss(day)) }
     }
@@ -238,7 +270,7 @@ test "the server agrees with a model of the spec" (is_absent: [Bool; 12], action
 
 fn draw_action(edit rng: random.Rng) -> Action {
   (day, pick, heads) = (1 + rng.below(12), rng.below(4), rng.below(2) == 0)
-  match rng.below(16) {
+  match rng.below(20) {
     0..=2 => :miss(day)
     3 => :miss_short(day)
     4 => :come_late(day, 1 + rng.below(30))
@@ -248,7 +280,12 @@ fn draw_action(edit rng: random.Rng) -> Action {
     11 => :close(day)
     12..=13 => :open(day, heads)
     14 => :schedule(day, if heads { :both } else if pick < 2 { :short_only } else { :neither })
-    else => :set_policy(pick)
+    15 => :remove_schedule(pick)
+    // Otherwise a student who lost their first schedule would seldom be marked again.
+    16 => :schedule(1, :both)
+    17 => :set_policy(1, pick)
+    18 => :set_policy(day, pick)
+    else => :remove_policy(pick)
   }
 }
 
@@ -260,7 +297,7 @@ test "the server agrees with the model through long runs of edits" {
   with_server(() => {
     school = open_school(last_day: 12)
     var model = Model {}
-    model.act(school, :set_policy(0))
+    model.act(school, :set_policy(1, 0))
     for action in actions {
       model.act(school, action)
       model.check(school)
@@ -274,7 +311,7 @@ test "the server agrees with the model for a child who is mostly away" {
   var rng = random.new(each(0..24))
   with_server(() => {
     school = open_school(last_day: 12)
-    var model = Model {}, steps: List<Action> = [:set_policy(rng.below(4))]
+    var model = Model {}, steps: List<Action> = [:set_policy(1, rng.below(4))]
     for pick in 0..4 {
       steps.push(:excuse(1 + rng.below(12), rng.below(4), false))
       steps.push(:decide(pick, true))
