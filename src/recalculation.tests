@@ -1,5 +1,6 @@
 // Runs generated edits on the real server, and on a model that works everything out afresh from the
 // words of SPEC.md and README.md. The model tries every window, and shares no code with the server.
+import json { Json }
 import random
 import server/scenarios { kill, start }
 import ./school { enroll, feb, office, open_school, policy, School, usual_day, with_server }
@@ -12,20 +13,25 @@ type Pick = Int where 0 <= it <= 3
 
 type Classes = both | short_only | neither
 
-type Action =
+type Child = sam | zoe
+
+type ChildAction =
   | miss(Day)
   | miss_short(Day)
   | come_late(Day, Lateness)
   | attend(Day)
   | excuse(Day, Pick, is_long_only: Bool)
   | decide(Pick, is_approved: Bool)
-  | close(Day)
-  | open(Day, is_short: Bool)
   | schedule(Day, Classes)
   | remove_schedule(Pick)
+
+type CalendarAction =
+  | close(Day)
+  | open(Day, is_short: Bool)
   | set_policy(Day, Pick)
   | remove_policy(Pick)
-  | crash
+
+type Action = child(Child, ChildAction) | calendar(CalendarAction) | crash
 
 type Actions = List<Action> where it.size <= 24
 
@@ -41,9 +47,14 @@ const policies = [
 data ModelExcuse { id: Text, from: Int, through: Int, is_long_only: Bool, is_approved: Bool }
 
 // The maps go by the day of the month. The short class always has 30 minutes.
-data Model {
+data Calendar {
   policy_from: Map<Int, ModelPolicy> = Map(),
   long_minutes: Map<Int, Int> = Map.of([1, 2, 3, 4, 5, 8, 9, 10, 11, 12], day => (day, 90)),
+}
+
+// One child. Each has their own copy of the calendar, and knows nothing of their classmate.
+data Model {
+  calendar: Calendar = Calendar {},
   classes_from: Map<Int, Classes> = Map.of_pairs([(1, Classes.both)]),
   missed_long: Set<Int> = Set(),
   minutes_late_short: Map<Int, Int> = Map(),
@@ -54,12 +65,12 @@ data Model {
 
 fn latest(starts: [Int], day: Int) -> Int? { starts.filter(from => from <= day).max() }
 
-fn Model.policy(self, day: Int) -> ModelPolicy? {
+fn Calendar.policy(self, day: Int) -> ModelPolicy? {
   @policy_from.get(try latest(@policy_from.keys(), day))
 }
 
 fn Model.classes(self, day: Int) -> Classes {
-  if not @long_minutes.has(day) { return :neither }
+  if not @calendar.long_minutes.has(day) { return :neither }
 
   from = latest(@classes_from.keys(), day) else return :neither
   @classes_from.get(from) else panic("that's a key")
@@ -69,13 +80,13 @@ fn Model.takes_long(self, day: Int) -> Bool { @classes(day) is :both }
 fn Model.has_class(self, day: Int) -> Bool { @classes(day) is not :neither }
 
 fn Model.days_with_class(self) -> List<Int> {
-  @long_minutes.keys().sorted().filter(day => @has_class(day))
+  @calendar.long_minutes.keys().sorted().filter(day => @has_class(day))
 }
 
 fn Model.minutes(self, day: Int, skips_excused: Bool) -> (Int, Int) {
   excuses =
     @excuses.filter(each => skips_excused and each.is_approved and each.from <= day <= each.through)
-  long = if @takes_long(day) { @long_minutes.get(day) else 0 } else { 0 }
+  long = if @takes_long(day) { @calendar.long_minutes.get(day) else 0 } else { 0 }
   var missed = 0
   if @missed_long.has(day) and excuses.is_empty() { missed += long }
   if excuses.all(each => each.is_long_only) { missed += @minutes_late_short.get(day) else 0 }
@@ -85,7 +96,7 @@ fn Model.minutes(self, day: Int, skips_excused: Bool) -> (Int, Int) {
 fn Model.status(self, day: Int, skips_excused: Bool) -> Text {
   (missed, scheduled) = @minutes(day, skips_excused)
   percent = missed * 100 / scheduled
-  rule = @policy(day) else panic("every school day has a policy")
+  rule = @calendar.policy(day) else panic("every school day has a policy")
   if percent >= rule.absent_percent { return "absent" }
   if percent >= 25 { "half_day" } else if missed >= 10 { "tardy" } else { "present" }
 }
@@ -97,14 +108,14 @@ fn Model.unexcused_days(self) -> List<Int> {
 // The first and last unexcused day of each window that has too many, by the policy for that last
 // day.
 fn Model.full_windows(self) -> List<(Int, Int)> {
-  days = @long_minutes.keys().sorted()
+  days = @calendar.long_minutes.keys().sorted()
   unexcused_days = @unexcused_days()
   var full = List<(Int, Int)>()
   for rule in policies {
     for size in 1..=days.size {
       unexcused = days[..size].last_items(rule.window).filter(day => unexcused_days.has(day))
       last = unexcused.last() else continue
-      if @policy(last) == some(rule) and unexcused.size >= rule.too_many {
+      if @calendar.policy(last) == some(rule) and unexcused.size >= rule.too_many {
         full.push((unexcused[0], last))
       }
     }
@@ -149,9 +160,33 @@ fn Model.widened(self, span: (Int, Int), others: [(Int, Int)]) -> (Int, Int)? {
   (min(first, span.0), max(last, span.1))
 }
 
-fn Model.check(edit self, school: School) {
-  expect school.statuses() == @days_with_class().map(day => @status(day, false)).join(" ")
+data Listed<T> { items: List<T> }
+Listed<T: Json> is Json
 
+data ShownDay is Json {
+  date: Text,
+  status: Text,
+  is_unexcused_day: Bool,
+  scheduled_minutes: Int,
+  missed_minutes: Int,
+  unexcused_minutes: Int,
+}
+
+data ShownAlert is Json { status: Text, from: Text, through: Text, unexcused_days: List<Text> }
+
+fn Model.check_attendance(self, school: School) {
+  reply = school.guardian.client.get("/students/{school.student}/attendance")
+  expect json.decode<Listed<ShownDay>>(reply.body).items == @days_with_class().map(day => ShownDay {
+    date: feb(day),
+    status: @status(day, false),
+    is_unexcused_day: @status(day, true) == "absent",
+    scheduled_minutes: @minutes(day, false).1,
+    missed_minutes: @minutes(day, false).0,
+    unexcused_minutes: @minutes(day, true).0,
+  })
+}
+
+fn Model.check_alerts(edit self, school: School) {
   full = @full_windows()
   runs = join_overlaps(full.filter_map(window => @widened(window, full)))
   var dates = copy @alert_dates
@@ -164,16 +199,17 @@ fn Model.check(edit self, school: School) {
   @alert_dates = join_overlaps(dates)
   expected = @alert_dates.map(((first, last)) => {
     status = if full.any(window => first <= window.0 <= last) { "open" } else { "withdrawn" }
-    "{status} {first.zero_pad(2)}-{last.zero_pad(2)}"
+    unexcused_days = @unexcused_days().filter(day => first <= day <= last).map(feb)
+    ShownAlert { status, from: feb(first), through: feb(last), unexcused_days }
   })
 
   shown =
-    school.alerts().split(',').filter_map(alert => alert.trim().cut(' ').1.map(rest => "{rest}"))
+    json.decode<Listed<ShownAlert>>(office().get("/alerts?student={school.student}").body).items
   expect shown.size == @alerts_raised
-  expect shown.filter(alert => not alert.starts_with("merged")).sorted() == expected.sorted()
+  expect shown.filter(alert => alert.status != "merged").sorted_by(alert => alert.from) == expected
 }
 
-fn Model.act(edit self, school: School, action: Action) {
+fn Model.act(edit self, school: School, action: ChildAction) {
   match action {
     :miss(day) => {
       expect school.mark(school.long, feb(day), "absent").status()
@@ -206,16 +242,6 @@ fn Model.act(edit self, school: School, action: Action) {
           .status()
         == 200
     }
-    :close(day) => if @long_minutes.swap_remove(day) is not none {
-      expect office().delete("/days/{feb(day)}").status() == 204
-    }
-    :open(day, is_short) => {
-      minutes = if is_short { 20 } else { 90 }
-      has_policy = @policy(day) is not none
-      if has_policy { @long_minutes[day] = minutes }
-      reply = office().put("/days/{feb(day)}", usual_day.replace("90", "{minutes}"))
-      expect reply.status() == if has_policy { 200 } else { 409 }
-    }
     :schedule(day, classes) => {
       @classes_from[day] = classes
       ids: List<Text> = match classes {
@@ -231,6 +257,21 @@ fn Model.act(edit self, school: School, action: Action) {
       _ = @classes_from.swap_remove(from)
       expect office().delete("/students/{school.student}/schedules/{feb(from)}").status() == 204
     }
+  }
+}
+
+fn Calendar.act(edit self, action: CalendarAction) {
+  match action {
+    :close(day) => if @long_minutes.swap_remove(day) is not none {
+      expect office().delete("/days/{feb(day)}").status() == 204
+    }
+    :open(day, is_short) => {
+      minutes = if is_short { 20 } else { 90 }
+      has_policy = @policy(day) is not none
+      if has_policy { @long_minutes[day] = minutes }
+      reply = office().put("/days/{feb(day)}", usual_day.replace("90", "{minutes}"))
+      expect reply.status() == if has_policy { 200 } else { 409 }
+    }
     :set_policy(from, pick) => {
       rule = policies[pick]
       @policy_from[from] = rule
@@ -244,48 +285,72 @@ fn Model.act(edit self, school: School, action: Action) {
       if not is_needed { _ = @policy_from.swap_remove(from) }
       expect office().delete("/policies/{feb(from)}").status() == if is_needed { 409 } else { 204 }
     }
-    :crash => {
-      kill()
-      start([])
-    }
   }
+}
+
+// Takes each action on the server and in the model, and compares both children after every one.
+fn compare(first_policy: Pick, actions: [Action]) {
+  with_server(() => {
+    school = open_school(last_day: 12)
+    children = [school, school.classmate("Zoe")]
+    var calendar = Calendar {}, models = [Model {}, Model {}]
+    for action in [Action.calendar(:set_policy(1, first_policy))] + actions {
+      match action {
+        :child(child, step) => models[Int(child)].act(children[Int(child)], step)
+        :calendar(step) => calendar.act(step)
+        :crash => {
+          kill()
+          start([])
+        }
+      }
+
+      for at, edit model in models {
+        model.calendar = calendar
+        model.check_attendance(children[at])
+        model.check_alerts(children[at])
+      }
+    }
+  })
 }
 
 // The absences come first, since few generated actions would reach an alert by themselves.
 test "the server agrees with a model of the spec" (is_absent: [Bool; 12], actions: Actions) {
   set_time_limit(5m)
-  with_server(() => {
-    school = open_school(last_day: 12)
-    var model = Model {}, steps: List<Action> = [:set_policy(1, 0)]
-    for day in 1..=12 {
-      if is_absent[day - 1] { steps.push(:miss(day)) }
+  var absences = List<Action>()
+  for day in 1..=12 {
+    if is_absent[day - 1] {
+      absences += Child.all.map(child => Action.child(child, :miss(day)))
     }
+  }
 
-    for action in steps + actions {
-      model.act(school, action)
-      model.check(school)
-    }
-  })
+  compare(0, absences + actions)
 }
 
-fn draw_action(edit rng: random.Rng) -> Action {
+fn draw_child_action(edit rng: random.Rng) -> ChildAction {
   (day, pick, heads) = (1 + rng.below(12), rng.below(4), rng.below(2) == 0)
-  match rng.below(20) {
+  match rng.below(14) {
     0..=2 => :miss(day)
     3 => :miss_short(day)
     4 => :come_late(day, 1 + rng.below(30))
     5..=6 => :attend(day)
     7 => :excuse(day, pick, heads)
     8..=10 => :decide(pick, heads)
-    11 => :close(day)
-    12..=13 => :open(day, heads)
-    14 => :schedule(day, if heads { :both } else if pick < 2 { :short_only } else { :neither })
-    15 => :remove_schedule(pick)
+    11 => :schedule(day, if heads { :both } else if pick < 2 { :short_only } else { :neither })
+    12 => :remove_schedule(pick)
     // Otherwise a student who lost their first schedule would seldom be marked again.
-    16 => :schedule(1, :both)
-    17 => :set_policy(1, pick)
-    18 => :set_policy(day, pick)
-    else => :remove_policy(pick)
+    else => :schedule(1, :both)
+  }
+}
+
+fn draw_action(edit rng: random.Rng) -> Action {
+  (day, pick, heads) = (1 + rng.below(12), rng.below(4), rng.below(2) == 0)
+  match rng.below(32) {
+    0 => :calendar(:close(day))
+    1..=2 => :calendar(:open(day, heads))
+    3 => :calendar(:set_policy(1, pick))
+    4 => :calendar(:set_policy(day, pick))
+    5 => :calendar(:remove_policy(pick))
+    else => :child(if heads { :sam } else { :zoe }, draw_child_action(edit rng))
   }
 }
 
@@ -293,37 +358,24 @@ fn draw_action(edit rng: random.Rng) -> Action {
 test "the server agrees with the model through long runs of edits" {
   set_time_limit(5m)
   var rng = random.new(each(0..24))
-  actions = List.filled_by(120, _ => draw_action(edit rng))
-  with_server(() => {
-    school = open_school(last_day: 12)
-    var model = Model {}
-    model.act(school, :set_policy(1, 0))
-    for action in actions {
-      model.act(school, action)
-      model.check(school)
-    }
-  })
+  compare(0, List.filled_by(240, _ => draw_action(edit rng)))
 }
 
 // The runs above begin with no absences, and so seldom have a long stretch.
-test "the server agrees with the model for a child who is mostly away" {
+test "the server agrees with the model for children who are mostly away" {
   set_time_limit(5m)
-  var rng = random.new(each(0..24))
-  with_server(() => {
-    school = open_school(last_day: 12)
-    var model = Model {}, steps: List<Action> = [:set_policy(1, rng.below(4))]
+  var rng = random.new(each(0..24)), steps = List<Action>()
+  for child in Child.all {
     for pick in 0..4 {
-      steps.push(:excuse(1 + rng.below(12), rng.below(4), false))
-      steps.push(:decide(pick, true))
+      steps.push(:child(child, :excuse(1 + rng.below(12), rng.below(4), false)))
+      steps.push(:child(child, :decide(pick, true)))
     }
 
     for day in 1..=12 {
-      if rng.below(6) > 0 { steps.push(:miss(day)) }
+      if rng.below(6) > 0 { steps.push(:child(child, :miss(day))) }
     }
+  }
 
-    for action in steps + List.filled_by(60, _ => draw_action(edit rng)) {
-      model.act(school, action)
-      model.check(school)
-    }
-  })
+  steps += List.filled_by(120, _ => draw_action(edit rng))
+  compare(rng.below(4), steps)
 }
