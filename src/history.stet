@@ -7,8 +7,8 @@
 import json { Json }
 import time { DayNumber }
 import ./rollup
-import ./runs { Absence, ends_full_window, has_window, Span }
-import ./stretches { adjoins, are_all_parted, are_parted, came_between }
+import ./runs { Absence, ends_full_window, has_window, is_in_full_window, Span }
+import ./stretches { adjoins, are_all_parted, are_parted, came_between, reaches }
 
 // An alert is `merged`, for good, once its run has joined that of another alert.
 pub type Status = open | withdrawn | merged
@@ -57,6 +57,34 @@ spec fn is_first_for(
   }
 }
 
+spec fn has_day(alerts: [Alert], day: DayNumber) -> Bool {
+  any alert in alerts { alert.span.has(day) }
+}
+
+spec fn any_reaches(
+  alerts: [Alert],
+  day: DayNumber,
+  status_on: fn(DayNumber) -> rollup.Status?,
+) -> Bool {
+  any alert in alerts { reaches(alert.span, day, status_on) }
+}
+
+spec fn stay_within(
+  alerts: [Alert],
+  before: [Alert],
+  current_runs: [Span],
+  status_on: fn(DayNumber) -> rollup.Status?,
+) -> Bool {
+  opaque
+  every alert in alerts {
+    every day: DayNumber {
+      if reaches(alert.span, day, status_on) {
+        (any run in current_runs { reaches(run, day, status_on) }) or has_day(before, day)
+      }
+    }
+  }
+}
+
 // Returns the days of the run's stretches, as far out as there's another alert for them to reach.
 fn stretch_days_of(
   run: Span,
@@ -102,6 +130,14 @@ fn open_for(edit alerts: List<Alert>, run: Span, status_on: fn(DayNumber) -> rol
     alerts[i] == Alert { span: run, status: :open } and is_first_for(run, old alerts, status_on)
   }
 
+  claim every alert in alerts {
+    every day: DayNumber {
+      if reaches(alert.span, day, status_on) {
+        reaches(run, day, status_on) or any_reaches(old alerts, day, status_on)
+      }
+    }
+  }
+
   stretch_days = stretch_days_of(run, alerts, status_on)
 
   // The office may already be following up an open alert, so that's the one to keep.
@@ -129,6 +165,12 @@ fn open_for(edit alerts: List<Alert>, run: Span, status_on: fn(DayNumber) -> rol
     invariant every other in alerts {
       if other.status is not :merged and are_parted(other.span, run, status_on) {
         not other.span.overlaps(span)
+      }
+    }
+
+    invariant every day: DayNumber {
+      if reaches(span, day, status_on) {
+        reaches(run, day, status_on) or any_reaches(alerts, day, status_on)
       }
     }
 
@@ -178,6 +220,12 @@ fn revise(
       and every j in before.size..i { are_parted(result[j].span, result[i].span, status_on) }
   }
 
+  claim every i in before.size..result.size {
+    every j in 0..i { not result[i].span.overlaps(result[j].span) }
+  }
+
+  claim stay_within(result, before, current_runs, status_on)
+
   var alerts = copy before
   for at, run in current_runs {
     invariant is_sound(alerts) and keeps_days(before, alerts)
@@ -187,6 +235,8 @@ fn revise(
         and (every j in before.size..i { are_parted(alerts[j].span, alerts[i].span, status_on) })
         and current_runs[..at].has(alerts[i].span)
     }
+
+    invariant stay_within(alerts, before, current_runs, status_on)
 
     // Alerts only grow, so a run that's new to them now is new to them as they were.
     prove if is_first_for(run, alerts, status_on) { is_first_for(run, before, status_on) }
@@ -254,5 +304,39 @@ pub fn for_absences(
     every j in before.size..i { are_parted(result[j].span, result[i].span, status_on) }
   }
 
-  revise(before, stretches.join(runs.find(absences), status_on), status_on)
+  // The opposite harm: an alert never grows so far that it hides a separate run.
+  claim every alert in result {
+    every day: DayNumber {
+      if reaches(alert.span, day, status_on) {
+        is_in_full_window(day, absences) or has_day(before, day)
+      }
+    }
+  }
+
+  found = runs.find(absences)
+  current_runs = stretches.join(found, status_on)
+  alerts = revise(before, current_runs, status_on)
+  proof only_full_windows_are_reached(alerts, before, current_runs, found, absences, status_on)
+  alerts
+}
+
+proof fn only_full_windows_are_reached(
+  alerts: [Alert],
+  before: [Alert],
+  current_runs: [Span],
+  found: [Span],
+  absences: [Absence],
+  status_on: fn(DayNumber) -> rollup.Status?,
+) {
+  require runs.lie_in_full_windows(found, absences),
+    stretches.reach_only(current_runs, found, status_on),
+    stay_within(alerts, before, current_runs, status_on)
+
+  claim every alert in alerts {
+    every day: DayNumber {
+      if reaches(alert.span, day, status_on) {
+        is_in_full_window(day, absences) or has_day(before, day)
+      }
+    }
+  }
 }

@@ -46,6 +46,7 @@ fn full_window(end: Absence, absences: [Absence]) -> Span? {
   claim (result is not none) == ends_full_window(end, absences)
   claim if result is some(span) {
     span.last == end.day
+      and (span.first == end.day or absences.any(absence => absence.day == span.first))
       and every absence in absences { span.has(absence.day) == is_in_window(absence, end) }
   }
 
@@ -66,6 +67,10 @@ pub spec fn are_apart(spans: [Span]) -> Bool {
   }
 }
 
+pub spec fn is_in_any(day: DayNumber, spans: [Span]) -> Bool {
+  any span in spans { span.has(day) }
+}
+
 // Returns the runs with this window added, as one run with all those that it overlaps.
 fn with_window(runs: [Span], window: Span) -> List<Span> {
   proved require are_apart(runs)
@@ -79,11 +84,21 @@ fn with_window(runs: [Span], window: Span) -> List<Span> {
     run.last == window.last or any earlier in runs { run.last == earlier.last }
   }
 
+  claim every run in result {
+    every day: DayNumber {
+      if run.has(day) { window.has(day) or is_in_any(day, runs) }
+    }
+  }
+
   var joined = window, others = List<Span>()
   for at, run in runs {
     // Runs are apart, so joining one can't reach another, and one pass is enough.
     invariant every other in others { runs[..at].has(other) and not other.overlaps(joined) }
     invariant every later in runs[at..] { later.overlaps(joined) == later.overlaps(window) }
+    invariant joined.covers(window)
+    invariant every day: DayNumber {
+      if joined.has(day) { window.has(day) or is_in_any(day, runs) }
+    }
 
     if run.overlaps(window) { joined = joined.joined(run) } else { others.push(run) }
   }
@@ -95,6 +110,24 @@ fn with_window(runs: [Span], window: Span) -> List<Span> {
 pub spec fn has_window(span: Span, end: Absence, absences: [Absence]) -> Bool {
   every absence in absences {
     if is_in_window(absence, end) { span.has(absence.day) }
+  }
+}
+
+// Whether the day is one of a full window's absences, or lies between two of them.
+pub spec fn is_in_full_window(day: DayNumber, absences: [Absence]) -> Bool {
+  opaque
+  any end in absences {
+    ends_full_window(end, absences)
+      and any absence in absences { is_in_window(absence, end) and absence.day <= day <= end.day }
+  }
+}
+
+pub spec fn lie_in_full_windows(spans: [Span], absences: [Absence]) -> Bool {
+  opaque
+  every span in spans {
+    every day: DayNumber {
+      if span.has(day) { is_in_full_window(day, absences) }
+    }
   }
 }
 
@@ -110,6 +143,8 @@ pub fn find(absences: [Absence]) -> List<Span> {
   claim every run in result {
     any end in absences { end.day == run.last and ends_full_window(end, absences) }
   }
+
+  claim lie_in_full_windows(result, absences)
 
   var runs = List<Span>()
   for end in absences {

@@ -5,7 +5,7 @@
 // so it's asked only about days that could link a run to something else.
 import time { DayNumber }
 import ./rollup { Status }
-import ./runs { Span }
+import ./runs { is_in_any, Span }
 
 // Whether the student came to school on a day that's after `earlier` and before `later`.
 pub spec fn came_between(earlier: Int, later: Int, status_on: fn(DayNumber) -> Status?) -> Bool {
@@ -32,6 +32,23 @@ pub spec fn adjoins(day: DayNumber, run: Span, status_on: fn(DayNumber) -> Statu
     and not came_between(run.last, day, status_on)
 }
 
+// Whether the span begins or ends on the day, or has it though the student came to school. So
+// joining two spans along a stretch reaches no new day.
+pub spec fn reaches(span: Span, day: DayNumber, status_on: fn(DayNumber) -> Status?) -> Bool {
+  day == span.first
+    or day == span.last
+    or (span.has(day) and status_on(day) is some(status) and status is not :absent)
+}
+
+pub spec fn reach_only(spans: [Span], parts: [Span], status_on: fn(DayNumber) -> Status?) -> Bool {
+  opaque
+  every span in spans {
+    every day: DayNumber {
+      if reaches(span, day, status_on) { is_in_any(day, parts) }
+    }
+  }
+}
+
 fn came_back(earlier: DayNumber, later: DayNumber, status_on: fn(DayNumber) -> Status?) -> Bool {
   claim result == came_between(earlier, later, status_on)
 
@@ -53,6 +70,8 @@ pub fn join(found: [Span], status_on: fn(DayNumber) -> Status?) -> List<Span> {
     any run in found { run.last == whole.last }
   }
 
+  claim reach_only(result, found, status_on)
+
   in_order = found.sorted_by(run => run.first)
   var joined = List<Span>()
   for at, run in in_order {
@@ -64,6 +83,8 @@ pub fn join(found: [Span], status_on: fn(DayNumber) -> Status?) -> List<Span> {
     invariant every earlier in in_order[..at] {
       any whole in joined { whole.covers(earlier) }
     }
+
+    invariant reach_only(joined, found, status_on)
 
     if edit joined.last() is some(latest) and not came_back(latest.last, run.first, status_on) {
       latest = latest.joined(run)
