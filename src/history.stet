@@ -85,6 +85,40 @@ spec fn stay_within(
   }
 }
 
+// Whether the student came to school between the day and the run.
+spec fn is_cut_off(day: DayNumber, run: Span, status_on: fn(DayNumber) -> rollup.Status?) -> Bool {
+  came_between(day, run.first, status_on) or came_between(run.last, day, status_on)
+}
+
+spec fn only_grow_along(
+  run: Span,
+  before: [Alert],
+  after: [Alert],
+  status_on: fn(DayNumber) -> rollup.Status?,
+) -> Bool {
+  opaque
+  every alert in after {
+    every day: DayNumber {
+      if alert.span.has(day) { has_day(before, day) or not is_cut_off(day, run, status_on) }
+    }
+  }
+}
+
+// Whether each of the runs that belongs to no earlier alert has a new one, with just its days.
+spec fn have_own_alerts(
+  current_runs: [Span],
+  before: [Alert],
+  after: [Alert],
+  status_on: fn(DayNumber) -> rollup.Status?,
+) -> Bool {
+  opaque
+  every run in current_runs {
+    if is_first_for(run, before, status_on) {
+      any i in before.size..after.size { after[i].span == run }
+    }
+  }
+}
+
 // Returns the days of the run's stretches, as far out as there's another alert for them to reach.
 fn stretch_days_of(
   run: Span,
@@ -138,6 +172,9 @@ fn open_for(edit alerts: List<Alert>, run: Span, status_on: fn(DayNumber) -> rol
     }
   }
 
+  claim if is_first_for(run, old alerts, status_on) { alerts.size == (old alerts).size + 1 }
+  claim only_grow_along(run, old alerts, alerts, status_on)
+
   stretch_days = stretch_days_of(run, alerts, status_on)
 
   // The office may already be following up an open alert, so that's the one to keep.
@@ -172,6 +209,10 @@ fn open_for(edit alerts: List<Alert>, run: Span, status_on: fn(DayNumber) -> rol
       if reaches(span, day, status_on) {
         reaches(run, day, status_on) or any_reaches(alerts, day, status_on)
       }
+    }
+
+    invariant every day: DayNumber {
+      if span.has(day) { has_day(alerts, day) or not is_cut_off(day, run, status_on) }
     }
 
     if alert.owns(run, stretch_days) { span = span.joined(alert.span) }
@@ -224,6 +265,7 @@ fn revise(
     every j in 0..i { not result[i].span.overlaps(result[j].span) }
   }
 
+  claim have_own_alerts(current_runs, before, result, status_on)
   claim stay_within(result, before, current_runs, status_on)
 
   var alerts = copy before
@@ -237,6 +279,12 @@ fn revise(
     }
 
     invariant stay_within(alerts, before, current_runs, status_on)
+    invariant have_own_alerts(current_runs[..at], before, alerts, status_on)
+    invariant every k in at..current_runs.size {
+      if is_first_for(current_runs[k], before, status_on) {
+        is_first_for(current_runs[k], alerts, status_on)
+      }
+    }
 
     // Alerts only grow, so a run that's new to them now is new to them as they were.
     prove if is_first_for(run, alerts, status_on) { is_first_for(run, before, status_on) }
@@ -246,6 +294,13 @@ fn revise(
     // An alert that was just raised is for an earlier run, so this one leaves it alone.
     prove every i in before.size..earlier.size { are_parted(earlier[i].span, run, status_on) }
     prove every i in before.size..earlier.size { alerts[i] == earlier[i] }
+    prove every k in at + 1..current_runs.size {
+      if is_first_for(current_runs[k], earlier, status_on) {
+        is_first_for(current_runs[k], alerts, status_on)
+      }
+    } by {
+      later_run_stays_new(run, current_runs[k], earlier, alerts, status_on)
+    }
   }
 
   for edit alert in alerts {
@@ -313,6 +368,9 @@ pub fn for_absences(
     }
   }
 
+  // A run that belongs to no saved alert gets one of its own.
+  claim have_own_alerts(stretches.join(runs.find(absences), status_on), before, result, status_on)
+
   found = runs.find(absences)
   current_runs = stretches.join(found, status_on)
   alerts = revise(before, current_runs, status_on)
@@ -339,4 +397,19 @@ proof fn only_full_windows_are_reached(
       }
     }
   }
+}
+
+// An alert that grows for one run can't reach the next, since the student came back between them.
+proof fn later_run_stays_new(
+  run: Span,
+  later: Span,
+  before: [Alert],
+  after: [Alert],
+  status_on: fn(DayNumber) -> rollup.Status?,
+) {
+  require came_between(run.last, later.first, status_on),
+    is_first_for(later, before, status_on),
+    only_grow_along(run, before, after, status_on)
+
+  claim is_first_for(later, after, status_on)
 }
