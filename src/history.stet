@@ -119,6 +119,25 @@ spec fn have_own_alerts(
   }
 }
 
+// Whether one open alert has the run and every earlier alert that the run belongs to.
+spec fn has_one_alert(
+  run: Span,
+  before: [Alert],
+  after: [Alert],
+  status_on: fn(DayNumber) -> rollup.Status?,
+) -> Bool {
+  opaque
+  every alert in before {
+    every day: DayNumber {
+      if alert.span.has(day) and (run.has(day) or adjoins(day, run, status_on)) {
+        any kept in after {
+          kept.status is :open and kept.span.covers(run) and kept.span.covers(alert.span)
+        }
+      }
+    }
+  }
+}
+
 // Returns the days of the run's stretches, as far out as there's another alert for them to reach.
 fn stretch_days_of(
   run: Span,
@@ -173,6 +192,7 @@ fn open_for(edit alerts: List<Alert>, run: Span, status_on: fn(DayNumber) -> rol
   }
 
   claim if is_first_for(run, old alerts, status_on) { alerts.size == (old alerts).size + 1 }
+  claim has_one_alert(run, old alerts, alerts, status_on)
   claim only_grow_along(run, old alerts, alerts, status_on)
 
   stretch_days = stretch_days_of(run, alerts, status_on)
@@ -266,6 +286,7 @@ fn revise(
   }
 
   claim have_own_alerts(current_runs, before, result, status_on)
+  claim every run in current_runs { has_one_alert(run, before, result, status_on) }
   claim stay_within(result, before, current_runs, status_on)
 
   var alerts = copy before
@@ -280,6 +301,7 @@ fn revise(
 
     invariant stay_within(alerts, before, current_runs, status_on)
     invariant have_own_alerts(current_runs[..at], before, alerts, status_on)
+    invariant every k in 0..at { has_one_alert(current_runs[k], before, alerts, status_on) }
     invariant every k in at..current_runs.size {
       if is_first_for(current_runs[k], before, status_on) {
         is_first_for(current_runs[k], alerts, status_on)
@@ -370,6 +392,11 @@ pub fn for_absences(
 
   // A run that belongs to no saved alert gets one of its own.
   claim have_own_alerts(stretches.join(runs.find(absences), status_on), before, result, status_on)
+
+  // Any other run takes in all the alerts that it belongs to.
+  claim every run in stretches.join(runs.find(absences), status_on) {
+    has_one_alert(run, before, result, status_on)
+  }
 
   found = runs.find(absences)
   current_runs = stretches.join(found, status_on)
