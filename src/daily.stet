@@ -1,17 +1,59 @@
 // Gathers what's stored about one student's day, for rollup.stet to add up.
 import time { Date }
 import ./rollup { Lesson, Status, Tally }
-import ./state { State }
+import ./state { Excuse, State }
 
 pub data Attended { period: Text, class: Text, lesson: Lesson }
+
+spec fn is_as_saved(attended: Attended, state: State, student: Str, date: Date) -> Bool {
+  Attended { period, class, lesson } = attended
+  day = state.days.row(date) else return false
+  (any each in day.periods { each.name == period and each.minutes == lesson.minutes })
+    and state.classes.row(class) is some(found)
+    and found.period == period
+    and lesson.mark == state.marks.row((student, date, class))?.mark
+}
+
+spec fn has_approved_excuse(state: State, student: Str, date: Date, period: Str) -> Bool {
+  any (_, excuse) in state.excuses.entries() {
+    excuse.letter.student == student
+      and excuse.decision?.is_approved == true
+      and excuse.letter.asks_for(date, period)
+  }
+}
+
+fn excuses_not_ended(state: State, student: Str, date: Date) -> List<Excuse> {
+  claim every excuse in result {
+    excuse.letter.student == student
+      and any (_, saved) in state.excuses.entries() { saved == excuse }
+  }
+
+  state.excuses.all_by(it => it.student_and_end).under(student).from((student, date)).values()
+}
 
 // Returns the periods in which the student had a class, in the day's order. A mark for any other
 // class doesn't count, as happens if the office changes a schedule or a day after it was marked.
 pub fn periods(state: State, student: Str, date: Date) -> List<Attended> {
+  claim every each in result {
+    state.classes_of(student, date).has(each.class) and is_as_saved(each, state, student, date)
+  }
+
+  claim if state.days.row(date) is some(day) {
+    every period in day.periods {
+      if state.classes_by_period(student, date).has(period.name) {
+        any each in result { each.period == period.name }
+      }
+    }
+  }
+
+  // The harm: only an approved excuse for this very child, date and period excuses it.
+  claim every each in result {
+    if each.lesson.is_excused { has_approved_excuse(state, student, date, each.period) }
+  }
+
   day = state.days.get(date) else return []
   classes = state.classes_by_period(student, date)
-  excuses =
-    state.excuses.all_by(it => it.student_and_end).under(student).from((student, date)).values()
+  excuses = excuses_not_ended(state, student, date)
   day.periods.filter_map(period => {
     class = try classes.get(period.name)
     mark = state.marks.get((student, date, class))?.mark

@@ -108,6 +108,13 @@ pub data Letter {
   at: Moment,
 }
 
+pub spec fn Letter.asks_for(self, date: Date, period: Str) -> Bool {
+  if date < @from or date > @through { return false }
+
+  named = @periods else return true
+  any name in named { name == period }
+}
+
 pub data Decision { is_approved: Bool, by: Text, at: Moment }
 pub data Excuse { letter: Letter, decision: Decision? }
 
@@ -121,6 +128,7 @@ pub fn Excuse.status(self) -> ExcuseStatus {
 
 pub fn Excuse.covers(self, date: Date, period: Str) -> Bool {
   claim if result { @decision is some(decision) and decision.is_approved }
+  claim if @decision?.is_approved == true { result == @letter.asks_for(date, period) }
 
   @status() is :approved
     and @letter.from <= date <= @letter.through
@@ -176,10 +184,16 @@ pub State is store.Tables
 pub const database = saved_state.Database<State>.new()
 
 pub fn State.is_guardian(self, user_id: Str, student: Str) -> Bool {
+  // The rules share this test and the next with the routes, so each has a claim of its own.
+  claim result
+    == (@students.row(student) is some(child) and any id in child.guardians { id == user_id })
+
   @students.get(student) is some(child) and child.guardians.any(id => id == user_id)
 }
 
 pub fn State.teaches(self, user_id: Str, class: Str) -> Bool {
+  claim result == (@classes.row(class)?.teacher is some(teacher) and teacher == user_id)
+
   @classes.get(class) is some(found) and found.teacher == user_id
 }
 
@@ -192,6 +206,16 @@ pub fn State.classes_of(self, student: Str, date: Date) -> List<Text> {
 }
 
 pub fn State.classes_by_period(self, student: Str, date: Date) -> Map<Text, Text> {
+  claim every period, id in result {
+    @classes_of(student, date).has(id)
+      and @classes.row(id) is some(class)
+      and class.period == period
+  }
+
+  claim every id in @classes_of(student, date) {
+    @classes.row(id) is some(class) and result.has(class.period)
+  }
+
   Map.of(@classes_of(student, date), id => {
     class = @classes.get(id) else panic("classes are never removed")
     (class.period, id)
