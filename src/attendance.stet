@@ -39,6 +39,9 @@ data DayView is Json {
 
 // Returns none if the student had no class that day.
 fn view(state: State, student: Str, date: Date) -> DayView? {
+  // Stretches go by `daily.status`, so it has to be the status that people are shown.
+  claim if daily.status(state, student, date) returns status { result?.status == status }
+
   periods = daily.periods(state, student, date)
   if periods.is_empty() { return none }
 

@@ -66,9 +66,18 @@ pub fn periods(state: State, student: Str, date: Date) -> List<Attended> {
   })
 }
 
-pub fn tally(attended: [Attended]) -> Tally { rollup.tally(attended.map(each => each.lesson)) }
+pub fn tally(attended: [Attended]) -> Tally {
+  claim result.scheduled == attended.sum(each => each.lesson.minutes)
+  claim result.missed == attended.sum(each => each.lesson.missed())
+  claim result.unexcused == attended.sum(each => each.lesson.unexcused())
+  claim if attended.all(each => each.lesson.mark is none) { result.missed == 0 }
+
+  rollup.tally(attended.map(each => each.lesson))
+}
 
 fn has_class(state: State, student: Str, date: Date) -> Bool {
+  claim if periods(state, student, date) returns attended { result == not attended.is_empty() }
+
   day = state.days.get(date) else return false
   state.classes_of(student, date).any(id => {
     class = state.classes.get(id) else panic("classes are never removed")
@@ -78,8 +87,23 @@ fn has_class(state: State, student: Str, date: Date) -> Bool {
 
 // Returns none if the student had no class that day.
 pub fn status(state: State, student: Str, date: Date) -> Status? {
+  claim if periods(state, student, date) returns attended {
+    (result is none) == attended.is_empty()
+  }
+
+  claim if periods(state, student, date) returns attended
+      and result is some(found)
+      and state.policy_on(date) is some(policy) {
+    found == tally(attended).status(policy.thresholds)
+  }
+
   // Most days have no mark, and gathering their periods would be most of a recalculation's work.
   if state.marks.count_under((student, date)) == 0 {
+    prove every class: Text { state.marks.row((student, date, class)) is none }
+    prove if periods(state, student, date) returns attended {
+      every each in attended { each.lesson.mark is none }
+    }
+
     return if has_class(state, student, date) { :present } else { none }
   }
 
