@@ -76,14 +76,41 @@ fn students_affected_by_calendar(before: State, after: State) -> Set<Text> {
 
 // Returns the student's unexcused days, in order, each with the rule for the window that it ends.
 pub fn unexcused_days(state: State, student: Str) -> List<(Date, AlertRule)> {
+  claim every (date, rule) in result {
+    state.tallies.row((student, date)) is some(tally)
+      and state.policy_on(date) is some(policy)
+      and tally.is_unexcused_day(policy.thresholds)
+      and rule == policy.alert
+  }
+
+  claim every date: Date {
+    if state.tallies.row((student, date)) is some(tally)
+        and state.policy_on(date) is some(policy)
+        and tally.is_unexcused_day(policy.thresholds) returns true {
+      result.has((date, policy.alert))
+    }
+  }
+
   state.tallies.all().under(student).to_list().filter_map((((_, date), tally)) => {
     policy = state.policy_on(date) else panic("every school day has a policy")
     if tally.is_unexcused_day(policy.thresholds) { (date, policy.alert) } else { none }
   })
 }
 
+spec fn are_in_order(days: [Date]) -> Bool {
+  every i in 0..days.size {
+    every j in 0..i { days[j] < days[i] }
+  }
+}
+
 // Returns the first of the `length` school days that end with `last`, or the first that there is.
 fn window_start(school_days: [Date], last: Date, length: Int) -> Date {
+  claim every at in 0..school_days.size {
+    if are_in_order(school_days) and school_days[at] == last and length >= 1 {
+      school_days[..at + 1].last_items(length).first() == some(result)
+    }
+  }
+
   school_days[max(school_days.partition_point(day => day <= last) - length, 0)]
 }
 
