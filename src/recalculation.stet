@@ -12,13 +12,7 @@ pub fn run(before: State, edit after: State, now: Moment) {
 
   var students = students_affected_by_calendar(before, after)
   for (student, date) in stale_days(before, after) {
-    tally = daily.tally(daily.periods(after, student, date))
-    if tally.unexcused > 0 {
-      after.tallies.put((student, date), tally)
-    } else {
-      after.tallies.remove((student, date))
-    }
-
+    update_tally(edit after, student, date)
     students.add(student)
   }
 
@@ -26,6 +20,20 @@ pub fn run(before: State, edit after: State, now: Moment) {
 
   school_days = after.days.all().keys()
   for student in students { revise_alerts(edit after, student, school_days, now) }
+}
+
+fn update_tally(edit state: State, student: Str, date: Date) {
+  claim identical(state, State { ..old state, tallies: state.tallies })
+  claim if daily.tally(daily.periods(old state, student, date)) returns shown {
+    state.tallies.row((student, date)) == if shown.unexcused == 0 { none } else { some(shown) }
+  }
+
+  tally = daily.tally(daily.periods(state, student, date))
+  if tally.unexcused > 0 {
+    state.tallies.put((student, date), tally)
+  } else {
+    state.tallies.remove((student, date))
+  }
 }
 
 fn changed_keys<K: store.SavedKey, V: Copy + Owned + Equal, By: store.Indexes<K, V>>(

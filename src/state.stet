@@ -5,6 +5,7 @@ import json { Json }
 import time { Date }
 import server/saved_state { Tx }
 import server/store
+import ./audit
 import ./history { Alert }
 import ./recalculation
 import ./rollup { Mark, Minutes, Tally, Thresholds }
@@ -327,5 +328,10 @@ pub State is saved_state.Stored {
     tx.guard_rule("a class stays, in the period that it began in", keeps_period)
 
     tx.guard_rule("every school day has a policy", after.every_day_has_policy())
+
+    tx.guard_rule(
+      "the open alerts match the marks and excuses",
+      audit.alerts_match_marks(before, after),
+    )
   }
 }

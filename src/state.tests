@@ -25,10 +25,10 @@ fn excuse_by(by: Str) -> Excuse {
   Excuse { letter, decision: none }
 }
 
-fn alert(first: Int, last: Int) -> SavedAlert {
+fn alert(first: Int, last: Int, status: history.Status = :withdrawn) -> SavedAlert {
   span = runs.Span { first: date(first).day_number(), last: date(last).day_number() }
   SavedAlert {
-    alert: Alert { span, status: :open },
+    alert: Alert { span, status },
     raised_at: Moment.epoch(),
     changed_at: Moment.epoch(),
   }
@@ -136,6 +136,95 @@ test "a class stays, in the period that it began in" {
   expect not is_allowed("office", state => state.classes.remove("art"))
 }
 
+fn recalculated(before: State, make_edit: fn(edit State)) -> State {
+  var after = copy before
+  make_edit(edit after)
+  recalculation.run(before, edit after, Moment.epoch())
+  after
+}
+
+fn decided(excuse: Excuse, is_approved: Bool) -> Excuse {
+  Excuse { ..excuse, decision: Decision { is_approved, by: "office", at: Moment.epoch() } }
+}
+
+const longer_window = Policy {
+  ..usual_policy,
+  alert: AlertRule { window_days: 6, unexcused_days: 3 },
+}
+
+// Sam missed the 2nd, the 3rd and the 8th. The 5th is a holiday, so those just fit in the window of
+// six days that begins to apply on the 8th.
+fn school_with_open_alert() -> State {
+  recalculated(State {}, state => {
+    state = school()
+    state.policies.put(date(8), longer_window)
+    for day in [3, 4, 6, 7, 8] { state.days.put(date(day), usual_day) }
+    for day in [3, 8] {
+      state.marks.put(("sam", date(day), "art"), Marking {
+        mark: :absent,
+        by: "tess",
+        at: Moment.epoch(),
+      })
+    }
+  })
+}
+
+type Source = marks | excuses | schedules | periods | calendar | policies
+
+// Edits one table of `school_with_open_alert()` so that the alert no longer holds, or undoes that.
+fn Source.set(self, edit state: State, is_full: Bool) {
+  match self {
+    :marks => _ = state.marks.update(("sam", date(3), "art"), marking => {
+      marking.mark = if is_full { :absent } else { :late(5) }
+    })
+    :excuses => state.excuses.put("first", decided(excuse_by("gil"), not is_full))
+    :schedules if is_full => state.schedules.remove(("sam", date(8)))
+    :schedules => state.schedules.put(("sam", date(8)), Schedule { classes: [] })
+    :periods if is_full => state.days.put(date(3), usual_day)
+    :periods => state.days.remove(date(3))
+    :calendar if is_full => state.days.remove(date(5))
+    :calendar => state.days.put(date(5), usual_day)
+    :policies if is_full => state.policies.put(date(8), longer_window)
+    :policies => state.policies.remove(date(8))
+  }
+}
+
+// `run_rules` would recalculate first, so this calls the audit itself.
+test "an edit that opens or withdraws an alert fails the audit unless it's recalculated" {
+  source = each(Source.all)
+  var before = school_with_open_alert()
+  for is_full in [false, true] {
+    after = recalculated(before, state => source.set(edit state, is_full))
+    expect after.alerts.all().values() == [alert(2, 8, if is_full { :open } else { :withdrawn })]
+    expect audit.alerts_match_marks(before, after)
+
+    var stale = copy after
+    stale.alerts = copy before.alerts
+    expect not audit.alerts_match_marks(before, stale)
+    stale.tallies = copy before.tallies
+    expect not audit.alerts_match_marks(before, stale)
+    before = after
+  }
+}
+
+test "neither an alert nor a tally can be edited against the marks" {
+  before = school_with_open_alert()
+  var after = copy before
+  match each(0..4) {
+    0 => after.alerts.put(("sam", 1), alert(2, 8, :withdrawn))
+    1 => after.alerts.put(("sam", 2), alert(10, 12, :open))
+    2 => after.tallies.put(("sam", date(4)), Tally { scheduled: 50, missed: 5, unexcused: 5 })
+    else => {
+      after.tallies.remove(("sam", date(3)))
+      after.alerts.put(("sam", 1), alert(2, 8, :withdrawn))
+    }
+  }
+
+  var tx = saved_state.fake_tx("office", Moment.epoch(), office_role)
+  saved_state.run_rules(before, after, edit tx)
+  expect tx.broken_rule is some(rule) and "{rule}".contains("the open alerts match")
+}
+
 // An earlier release raised an alert for each week of such an absence. Excused days have no tally.
 test "alerts that were saved apart in one stretch are joined by the student's next changed mark" {
   absent = Marking { mark: :absent, by: "tess", at: Moment.epoch() }
@@ -150,7 +239,7 @@ test "alerts that were saved apart in one stretch are joined by the student's ne
   }
 
   for at, first in [2, 6, 10] {
-    var saved = alert(first, first + 2)
+    var saved = alert(first, first + 2, :open)
     if first < 10 { saved.alert.status = :withdrawn }
     before.alerts.put(("sam", at + 1), saved)
   }
@@ -161,6 +250,6 @@ test "alerts that were saved apart in one stretch are joined by the student's ne
   expect after.alerts.all().values().map(saved => saved.alert) == [
     Alert { ..alert(2, 4).alert, status: :merged },
     Alert { ..alert(6, 8).alert, status: :merged },
-    alert(2, 12).alert,
+    alert(2, 12, :open).alert,
   ]
 }
