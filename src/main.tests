@@ -6,7 +6,7 @@ import server/request_search
 import server/scenarios { TestClient, Reply, anonymous, as_user, kill, start }
 import server/two_worlds
 import ./school {
-  excuse_json, feb, open_school, School, add_class, add_person, add_student, office, User,
+  enroll, excuse_json, feb, open_school, School, add_class, add_person, add_student, office, User,
   with_server,
 }
 
@@ -218,6 +218,40 @@ test "no other guardian or teacher can tell that a child was absent or excused" 
       owner: own.guardian.client,
       outsiders,
       () => own.guardian.client.post("/excuses", excuse_json(own.student, feb(1), feb(1))),
+    )
+  })
+}
+
+// Sam has Zoe's classes and absences, so whatever of hers strayed into his attendance would show.
+test "a classmate's guardian can't tell that a child was marked, excused or rescheduled" {
+  set_time_limit(5m)
+  two_worlds.run(with_server, worlds => {
+    sam = open_school(last_day: 3)
+    zoe = sam.classmate("Zoe")
+    sam.miss([1, 2])
+    zoe.miss([1, 2])
+    _ = sam.send_excuse(feb(1), feb(1))
+    _ = worlds.secretly(owner: zoe.guardian.client, outsiders: [sam.guardian.client], () => {
+      zoe.miss([3])
+      expect enroll(zoe.student, feb(2), [zoe.long]).status() == 200
+      office().post("/excuses/{zoe.send_excuse(feb(1), feb(2))}/approve", "")
+    })
+
+    worlds.also_get(["/excuses?limit=1", "/students?limit=1"])
+  })
+}
+
+test "neither a child's teacher nor their other guardian can tell that an excuse is waiting" {
+  set_time_limit(5m)
+  two_worlds.run(with_server, worlds => {
+    (school, pat) = (open_school(last_day: 1), add_person("Pat", "guardian"))
+    both = json.object().put("name", "Sam").put("guardians", [school.guardian.id, pat.id])
+    expect office().put("/students/{school.student}", both.finish()).status() == 200
+    school.miss([1])
+    _ = worlds.secretly(
+      owner: school.guardian.client,
+      outsiders: [school.teacher.client, pat.client],
+      () => school.guardian.client.post("/excuses", excuse_json(school.student, feb(1), feb(1))),
     )
   })
 }
