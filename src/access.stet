@@ -26,6 +26,8 @@ pub fn is_office(caller: SignedIn<Text>) -> Bool { caller.role >= office_role }
 
 // Someone else's child gets 404, as if they didn't exist.
 pub fn check_may_see_student(state: State, caller: SignedIn<Text>, student: Str) {
+  claim if caller.role < office_role { succeeds == state.is_guardian(caller.id, student) }
+
   may_see = if is_office(caller) {
     state.students.has(student)
   } else {
@@ -36,12 +38,16 @@ pub fn check_may_see_student(state: State, caller: SignedIn<Text>, student: Str)
 }
 
 pub fn class_to_see(state: State, caller: SignedIn<Text>, id: Str) -> Class {
+  claim if caller.role < office_role { succeeds == state.teaches(caller.id, id) }
+
   if not is_office(caller) and not state.teaches(caller.id, id) { fail error.not_found() }
 
   error.found(state.classes.get(id))
 }
 
 pub fn class_to_mark(state: State, tx: Tx, id: Str) -> Class {
+  claim succeeds == (tx.role < office_role and state.teaches(tx.user_id, id))
+
   if tx.role >= office_role {
     fail error.forbidden("only its teacher marks a class", code: "not_the_teacher")
   }
@@ -52,6 +58,8 @@ pub fn class_to_mark(state: State, tx: Tx, id: Str) -> Class {
 }
 
 pub fn check_may_excuse(state: State, tx: Tx, student: Str) {
+  claim succeeds == (tx.role < office_role and state.is_guardian(tx.user_id, student))
+
   if tx.role >= office_role {
     fail error.forbidden("only a guardian sends an excuse", code: "not_the_guardian")
   }
@@ -61,6 +69,10 @@ pub fn check_may_excuse(state: State, tx: Tx, student: Str) {
 
 // A reason may be private, so a child's guardians don't see each other's excuses.
 pub fn may_see_excuse(state: State, caller: SignedIn<Text>, excuse: Excuse) -> Bool {
+  claim if result and caller.role < office_role {
+    state.is_guardian(caller.id, excuse.letter.student)
+  }
+
   is_office(caller)
     or (excuse.letter.by == caller.id and state.is_guardian(caller.id, excuse.letter.student))
 }
