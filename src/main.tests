@@ -7,7 +7,7 @@ import server/scenarios { TestClient, Reply, anonymous, as_user, kill, start }
 import server/two_worlds
 import ./school {
   enroll, excuse_json, feb, open_school, School, add_class, add_person, add_student, office, User,
-  with_server,
+  policy, with_server,
 }
 
 with scenarios
@@ -167,6 +167,21 @@ test "whatever fails, a mark that's sent again raises one alert" {
 
     school.miss([3])
     expect school.alerts() == "1 open 01-03"
+  })
+}
+
+test "whatever fails, a policy is saved with every student's alerts, or with nobody's" {
+  with_server(() => {
+    sam = open_school(last_day: 2)
+    children = [sam, sam.classmate("Zoe")]
+    for child in children { child.miss([1, 2]) }
+    reply = simulate(() => office().put("/policies/{feb(2)}", policy(unexcused_days: 2)))
+
+    is_saved = office().get("/policies").int_at("items.size") == 2
+    expect is_saved or reply.end is not :status(200)
+    for child in children {
+      expect child.alerts() == if is_saved { "1 open 01-02" } else { "" }
+    }
   })
 }
 
