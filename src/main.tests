@@ -214,6 +214,17 @@ test "each route keeps families and classes apart" {
   access_test.run(with_server, set_up_customer)
 }
 
+// The test above reads each list as a guardian, who has no classes, and this one as a teacher, who
+// has no children or excuses. So each tests the lists that the other reports as not tested.
+test "each route keeps teachers apart" {
+  set_time_limit(5m)
+  access_test.run(with_server, name => {
+    var customer = set_up_customer(name)
+    customer.people.reverse()
+    customer
+  })
+}
+
 test "no sequence of requests breaks a rule" (seed: request_search.Seed) {
   set_time_limit(5m)
   request_search.run(with_server, seed, set_up_customer)
