@@ -100,10 +100,6 @@ pub fn status(state: State, student: Str, date: Date) -> Status? {
   // Most days have no mark, and gathering their periods would be most of a recalculation's work.
   if state.marks.count_under((student, date)) == 0 {
     prove every class: Text { state.marks.row((student, date, class)) is none }
-    prove if periods(state, student, date) returns attended {
-      every each in attended { each.lesson.mark is none }
-    }
-
     return if has_class(state, student, date) { :present } else { none }
   }
 

@@ -69,6 +69,7 @@ spec fn any_reaches(
   any alert in alerts { reaches(alert.span, day, status_on) }
 }
 
+// Whether each day that the alerts reach is one that a run reaches, or that an earlier alert had.
 spec fn stay_within(
   alerts: [Alert],
   before: [Alert],
@@ -302,6 +303,8 @@ fn revise(
     invariant stay_within(alerts, before, current_runs, status_on)
     invariant have_own_alerts(current_runs[..at], before, alerts, status_on)
     invariant every k in 0..at { has_one_alert(current_runs[k], before, alerts, status_on) }
+
+    // A later run that belonged to no saved alert still belongs to none.
     invariant every k in at..current_runs.size {
       if is_first_for(current_runs[k], before, status_on) {
         is_first_for(current_runs[k], alerts, status_on)

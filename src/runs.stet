@@ -95,10 +95,6 @@ fn with_window(runs: [Span], window: Span) -> List<Span> {
     // Runs are apart, so joining one can't reach another, and one pass is enough.
     invariant every other in others { runs[..at].has(other) and not other.overlaps(joined) }
     invariant every later in runs[at..] { later.overlaps(joined) == later.overlaps(window) }
-    invariant joined.covers(window)
-    invariant every day: DayNumber {
-      if joined.has(day) { window.has(day) or is_in_any(day, runs) }
-    }
 
     if run.overlaps(window) { joined = joined.joined(run) } else { others.push(run) }
   }

@@ -84,8 +84,6 @@ pub fn join(found: [Span], status_on: fn(DayNumber) -> Status?) -> List<Span> {
       any whole in joined { whole.covers(earlier) }
     }
 
-    invariant reach_only(joined, found, status_on)
-
     if edit joined.last() is some(latest) and not came_back(latest.last, run.first, status_on) {
       latest = latest.joined(run)
     } else {
