@@ -46,6 +46,12 @@ pub fn periods(state: State, student: Str, date: Date) -> List<Attended> {
     }
   }
 
+  // A day's periods have different names, so this leaves no room to count one twice.
+  claim if state.days.row(date) is some(day)
+      and state.classes_by_period(student, date) returns taken {
+    result.size == day.periods.count(period => taken.has(period.name))
+  }
+
   // The harm: only an approved excuse for this very child, date and period excuses it.
   claim every each in result {
     if each.lesson.is_excused { has_approved_excuse(state, student, date, each.period) }
