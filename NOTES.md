@@ -9,13 +9,13 @@
 ## What must always hold
 1. Only a class's own teacher marks it.
 2. Only a child's own guardian sends an excuse for them, and it counts only while the office has
-   approved it, as it was sent.
+   approved it, as it was sent: for that child, and those dates and periods.
 3. A day's status follows the minutes that were missed, so a long period weighs more than a short
    one, and missing more never makes a day look better.
 4. A student with too many unexcused days in a window has an open alert, and no alert stays open
    without such a window, however late an excuse or a correction comes.
 5. The same run of absences never produces a second alert. A child who hasn't come back to school
-   gets no second alert, whenever their excuses are approved.
+   gets no second alert, whenever their excuses are approved. A separate run gets its own.
 6. A guardian sees nothing about other people's children.
 7. Whatever the service has said is saved survives a crash, along with the alerts that follow
    from it.

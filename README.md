@@ -103,29 +103,52 @@ and `?cursor=`, which is the last page's `next`. A write may have an `Idempotenc
 | `GET /healthz` | Anyone | |
 
 ## What's proved, and what's tested
-**Proved,** for every input:
+**Proved,** for every call that returns, and trusting the store to do what its library says:
 - Whichever route is called, only a class's teacher changes its marks, only a child's guardian adds
   an excuse, nobody rewrites or removes one, and only the office decides on one or changes the
   school's records. These are also checked at every change. They trust sign-in, which is tested.
+- Apart from the office, the access checks let in exactly a child's guardians and a class's teacher,
+  and show an excuse only to a guardian of its child. That each read uses them is only tested.
+- An approved excuse covers exactly its dates and periods, and any other covers nothing.
+- Given the schedule for a date, a student's day has each period in which they have a class, once,
+  with its minutes and their own mark. A period is excused only by an approved excuse for that
+  child, date and period. That every such excuse is found is only tested.
 - Given a day's periods, its status and whether it's an unexcused day follow the thresholds exactly.
   A longer absence misses more minutes, missing more never gives a better status, and a day whose
-  marks are all excused never counts. An excuse that isn't approved covers no period.
+  marks are all excused never counts. The status that's worked out for a stretch is the one that
+  attendance shows, on unmarked days too.
+- A day that's recalculated saves the minutes that attendance shows. Given those and the policy for
+  each date, a student's unexcused days are exactly those that meet their own date's threshold.
+  Given the school days in order, a window is counted back by exactly its number of them.
 - Given a student's unexcused days and the window that each one ends, every full window is inside an
   open alert, and every open alert has the last day of a full window. No alert loses a day, and no
   new alert has a day of any other.
 - Given each day's status too, a student gets a new alert only if they came to school between it
   and every `absent` day in the alerts that they already have. They also came between any two that
   are raised together.
+- Given the same, a run that belongs to no alert gets a new one, with just its dates. A run and any
+  alert that it belongs to end up inside one open alert. An alert's first and last days, and any
+  between them on which the student came, lie among a full window's unexcused days or were already
+  in an alert.
 
-**Checked at every change:** a saved alert is never removed or shortened, and a new one has no day
-of an earlier one. Every school day has a policy, and a class keeps its period.
+**Checked at every change,** and not proved. A change that fails a check saves nothing.
+- A saved alert is never removed or shortened, and a new one has no day of an earlier one. Every
+  school day has a policy, and a class keeps its period.
+- The open alerts match the marks and excuses, for each student whom the change could affect.
+  src/audit.stet chooses those students and counts their windows without the recalculation's code.
+  The two share the code that adds up a day, so this wouldn't notice a slip there.
 
 **Only tested:**
-- Gathering a day's periods, marks and excuses, finding its status for a stretch, counting a window
-  back through the calendar, and choosing whom to recalculate. Also that a separate run gets an
-  alert of its own, that a run's alerts are merged, and that their dates grow no further than they
-  need. Long runs of random edits compare these with a model that tries every window.
-- Who may read what, requests that race, and crashes and disk failures in the middle of a write.
-- Size. With a year of 2,000 students and 250,000 marks, recalculating the whole school took about
-  50 ms, and a restart half a second. A student who was away all year adds 1 to 3 ms to each change
-  that recalculates them.
+- Looking things up by a range of dates: the schedule and the policy for a date, the excuses that
+  haven't ended, and the school days in order. The prover couldn't show that the store keeps dates
+  in order.
+- Choosing whom to recalculate, handing each proved step's answer to the next, saving and showing
+  the alerts, and which of several alerts is kept when they merge. Long runs of random edits compare
+  two classmates' attendance and alerts with a model that tries every window. The edits add, replace
+  and delete days, schedules and dated policies.
+- Privacy. Tests play a scene with and without a child's marks, excuses, schedule change and alert,
+  and other families have to get the same replies and refusals in both. They don't compare timing.
+- Requests that race, and crashes and disk failures in the middle of a write.
+- Size. With a year of 2,000 students and 250,000 marks, recalculating and checking the whole school
+  took about 90 ms, and a restart up to 2 seconds. A student who was away all year adds 1 to 3 ms to
+  each change that recalculates them.
