@@ -46,6 +46,8 @@ pub fn periods(state: State, student: Str, date: Date) -> List<Attended> {
     }
   }
 
+  claim if state.days.row(date) is none { result.is_empty() }
+
   // A day's periods have different names, so this leaves no room to count one twice.
   claim if state.days.row(date) is some(day)
       and state.classes_by_period(student, date) returns taken {
@@ -82,7 +84,11 @@ pub fn tally(attended: [Attended]) -> Tally {
 }
 
 fn has_class(state: State, student: Str, date: Date) -> Bool {
-  claim if periods(state, student, date) returns attended { result == not attended.is_empty() }
+  claim if state.days.row(date) is none { not result }
+  claim if state.days.row(date) is some(day)
+      and state.classes_by_period(student, date) returns taken {
+    result == day.periods.any(period => taken.has(period.name))
+  }
 
   day = state.days.get(date) else return false
   state.classes_of(student, date).any(id => {
