@@ -378,6 +378,8 @@ pub fn for_absences(
         }
       }
     }
+  } by {
+    new_run_follows_a_return(result[i].span, before, status_on)
   }
 
   claim every i in before.size..result.size {
@@ -406,6 +408,23 @@ pub fn for_absences(
   alerts = revise(before, current_runs, status_on)
   proof only_full_windows_are_reached(alerts, before, current_runs, found, absences, status_on)
   alerts
+}
+
+// Without this lemma, the proof is so near the search's limit that unrelated edits lose it.
+proof fn new_run_follows_a_return(
+  run: Span,
+  before: [Alert],
+  status_on: fn(DayNumber) -> rollup.Status?,
+) {
+  require is_first_for(run, before, status_on)
+
+  claim every alert in before {
+    every day: DayNumber {
+      if alert.span.has(day) and status_on(day) is some(:absent) {
+        came_between(day, run.first, status_on) or came_between(run.last, day, status_on)
+      }
+    }
+  }
 }
 
 proof fn only_full_windows_are_reached(
