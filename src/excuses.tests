@@ -1,7 +1,9 @@
 import json
+import time { Date }
 import server/scenarios
 import ./school {
-  add_person, add_student, excuse_json, feb, office, open_school, School, with_server,
+  add_person, add_student, enroll, excuse_json, feb, office, open_school, policy, School, usual_day,
+  with_server,
 }
 
 with scenarios
@@ -81,5 +83,34 @@ test "guardians send excuses for their own children, and see only those that the
     for client in [gil.client, pat.client, school.teacher.client] {
       expect client.get("/excuses").int_at("items.size") == 0
     }
+  })
+}
+
+test "the office can still decide for a child whose guardians have sent all the excuses they may" {
+  set_time_limit(5m)
+  with_server(() => {
+    school = open_school()
+    first_day = Date.of(2026, 1, 1) else panic("that's a date")
+    expect office().put("/policies/{first_day}", policy()).status() == 200
+    expect enroll(school.student, "{first_day}", [school.short, school.long]).status() == 200
+    for day in 0..180 {
+      date = "{first_day.plus_days(day) else panic("that's a date")}"
+      expect office().put("/days/{date}", usual_day).status() == 200
+      expect school.mark(school.long, date, "absent").status() == 204
+    }
+
+    illness = school.send_excuse("{first_day}", "2026-12-31")
+    guardians = List.filled_by(20, i => add_person("Guardian {i}", "guardian"))
+    family = json.object().put("name", "Sam").put("guardians", guardians.map(each => each.id))
+    expect office().put("/students/{school.student}", family.finish()).status() == 200
+    junk = excuse_json(school.student, "9999-12-31", "9999-12-31", List.filled(50, "1"))
+    for guardian in guardians {
+      for _ in 0..200 {
+        expect guardian.client.post("/excuses", junk).status() == 201
+      }
+    }
+
+    expect office().post("/excuses/{illness}/approve", "").status() == 200
+    expect office().get("/alerts").text_at("items.0.status") == "withdrawn"
   })
 }
