@@ -28,6 +28,9 @@ fn excuses_not_ended(state: State, student: Str, date: Date) -> List<Excuse> {
       and any (_, saved) in state.excuses.entries() { saved == excuse }
   }
 
+  // This is read for every day that's added up, so a guardian mustn't be able to lengthen it.
+  claim every excuse in result { excuse.decision?.is_approved == true }
+
   state.excuses.all_by(it => it.student_and_end).under(student).from((student, date)).values()
 }
 

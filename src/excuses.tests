@@ -86,8 +86,10 @@ test "guardians send excuses for their own children, and see only those that the
   })
 }
 
-test "the office can still decide for a child whose guardians have sent all the excuses they may" {
+// A scene fails if a request passes its CPU limit. Each of the last ones adds up the child's year.
+test "no pile of waiting or denied excuses blocks a request about the child" {
   set_time_limit(5m)
+  are_denied = each(false, true)
   with_server(() => {
     school = open_school()
     first_day = Date.of(2026, 1, 1) else panic("that's a date")
@@ -106,11 +108,18 @@ test "the office can still decide for a child whose guardians have sent all the 
     junk = excuse_json(school.student, "9999-12-31", "9999-12-31", List.filled(50, "1"))
     for guardian in guardians {
       for _ in 0..200 {
-        expect guardian.client.post("/excuses", junk).status() == 201
+        id = guardian.client.post("/excuses", junk).text_at("id")
+        if are_denied {
+          expect office().post("/excuses/{id}/deny", "").status() == 200
+        }
       }
     }
 
     expect office().post("/excuses/{illness}/approve", "").status() == 200
     expect office().get("/alerts").text_at("items.0.status") == "withdrawn"
+    expect office().post("/excuses/{illness}/deny", "").status() == 200
+    expect enroll(school.student, "{first_day}", [school.long]).status() == 200
+    expect guardians[0].client.get("/students/{school.student}/attendance?limit=500").status()
+      == 200
   })
 }

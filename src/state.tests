@@ -253,3 +253,17 @@ test "alerts that were saved apart in one stretch are joined by the student's ne
     alert(2, 12, :open).alert,
   ]
 }
+
+// Other writes wait for a recalculation. `school()` lacks its mark's tally, so one would show.
+test "an excuse sets off a recalculation only if it's approved, or was" {
+  waiting = excuse_by("gil")
+  versions: List<Excuse> = [waiting, decided(waiting, false), decided(waiting, true)]
+  (was, now) = (versions.get(each(-1..3)), each(versions))
+  if was == some(now) { return }
+
+  var before = school()
+  if was is some(excuse) { before.excuses.put("other", excuse) }
+  after = recalculated(before, state => state.excuses.put("other", now))
+  expect after.tallies.has(("sam", date(2)))
+    == (was?.status() is some(:approved) or now.status() is :approved)
+}
