@@ -19,6 +19,8 @@
 6. A guardian sees nothing about other people's children.
 7. Whatever the service has said is saved survives a crash, along with the alerts that follow
    from it.
+8. An excuse that isn't approved adds nothing to the work of a recalculation, so a family can't
+   block the office or a teacher by sending many.
 
 ## Other rules
 - Half days don't count toward an alert.

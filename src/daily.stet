@@ -22,7 +22,7 @@ spec fn has_approved_excuse(state: State, student: Str, date: Date, period: Str)
   }
 }
 
-fn excuses_not_ended(state: State, student: Str, date: Date) -> List<Excuse> {
+fn approved_excuses_not_ended(state: State, student: Str, date: Date) -> List<Excuse> {
   claim every excuse in result {
     excuse.letter.student == student
       and any (_, saved) in state.excuses.entries() { saved == excuse }
@@ -31,7 +31,7 @@ fn excuses_not_ended(state: State, student: Str, date: Date) -> List<Excuse> {
   // This is read for every day that's added up, so a guardian mustn't be able to lengthen it.
   claim every excuse in result { excuse.decision?.is_approved == true }
 
-  state.excuses.all_by(it => it.student_and_end).under(student).from((student, date)).values()
+  state.excuses.all_by(it => it.approved).under(student).from((student, date)).values()
 }
 
 // Returns the periods in which the student had a class, in the day's order. A mark for any other
@@ -64,7 +64,7 @@ pub fn periods(state: State, student: Str, date: Date) -> List<Attended> {
 
   day = state.days.get(date) else return []
   classes = state.classes_by_period(student, date)
-  excuses = excuses_not_ended(state, student, date)
+  excuses = approved_excuses_not_ended(state, student, date)
   day.periods.filter_map(period => {
     class = try classes.get(period.name)
     mark = state.marks.get((student, date, class))?.mark

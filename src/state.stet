@@ -138,14 +138,17 @@ pub fn Excuse.covers(self, date: Date, period: Str) -> Bool {
 }
 
 pub data ExcuseIndexes {
-  student_and_end: store.Index<(Text, Date)>,
+  approved: store.Index<(Text, Date)>,  // by student and last date
   pending_from: store.Index<Text>,
 }
 
 pub ExcuseIndexes is store.Indexes<Text, Excuse> {
   fn add_keys(edit self, _id: Text, excuse: Excuse) {
-    @student_and_end.add((excuse.letter.student, excuse.letter.through))
-    if excuse.decision is none { @pending_from.add(excuse.letter.by) }
+    match excuse.status() {
+      :approved => @approved.add((excuse.letter.student, excuse.letter.through))
+      :pending => @pending_from.add(excuse.letter.by)
+      :denied => {}
+    }
   }
 }
 

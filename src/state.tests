@@ -256,7 +256,8 @@ test "alerts that were saved apart in one stretch are joined by the student's ne
 
 // Other writes wait for a recalculation. `school()` lacks its mark's tally, so one would show.
 test "an excuse sets off a recalculation only if it's approved, or was" {
-  waiting = excuse_by("gil")
+  var waiting = excuse_by("gil")
+  waiting.letter.periods = ["2"]  // This leaves the mark unexcused.
   versions: List<Excuse> = [waiting, decided(waiting, false), decided(waiting, true)]
   (was, now) = (versions.get(each(-1..3)), each(versions))
   if was == some(now) { return }
