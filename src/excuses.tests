@@ -123,3 +123,24 @@ test "no pile of waiting or denied excuses blocks a request about the child" {
       == 200
   })
 }
+
+test "repeating a request shows its excuse only while the child is the guardian's" {
+  with_server(() => {
+    (school, pat) = (open_school(), add_person("Pat", "guardian"))
+    (path, family) = ("/students/{school.student}", json.object().put("name", "Sam"))
+    expect office()
+        .put(path, family.put("guardians", [school.guardian.id, pat.id]).finish())
+        .status()
+      == 200
+    leaver = school.guardian.client.with_header("idempotency-key", "fever")
+    stayer = pat.client.with_header("idempotency-key", "fever")
+    body = excuse_json(school.student, feb(1), feb(1))
+    for client in [leaver, stayer] { expect client.post("/excuses", body).status() == 201 }
+
+    expect office().put(path, family.put("guardians", [pat.id]).finish()).status() == 200
+    expect stayer.post("/excuses", body).status() == 201
+    repeated = leaver.post("/excuses", body)
+    expect repeated.status() == 409 and repeated.text_at("error") == "already_done"
+    expect office().get("/excuses").int_at("items.size") == 2
+  })
+}
