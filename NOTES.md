@@ -49,7 +49,8 @@
 - The office may change its decision on an excuse. A day stays excused while any approved excuse
   covers it.
 - A guardian sees only the excuses that they sent, and only while the child is theirs. Their excuses
-  stand after they're removed as a guardian.
+  stand after they're removed as a guardian. If they then repeat an earlier request's
+  `Idempotency-Key`, for any child, they get 409 `already_done`.
 - Someone else's student or class gets 404. Teachers see no excuses, and only the office sees alerts.
 - Someone who is both a teacher and a guardian is two people, with two tokens.
 - People, students, classes, excuses and alerts are never deleted.

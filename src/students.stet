@@ -62,10 +62,15 @@ fn add(caller: Staff<Text>, request: Request, fields: StudentFields) -> Response
 }
 
 fn update(caller: Staff<Text>, request: Request, id: Str, fields: StudentFields) -> Response {
-  database.write(request, caller, (state, _) => {
-    if not state.students.has(id) { fail error.not_found() }
-
+  database.write(request, caller, (state, tx) => {
+    before = error.found(state.students.get(id))
     student = student_from(state, fields)
+
+    // A repeated request gets its stored response without any access check.
+    for guardian in before.guardians {
+      if not student.guardians.has(guardian) { tx.withhold_stored_responses(guardian) }
+    }
+
     state.students.put(id, student)
     http.json_of(200, office_view(id, student))
   })
