@@ -108,7 +108,8 @@ and `?cursor=`, which is the last page's `next`. A write may have an `Idempotenc
   an excuse, nobody rewrites or removes one, and only the office decides on one or changes the
   school's records. These are also checked at every change. They trust sign-in, which is tested.
 - Apart from the office, the access checks let in exactly a child's guardians and a class's teacher,
-  and show an excuse only to a guardian of its child. That each read uses them is only tested.
+  and show an excuse just to its sender, while the child is theirs. That each read uses them is only
+  tested.
 - An approved excuse covers exactly its dates and periods, and any other covers nothing.
 - Given the schedule for a date, a student's day has each period in which they have a class, once,
   with its minutes and their own mark. A period is excused only by an approved excuse for that
@@ -116,7 +117,8 @@ and `?cursor=`, which is the last page's `next`. A write may have an `Idempotenc
 - Given a day's periods, its status and whether it's an unexcused day follow the thresholds exactly.
   A longer absence misses more minutes, missing more never gives a better status, and a day whose
   marks are all excused never counts. The status that's worked out for a stretch is the one that
-  attendance shows, on unmarked days too.
+  attendance shows, on unmarked days too. Attendance also shows those periods' minutes, and whether
+  they make an unexcused day.
 - A day that's recalculated saves the minutes that attendance shows. Given those and the policy for
   each date, a student's unexcused days are exactly those that meet their own date's threshold.
   Given the school days in order, a window is counted back by exactly its number of them.

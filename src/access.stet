@@ -73,6 +73,10 @@ pub fn may_see_excuse(state: State, caller: SignedIn<Text>, excuse: Excuse) -> B
     state.is_guardian(caller.id, excuse.letter.student)
   }
 
+  claim if caller.role < office_role and state.is_guardian(caller.id, excuse.letter.student) {
+    result == (excuse.letter.by == caller.id)
+  }
+
   is_office(caller)
     or (excuse.letter.by == caller.id and state.is_guardian(caller.id, excuse.letter.student))
 }

@@ -42,6 +42,16 @@ fn view(state: State, student: Str, date: Date) -> DayView? {
   // Stretches go by `daily.status`, so it has to be the status that people are shown.
   claim if daily.status(state, student, date) returns status { result?.status == status }
 
+  // Alerts go by the day's tally, so people have to be shown that too.
+  claim if result is some(shown)
+      and daily.tally(daily.periods(state, student, date)) returns total
+      and state.policy_on(date) is some(own) {
+    shown.scheduled_minutes == total.scheduled
+      and shown.missed_minutes == total.missed
+      and shown.unexcused_minutes == total.unexcused
+      and shown.is_unexcused_day == total.is_unexcused_day(own.thresholds)
+  }
+
   periods = daily.periods(state, student, date)
   if periods.is_empty() { return none }
 
