@@ -110,6 +110,8 @@ and `?cursor=`, which is the last page's `next`. A write may have an `Idempotenc
 - Apart from the office, the access checks let in exactly a child's guardians and a class's teacher,
   and show an excuse just to its sender, while the child is theirs. That each read uses them is only
   tested.
+- A mark that's sent is read as that mark, unless it's later than the period is long. Saving a roll
+  gives each listed student their mark, and changes no other mark.
 - An approved excuse covers exactly its dates and periods, and any other covers nothing.
 - Given the schedule for a date, a student's day has each period in which they have a class, once,
   with its minutes and their own mark. A period is excused only by an approved excuse for that
@@ -148,6 +150,8 @@ and `?cursor=`, which is the last page's `next`. A write may have an `Idempotenc
   the alerts, and which of several alerts is kept when they merge. Long runs of random edits compare
   two classmates' attendance and alerts with a model that tries every window. The edits add, replace
   and delete days, schedules and dated policies.
+- That the route for a roll saves the marks that it read, and that `/approve` and `/deny` each record
+  their own decision.
 - Privacy. Tests play a scene with and without a child's marks, excuses, schedule change and alert,
   and other families have to get the same replies and refusals in both. They don't compare timing.
 - Requests that race, and crashes and disk failures in the middle of a write.

@@ -103,6 +103,18 @@ fn save(edit state: State, class: Str, date: Date, marks: [(Id, Mark?)], by: Str
     key.2 == class or identical(state.marks.row(key), (old state).marks.row(key))
   }
 
+  // Each student who's listed gets their mark, and no other mark changes.
+  claim every i in 0..marks.size {
+    if every j in i + 1..marks.size { marks[j].0 != marks[i].0 } {
+      state.marks.row((marks[i].0, date, class))?.mark == marks[i].1
+    }
+  }
+
+  claim every key: (Text, Date, Text) {
+    (key.1 == date and any (student, _) in marks { student == key.0 })
+      or identical(state.marks.row(key), (old state).marks.row(key))
+  }
+
   for (student, given) in marks {
     key = (student, date, class)
     if given is some(mark) {
@@ -114,6 +126,10 @@ fn save(edit state: State, class: Str, date: Date, marks: [(Id, Mark?)], by: Str
 }
 
 fn NewMark.to_mark(self, period: Period) -> Mark? {
+  claim fails == (@minutes_late is some(late) and late > period.minutes)
+  claim if succeeds { presence(result) == @mark }
+  claim if succeeds and @minutes_late is some(late) { result == some(:late(late)) }
+
   minutes = @minutes_late else return if @mark is :absent { :absent } else { none }
   if minutes > period.minutes {
     fail error.bad_request("minutes_late is longer than the period", code: "later_than_period")
