@@ -145,7 +145,7 @@ and `?cursor=`, which is the last page's `next`. A write may have an `Idempotenc
 **Only tested:**
 - Looking things up by a range of dates: the schedule and the policy for a date, the excuses that
   haven't ended, and the school days in order. The prover couldn't show that the store keeps dates
-  in order.
+  in order, so tests try dates from the year 0 to 9999.
 - Choosing whom to recalculate, handing each proved step's answer to the next, saving and showing
   the alerts, and which of several alerts is kept when they merge. Long runs of random edits compare
   two classmates' attendance and alerts with a model that tries every window. The edits add, replace

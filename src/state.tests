@@ -268,3 +268,57 @@ test "an excuse sets off a recalculation only if it's approved, or was" {
   expect after.tallies.has(("sam", date(2)))
     == (was?.status() is some(:approved) or now.status() is :approved)
 }
+
+// These lie on both sides of 1970, a new year, a leap day and a carry in the day number's low byte.
+const odd_dates: List<Text> = [
+  "0000-01-01", "0026-09-01", "1969-12-31", "1970-01-01", "1970-09-13", "1970-09-14",
+  "2026-12-31", "2027-01-01", "2028-02-29", "2028-03-01", "9999-12-31",
+]
+
+// No proof covers the order of dates in the store, and the model's are all in one month.
+test "lookups by date are right in any year" (is_saved: [Bool; 11]) {
+  dates = odd_dates.map(text => json.decode<Date>(json.quote(text)))
+  var state = State {}, saved = List<(Date, Policy)>()
+  for at, day in reverse dates {
+    if not is_saved[at] { continue }
+
+    policy = Policy { ..usual_policy, alert: AlertRule { window_days: 2 + at, unexcused_days: 1 } }
+    saved.insert(0, (day, policy))
+    state.policies.put(day, policy)
+    state.days.put(day, usual_day)
+    for student in ["sa", "sam", "sami"] {
+      state.schedules.put((student, day), Schedule { classes: ["{student} {day}"] })
+    }
+  }
+
+  expect state.days.all().keys() == saved.map(each => each.0)
+  for day in dates {
+    begun = saved.filter(each => each.0 <= day)
+    expect state.policy_on(day) == begun.last().map(each => each.1)
+    expect state.classes_of("sam", day) == begun.last_items(1).map(each => "sam {each.0}")
+  }
+}
+
+test "an approval reaches just its own days in any year" {
+  dates = odd_dates.map(text => json.decode<Date>(json.quote(text)))
+  before = recalculated(State {}, state => {
+    state.classes.put("art", Class { name: "Art", period: "1", teacher: "tess" })
+    state.policies.put(dates[0], usual_policy)
+    state.schedules.put(("sam", dates[0]), Schedule { classes: ["art"] })
+    for day in dates {
+      state.days.put(day, usual_day)
+      state.marks.put(("sam", day, "art"), Marking {
+        mark: :late(5),
+        by: "tess",
+        at: Moment.epoch(),
+      })
+    }
+  })
+
+  first = each(0..dates.size)
+  last = each(first..dates.size)
+  var excuse = decided(excuse_by("gil"), true)
+  excuse.letter = Letter { ..excuse.letter, from: dates[first], through: dates[last] }
+  after = recalculated(before, state => state.excuses.put("first", excuse))
+  expect after.tallies.all().keys().map(key => key.1) == dates[..first] + dates[last + 1..]
+}
