@@ -4,7 +4,18 @@
 - **If an alert's days all stop being class days, is a later run still its own?** Today, no. If the
   office takes them off the calendar or the schedule, no stretch has a day of that alert. So it's
   withdrawn, and a later run gets a new one, even if the child hasn't come back. It's `merged` if
-  another alert grows over its dates.
+  another alert grows over its dates. The alternative is to reopen it unless they came in between.
+- **Should absences follow a student to another class in the same period?** Today, no. If the move is
+  backdated, the old class's marks stop counting, so those days become `present` and their alert is
+  withdrawn. A child who's still away then gets a new one. The alternative is to count the old mark
+  until the new teacher marks that day.
+- **May a list of alerts skip one that changes while the office is paging?** Today, yes. It moves to
+  the top, so it's on none of the later pages. The alternative is a fixed order, which skips nothing
+  but doesn't bring a reopened alert to the top.
+- **Does the service have to hold a decade of one student's history?** Today nothing is archived, and
+  a decision or a schedule change gets 422 if it needs over a second. It did for a child with 13 years
+  of daily marks, each with its own approved excuse. The alternatives are to close old years, or to
+  let those requests hold up other writes for longer.
 
 ## What must always hold
 1. Only a class's own teacher marks it.

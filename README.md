@@ -115,7 +115,8 @@ and `?cursor=`, which is the last page's `next`. A write may have an `Idempotenc
 - An approved excuse covers exactly its dates and periods, and any other covers nothing.
 - Given the schedule for a date, a student's day has each period in which they have a class, once,
   with its minutes and their own mark. A period is excused only by an approved excuse for that
-  child, date and period. That every such excuse is found is only tested.
+  child, date and period. That every such excuse is found is only tested, and so is that waiting and
+  denied ones add no work.
 - Given a day's periods, its status and whether it's an unexcused day follow the thresholds exactly.
   A longer absence misses more minutes, missing more never gives a better status, and a day whose
   marks are all excused never counts. The status that's worked out for a stretch is the one that
@@ -157,4 +158,5 @@ and `?cursor=`, which is the last page's `next`. A write may have an `Idempotenc
 - Requests that race, and crashes and disk failures in the middle of a write.
 - Size. With a year of 2,000 students and 250,000 marks, recalculating and checking the whole school
   took about 90 ms, and a restart up to 2 seconds. A student who was away all year adds 1 to 3 ms to
-  each change that recalculates them.
+  each change that recalculates them. A decision took 170 ms for one with four years of daily
+  excuses. `GET /excuses` may read the whole school's, which took 25 ms for 72,000.
