@@ -49,6 +49,8 @@ pub fn enroll(student: Str, from: Str, classes: [Text]) -> Reply {
 // A day of February 2027, which is the month before a scene begins. The 1st is a Monday.
 pub fn feb(day: Int) -> Text { "2027-02-{day.zero_pad(2)}" }
 
+pub fn sep(day: Int) -> Text { "2026-09-{day.zero_pad(2)}" }
+
 // One student, who takes a class of 30 minutes and one of 90 from the same teacher.
 pub data School { teacher: User, guardian: User, student: Text, short: Text, long: Text }
 

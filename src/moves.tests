@@ -1,0 +1,152 @@
+// A student moves to another class in the same period, and the office enters it late.
+import server/scenarios { kill, Reply, start, wait }
+import ./school {
+  add_class, add_person, add_student, enroll, office, policy, School, sep, with_server,
+}
+
+with scenarios
+
+// Sam takes Math A and Art, and misses Math A on the 7th to the 11th. Returns the school with
+// Tess's Math A as its long class, and the same school with Uma's Math B.
+fn miss_a_week() -> (School, School) {
+  expect office().put("/policies/{sep(7)}", policy(window_days: 10)).status() == 200
+  for day in [7, 8, 9, 10, 11, 14, 15, 16] {
+    periods = `{"periods":[{"name":"1","minutes":90},{"name":"2","minutes":30}]}`
+    expect office().put("/days/{sep(day)}", periods).status() == 200
+  }
+
+  (tess, uma) = (add_person("Tess", "teacher"), add_person("Uma", "teacher"))
+  guardian = add_person("Gil", "guardian")
+  math_a = School {
+    teacher: tess,
+    guardian,
+    student: add_student("Sam", [guardian.id]),
+    short: add_class("Art", "2", tess),
+    long: add_class("Math A", "1", tess),
+  }
+
+  move_to(math_a)
+  for day in 7..=11 { mark(math_a, day, "absent") }
+  expect math_a.alerts() == "1 open 07-11"
+
+  wait(1s)  // so that a time which is saved again would differ
+  (math_a, School { ..math_a, teacher: uma, long: add_class("Math B", "1", uma) })
+}
+
+fn move_to(math: School) {
+  expect enroll(math.student, sep(7), [math.long, math.short]).status() == 200
+}
+
+fn mark(math: School, day: Int, presence: Str, minutes_late: Int? = none) {
+  expect math.mark(math.long, sep(day), presence, minutes_late).status() == 204
+}
+
+fn roll(math: School) -> Reply {
+  math.teacher.client.get("/classes/{math.long}/marks/{sep(7)}")
+}
+
+// The day's status, and its unexcused, missed and scheduled minutes.
+fn shown(math: School, day: Int) -> (Text, Int, Int, Int) {
+  days = office().get("/students/{math.student}/attendance?from={sep(day)}")
+  (
+    days.text_at("items.0.status"),
+    days.int_at("items.0.unexcused_minutes"),
+    days.int_at("items.0.missed_minutes"),
+    days.int_at("items.0.scheduled_minutes"),
+  )
+}
+
+test "a backdated move keeps the absences, and their run keeps its one alert" {
+  with_server(() => {
+    (math_a, math_b) = miss_a_week()
+    alerts = office().get("/alerts").body
+    move_to(math_b)
+    for day in 7..=11 {
+      expect shown(math_b, day) == ("absent", 90, 90, 120)
+      expect office().get("/days/{sep(day)}/attendance").text_at("items.0.periods.0.class")
+        == math_b.long
+    }
+
+    expect office().get("/alerts").body == alerts
+
+    for day in 14..=16 { mark(math_b, day, "absent") }
+    expect math_a.alerts() == "1 open 07-16"
+    kill()
+    start([])
+    expect math_a.alerts() == "1 open 07-16"
+  })
+}
+
+test "after a move, the mark is on the new class's roll, and the old teacher can't change it" {
+  with_server(() => {
+    (math_a, math_b) = miss_a_week()
+    marked_at = roll(math_a).text_at("students.0.marked_at")
+    move_to(math_b)
+    expect math_a.mark(math_b.long, sep(7), "present").status() == 404
+    refused = math_a.mark(math_a.long, sep(7), "present")
+    expect refused.status() == 409 and refused.text_at("error") == "not_in_class"
+
+    expect roll(math_a).int_at("students.size") == 0
+    expect roll(math_b).text_at("students.0.mark") == "absent"
+    expect roll(math_b).text_at("students.0.marked_by") == math_a.teacher.id
+    expect roll(math_b).text_at("students.0.marked_at") == marked_at
+    expect shown(math_b, 7) == ("absent", 90, 90, 120)
+  })
+}
+
+test "the new teacher's marks replace the old ones, even if the move is undone" {
+  with_server(() => {
+    (math_a, math_b) = miss_a_week()
+    move_to(math_b)
+    mark(math_b, 7, "absent")
+    mark(math_b, 8, "late", minutes_late: 10)
+    for day in [9, 10] { mark(math_b, day, "present") }
+
+    for is_undone in [false, true] {
+      if is_undone { move_to(math_a) }
+      for day in [7, 11] { expect shown(math_a, day) == ("absent", 90, 90, 120) }
+      expect shown(math_a, 8) == ("tardy", 10, 10, 120)
+      for day in [9, 10] { expect shown(math_a, day) == ("present", 0, 0, 120) }
+      expect math_a.alerts() == "1 withdrawn 07-11"
+    }
+  })
+}
+
+test "lateness follows a move" {
+  with_server(() => {
+    (math_a, math_b) = miss_a_week()
+    mark(math_a, 14, "late", minutes_late: 40)
+    expect shown(math_a, 14) == ("half_day", 40, 40, 120)
+    move_to(math_b)
+    expect shown(math_b, 14) == ("half_day", 40, 40, 120)
+  })
+}
+
+test "a mark doesn't count without a class in its period, and counts again after a move to any" {
+  with_server(() => {
+    (math_a, math_b) = miss_a_week()
+    expect enroll(math_a.student, sep(7), [math_a.short]).status() == 200
+    for day in 7..=11 { expect shown(math_a, day) == ("present", 0, 0, 30) }
+    expect math_a.alerts() == "1 withdrawn 07-11"
+
+    move_to(math_b)
+    for day in 7..=11 { expect shown(math_b, day) == ("absent", 90, 90, 120) }
+    expect math_b.alerts() == "1 open 07-11"
+  })
+}
+
+test "an excuse covers a mark after a move, until it's denied" {
+  with_server(() => {
+    (math_a, math_b) = miss_a_week()
+    id = math_a.send_excuse(sep(7), sep(9), periods: ["1"])
+    expect office().post("/excuses/{id}/approve", "").status() == 200
+    expect math_a.alerts() == "1 withdrawn 07-11"
+
+    move_to(math_b)
+    for day in 7..=9 { expect shown(math_b, day) == ("absent", 0, 90, 120) }
+    expect math_b.alerts() == "1 withdrawn 07-11"
+
+    expect office().post("/excuses/{id}/deny", "").status() == 200
+    expect math_b.alerts() == "1 open 07-11"
+  })
+}
