@@ -124,3 +124,16 @@ pub fn status(state: State, student: Str, date: Date) -> Status? {
   policy = state.policy_on(date) else panic("every school day has a policy")
   tally(attended).status(policy.thresholds)
 }
+
+// The harm: a change of class never hides an absence, or makes one up. Tallies, statuses and alerts
+// all come from these lessons.
+pub proof fn a_move_changes_no_lesson(before: State, after: State, student: Str, date: Date) {
+  require identical(after, State { ..before, schedules: after.schedules })
+
+  claim if before.classes_by_period(student, date) returns had
+      and after.classes_by_period(student, date) returns has
+      and (every period: Text { had.has(period) == has.has(period) }) {
+    periods(before, student, date).map(each => each.lesson)
+      == periods(after, student, date).map(each => each.lesson)
+  }
+}

@@ -3,7 +3,9 @@
 import json { Json }
 import random
 import server/scenarios { kill, start }
-import ./school { enroll, feb, office, open_school, policy, School, usual_day, with_server }
+import ./school {
+  add_class, add_person, enroll, feb, office, open_school, policy, School, usual_day, with_server,
+}
 
 with scenarios
 
@@ -11,7 +13,8 @@ type Day = Int where 1 <= it <= 12
 type Lateness = Int where 1 <= it <= 30
 type Pick = Int where 0 <= it <= 3
 
-type Classes = both | short_only | neither
+// `moved` is like `both`, but with another teacher's class in the long period.
+type Classes = both | moved | short_only | neither
 
 type Child = sam | zoe
 
@@ -76,7 +79,7 @@ fn Model.classes(self, day: Int) -> Classes {
   @classes_from.get(from) else panic("that's a key")
 }
 
-fn Model.takes_long(self, day: Int) -> Bool { @classes(day) is :both }
+fn Model.takes_long(self, day: Int) -> Bool { @classes(day) is :both | :moved }
 fn Model.has_class(self, day: Int) -> Bool { @classes(day) is not :neither }
 
 fn Model.days_with_class(self) -> List<Int> {
@@ -209,16 +212,22 @@ fn Model.check_alerts(edit self, school: School) {
   expect shown.filter(alert => alert.status != "merged").sorted_by(alert => alert.from) == expected
 }
 
-fn Model.act(edit self, school: School, action: ChildAction) {
+// Both teachers send the mark, and only the one who has the child that day may.
+fn Model.mark_long(self, school: School, moved: School, day: Int, mark: Str) {
+  expect school.mark(school.long, feb(day), mark).status()
+    == if @classes(day) is :both { 204 } else { 409 }
+  expect moved.mark(moved.long, feb(day), mark).status()
+    == if @classes(day) is :moved { 204 } else { 409 }
+}
+
+fn Model.act(edit self, school: School, moved: School, action: ChildAction) {
   match action {
     :miss(day) => {
-      expect school.mark(school.long, feb(day), "absent").status()
-        == if @takes_long(day) { 204 } else { 409 }
+      @mark_long(school, moved, day, "absent")
       if @takes_long(day) { @missed_long.add(day) }
     }
     :attend(day) => {
-      expect school.mark(school.long, feb(day), "present").status()
-        == if @takes_long(day) { 204 } else { 409 }
+      @mark_long(school, moved, day, "present")
       if @takes_long(day) { @missed_long.retain(other => other != day) }
     }
     :miss_short(day) => if @has_class(day) {
@@ -246,6 +255,7 @@ fn Model.act(edit self, school: School, action: ChildAction) {
       @classes_from[day] = classes
       ids: List<Text> = match classes {
         :both => [school.short, school.long]
+        :moved => [school.short, moved.long]
         :short_only => [school.short]
         :neither => []
       }
@@ -293,10 +303,13 @@ fn compare(first_policy: Pick, actions: [Action]) {
   with_server(() => {
     school = open_school(last_day: 12)
     children = [school, school.classmate("Zoe")]
+    uma = add_person("Uma", "teacher")
+    other_long = add_class("Math B", "2", uma)
+    moved = children.map(child => School { ..child, teacher: uma, long: other_long })
     var calendar = Calendar {}, models = [Model {}, Model {}]
     for action in [Action.calendar(:set_policy(1, first_policy))] + actions {
       match action {
-        :child(child, step) => models[Int(child)].act(children[Int(child)], step)
+        :child(child, step) => models[Int(child)].act(children[Int(child)], moved[Int(child)], step)
         :calendar(step) => calendar.act(step)
         :crash => {
           kill()
@@ -328,6 +341,7 @@ test "the server agrees with a model of the spec" (is_absent: [Bool; 12], action
 
 fn draw_child_action(edit rng: random.Rng) -> ChildAction {
   (day, pick, heads) = (1 + rng.below(12), rng.below(4), rng.below(2) == 0)
+  full_time: Classes = if pick < 2 { :both } else { :moved }
   match rng.below(14) {
     0..=2 => :miss(day)
     3 => :miss_short(day)
@@ -335,10 +349,10 @@ fn draw_child_action(edit rng: random.Rng) -> ChildAction {
     5..=6 => :attend(day)
     7 => :excuse(day, pick, heads)
     8..=10 => :decide(pick, heads)
-    11 => :schedule(day, if heads { :both } else if pick < 2 { :short_only } else { :neither })
+    11 => :schedule(day, if heads { full_time } else if pick < 2 { :short_only } else { :neither })
     12 => :remove_schedule(pick)
     // Otherwise a student who lost their first schedule would seldom be marked again.
-    else => :schedule(1, :both)
+    else => :schedule(1, full_time)
   }
 }
 
