@@ -16,7 +16,11 @@ pub fn alerts_match_marks(before: State, after: State) -> Bool {
 fn tallies_match_marks(before: State, after: State) -> Bool {
   var tallied = Set<(Text, Date)>(), marked = Set<(Text, Date)>()
   for_changed(before.tallies, after.tallies, key => tallied.add(key))
-  for_changed(before.marks, after.marks, ((student, date, _)) => marked.add((student, date)))
+  for_changed(
+    before.period_marks,
+    after.period_marks,
+    ((student, date, _)) => marked.add((student, date)),
+  )
 
   // A day that's in both has just been added up by `update_tally`, which is proved. Adding it up
   // again would make a roll take a fifth longer.
@@ -32,12 +36,12 @@ fn tallies_match_marks(before: State, after: State) -> Bool {
   })
 
   for student in students {
-    for (_, date, _) in after.marks.all().under(student).keys() { days.add((student, date)) }
+    for (_, date, _) in after.period_marks.all().under(student).keys() { days.add((student, date)) }
   }
 
   for date in dates {
     for student in after.students.all().keys() {
-      if after.marks.count_under((student, date)) > 0 { days.add((student, date)) }
+      if after.period_marks.count_under((student, date)) > 0 { days.add((student, date)) }
     }
   }
 

@@ -1,7 +1,7 @@
 // Gathers what's stored about one student's day, for rollup.stet to add up.
 import time { Date }
 import ./rollup { Lesson, Status, Tally }
-import ./state { Excuse, State }
+import ./state { Excuse, Excuses, State }
 
 pub data Attended { period: Text, class: Text, lesson: Lesson }
 
@@ -11,7 +11,7 @@ spec fn is_as_saved(attended: Attended, state: State, student: Str, date: Date) 
   (any each in day.periods { each.name == period and each.minutes == lesson.minutes })
     and state.classes.row(class) is some(found)
     and found.period == period
-    and lesson.mark == state.marks.row((student, date, class))?.mark
+    and lesson.mark == state.period_marks.row((student, date, period))?.mark
 }
 
 spec fn has_approved_excuse(state: State, student: Str, date: Date, period: Str) -> Bool {
@@ -22,20 +22,19 @@ spec fn has_approved_excuse(state: State, student: Str, date: Date, period: Str)
   }
 }
 
-fn approved_excuses_not_ended(state: State, student: Str, date: Date) -> List<Excuse> {
+fn approved_excuses_not_ended(excuses: Excuses, student: Str, date: Date) -> List<Excuse> {
   claim every excuse in result {
-    excuse.letter.student == student
-      and any (_, saved) in state.excuses.entries() { saved == excuse }
+    excuse.letter.student == student and any (_, saved) in excuses.entries() { saved == excuse }
   }
 
   // This is read for every day that's added up, so a guardian mustn't be able to lengthen it.
   claim every excuse in result { excuse.decision?.is_approved == true }
 
-  state.excuses.all_by(it => it.approved).under(student).from((student, date)).values()
+  excuses.all_by(it => it.approved).under(student).from((student, date)).values()
 }
 
 // Returns the periods in which the student had a class, in the day's order. A mark for any other
-// class doesn't count, as happens if the office changes a schedule or a day after it was marked.
+// period doesn't count, as happens if the office changes a schedule or a day after it was marked.
 pub fn periods(state: State, student: Str, date: Date) -> List<Attended> {
   claim every each in result {
     state.classes_of(student, date).has(each.class) and is_as_saved(each, state, student, date)
@@ -62,12 +61,27 @@ pub fn periods(state: State, student: Str, date: Date) -> List<Attended> {
     if each.lesson.is_excused { has_approved_excuse(state, student, date, each.period) }
   }
 
+  // Neither the order of the lessons nor their excuses depend on which class the student has.
+  claim if state.days.row(date) is some(day)
+      and state.classes_by_period(student, date) returns taken {
+    result.map(each => (each.period, each.lesson.minutes))
+      == day.periods
+        .filter(period => taken.has(period.name))
+        .map(period => (period.name, period.minutes))
+  }
+
+  claim if approved_excuses_not_ended(state.excuses, student, date) returns approved {
+    every each in result {
+      each.lesson.is_excused == approved.any(excuse => excuse.covers(date, each.period))
+    }
+  }
+
   day = state.days.get(date) else return []
   classes = state.classes_by_period(student, date)
-  excuses = approved_excuses_not_ended(state, student, date)
+  excuses = approved_excuses_not_ended(state.excuses, student, date)
   day.periods.filter_map(period => {
     class = try classes.get(period.name)
-    mark = state.marks.get((student, date, class))?.mark
+    mark = state.period_marks.get((student, date, period.name))?.mark
     is_excused = excuses.any(excuse => excuse.covers(date, period.name))
     Attended {
       period: period.name,
@@ -113,8 +127,8 @@ pub fn status(state: State, student: Str, date: Date) -> Status? {
   }
 
   // Most days have no mark, and gathering their periods would be most of a recalculation's work.
-  if state.marks.count_under((student, date)) == 0 {
-    prove every class: Text { state.marks.row((student, date, class)) is none }
+  if state.period_marks.count_under((student, date)) == 0 {
+    prove every period: Text { state.period_marks.row((student, date, period)) is none }
     return if has_class(state, student, date) { :present } else { none }
   }
 

@@ -19,6 +19,7 @@ import ./people
 import ./schedules
 import ./state { database, office_role }
 import ./students
+import ./upgrade
 
 fn add_routes(edit router: http.Router<Text>) {
   people.add_routes(edit router)
@@ -44,6 +45,7 @@ pub fn main() {
   // Check the settings first, since opening the data may upgrade it, and that can't be undone.
   http_config.validate(host)
   with saved_state.Store = database.open(), settings.Given = settings.give(school_zone) {
+    upgrade.run()
     cores.each(config.core_count(port), _ => {
       http.serve(
         host,

@@ -55,7 +55,7 @@ fn show_roll(caller: SignedIn<Text>, request: Request, id: Str, date: Date) -> R
     period = period_of(state, access.class_to_see(state, caller, id), date)
     students = state.students_in(id, date).map(student => {
       name = state.students.get(student)?.name else panic("students are never removed")
-      marking = state.marks.get((student, date, id))
+      marking = state.period_marks.get((student, date, period.name))
       RollEntry {
         student,
         name,
@@ -90,37 +90,37 @@ fn mark(caller: SignedIn<Text>, request: Request, id: Str, date: Date, new: NewM
     }
 
     marks = new.marks.map(each => (each.student, each.to_mark(period)))
-    save(edit state, id, date, marks, tx.user_id, tx.now)
+    save(edit state, period.name, date, marks, tx.user_id, tx.now)
     http.empty(204)
   })
 }
 
 // Being present is stored as no mark at all.
-fn save(edit state: State, class: Str, date: Date, marks: [(Id, Mark?)], by: Str, at: Moment) {
-  claim identical(state, State { ..old state, marks: state.marks })
-  claim state.marks.has_same_origin((old state).marks)
+fn save(edit state: State, period: Str, date: Date, marks: [(Id, Mark?)], by: Str, at: Moment) {
+  claim identical(state, State { ..old state, period_marks: state.period_marks })
+  claim state.period_marks.has_same_origin((old state).period_marks)
   claim every key: (Text, Date, Text) {
-    key.2 == class or identical(state.marks.row(key), (old state).marks.row(key))
+    key.2 == period or identical(state.period_marks.row(key), (old state).period_marks.row(key))
   }
 
   // Each student who's listed gets their mark, and no other mark changes.
   claim every i in 0..marks.size {
     if every j in i + 1..marks.size { marks[j].0 != marks[i].0 } {
-      state.marks.row((marks[i].0, date, class))?.mark == marks[i].1
+      state.period_marks.row((marks[i].0, date, period))?.mark == marks[i].1
     }
   }
 
   claim every key: (Text, Date, Text) {
     (key.1 == date and any (student, _) in marks { student == key.0 })
-      or identical(state.marks.row(key), (old state).marks.row(key))
+      or identical(state.period_marks.row(key), (old state).period_marks.row(key))
   }
 
   for (student, given) in marks {
-    key = (student, date, class)
+    key = (student, date, period)
     if given is some(mark) {
-      state.marks.put(key, Marking { mark, by, at })
+      state.period_marks.put(key, Marking { mark, by, at })
     } else {
-      state.marks.remove(key)
+      state.period_marks.remove(key)
     }
   }
 }

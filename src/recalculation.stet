@@ -56,22 +56,22 @@ fn is_approved(state: State, excuse: Str) -> Bool {
 // Returns each student and date whose minutes may have changed. Only a day with a mark can have
 // missed any.
 fn stale_days(before: State, after: State) -> Set<(Text, Date)> {
-  var marks = changed_keys(before.marks, after.marks)
+  var marks = changed_keys(before.period_marks, after.period_marks)
   for id in changed_keys(before.excuses, after.excuses) {
     if not is_approved(before, id) and not is_approved(after, id) { continue }
 
     // The rules go on to refuse a change that removes or rewrites an excuse.
     Letter { student, from, through, .. } = after.excuses.get(id)?.letter else continue
-    marks.append(after.marks.all().from((student, from)).through((student, through)).keys())
+    marks.append(after.period_marks.all().from((student, from)).through((student, through)).keys())
   }
 
   for (student, from) in changed_keys(before.schedules, after.schedules) {
-    marks.append(after.marks.all().under(student).from((student, from)).keys())
+    marks.append(after.period_marks.all().under(student).from((student, from)).keys())
   }
 
   for date in changed_keys(before.days, after.days) {
     for student in after.students.all().keys() {
-      marks.append(after.marks.all().under((student, date)).keys())
+      marks.append(after.period_marks.all().under((student, date)).keys())
     }
   }
 
@@ -84,7 +84,7 @@ fn students_affected_by_calendar(before: State, after: State) -> Set<Text> {
   dates = changed_keys(before.days, after.days) + changed_keys(before.policies, after.policies)
   first = dates.min() else return Set()
   Set.of(after.students.all().keys().filter(student => {
-    after.marks.all().under(student).from((student, first)).limit(1).count() > 0
+    after.period_marks.all().under(student).from((student, first)).limit(1).count() > 0
   }))
 }
 

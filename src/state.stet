@@ -9,6 +9,7 @@ import ./audit
 import ./history { Alert }
 import ./recalculation
 import ./rollup { Mark, Minutes, Tally, Thresholds }
+import ./upgrade
 
 // The role that office staff sign in with. Teachers and guardians have 0.
 pub const office_role = 1
@@ -152,6 +153,8 @@ pub ExcuseIndexes is store.Indexes<Text, Excuse> {
   }
 }
 
+pub type Excuses = store.Table<Text, Excuse, store.InMemory, ExcuseIndexes>
+
 pub data SavedAlert { alert: Alert, raised_at: Moment, changed_at: Moment }
 
 pub data AlertIndexes { changed_at: store.Index<Moment> }
@@ -173,17 +176,20 @@ pub type State {
   pub schedules: store.Table<(Text, Date), Schedule, store.InMemory, ScheduleIndexes> =
     store.Table(),
 
-  // By student, date and class.
-  pub marks: store.Table<(Text, Date, Text), Marking> = store.Table(),
-  pub excuses: store.Table<Text, Excuse, store.InMemory, ExcuseIndexes> = store.Table(),
+  // By student, date and period, so a mark follows a student to any other class in its period.
+  pub period_marks: store.Table<(Text, Date, Text), Marking> = store.Table(),
+  pub excuses: Excuses = store.Table(),
 
   // Only recalculation.stet edits these two. A student has a tally for each day with any unexcused
   // minutes, and their alerts are numbered from 1.
   pub tallies: store.Table<(Text, Date), Tally> = store.Table(),
   pub alerts: store.Table<(Text, Int), SavedAlert, store.InMemory, AlertIndexes> = store.Table(),
+
+  // An earlier release's marks, by student, date and class. upgrade.stet empties this at the start.
+  pub class_marks: store.Table<(Text, Date, Text), Marking> = store.Table(),
 }
 
-pub State is store.Tables
+pub State is store.Tables { class_marks as "marks" }
 
 pub const database = saved_state.Database<State>.new()
 
@@ -207,6 +213,15 @@ pub fn State.classes_of(self, student: Str, date: Date) -> List<Text> {
   }
 
   []
+}
+
+pub fn State.period_of(self, class: Str) -> Text {
+  @classes.get(class)?.period else panic("classes are never removed")
+}
+
+// Whether the user teaches the class that the student has in that period, on that date.
+fn State.teaches_student(self, user_id: Str, student: Str, date: Date, period: Str) -> Bool {
+  @classes_of(student, date).any(class => @teaches(user_id, class) and @period_of(class) == period)
 }
 
 pub fn State.classes_by_period(self, student: Str, date: Date) -> Map<Text, Text> {
@@ -263,10 +278,11 @@ pub State is saved_state.Stored {
       days,
       policies,
       schedules,
-      marks,
+      period_marks,
       excuses,
       tallies: _,
       alerts,
+      class_marks,
     } = after
 
     is_office = tx.role >= office_role
@@ -281,10 +297,36 @@ pub State is saved_state.Stored {
       tx.keeps_rule("only the office changes the school's records", office_keeps_records)
     proved require kept_office_keeps_records
 
-    by_own_teacher =
-      marks.all_changes(before.marks, ((_, _, class), _, _) => before.teaches(tx.user_id, class))
-    kept_by_own_teacher = tx.keeps_rule("only a class's teacher changes its marks", by_own_teacher)
+    // The upgrade has no caller, and may only carry over a mark that a teacher made.
+    by_own_teacher = period_marks.all_changes(
+      before.period_marks,
+      ((student, date, period), _, now) => {
+        if tx.user_id == ""
+            and now is not none
+            and now == upgrade.mark_to_keep(before, student, date, period) {
+          return true
+        }
+
+        before.teaches_student(tx.user_id, student, date, period)
+      },
+    )
+
+    kept_by_own_teacher = tx.keeps_rule(
+      "only a student's teacher for a date and period changes its mark",
+      by_own_teacher,
+    )
     proved require kept_by_own_teacher
+
+    only_carried_over = class_marks.all_changes(
+      before.class_marks,
+      ((student, date, class), _, now) => {
+        now is none and period_marks.has((student, date, before.period_of(class)))
+      },
+    )
+    tx.guard_rule(
+      "an old mark is only removed, and only once its period has a mark",
+      only_carried_over,
+    )
 
     sent_by_guardian = excuses.all_changes(before.excuses, (_, was, now) => match (was, now) {
       (none, some(new)) =>

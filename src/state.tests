@@ -39,10 +39,13 @@ fn school() -> State {
   state.people.put("tess", Person { name: "Tess", role: :teacher, token_hash: "a1" })
   state.students.put("sam", Student { name: "Sam", guardians: ["gil"] })
   state.classes.put("art", Class { name: "Art", period: "1", teacher: "tess" })
+  state.classes.put("band", Class { name: "Band", period: "1", teacher: "uma" })
   state.policies.put(date(2), usual_policy)
   state.days.put(date(2), usual_day)
   state.schedules.put(("sam", date(2)), Schedule { classes: ["art"] })
-  state.marks.put(("sam", date(2), "art"), Marking {
+  state.schedules.put(("zoe", date(2)), Schedule { classes: ["art"] })
+  state.schedules.put(("zoe", date(3)), Schedule { classes: ["band"] })
+  state.period_marks.put(("sam", date(2), "1"), Marking {
     mark: :absent,
     by: "tess",
     at: Moment.epoch(),
@@ -83,14 +86,21 @@ test "every school day has a policy" {
   expect not is_allowed("office", state => state.policies.remove(date(2)))
 }
 
-test "only a class's teacher changes its marks" {
-  user = each("office", "tess", "tom", "gil", "")
+test "only a student's teacher for a date and period changes its mark" {
+  user = each("office", "tess", "uma", "tom", "gil", "")
   late = Marking { mark: :late(5), by: user, at: Moment.epoch() }
-  expect is_allowed(user, state => state.marks.put(("sam", date(2), "art"), late))
+  expect is_allowed(user, state => state.period_marks.put(("sam", date(2), "1"), late))
     == (user == "tess")
-  expect is_allowed(user, state => state.marks.put(("zoe", date(2), "art"), late))
+  expect is_allowed(user, state => state.period_marks.remove(("sam", date(2), "1")))
     == (user == "tess")
-  expect is_allowed(user, state => state.marks.remove(("sam", date(2), "art"))) == (user == "tess")
+
+  // Zoe joins Tess's class on the 2nd, and moves to Uma's on the 3rd.
+  expect not is_allowed(user, state => state.period_marks.put(("zoe", date(1), "1"), late))
+  expect is_allowed(user, state => state.period_marks.put(("zoe", date(2), "1"), late))
+    == (user == "tess")
+  expect is_allowed(user, state => state.period_marks.put(("zoe", date(3), "1"), late))
+    == (user == "uma")
+  expect not is_allowed(user, state => state.period_marks.put(("zoe", date(2), "2"), late))
 }
 
 test "an excuse stays as the child's own guardian sent it" {
@@ -160,7 +170,7 @@ fn school_with_open_alert() -> State {
     state.policies.put(date(8), longer_window)
     for day in [3, 4, 6, 7, 8] { state.days.put(date(day), usual_day) }
     for day in [3, 8] {
-      state.marks.put(("sam", date(day), "art"), Marking {
+      state.period_marks.put(("sam", date(day), "1"), Marking {
         mark: :absent,
         by: "tess",
         at: Moment.epoch(),
@@ -174,7 +184,7 @@ type Source = marks | excuses | schedules | periods | calendar | policies
 // Edits one table of `school_with_open_alert()` so that the alert no longer holds, or undoes that.
 fn Source.set(self, edit state: State, is_full: Bool) {
   match self {
-    :marks => _ = state.marks.update(("sam", date(3), "art"), marking => {
+    :marks => _ = state.period_marks.update(("sam", date(3), "1"), marking => {
       marking.mark = if is_full { :absent } else { :late(5) }
     })
     :excuses => state.excuses.put("first", decided(excuse_by("gil"), not is_full))
@@ -233,7 +243,7 @@ test "alerts that were saved apart in one stretch are joined by the student's ne
   approved.decision = Decision { is_approved: true, by: "office", at: Moment.epoch() }
   before.excuses.put("first", approved)
   for day in 2..=13 { before.days.put(date(day), usual_day) }
-  for day in 2..=12 { before.marks.put(("sam", date(day), "art"), absent) }
+  for day in 2..=12 { before.period_marks.put(("sam", date(day), "1"), absent) }
   for day in 10..=12 {
     before.tallies.put(("sam", date(day)), Tally { scheduled: 50, missed: 50, unexcused: 50 })
   }
@@ -245,7 +255,7 @@ test "alerts that were saved apart in one stretch are joined by the student's ne
   }
 
   var after = copy before
-  after.marks.put(("sam", date(13), "art"), Marking { ..absent, mark: :late(5) })
+  after.period_marks.put(("sam", date(13), "1"), Marking { ..absent, mark: :late(5) })
   recalculation.run(before, edit after, Moment.epoch())
   expect after.alerts.all().values().map(saved => saved.alert) == [
     Alert { ..alert(2, 4).alert, status: :merged },
@@ -307,7 +317,7 @@ test "an approval reaches just its own days in any year" {
     state.schedules.put(("sam", dates[0]), Schedule { classes: ["art"] })
     for day in dates {
       state.days.put(day, usual_day)
-      state.marks.put(("sam", day, "art"), Marking {
+      state.period_marks.put(("sam", day, "1"), Marking {
         mark: :late(5),
         by: "tess",
         at: Moment.epoch(),
