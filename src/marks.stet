@@ -35,6 +35,8 @@ pub fn minutes_late(mark: Mark?) -> Int? {
 }
 
 fn period_of(state: State, class: Class, date: Date) -> Period {
+  claim if succeeds { result.name == class.period }
+
   state.days.get(date)?.period(class.period)
     else fail error.conflict("the class doesn't meet on that date", code: "no_such_period")
 }

@@ -221,7 +221,13 @@ pub fn State.period_of(self, class: Str) -> Text {
 
 // Whether the user teaches the class that the student has in that period, on that date.
 fn State.teaches_student(self, user_id: Str, student: Str, date: Date, period: Str) -> Bool {
-  @classes_of(student, date).any(class => @teaches(user_id, class) and @period_of(class) == period)
+  claim result == any id in @classes_of(student, date) {
+    @classes.row(id) is some(class) and class.period == period and class.teacher == user_id
+  }
+
+  @classes_of(student, date).any(id => {
+    @classes.get(id) is some(class) and class.period == period and class.teacher == user_id
+  })
 }
 
 pub fn State.classes_by_period(self, student: Str, date: Date) -> Map<Text, Text> {

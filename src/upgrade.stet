@@ -13,6 +13,19 @@ pub fn run() {
 }
 
 fn carry_over(edit state: State, student: Str) {
+  claim identical(state, State {
+    ..old state,
+    period_marks: state.period_marks,
+    class_marks: state.class_marks,
+  })
+
+  claim state.period_marks.has_same_origin((old state).period_marks)
+  claim every key: (Text, Date, Text) {
+    identical(state.period_marks.row(key), (old state).period_marks.row(key))
+      or (state.period_marks.row(key) is some(kept)
+        and mark_to_keep(old state, key.0, key.1, key.2) == some(kept))
+  }
+
   before = copy state
   for (_, date, class) in before.class_marks.all().under(student).keys() {
     period = before.period_of(class)
@@ -25,6 +38,15 @@ fn carry_over(edit state: State, student: Str) {
 // Of the student's old marks for this date and period, returns the one in the class that they have
 // on that date, or else the latest made.
 pub fn mark_to_keep(state: State, student: Str, date: Date, period: Str) -> Marking? {
+  // The harm: no period loses all of its marks.
+  claim every class: Text {
+    if state.class_marks.row((student, date, class)) is not none
+        and state.classes.row(class) is some(found)
+        and found.period == period {
+      result is not none
+    }
+  }
+
   own = state.classes_of(student, date)
   state.class_marks.all()
     .under((student, date))
