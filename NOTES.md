@@ -1,24 +1,11 @@
 # Notes
 
 ## Open questions
-- **If an alert's days all stop being class days, is a later run still its own?** Today, no. If the
-  office takes them off the calendar or the schedule, no stretch has a day of that alert. So it's
-  withdrawn, and a later run gets a new one, even if the child hasn't come back. It's `merged` if
-  another alert grows over its dates. The alternative is to reopen it unless they came in between.
-- **Should absences follow a student to another class in the same period?** Today, no. If the move is
-  backdated, the old class's marks stop counting, so those days become `present` and their alert is
-  withdrawn. A child who's still away then gets a new one. The alternative is to count the old mark
-  until the new teacher marks that day.
-- **May a list of alerts skip one that changes while the office is paging?** Today, yes. It moves to
-  the top, so it's on none of the later pages. The alternative is a fixed order, which skips nothing
-  but doesn't bring a reopened alert to the top.
-- **Does the service have to hold a decade of one student's history?** Today nothing is archived, and
-  a decision or a schedule change gets 422 if it needs over a second. It did for a child with 13 years
-  of daily marks, each with its own approved excuse. The alternatives are to close old years, or to
-  let those requests hold up other writes for longer.
+None.
 
 ## What must always hold
-1. Only a class's own teacher marks it.
+1. Only the teacher of the class that a student has in a period, on a date, gives or changes that
+   mark.
 2. Only a child's own guardian sends an excuse for them, and it counts only while the office has
    approved it, as it was sent: for that child, and those dates and periods.
 3. A day's status follows the minutes that were missed, so a long period weighs more than a short
@@ -32,6 +19,10 @@
    from it.
 8. An excuse that isn't approved adds nothing to the work of a recalculation, so a family can't
    block the office or a teacher by sending many.
+9. Moving a student between classes in the same period changes none of their minutes, statuses or
+   alerts, however far back it's dated.
+10. A period counts at most one mark for a student on a date, and a mark that was corrected never
+    comes back.
 
 ## Other rules
 - Half days don't count toward an alert.
@@ -49,8 +40,10 @@
 - A class has one teacher and one period. Whoever teaches it now may mark any of its days, and a
   former teacher none. A course that meets in two periods is two classes.
 - A student takes at most one class in a period.
-- If the office changes a day or a schedule so that a marked class is no longer on it, the mark
-  stays but doesn't count. It counts again if the change is undone.
+- If an alert's days all stop being class days, it's withdrawn, and a later run gets its own alert,
+  even if the child hasn't come back. Those days weren't absences.
+- If an upgrade has to choose between marks that were made at the same moment, it keeps the one in
+  the class that was added first.
 - A window counts the school's days, including any on which the student had no class.
 - A day is judged by the policy for its own date, and a window by the policy for its last unexcused
   day. Replacing a policy changes the past days that it covers.
@@ -64,7 +57,9 @@
   `Idempotency-Key`, for any child, they get 409 `already_done`.
 - Someone else's student or class gets 404. Teachers see no excuses, and only the office sees alerts.
 - Someone who is both a teacher and a guardian is two people, with two tokens.
-- People, students, classes, excuses and alerts are never deleted.
+- People, students, classes, excuses and alerts are never deleted. Four years of one child's daily
+  absences and excuses is all that the service has to hold.
+- Alerts stay in order of their latest change, though paging can then miss one.
 - Sizes: a body has up to 64 KiB, a name 200 bytes, a period's name 40 and a reason 2,000. A day has
   up to 50 periods, a schedule 100 classes and a student 20 guardians. A guardian may have 200
   excuses waiting.

@@ -46,7 +46,24 @@ api $office POST /excuses/$excuse/approve
 api $office GET /alerts    # "status":"withdrawn"
 ```
 
+**Limit.** It's meant to hold up to four years of daily absences and excuses for one child. Nothing
+is archived, and with far more, a decision or a schedule change for that child may get 422.
+
+**Upgrading from a release that saved marks by class.** The first start carries the marks over and
+recalculates the alerts before it listens, which took 18 seconds for a million marks. Take a backup
+first, since the earlier release won't start on the data afterward.
+- Marks that a move left behind count again. Of several for one student, date and period, it keeps
+  the one in the class that they have on that date, or else the latest made.
+- If the new teacher had marked the student `present`, that left no trace, and can't be honored. The
+  old class's mark counts until they correct it again.
+
 ## How it decides
+**A mark** belongs to the student, the date and the period. It counts while they have any class in
+that period on that date, so it follows a change of class, however late that's entered. Attendance
+and the roll show it under the class that they now have for that date, and that class's teacher may
+replace it for good. If the student or the day no longer has the period, the mark stays, and counts
+again once they do. It never moves to another period.
+
 **A day's status.** A student misses all of a period that they're marked `absent` from, and the
 minutes that they're `late`. An unmarked period was attended. The day is `absent` or `half_day` if
 they missed at least that percentage of their own scheduled minutes, or else `tardy` if they missed
@@ -99,14 +116,15 @@ and `?cursor=`, which is the last page's `next`. A write may have an `Idempotenc
 | `POST /excuses` | The student's guardian | `{student, from, through, reason, periods}`. Without `periods`, it's for whole days |
 | `GET /excuses` | Office, or a guardian for those they sent | `?status=` `pending`, `approved` or `denied` |
 | `POST /excuses/:id/approve`, `/deny` | Office | |
-| `GET /alerts` | Office | `?status=&student=`. The latest to change comes first. An alert is known by its `student` and `number` |
+| `GET /alerts` | Office | `?status=&student=`. The latest to change comes first, so one that changes during paging moves to the first page. An alert is known by its `student` and `number` |
 | `GET /healthz` | Anyone | |
 
 ## What's proved, and what's tested
 **Proved,** for every call that returns, and trusting the store to do what its library says:
-- Whichever route is called, only a class's teacher changes its marks, only a child's guardian adds
-  an excuse, nobody rewrites or removes one, and only the office decides on one or changes the
-  school's records. These are also checked at every change. They trust sign-in, which is tested.
+- Whichever route is called, only the teacher of a student's class for a date and period changes
+  that mark, only a child's guardian adds an excuse, nobody rewrites or removes one, and only the
+  office decides on one or changes the school's records. These are also checked at every change.
+  They trust sign-in and finding the schedule for a date, which are tested.
 - Apart from the office, the access checks let in exactly a child's guardians and a class's teacher,
   and show an excuse just to its sender, while the child is theirs. That each read uses them is only
   tested.
@@ -117,6 +135,8 @@ and `?cursor=`, which is the last page's `next`. A write may have an `Idempotenc
   with its minutes and their own mark. A period is excused only by an approved excuse for that
   child, date and period. That every such excuse is found is only tested, and so is that waiting and
   denied ones add no work.
+- Any two schedules that give a student the same periods on a date give them the same minutes, marks
+  and excused periods. That a move then leaves their statuses and alerts alone is only tested.
 - Given a day's periods, its status and whether it's an unexcused day follow the thresholds exactly.
   A longer absence misses more minutes, missing more never gives a better status, and a day whose
   marks are all excused never counts. The status that's worked out for a stretch is the one that
@@ -139,6 +159,7 @@ and `?cursor=`, which is the last page's `next`. A write may have an `Idempotenc
 **Checked at every change,** and not proved. A change that fails a check saves nothing.
 - A saved alert is never removed or shortened, and a new one has no day of an earlier one. Every
   school day has a policy, and a class keeps its period.
+- A mark that an earlier release saved is removed only once its period has a mark.
 - The open alerts match the marks and excuses, for each student whom the change could affect.
   src/audit.stet chooses those students and counts their windows without the recalculation's code.
   The two share the code that adds up a day, so this wouldn't notice a slip there.
@@ -150,7 +171,8 @@ and `?cursor=`, which is the last page's `next`. A write may have an `Idempotenc
 - Choosing whom to recalculate, handing each proved step's answer to the next, saving and showing
   the alerts, and which of several alerts is kept when they merge. Long runs of random edits compare
   two classmates' attendance and alerts with a model that tries every window. The edits add, replace
-  and delete days, schedules and dated policies.
+  and delete days, schedules and dated policies, and move children between two teachers' classes.
+- Upgrading data that the earlier release wrote, and which of several old marks is kept.
 - That the route for a roll saves the marks that it read, and that `/approve` and `/deny` each record
   their own decision.
 - Privacy. Tests play a scene with and without a child's marks, excuses, schedule change and alert,
