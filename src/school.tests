@@ -5,11 +5,17 @@ import ./main
 
 const office_token = "the-office's-token-in-tests"
 
-pub fn with_server(scene: fn()) { with_server_on([], scene) }
+pub fn with_server(scene: fn()) { with_server_on([], autostart: true, scene) }
 
 // The disk starts with these files.
-pub fn with_server_on(files: [(Str, [u8])], scene: fn()) {
-  scenarios.run(main.main, settings: ["OFFICE_TOKENS=clerk:{office_token}"], files: files, scene)
+pub fn with_server_on(files: [(Str, [u8])], autostart: Bool = true, scene: fn()) {
+  scenarios.run(
+    main.main,
+    autostart,
+    settings: ["OFFICE_TOKENS=clerk:{office_token}"],
+    files: files,
+    scene,
+  )
 }
 
 pub fn office() -> TestClient {

@@ -103,6 +103,29 @@ test "only a student's teacher for a date and period changes its mark" {
   expect not is_allowed(user, state => state.period_marks.put(("zoe", date(2), "2"), late))
 }
 
+test "an old mark is only carried over, and as it was made" {
+  by_class: (Text, Date, Text) = ("zoe", date(2), "band")
+  by_period: (Text, Date, Text) = ("zoe", date(2), "1")
+  made = Marking { mark: :absent, by: "uma", at: Moment.epoch() }
+  var before = school()
+  before.class_marks.put(by_class, made)
+
+  var after = copy before, tx = saved_state.fake_tx("", Moment.epoch(), 0)
+  after.class_marks.remove(by_class)
+  after.period_marks.put(by_period, made)
+  slip = each(0..5)
+  match slip {
+    0 => {}
+    1 => after.period_marks.remove(by_period)
+    2 => after.period_marks.put(by_period, Marking { ..made, by: "tess" })
+    3 => after.period_marks.put(("zoe", date(2), "2"), made)
+    else => after.class_marks.put(("zoe", date(2), "art"), made)
+  }
+
+  saved_state.run_rules(before, after, edit tx)
+  expect (tx.broken_rule is none) == (slip == 0)
+}
+
 test "an excuse stays as the child's own guardian sent it" {
   user = each("office", "tess", "gil", "")
   expect is_allowed(user, state => state.excuses.put("new", excuse_by(user))) == (user == "gil")

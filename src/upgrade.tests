@@ -1,6 +1,7 @@
 import json
-import server/scenarios { as_user }
+import server/scenarios { as_user, becomes_true, start }
 import ./school { enroll, office, School, sep, User, with_server_on }
+import ./state { Class, Schedule }
 
 // The last release to save marks by class wrote this, for the school in moves.tests. Sam, Zoe and
 // Kit each missed Math A on the 7th to the 11th, and were then moved to Math B from the 7th. There,
@@ -48,7 +49,62 @@ test "of two old marks for a period, neither a move nor a correction brings back
     expect office().get("/alerts").body == alerts
 
     expect kit.mark(kit.long, sep(7), "present").status() == 204
-    scenarios.start([])
+    start([])
     expect kit.statuses() == "present absent absent absent absent present present present"
   })
+}
+
+fn is_soon_listening() -> Bool {
+  becomes_true(1m, () => office().get("/healthz").end is :status(200))
+}
+
+test "whatever fails during the upgrade, the next start finishes it" with scenarios {
+  with_server_on([("data/state.1", old_journal)], autostart: false, () => {
+    // A simulation resumes tasks late, so `start` may return before the upgrade has begun.
+    simulate(() => {
+      start([])
+      _ = is_soon_listening()
+    })
+
+    expect is_soon_listening()
+    children = saved_students()
+    expect children.map(child => child.statuses()) == [
+      "tardy absent absent absent absent present present present",
+      "absent absent absent absent absent absent absent absent",
+      "absent absent absent absent absent present present present",
+    ]
+    expect children.map(child => child.alerts())
+      == ["1 open 07-11", "1 merged 07-11, 2 open 07-16", "1 open 07-11"]
+  })
+}
+
+type Second = Int where 0 <= it <= 2
+
+// Three classes share period 1, and any of them may have a mark. Each mark is as many minutes late
+// as its class's number.
+test "each period keeps the old mark in the student's own class, or else the latest" (
+  made: [Second?; 4],
+) {
+  date = Date.of(2026, 9, 7) else panic("that's a date")
+  own = each(1..=4)
+  var state = State {}, latest: (Int, Int)? = none
+  state.schedules.put(("sam", date), Schedule { classes: ["{own}"] })
+  for number in 1..=4 {
+    period = if number < 4 { "1" } else { "2" }
+    state.classes.put("{number}", Class { name: "Math", period, teacher: "tess" })
+    second = made[number - 1] else continue
+    marking = Marking { mark: :late(number), by: "tess", at: Moment.from_seconds(second) }
+    for student in ["sam", "sami"] { state.class_marks.put((student, date, "{number}"), marking) }
+    if number < 4 and (latest is none or latest is some((at, _)) and second > at) {
+      latest = (second, number)
+    }
+  }
+
+  before = copy state
+  carry_over(edit state, "sam")
+  kept = if own < 4 and made[own - 1] is not none { own } else { latest?.1 else 0 }
+  expect state.period_marks.get(("sam", date, "1"))
+    == before.class_marks.get(("sam", date, "{kept}"))
+  expect state.period_marks.get(("sam", date, "2")) == before.class_marks.get(("sam", date, "4"))
+  expect state.class_marks.all().to_list() == before.class_marks.all().under("sami").to_list()
 }
