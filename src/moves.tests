@@ -1,4 +1,5 @@
 // A student moves to another class in the same period, and the office enters it late.
+import tasks
 import server/scenarios { kill, Reply, start, wait }
 import ./school {
   add_class, add_person, add_student, enroll, office, policy, School, sep, with_server,
@@ -147,6 +148,41 @@ test "an excuse covers a mark after a move, until it's denied" {
     expect math_b.alerts() == "1 withdrawn 07-11"
 
     expect office().post("/excuses/{id}/deny", "").status() == 200
+    expect math_b.alerts() == "1 open 07-11"
+  })
+}
+
+test "a mark waits for its own period to come back to the day, and never moves to another" {
+  with_server(() => {
+    (math_a, math_b) = miss_a_week()
+    art = `{"name":"2","minutes":30}`
+    expect office().put("/days/{sep(7)}", "\{\"periods\":[{art}]}").status() == 200
+    move_to(math_b)
+    expect shown(math_a, 7) == ("present", 0, 0, 30)
+
+    math = `{"name":"1","minutes":90}`
+    expect office().put("/days/{sep(7)}", "\{\"periods\":[{art},{math}]}").status() == 200
+    expect shown(math_b, 7) == ("absent", 90, 90, 120)
+  })
+}
+
+test "a teacher's mark that races with a move is saved only while they have the student" {
+  with_server(() => {
+    (math_a, math_b) = miss_a_week()
+    statuses = simulate(only: [], () => tasks.map_index(3, i => match i {
+      0 => math_a.mark(math_a.long, sep(7), "present").status()
+      1 => enroll(math_b.student, sep(7), [math_b.long, math_b.short]).status()
+      else => math_b.mark(math_b.long, sep(7), "late", minutes_late: 10).status()
+    }))
+
+    // If both marks were saved, the new teacher's came last.
+    expect statuses is [204 | 409, 200, 204 | 409]
+    expect shown(math_b, 7) == match (statuses[0], statuses[2]) {
+      (_, 204) => ("tardy", 10, 10, 120)
+      (204, _) => ("present", 0, 0, 120)
+      else => ("absent", 90, 90, 120)
+    }
+
     expect math_b.alerts() == "1 open 07-11"
   })
 }
