@@ -50,8 +50,9 @@ api $office GET /alerts    # "status":"withdrawn"
 is archived, and with far more, a decision or a schedule change for that child may get 422.
 
 **Upgrading from a release that saved marks by class.** The first start carries the marks over and
-recalculates the alerts before it listens, which took 18 seconds for a million marks. Take a backup
-first, since the earlier release won't start on the data afterward.
+recalculates the alerts before it listens, which took up to 25 seconds for a million marks. If it's
+cut off, the next start finishes the job. Take a backup first, since the earlier release won't start
+on the data afterward.
 - Marks that a move left behind count again. Of several for one student, date and period, it keeps
   the one in the class that they have on that date, or else the latest made.
 - If the new teacher had marked the student `present`, that left no trace, and can't be honored. The
@@ -124,7 +125,8 @@ and `?cursor=`, which is the last page's `next`. A write may have an `Idempotenc
 - Whichever route is called, only the teacher of a student's class for a date and period changes
   that mark, only a child's guardian adds an excuse, nobody rewrites or removes one, and only the
   office decides on one or changes the school's records. These are also checked at every change.
-  They trust sign-in and finding the schedule for a date, which are tested.
+  They trust sign-in and finding the schedule for a date, which are tested. The upgrade has no
+  caller, and may only carry over a mark that an earlier release saved.
 - Apart from the office, the access checks let in exactly a child's guardians and a class's teacher,
   and show an excuse just to its sender, while the child is theirs. That each read uses them is only
   tested.
@@ -177,7 +179,7 @@ and `?cursor=`, which is the last page's `next`. A write may have an `Idempotenc
   their own decision.
 - Privacy. Tests play a scene with and without a child's marks, excuses, schedule change and alert,
   and other families have to get the same replies and refusals in both. They don't compare timing.
-- Requests that race, and crashes and disk failures in the middle of a write.
+- Requests that race, and crashes and disk failures in the middle of a write or an upgrade.
 - Size. With a year of 2,000 students and 250,000 marks, recalculating and checking the whole school
   took about 90 ms, and a restart up to 2 seconds. A student who was away all year adds 1 to 3 ms to
   each change that recalculates them. A decision took 170 ms for one with four years of daily
