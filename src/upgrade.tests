@@ -1,5 +1,5 @@
 import json
-import server/scenarios { as_user, becomes_true, start }
+import server/scenarios { as_user, becomes_true, checkpoint, start }
 import ./school { enroll, office, School, sep, User, with_server_on }
 import ./state { Class, Schedule }
 
@@ -60,12 +60,16 @@ fn is_soon_listening() -> Bool {
 
 test "whatever fails during the upgrade, the next start finishes it" with scenarios {
   with_server_on([("data/state.1", old_journal)], autostart: false, () => {
+    since = checkpoint()
+
     // A simulation resumes tasks late, so `start` may return before the upgrade has begun.
     simulate(() => {
       start([])
       _ = is_soon_listening()
     })
 
+    // The scene doesn't always restart a server that gave up, as when it was refused its port.
+    if not since.exit_codes().is_empty() { start([]) }
     expect is_soon_listening()
     children = saved_students()
     expect children.map(child => child.statuses()) == [
