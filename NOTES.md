@@ -23,6 +23,12 @@ None.
    alerts, however far back it's dated.
 10. A period counts at most one mark for a student on a date, and a mark that was corrected never
     comes back.
+11. An open alert with an unexcused day that no follow-up has named always needs attention, however
+    and whenever that day came to count.
+12. A follow-up changes no attendance, and no alert's status, dates, `changed_at` or place in the
+    order.
+13. A saved follow-up is never lost or changed. It's listed under exactly one alert, and only the
+    office learns anything of it.
 
 ## Other rules
 - Half days don't count toward an alert.
@@ -60,6 +66,12 @@ None.
 - People, students, classes, excuses and alerts are never deleted. Four years of one child's daily
   absences and excuses is all that the service has to hold.
 - Alerts stay in order of their latest change, though paging can then miss one.
-- Sizes: a body has up to 64 KiB, a name 200 bytes, a period's name 40 and a reason 2,000. A day has
-  up to 50 periods, a schedule 100 classes and a student 20 guardians. A guardian may have 200
-  excuses waiting.
+- Teachers and guardians get 403 from the follow-up routes, whether or not the alert exists. The
+  office gets 404 for an unknown student or number.
+- A follow-up's `days` can't be empty or repeat a date (400), and may include days that were named
+  before. Its `review_on` may be in the past. It shows each of the two only if it was sent.
+- A merged alert still shows its `unexcused_days` and `new_days`, and `needs_attention=false` lists
+  it. Any value but `true` or `false` gets 400, even an empty one.
+- Sizes: a body has up to 64 KiB, a name 200 bytes, a period's name 40, and a reason or a note
+  2,000. A day has up to 50 periods, a schedule 100 classes and a student 20 guardians. A guardian
+  may have 200 excuses waiting.
