@@ -3,7 +3,7 @@ import json { Json }
 import time { Date }
 import server/http { Request, Staff }
 import server/verbs { Verbs }
-import ./history { Status }
+import ./history { Alert, Status }
 import ./paging { Page, PageQuery }
 import ./recalculation
 import ./state { database, SavedAlert, State }
@@ -12,8 +12,10 @@ pub fn add_routes(edit router: http.Router<Text>) { router.read("GET /alerts", l
 
 data AlertView is Json {
   student: Text,
+  student_name: Text,
   number: Int,
   status: Status,
+  merged_into: Int?,
   from: Date,
   through: Date,
   unexcused_days: List<Date>,
@@ -22,12 +24,14 @@ data AlertView is Json {
 }
 
 fn view(state: State, student: Str, number: Int, saved: SavedAlert) -> AlertView {
-  span = saved.alert.span
+  Alert { span, status } = saved.alert
   days = recalculation.unexcused_days(state, student).map(((date, _)) => date)
   AlertView {
     student,
+    student_name: state.students.get(student)?.name else panic("students are never removed"),
     number,
-    status: saved.alert.status,
+    status,
+    merged_into: if status is :merged { state.holder_of(student, saved.alert) } else { none },
     from: Date.from_day_number(span.first),
     through: Date.from_day_number(span.last),
     unexcused_days: days.filter(date => span.has(date.day_number())),

@@ -67,6 +67,31 @@ test "a late mark that joins two runs leaves one alert open" {
   })
 }
 
+test "a merged alert shows which one holds its dates, even after another merge" {
+  with_server(() => {
+    school = open_school(last_day: 26)
+    school.miss([1, 2, 3, 10, 11, 12, 19, 22, 23])
+    school.miss([15, 17])
+    expect school.alerts() == "1 open 01-03, 2 open 10-23, 3 merged 19-23"
+    expect [1, 2, 3].map(number => school.alert_field(number, "merged_into")) == ["", "", "2"]
+
+    school.miss([5, 8])
+    expect school.alerts() == "1 open 01-23, 2 merged 10-23, 3 merged 19-23"
+    expect [1, 2, 3].map(number => school.alert_field(number, "merged_into")) == ["", "1", "1"]
+  })
+}
+
+test "an alert shows the student's name as it is now" {
+  with_server(() => {
+    sam = open_school()
+    zoe = sam.classmate("Zoe")
+    for child in [sam, zoe] { child.miss([1, 2, 3]) }
+    expect office().put("/students/{sam.student}", `{"name":"Samuel","guardians":[]}`).status()
+      == 200
+    expect [sam, zoe].map(child => child.alert_field(1, "student_name")) == [`"Samuel"`, `"Zoe"`]
+  })
+}
+
 test "a change to the calendar, a schedule or the policy recalculates the windows" {
   with_server(() => {
     school = open_school(last_day: 8)

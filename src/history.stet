@@ -16,6 +16,11 @@ pub Status is Json
 
 pub data Alert { span: Span, status: Status }
 
+// An alert holds itself until it's merged. From then on, the one that has its days does.
+pub fn Alert.holds(self, other: Alert) -> Bool {
+  @status is not :merged and @span.covers(other.span)
+}
+
 fn Alert.holds_any(self, days: Span) -> Bool { @status is not :merged and @span.overlaps(days) }
 
 fn Alert.owns(self, run: Span, stretch_days: [DayNumber]) -> Bool {

@@ -116,6 +116,16 @@ pub fn School.miss(self, days: [Int]) {
   for day in days { expect @mark(@long, feb(day), "absent").status() == 204 }
 }
 
+// Returns a field of one of the student's alerts as JSON, or "" if it's left out.
+pub fn School.alert_field(self, number: Int, field: Str) -> Text {
+  alerts = json.parse(office().get("/alerts?student={@student}").body)
+  for alert in alerts.at("items").items() {
+    if alert.at("number").int() == number { return alert.get(field)?.json() else "" }
+  }
+
+  panic("the student has no such alert")
+}
+
 // Describes the student's alerts, each by its number, its status and its days of the month.
 pub fn School.alerts(self) -> Text {
   alerts = office().get("/alerts?student={@student}")

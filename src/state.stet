@@ -263,6 +263,15 @@ pub fn State.every_day_has_policy(self) -> Bool {
   @days.all().limit(1).keys().all(first => @policy_on(first) is not none)
 }
 
+// Returns the number of the student's alert that now holds this one, after any number of merges.
+pub fn State.holder_of(self, student: Str, alert: Alert) -> Int {
+  for row in @alerts.all().under(student) {
+    if row.value().alert.holds(alert) { return row.key().1 }
+  }
+
+  panic("an alert is only merged into one that has its days")
+}
+
 pub State is saved_state.Stored {
   // A token may be revoked while a request that used it is still running.
   fn check_caller(self, user: saved_state.AppUser, _now: Moment) {

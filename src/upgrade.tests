@@ -112,3 +112,16 @@ test "each period keeps the old mark in the student's own class, or else the lat
   expect state.period_marks.get(("sam", date, "2")) == before.class_marks.get(("sam", date, "4"))
   expect state.class_marks.all().to_list() == before.class_marks.all().under("sami").to_list()
 }
+
+// The last release without follow-ups wrote this. Sam missed September 8 to 10, then 22 to 24, and
+// then the school days between them.
+const journal_with_merge: [u8] = embed "old_data/merged_alert.1"
+
+test "alerts that were merged before there were follow-ups open with none" with scenarios {
+  with_server_on([("data/state.1", journal_with_merge)], () => {
+    alerts = office().get("/alerts")
+    expect alerts.int_at("items.size") == 2
+    expect alerts.int_at("items.0.number") == 2 and alerts.int_at("items.0.merged_into") == 1
+    expect alerts.text_at("items.1.student_name") == "Sam"
+  })
+}
