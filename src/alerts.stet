@@ -23,9 +23,13 @@ data AlertView is Json {
   changed_at: Moment,
 }
 
+pub fn unexcused_days(state: State, student: Str, alert: Alert) -> List<Date> {
+  days = recalculation.unexcused_days(state, student).map(((date, _)) => date)
+  days.filter(date => alert.span.has(date.day_number()))
+}
+
 fn view(state: State, student: Str, number: Int, saved: SavedAlert) -> AlertView {
   Alert { span, status } = saved.alert
-  days = recalculation.unexcused_days(state, student).map(((date, _)) => date)
   AlertView {
     student,
     student_name: state.students.get(student)?.name else panic("students are never removed"),
@@ -34,7 +38,7 @@ fn view(state: State, student: Str, number: Int, saved: SavedAlert) -> AlertView
     merged_into: if status is :merged { state.holder_of(student, saved.alert) } else { none },
     from: Date.from_day_number(span.first),
     through: Date.from_day_number(span.last),
-    unexcused_days: days.filter(date => span.has(date.day_number())),
+    unexcused_days: unexcused_days(state, student, saved.alert),
     raised_at: saved.raised_at,
     changed_at: saved.changed_at,
   }

@@ -14,6 +14,7 @@ import ./attendance
 import ./calendar
 import ./classes
 import ./excuses
+import ./follow_ups
 import ./marks
 import ./people
 import ./schedules
@@ -31,6 +32,7 @@ fn add_routes(edit router: http.Router<Text>) {
   attendance.add_routes(edit router)
   excuses.add_routes(edit router)
   alerts.add_routes(edit router)
+  follow_ups.add_routes(edit router)
   router.health("/healthz", () => true)
 }
 

@@ -163,6 +163,18 @@ pub AlertIndexes is store.Indexes<(Text, Int), SavedAlert> {
   fn add_keys(edit self, _key: (Text, Int), saved: SavedAlert) { @changed_at.add(saved.changed_at) }
 }
 
+pub type Note = Text where 1 <= it.size <= 2_000
+
+// A call or a letter about an alert. `alert` is the number that it was made on, even after a merge.
+pub data FollowUp {
+  note: Note,
+  days: List<Date>,
+  alert: Int,
+  alert_status: history.Status,
+  by: Text,
+  at: Moment,
+}
+
 pub type State {
   pub people: store.Table<Text, Person, store.InMemory, PersonIndexes> = store.Table(),
   pub students: store.Table<Text, Student, store.InMemory, StudentIndexes> = store.Table(),
@@ -184,6 +196,9 @@ pub type State {
   // minutes, and their alerts are numbered from 1.
   pub tallies: store.Table<(Text, Date), Tally> = store.Table(),
   pub alerts: store.Table<(Text, Int), SavedAlert, store.InMemory, AlertIndexes> = store.Table(),
+
+  // By student, and numbered from 1 in the order saved, so a merge has nothing to move or reorder.
+  pub follow_ups: store.Table<(Text, Int), FollowUp> = store.Table(),
 
   // An earlier release's marks, by student, date and class. upgrade.stet empties this at the start.
   pub class_marks: store.Table<(Text, Date, Text), Marking> = store.Table(),
@@ -272,6 +287,12 @@ pub fn State.holder_of(self, student: Str, alert: Alert) -> Int {
   panic("an alert is only merged into one that has its days")
 }
 
+// Whether the follow-up was made on this alert of the student's, or on one that it has taken over.
+pub fn State.is_under(self, student: Str, follow_up: FollowUp, alert: Alert) -> Bool {
+  made_on = @alerts.get((student, follow_up.alert)) else panic("alerts are never removed")
+  alert.holds(made_on.alert)
+}
+
 pub State is saved_state.Stored {
   // A token may be revoked while a request that used it is still running.
   fn check_caller(self, user: saved_state.AppUser, _now: Moment) {
@@ -297,6 +318,7 @@ pub State is saved_state.Stored {
       excuses,
       tallies: _,
       alerts,
+      follow_ups,
       class_marks,
     } = after
 
@@ -372,6 +394,19 @@ pub State is saved_state.Stored {
       },
     )
     tx.guard_rule("an alert keeps its days, and no new alert has any of them", one_alert_for_a_run)
+
+    office_follows_up = follow_ups.all_changes(
+      before.follow_ups,
+      ((student, _), was, now) => match (was, now) {
+        (none, some(new)) =>
+          is_office and new.by == tx.user_id and before.alerts.has((student, new.alert))
+        else => was == now
+      },
+    )
+
+    kept_office_follows_up =
+      tx.keeps_rule("a follow-up stays as the office saved it, on an alert", office_follows_up)
+    proved require kept_office_follows_up
 
     // A request may break this rule. It has a message, so that gets 409 and not 500.
     tx.guard_rule(

@@ -34,6 +34,10 @@ fn alert(first: Int, last: Int, status: history.Status = :withdrawn) -> SavedAle
   }
 }
 
+fn follow_up_by(by: Str) -> FollowUp {
+  FollowUp { note: "No answer", days: [], alert: 1, alert_status: :open, by, at: Moment.epoch() }
+}
+
 fn school() -> State {
   var state = State {}
   state.people.put("tess", Person { name: "Tess", role: :teacher, token_hash: "a1" })
@@ -53,6 +57,7 @@ fn school() -> State {
 
   state.excuses.put("first", excuse_by("gil"))
   state.alerts.put(("sam", 1), alert(2, 4))
+  state.follow_ups.put(("sam", 1), follow_up_by("office"))
   state
 }
 
@@ -161,6 +166,18 @@ test "an alert keeps its days, and no new alert has any of them" {
   expect not is_allowed("office", state => state.alerts.remove(("sam", 1)))
   expect is_allowed("tess", state => state.alerts.put(("sam", 2), alert(5, 7)))
   expect not is_allowed("tess", state => state.alerts.put(("sam", 2), alert(4, 7)))
+}
+
+test "a follow-up stays as the office saved it, on an alert" {
+  user = each("office", "tess", "gil", "")
+  own = follow_up_by(user)
+  expect is_allowed(user, state => state.follow_ups.put(("sam", 2), own)) == (user == "office")
+  expect not is_allowed(user, state => state.follow_ups.put(("sam", 2), follow_up_by("pat")))
+  expect not is_allowed(user, state => state.follow_ups.put(("zoe", 1), own))
+  expect not is_allowed(user, state => state.follow_ups.remove(("sam", 1)))
+
+  reworded = FollowUp { ..own, note: "Spoke to Gil" }
+  expect not is_allowed(user, state => state.follow_ups.put(("sam", 1), reworded))
 }
 
 test "a class stays, in the period that it began in" {

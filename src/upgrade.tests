@@ -123,5 +123,7 @@ test "alerts that were merged before there were follow-ups open with none" with 
     expect alerts.int_at("items.size") == 2
     expect alerts.int_at("items.0.number") == 2 and alerts.int_at("items.0.merged_into") == 1
     expect alerts.text_at("items.1.student_name") == "Sam"
+    expect office().get("/alerts/{alerts.text_at("items.1.student")}/1/follow-ups").json_at("items")
+      == "[]"
   })
 }

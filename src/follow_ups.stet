@@ -1,0 +1,99 @@
+// The office records its calls and letters beside an alert.
+import error
+import json { Json }
+import time { Date }
+import server/http { Request, Response, Staff }
+import server/verbs { Verbs }
+import ./alerts
+import ./history { Alert, Status }
+import ./paging { Page, PageQuery }
+import ./state { database, FollowUp, Note, State }
+
+pub fn add_routes(edit router: http.Router<Text>) {
+  router.read("GET /alerts/:student/:number/follow-ups", list)
+  router.write("POST /alerts/:student/:number/follow-ups", add)
+}
+
+data FollowUpView is Json {
+  note: Text,
+  days: List<Date>?,
+  alert: Int,
+  alert_status: Status,
+  by: Text,
+  at: Moment,
+}
+
+fn view(follow_up: FollowUp) -> FollowUpView {
+  FollowUp { note, days, alert, alert_status, by, at } = follow_up
+  FollowUpView {
+    note,
+    days: if days.is_empty() { none } else { days },
+    alert,
+    alert_status,
+    by,
+    at,
+  }
+}
+
+fn unmerged_alert(state: State, student: Str, number: Int) -> Alert {
+  alert = error.found(state.alerts.get((student, number))).alert
+  if alert.status is :merged {
+    fail error.conflict("that alert was merged into another", code: "alert_merged")
+  }
+
+  alert
+}
+
+// Oldest first.
+fn list(
+  _: Staff<Text>,
+  request: Request,
+  student: Str,
+  number: Int,
+  query: PageQuery,
+) -> Page<FollowUpView> {
+  database.read(request, state => {
+    alert = unmerged_alert(state, student, number)
+    page = state.follow_ups.all().under(student).page(query.cursor, query.limit, (_, follow_up) => {
+      if state.is_under(student, follow_up, alert) { view(follow_up) } else { none }
+    })
+
+    paging.reply(page)
+  })
+}
+
+type Days = List<Date>
+  where not it.is_empty(), "can't be empty", Set.of(it).size == it.size, "can't repeat a date"
+
+data NewFollowUp is Json { note: Note, days: Days? }
+
+fn add(
+  caller: Staff<Text>,
+  request: Request,
+  student: Str,
+  number: Int,
+  new: NewFollowUp,
+) -> Response {
+  database.write(request, caller, (state, tx) => {
+    http.json_of(201, view(save(edit state, student, number, new, tx.user_id, tx.now)))
+  })
+}
+
+fn save(
+  edit state: State,
+  student: Str,
+  number: Int,
+  new: NewFollowUp,
+  by: Str,
+  at: Moment,
+) -> FollowUp {
+  alert = unmerged_alert(state, student, number)
+  days: List<Date> = if new.days is some(named) { named.sorted() } else { [] }
+  if not Set.of(alerts.unexcused_days(state, student, alert)).has_all(Set.of(days)) {
+    fail error.conflict("a date isn't one of the alert's unexcused days", code: "not_unexcused_day")
+  }
+
+  follow_up = FollowUp { note: new.note, days, alert: number, alert_status: alert.status, by, at }
+  state.follow_ups.insert((student, state.follow_ups.count_under(student) + 1), follow_up)
+  follow_up
+}

@@ -1,0 +1,162 @@
+// The office follows up Sam's alert, in a school with one period a day from September 7 to 25.
+import json
+import server/scenarios { kill, Reply, start, wait }
+import ./school {
+  add_class, add_person, add_student, enroll, office, policy, School, sep, with_server,
+}
+
+with scenarios
+
+// Sam has missed the 8th, 9th and 10th, so alert 1 is open.
+fn raise_alert() -> School {
+  expect office().put("/policies/{sep(7)}", policy()).status() == 200
+  for day in 7..=25 {
+    if day % 7 < 5 {
+      expect office().put("/days/{sep(day)}", `{"periods":[{"name":"1","minutes":90}]}`).status()
+        == 200
+    }
+  }
+
+  (teacher, guardian) = (add_person("Tess", "teacher"), add_person("Gil", "guardian"))
+  (class, student) = (add_class("Math", "1", teacher), add_student("Sam", [guardian.id]))
+  expect enroll(student, sep(7), [class]).status() == 200
+  sam = School { teacher, guardian, student, short: class, long: class }
+  miss(sam, [8, 9, 10])
+  wait(1s)  // so that a time which is saved again would differ
+  sam
+}
+
+fn miss(child: School, days: [Int]) {
+  for day in days {
+    expect child.mark(child.long, sep(day), "absent").status() == 204
+  }
+}
+
+fn decide(excuse: Str, decision: Str) {
+  expect office().post("/excuses/{excuse}/{decision}", "").status() == 200
+}
+
+fn dates(days: [Int]) -> Text { json.encode(days.map(sep)) }
+
+fn path(child: School, number: Int = 1) -> Text { "/alerts/{child.student}/{number}/follow-ups" }
+
+fn follow_up(child: School, days: [Int] = [], number: Int = 1) -> Reply {
+  var fields = json.object().put("note", "Called home")
+  if not days.is_empty() { fields = fields.put("days", days.map(sep)) }
+  office().post(path(child, number), fields.finish())
+}
+
+// The number that each of the alert's follow-ups was made on.
+fn made_on(child: School, number: Int = 1) -> List<Int> {
+  page = office().get(path(child, number))
+  List.filled_by(page.int_at("items.size"), i => page.int_at("items.{i}.alert"))
+}
+
+fn is_conflict(reply: Reply, code: Str) -> Bool {
+  reply.status() == 409 and reply.text_at("error") == code
+}
+
+test "follow-ups are listed in the order saved, in pages and after a restart" {
+  with_server(() => {
+    sam = raise_alert()
+    changed_at = sam.alert_field(1, "changed_at")
+    first = office().post(path(sam), `{"note":"No answer"}`)
+    expect first.status() == 201 and first.text_at("note") == "No answer"
+    expect json.parse(first.body).root().get("days") is none
+
+    second = follow_up(sam, [10, 8, 9])
+    expect second.status() == 201 and second.json_at("days") == dates([8, 9, 10])
+    expect sam.alerts() == "1 open 08-10" and sam.alert_field(1, "changed_at") == changed_at
+    expect sam.alert_field(1, "unexcused_days") == dates([8, 9, 10])
+    for reply in [first, second] {
+      expect reply.int_at("alert") == 1 and reply.text_at("alert_status") == "open"
+      expect reply.text_at("by") == "clerk" and reply.text_at("at").starts_with("2027-03-01T09:")
+    }
+
+    for _ in 0..2 {
+      expect office().get(path(sam)).json_at("items") == "[{first.body},{second.body}]"
+      page = office().get("{path(sam)}?limit=1")
+      expect page.json_at("items") == "[{first.body}]"
+      expect office().get("{path(sam)}?limit=1&cursor={page.text_at("next")}").body
+        == "\{\"items\":[{second.body}]}"
+      kill()
+      start([])
+    }
+  })
+}
+
+test "a follow-up names only days that are unexcused, and in its alert" {
+  with_server(() => {
+    sam = raise_alert()
+    miss(sam, [22])
+    excuse = sam.send_excuse(sep(9), sep(9))
+    decide(excuse, "approve")
+    expect sam.alerts() == "1 withdrawn 08-10"
+    for other in [9, 11, 22] {
+      expect is_conflict(follow_up(sam, [8, other]), "not_unexcused_day")
+    }
+
+    expect made_on(sam).is_empty()
+  })
+}
+
+test "the alert that's kept in a merge takes over the other's follow-ups" {
+  with_server(() => {
+    sam = raise_alert()
+    miss(sam, [22, 23, 24])
+    expect follow_up(sam, [22, 23], number: 2).status() == 201
+    expect follow_up(sam, [8, 9, 10]).status() == 201
+    expect made_on(sam, 1) == [1] and made_on(sam, 2) == [2]
+
+    miss(sam, [11, 14, 15, 16, 17, 18, 21])
+    expect sam.alerts() == "1 open 08-24, 2 merged 22-24"
+    expect made_on(sam) == [2, 1]
+    expect sam.alert_field(2, "merged_into") == "1"
+    expect is_conflict(office().get(path(sam, 2)), "alert_merged")
+    expect is_conflict(follow_up(sam, number: 2), "alert_merged")
+  })
+}
+
+test "a follow-up that's refused saves nothing" {
+  with_server(() => {
+    sam = raise_alert()
+    note = `{"note":"No answer"}`
+    unknown: List<Text> = [path(sam, 9), path(sam, 0), "/alerts/nobody/1/follow-ups"]
+    for user in [sam.guardian, sam.teacher] {
+      for target in unknown + [path(sam)] {
+        expect user.client.get(target).status() == 403
+        expect user.client.post(target, note).status() == 403
+      }
+    }
+
+    for target in unknown {
+      expect office().get(target).status() == 404 and office().post(target, note).status() == 404
+    }
+
+    bad_bodies: List<Text> = [
+      `{}`,
+      `{"note":""}`,
+      json.object().put("note", "é".repeat(1_000) + "a").finish(),
+      `{"note":"No answer","days":[]}`,
+    ]
+
+    for bad in bad_bodies { expect office().post(path(sam), bad).status() == 400 }
+    expect follow_up(sam, [8, 9, 8]).status() == 400
+    expect made_on(sam).is_empty()
+
+    longest = json.object().put("note", "é".repeat(1_000)).finish()
+    expect office().post(path(sam), longest).status() == 201
+  })
+}
+
+test "a follow-up that's sent twice with one key is saved once" {
+  with_server(() => {
+    sam = raise_alert()
+    clerk = office().with_header("idempotency-key", "call")
+    for _ in 0..2 {
+      expect clerk.post(path(sam), `{"note":"No answer"}`).status() == 201
+    }
+
+    expect made_on(sam) == [1]
+  })
+}
