@@ -3,9 +3,9 @@ import json { Json }
 import time { Date }
 import server/http { Request, Staff }
 import server/verbs { Verbs }
+import ./attention { Reason }
 import ./history { Alert, Status }
 import ./paging { Page, PageQuery }
-import ./recalculation
 import ./state { database, SavedAlert, State }
 
 pub fn add_routes(edit router: http.Router<Text>) { router.read("GET /alerts", list) }
@@ -19,17 +19,16 @@ data AlertView is Json {
   from: Date,
   through: Date,
   unexcused_days: List<Date>,
+  new_days: List<Date>,
+  attention: List<Reason>,
   raised_at: Moment,
   changed_at: Moment,
 }
 
-pub fn unexcused_days(state: State, student: Str, alert: Alert) -> List<Date> {
-  days = recalculation.unexcused_days(state, student).map(((date, _)) => date)
-  days.filter(date => alert.span.has(date.day_number()))
-}
-
 fn view(state: State, student: Str, number: Int, saved: SavedAlert) -> AlertView {
   Alert { span, status } = saved.alert
+  unexcused_days = attention.unexcused_days(state, student, saved.alert)
+  new_days = attention.new_days(state, student, unexcused_days)
   AlertView {
     student,
     student_name: state.students.get(student)?.name else panic("students are never removed"),
@@ -38,7 +37,9 @@ fn view(state: State, student: Str, number: Int, saved: SavedAlert) -> AlertView
     merged_into: if status is :merged { state.holder_of(student, saved.alert) } else { none },
     from: Date.from_day_number(span.first),
     through: Date.from_day_number(span.last),
-    unexcused_days: unexcused_days(state, student, saved.alert),
+    unexcused_days,
+    new_days,
+    attention: attention.reasons(state, student, saved.alert, new_days),
     raised_at: saved.raised_at,
     changed_at: saved.changed_at,
   }

@@ -4,7 +4,7 @@ import json { Json }
 import time { Date }
 import server/http { Request, Response, Staff }
 import server/verbs { Verbs }
-import ./alerts
+import ./attention
 import ./history { Alert, Status }
 import ./paging { Page, PageQuery }
 import ./state { database, FollowUp, Note, State }
@@ -89,7 +89,7 @@ fn save(
 ) -> FollowUp {
   alert = unmerged_alert(state, student, number)
   days: List<Date> = if new.days is some(named) { named.sorted() } else { [] }
-  if not Set.of(alerts.unexcused_days(state, student, alert)).has_all(Set.of(days)) {
+  if not Set.of(attention.unexcused_days(state, student, alert)).has_all(Set.of(days)) {
     fail error.conflict("a date isn't one of the alert's unexcused days", code: "not_unexcused_day")
   }
 

@@ -52,6 +52,12 @@ fn made_on(child: School, number: Int = 1) -> List<Int> {
   List.filled_by(page.int_at("items.size"), i => page.int_at("items.{i}.alert"))
 }
 
+// Whether the alert shows just these new days and reasons.
+fn needs(child: School, new_days: [Int], reasons: [Text], number: Int = 1) -> Bool {
+  child.alert_field(number, "new_days") == dates(new_days)
+    and child.alert_field(number, "attention") == json.encode(reasons)
+}
+
 fn is_conflict(reply: Reply, code: Str) -> Bool {
   reply.status() == 409 and reply.text_at("error") == code
 }
@@ -59,10 +65,12 @@ fn is_conflict(reply: Reply, code: Str) -> Bool {
 test "follow-ups are listed in the order saved, in pages and after a restart" {
   with_server(() => {
     sam = raise_alert()
+    expect sam.alert_field(1, "student_name") == `"Sam"` and needs(sam, [8, 9, 10], ["new_days"])
     changed_at = sam.alert_field(1, "changed_at")
     first = office().post(path(sam), `{"note":"No answer"}`)
     expect first.status() == 201 and first.text_at("note") == "No answer"
     expect json.parse(first.body).root().get("days") is none
+    expect needs(sam, [8, 9, 10], ["new_days"])
 
     second = follow_up(sam, [10, 8, 9])
     expect second.status() == 201 and second.json_at("days") == dates([8, 9, 10])
@@ -74,6 +82,7 @@ test "follow-ups are listed in the order saved, in pages and after a restart" {
     }
 
     for _ in 0..2 {
+      expect needs(sam, [], [])
       expect office().get(path(sam)).json_at("items") == "[{first.body},{second.body}]"
       page = office().get("{path(sam)}?limit=1")
       expect page.json_at("items") == "[{first.body}]"
@@ -85,18 +94,64 @@ test "follow-ups are listed in the order saved, in pages and after a restart" {
   })
 }
 
+test "a day that's marked meanwhile, or late, is new until it's named" {
+  with_server(() => {
+    sam = raise_alert()
+    miss(sam, [11])
+    expect follow_up(sam, [8, 9, 10]).status() == 201 and needs(sam, [11], ["new_days"])
+    expect follow_up(sam, [11]).status() == 201 and needs(sam, [], [])
+
+    miss(sam, [7])
+    expect sam.alerts() == "1 open 07-11" and needs(sam, [7], ["new_days"])
+  })
+}
+
+test "an alert needs attention while its status isn't the one that was last followed up" {
+  with_server(() => {
+    sam = raise_alert()
+    expect follow_up(sam, [8, 9, 10]).status() == 201
+    excuse = sam.send_excuse(sep(9), sep(9))
+    decide(excuse, "approve")
+    expect sam.alerts() == "1 withdrawn 08-10" and needs(sam, [], ["status_changed"])
+    decide(excuse, "deny")
+    expect sam.alerts() == "1 open 08-10" and needs(sam, [], [])
+
+    decide(excuse, "approve")
+    expect follow_up(sam).text_at("alert_status") == "withdrawn" and needs(sam, [], [])
+    decide(excuse, "deny")
+    expect needs(sam, [], ["status_changed"])
+  })
+}
+
+test "a follow-up counts for no other student, nor for a separate run" {
+  with_server(() => {
+    sam = raise_alert()
+    zoe = School { ..sam, student: add_student("Zoe", []) }
+    expect enroll(zoe.student, sep(7), [zoe.long]).status() == 200
+    miss(zoe, [8, 9, 10])
+    decide(sam.send_excuse(sep(9), sep(9)), "approve")
+    expect follow_up(sam, [8, 10]).status() == 201
+    miss(sam, [22, 23, 24])
+
+    expect made_on(zoe).is_empty() and needs(zoe, [8, 9, 10], ["new_days"])
+    expect made_on(sam, 2).is_empty() and needs(sam, [22, 23, 24], ["new_days"], number: 2)
+  })
+}
+
 test "a follow-up names only days that are unexcused, and in its alert" {
   with_server(() => {
     sam = raise_alert()
     miss(sam, [22])
     excuse = sam.send_excuse(sep(9), sep(9))
     decide(excuse, "approve")
-    expect sam.alerts() == "1 withdrawn 08-10"
+    expect sam.alerts() == "1 withdrawn 08-10" and needs(sam, [8, 10], [])
     for other in [9, 11, 22] {
       expect is_conflict(follow_up(sam, [8, other]), "not_unexcused_day")
     }
 
     expect made_on(sam).is_empty()
+    decide(excuse, "deny")
+    expect needs(sam, [8, 9, 10], ["new_days"])
   })
 }
 
@@ -111,7 +166,8 @@ test "the alert that's kept in a merge takes over the other's follow-ups" {
     miss(sam, [11, 14, 15, 16, 17, 18, 21])
     expect sam.alerts() == "1 open 08-24, 2 merged 22-24"
     expect made_on(sam) == [2, 1]
-    expect sam.alert_field(2, "merged_into") == "1"
+    expect needs(sam, [11, 14, 15, 16, 17, 18, 21, 24], ["new_days"])
+    expect sam.alert_field(2, "merged_into") == "1" and needs(sam, [24], [], number: 2)
     expect is_conflict(office().get(path(sam, 2)), "alert_merged")
     expect is_conflict(follow_up(sam, number: 2), "alert_merged")
   })

@@ -175,6 +175,14 @@ pub data FollowUp {
   at: Moment,
 }
 
+pub data FollowUpIndexes { named: store.Index<(Text, Date)> }  // by student and each of `days`
+
+pub FollowUpIndexes is store.Indexes<(Text, Int), FollowUp> {
+  fn add_keys(edit self, key: (Text, Int), follow_up: FollowUp) {
+    for date in follow_up.days { @named.add((key.0, date)) }
+  }
+}
+
 pub type State {
   pub people: store.Table<Text, Person, store.InMemory, PersonIndexes> = store.Table(),
   pub students: store.Table<Text, Student, store.InMemory, StudentIndexes> = store.Table(),
@@ -198,7 +206,8 @@ pub type State {
   pub alerts: store.Table<(Text, Int), SavedAlert, store.InMemory, AlertIndexes> = store.Table(),
 
   // By student, and numbered from 1 in the order saved, so a merge has nothing to move or reorder.
-  pub follow_ups: store.Table<(Text, Int), FollowUp> = store.Table(),
+  pub follow_ups: store.Table<(Text, Int), FollowUp, store.InMemory, FollowUpIndexes> =
+    store.Table(),
 
   // An earlier release's marks, by student, date and class. upgrade.stet empties this at the start.
   pub class_marks: store.Table<(Text, Date, Text), Marking> = store.Table(),

@@ -123,6 +123,10 @@ test "alerts that were merged before there were follow-ups open with none" with 
     expect alerts.int_at("items.size") == 2
     expect alerts.int_at("items.0.number") == 2 and alerts.int_at("items.0.merged_into") == 1
     expect alerts.text_at("items.1.student_name") == "Sam"
+    missed = json.encode([8, 9, 10, 11, 14, 15, 16, 17, 18, 21, 22, 23, 24].map(sep))
+    expect alerts.json_at("items.1.unexcused_days") == missed
+    expect alerts.json_at("items.1.new_days") == missed
+    expect alerts.json_at("items.1.attention") == `["new_days"]`
     expect office().get("/alerts/{alerts.text_at("items.1.student")}/1/follow-ups").json_at("items")
       == "[]"
   })

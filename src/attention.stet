@@ -1,0 +1,40 @@
+// Works out why an alert needs the office's attention. This is done afresh for each read, so it
+// can't be out of date, whatever made a day count.
+import json { Json }
+import time { Date }
+import ./history { Alert }
+import ./recalculation
+import ./state { FollowUp, State }
+
+pub type Reason = new_days | status_changed
+pub Reason is Json
+
+pub fn unexcused_days(state: State, student: Str, alert: Alert) -> List<Date> {
+  days = recalculation.unexcused_days(state, student).map(((date, _)) => date)
+  days.filter(date => alert.span.has(date.day_number()))
+}
+
+// Returns those of the days that none of the student's follow-ups has named.
+pub fn new_days(state: State, student: Str, days: [Date]) -> List<Date> {
+  days.filter(date => state.follow_ups.count_by(it => it.named, (student, date)) == 0)
+}
+
+fn latest_follow_up(state: State, student: Str, alert: Alert) -> FollowUp? {
+  for row in state.follow_ups.all().under(student).reversed() {
+    follow_up = row.value()
+    if state.is_under(student, follow_up, alert) { return follow_up }
+  }
+
+  none
+}
+
+pub fn reasons(state: State, student: Str, alert: Alert, unnamed: [Date]) -> List<Reason> {
+  var found = List<Reason>()
+  if alert.status is :open and not unnamed.is_empty() { found.push(:new_days) }
+  if latest_follow_up(state, student, alert) is some(latest)
+      and latest.alert_status != alert.status {
+    found.push(:status_changed)
+  }
+
+  found
+}
