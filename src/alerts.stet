@@ -4,6 +4,7 @@ import time { Date }
 import server/http { Request, Staff }
 import server/verbs { Verbs }
 import ./attention { Reason }
+import ./calendar
 import ./history { Alert, Status }
 import ./paging { Page, PageQuery }
 import ./state { database, SavedAlert, State }
@@ -20,15 +21,17 @@ data AlertView is Json {
   through: Date,
   unexcused_days: List<Date>,
   new_days: List<Date>,
+  review_on: Date?,
   attention: List<Reason>,
   raised_at: Moment,
   changed_at: Moment,
 }
 
-fn view(state: State, student: Str, number: Int, saved: SavedAlert) -> AlertView {
+fn view(state: State, student: Str, number: Int, saved: SavedAlert, today: Date) -> AlertView {
   Alert { span, status } = saved.alert
   unexcused_days = attention.unexcused_days(state, student, saved.alert)
   new_days = attention.new_days(state, student, unexcused_days)
+  review_on = state.review_dates.get((student, number))
   AlertView {
     student,
     student_name: state.students.get(student)?.name else panic("students are never removed"),
@@ -39,7 +42,8 @@ fn view(state: State, student: Str, number: Int, saved: SavedAlert) -> AlertView
     through: Date.from_day_number(span.last),
     unexcused_days,
     new_days,
-    attention: attention.reasons(state, student, saved.alert, new_days),
+    review_on,
+    attention: attention.reasons(state, student, saved.alert, new_days, review_on, today),
     raised_at: saved.raised_at,
     changed_at: saved.changed_at,
   }
@@ -49,13 +53,14 @@ data Filter is http.Query { status: Status?, student: Text? }
 
 // The latest to change comes first, so an old alert that's reopened isn't overlooked.
 fn list(_: Staff<Text>, request: Request, filter: Filter, query: PageQuery) -> Page<AlertView> {
+  today = calendar.today()
   database.read(request, state => {
     latest_first = state.alerts.all_by(it => it.changed_at).reversed()
     page = latest_first.page(query.cursor, query.limit, ((student, number), saved) => {
       if filter.status is some(wanted) and wanted != saved.alert.status { return none }
       if filter.student is some(wanted) and wanted != student { return none }
 
-      view(state, student, number, saved)
+      view(state, student, number, saved, today)
     })
 
     paging.reply(page)

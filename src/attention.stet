@@ -6,7 +6,7 @@ import ./history { Alert }
 import ./recalculation
 import ./state { FollowUp, State }
 
-pub type Reason = new_days | status_changed
+pub type Reason = new_days | status_changed | review_due
 pub Reason is Json
 
 pub fn unexcused_days(state: State, student: Str, alert: Alert) -> List<Date> {
@@ -28,7 +28,14 @@ fn latest_follow_up(state: State, student: Str, alert: Alert) -> FollowUp? {
   none
 }
 
-pub fn reasons(state: State, student: Str, alert: Alert, unnamed: [Date]) -> List<Reason> {
+pub fn reasons(
+  state: State,
+  student: Str,
+  alert: Alert,
+  unnamed: [Date],
+  review_on: Date?,
+  today: Date,
+) -> List<Reason> {
   var found = List<Reason>()
   if alert.status is :open and not unnamed.is_empty() { found.push(:new_days) }
   if latest_follow_up(state, student, alert) is some(latest)
@@ -36,5 +43,6 @@ pub fn reasons(state: State, student: Str, alert: Alert, unnamed: [Date]) -> Lis
     found.push(:status_changed)
   }
 
+  if review_on is some(date) and date <= today { found.push(:review_due) }
   found
 }

@@ -17,6 +17,7 @@ pub fn add_routes(edit router: http.Router<Text>) {
 data FollowUpView is Json {
   note: Text,
   days: List<Date>?,
+  review_on: Date?,
   alert: Int,
   alert_status: Status,
   by: Text,
@@ -24,10 +25,11 @@ data FollowUpView is Json {
 }
 
 fn view(follow_up: FollowUp) -> FollowUpView {
-  FollowUp { note, days, alert, alert_status, by, at } = follow_up
+  FollowUp { note, days, review_on, alert, alert_status, by, at } = follow_up
   FollowUpView {
     note,
     days: if days.is_empty() { none } else { days },
+    review_on,
     alert,
     alert_status,
     by,
@@ -65,7 +67,7 @@ fn list(
 type Days = List<Date>
   where not it.is_empty(), "can't be empty", Set.of(it).size == it.size, "can't repeat a date"
 
-data NewFollowUp is Json { note: Note, days: Days? }
+data NewFollowUp is Json { note: Note, days: Days?, review_on: Date? }
 
 fn add(
   caller: Staff<Text>,
@@ -93,7 +95,22 @@ fn save(
     fail error.conflict("a date isn't one of the alert's unexcused days", code: "not_unexcused_day")
   }
 
-  follow_up = FollowUp { note: new.note, days, alert: number, alert_status: alert.status, by, at }
+  follow_up = FollowUp {
+    note: new.note,
+    days,
+    review_on: new.review_on,
+    alert: number,
+    alert_status: alert.status,
+    by,
+    at,
+  }
+
   state.follow_ups.insert((student, state.follow_ups.count_under(student) + 1), follow_up)
+  if new.review_on is some(date) {
+    state.review_dates.put((student, number), date)
+  } else {
+    state.review_dates.remove((student, number))
+  }
+
   follow_up
 }

@@ -3,9 +3,12 @@ import json
 import server/scenarios { kill, Reply, start, wait }
 import ./school {
   add_class, add_person, add_student, enroll, office, policy, School, sep, with_server,
+  with_server_on,
 }
 
 with scenarios
+
+const today = "2027-03-01"  // when a scene begins
 
 // Sam has missed the 8th, 9th and 10th, so alert 1 is open.
 fn raise_alert() -> School {
@@ -40,8 +43,8 @@ fn dates(days: [Int]) -> Text { json.encode(days.map(sep)) }
 
 fn path(child: School, number: Int = 1) -> Text { "/alerts/{child.student}/{number}/follow-ups" }
 
-fn follow_up(child: School, days: [Int] = [], number: Int = 1) -> Reply {
-  var fields = json.object().put("note", "Called home")
+fn follow_up(child: School, days: [Int] = [], review_on: Text? = none, number: Int = 1) -> Reply {
+  var fields = json.object().put("note", "Called home").put("review_on", review_on)
   if not days.is_empty() { fields = fields.put("days", days.map(sep)) }
   office().post(path(child, number), fields.finish())
 }
@@ -155,17 +158,76 @@ test "a follow-up names only days that are unexcused, and in its alert" {
   })
 }
 
+test "each follow-up replaces the review date, or clears it" {
+  with_server(() => {
+    sam = raise_alert()
+    expect follow_up(sam, [8, 9, 10], "2099-01-01").text_at("review_on") == "2099-01-01"
+    expect sam.alert_field(1, "review_on") == `"2099-01-01"` and needs(sam, [], [])
+    expect follow_up(sam, review_on: today).status() == 201 and needs(sam, [], ["review_due"])
+    miss(sam, [11])
+    expect needs(sam, [11], ["new_days", "review_due"])
+
+    expect follow_up(sam, [11]).status() == 201
+    expect sam.alert_field(1, "review_on") == "" and needs(sam, [], [])
+  })
+}
+
+// A scene begins at 09:00 UTC, which is an hour before that day begins in Hawaii.
+test "a review falls due at the school's midnight, even for a withdrawn alert" {
+  with_server_on([], zone: "HST10", () => {
+    sam = raise_alert()
+    expect follow_up(sam, [8, 9, 10], today).status() == 201
+    decide(sam.send_excuse(sep(9), sep(9)), "approve")
+    wait(59m)
+    expect needs(sam, [], ["status_changed"])
+    wait(1m)
+    expect needs(sam, [], ["status_changed", "review_due"])
+    wait(48h)
+    expect needs(sam, [], ["status_changed", "review_due"])
+  })
+}
+
+// Alert 1 is withdrawn, so it's alert 2 that takes in the other two, in one change.
+test "a merge keeps the earliest review date, and goes by the latest follow-up" {
+  choices: List<Text?> = [none, "0000-01-01", today, "9999-12-31"]
+  review_dates: List<Text?> = [each(choices), each(choices), each(choices)]
+  with_server(() => {
+    sam = raise_alert()
+    pairs = policy(window_days: 2, unexcused_days: 2)
+    expect office().put("/policies/{sep(7)}", pairs).status() == 200
+    miss(sam, [16, 17, 24, 25])
+    decide(sam.send_excuse(sep(9), sep(9)), "approve")
+    expect sam.alerts() == "1 withdrawn 08-10, 2 open 16-17, 3 open 24-25"
+    for number in [3, 2, 1] {
+      expect follow_up(sam, review_on: review_dates[number - 1], number: number).status() == 201
+    }
+
+    expect office().put("/policies/{sep(7)}", policy(window_days: 15)).status() == 200
+    expect sam.alerts() == "1 merged 08-10, 2 open 08-25, 3 merged 24-25"
+    expect made_on(sam, 2) == [3, 2, 1]
+    expect sam.alert_field(2, "attention").starts_with(`["new_days","status_changed"`)
+    earliest = review_dates.filter_map(date => date).min().map(date => json.quote(date)) else ""
+    expect [1, 2, 3].map(number => sam.alert_field(number, "review_on")) == ["", earliest, ""]
+
+    expect follow_up(sam, review_on: "9999-12-31", number: 2).status() == 201
+    expect sam.alert_field(2, "review_on") == `"9999-12-31"`
+    expect sam.alert_field(2, "attention") == `["new_days"]`
+  })
+}
+
 test "the alert that's kept in a merge takes over the other's follow-ups" {
   with_server(() => {
     sam = raise_alert()
     miss(sam, [22, 23, 24])
-    expect follow_up(sam, [22, 23], number: 2).status() == 201
-    expect follow_up(sam, [8, 9, 10]).status() == 201
+    expect follow_up(sam, [22, 23], "2099-01-01", number: 2).status() == 201
+    expect follow_up(sam, [8, 9, 10], "2099-06-01").status() == 201
     expect made_on(sam, 1) == [1] and made_on(sam, 2) == [2]
 
     miss(sam, [11, 14, 15, 16, 17, 18, 21])
     expect sam.alerts() == "1 open 08-24, 2 merged 22-24"
     expect made_on(sam) == [2, 1]
+    expect sam.alert_field(1, "review_on") == `"2099-01-01"`
+      and sam.alert_field(2, "review_on") == ""
     expect needs(sam, [11, 14, 15, 16, 17, 18, 21, 24], ["new_days"])
     expect sam.alert_field(2, "merged_into") == "1" and needs(sam, [24], [], number: 2)
     expect is_conflict(office().get(path(sam, 2)), "alert_merged")

@@ -191,7 +191,11 @@ fn set_up_customer(name: Str) -> Customer {
   school = open_school(last_day: 3, name)
   expect office().post("/excuses/{raise_alert(school)}/approve", "").status() == 200
   _ = school.send_excuse(feb(1), feb(1), periods: ["1", "2"])
-  note = json.object().put("note", "Called {name} Gil").put("days", [feb(1), feb(3)]).finish()
+  note = json.object()
+    .put("note", "Called {name} Gil")
+    .put("days", [feb(1), feb(3)])
+    .put("review_on", feb(8))
+    .finish()
   expect office().post("/alerts/{school.student}/1/follow-ups", note).status() == 201
   Customer {
     people: [school.guardian.client, school.teacher.client],

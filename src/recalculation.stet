@@ -8,7 +8,12 @@ import ./runs { Absence }
 import ./state { AlertRule, Letter, SavedAlert, State }
 
 pub fn run(before: State, edit after: State, now: Moment) {
-  claim identical(after, State { ..old after, tallies: after.tallies, alerts: after.alerts })
+  claim identical(after, State {
+    ..old after,
+    tallies: after.tallies,
+    alerts: after.alerts,
+    review_dates: after.review_dates,
+  })
 
   var students = students_affected_by_calendar(before, after)
   for (student, date) in stale_days(before, after) {
@@ -19,7 +24,10 @@ pub fn run(before: State, edit after: State, now: Moment) {
   if students.is_empty() { return }
 
   school_days = after.days.all().keys()
-  for student in students { revise_alerts(edit after, student, school_days, now) }
+  for student in students {
+    revise_alerts(edit after, student, school_days, now)
+    hand_over_review_dates(edit after, student)
+  }
 }
 
 fn update_tally(edit state: State, student: Str, date: Date) {
@@ -148,5 +156,21 @@ fn revise_alerts(edit state: State, student: Str, school_days: [Date], now: Mome
 
     raised_at = saved.get(at)?.raised_at else now
     state.alerts.put((student, at + 1), SavedAlert { alert, raised_at, changed_at: now })
+  }
+}
+
+// The alert that's kept in a merge gets the earliest of the review dates, and the others have none.
+fn hand_over_review_dates(edit state: State, student: Str) {
+  for (key, date) in state.review_dates.all().under(student).to_list() {
+    alert = state.alerts.get(key)?.alert else panic("alerts are never removed")
+    if alert.status is not :merged { continue }
+
+    holder = state.holder_of(student, alert)
+    own = state.review_dates.get((student, holder))
+    if own is none or own is some(later) and date < later {
+      state.review_dates.put((student, holder), date)
+    }
+
+    state.review_dates.remove(key)
   }
 }

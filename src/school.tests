@@ -8,11 +8,16 @@ const office_token = "the-office's-token-in-tests"
 pub fn with_server(scene: fn()) { with_server_on([], autostart: true, scene) }
 
 // The disk starts with these files.
-pub fn with_server_on(files: [(Str, [u8])], autostart: Bool = true, scene: fn()) {
+pub fn with_server_on(
+  files: [(Str, [u8])],
+  autostart: Bool = true,
+  zone: Str = "UTC0",
+  scene: fn(),
+) {
   scenarios.run(
     main.main,
     autostart,
-    settings: ["OFFICE_TOKENS=clerk:{office_token}"],
+    settings: ["OFFICE_TOKENS=clerk:{office_token}", "TZ={zone}"],
     files: files,
     scene,
   )

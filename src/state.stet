@@ -169,6 +169,7 @@ pub type Note = Text where 1 <= it.size <= 2_000
 pub data FollowUp {
   note: Note,
   days: List<Date>,
+  review_on: Date?,
   alert: Int,
   alert_status: history.Status,
   by: Text,
@@ -208,6 +209,9 @@ pub type State {
   // By student, and numbered from 1 in the order saved, so a merge has nothing to move or reorder.
   pub follow_ups: store.Table<(Text, Int), FollowUp, store.InMemory, FollowUpIndexes> =
     store.Table(),
+
+  // By alert. A follow-up sets or clears its date, and a merge hands it to the alert that's kept.
+  pub review_dates: store.Table<(Text, Int), Date> = store.Table(),
 
   // An earlier release's marks, by student, date and class. upgrade.stet empties this at the start.
   pub class_marks: store.Table<(Text, Date, Text), Marking> = store.Table(),
@@ -328,6 +332,7 @@ pub State is saved_state.Stored {
       tallies: _,
       alerts,
       follow_ups,
+      review_dates,
       class_marks,
     } = after
 
@@ -416,6 +421,17 @@ pub State is saved_state.Stored {
     kept_office_follows_up =
       tx.keeps_rule("a follow-up stays as the office saved it, on an alert", office_follows_up)
     proved require kept_office_follows_up
+
+    no_review_lost = review_dates.all_changes(before.review_dates, ((student, number), was, _) => {
+      if follow_ups.count_under(student) > before.follow_ups.count_under(student) { return true }
+
+      due = was else return true
+      alerts.get((student, number)) is some(saved)
+        and review_dates.get((student, after.holder_of(student, saved.alert))) is some(kept)
+        and kept <= due
+    })
+
+    tx.guard_rule("only a follow-up puts off or clears a review date", no_review_lost)
 
     // A request may break this rule. It has a message, so that gets 409 and not 500.
     tx.guard_rule(

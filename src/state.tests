@@ -35,7 +35,15 @@ fn alert(first: Int, last: Int, status: history.Status = :withdrawn) -> SavedAle
 }
 
 fn follow_up_by(by: Str) -> FollowUp {
-  FollowUp { note: "No answer", days: [], alert: 1, alert_status: :open, by, at: Moment.epoch() }
+  FollowUp {
+    note: "No answer",
+    days: [],
+    review_on: none,
+    alert: 1,
+    alert_status: :open,
+    by,
+    at: Moment.epoch(),
+  }
 }
 
 fn school() -> State {
@@ -58,6 +66,7 @@ fn school() -> State {
   state.excuses.put("first", excuse_by("gil"))
   state.alerts.put(("sam", 1), alert(2, 4))
   state.follow_ups.put(("sam", 1), follow_up_by("office"))
+  state.review_dates.put(("sam", 1), date(9))
   state
 }
 
@@ -178,6 +187,17 @@ test "a follow-up stays as the office saved it, on an alert" {
 
   reworded = FollowUp { ..own, note: "Spoke to Gil" }
   expect not is_allowed(user, state => state.follow_ups.put(("sam", 1), reworded))
+}
+
+test "only a follow-up puts off or clears a review date" {
+  (is_followed_up, is_cleared) = (each(false, true), each(false, true))
+  is_saved = is_allowed("office", state => {
+    if is_followed_up { state.follow_ups.put(("sam", 2), follow_up_by("office")) }
+    state.review_dates.put(("sam", 1), date(10))
+    if is_cleared { state.review_dates.remove(("sam", 1)) }
+  })
+
+  expect is_saved == is_followed_up
 }
 
 test "a class stays, in the period that it began in" {
