@@ -51,8 +51,21 @@ fn view(state: State, student: Str, number: Int, saved: SavedAlert, today: Date)
 
 data Filter is http.Query { status: Status?, student: Text? }
 
+// A Bool would take other words too, such as 1.
+type TrueOrFalse = Text where it == "true" or it == "false", "has to be true or false"
+
+// This is apart from `Filter`, where an empty value filters nothing. Here it gets 400.
+data AttentionFilter { needs_attention: TrueOrFalse? }
+AttentionFilter is http.Query { null_is_none = false }
+
 // The latest to change comes first, so an old alert that's reopened isn't overlooked.
-fn list(_: Staff<Text>, request: Request, filter: Filter, query: PageQuery) -> Page<AlertView> {
+fn list(
+  _: Staff<Text>,
+  request: Request,
+  filter: Filter,
+  by_attention: AttentionFilter,
+  query: PageQuery,
+) -> Page<AlertView> {
   today = calendar.today()
   database.read(request, state => {
     latest_first = state.alerts.all_by(it => it.changed_at).reversed()
@@ -60,7 +73,13 @@ fn list(_: Staff<Text>, request: Request, filter: Filter, query: PageQuery) -> P
       if filter.status is some(wanted) and wanted != saved.alert.status { return none }
       if filter.student is some(wanted) and wanted != student { return none }
 
-      view(state, student, number, saved, today)
+      shown = view(state, student, number, saved, today)
+      has_reason = not shown.attention.is_empty()
+      if by_attention.needs_attention is some(wanted) and (wanted == "true") != has_reason {
+        return none
+      }
+
+      shown
     })
 
     paging.reply(page)

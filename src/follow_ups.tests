@@ -61,6 +61,12 @@ fn needs(child: School, new_days: [Int], reasons: [Text], number: Int = 1) -> Bo
     and child.alert_field(number, "attention") == json.encode(reasons)
 }
 
+// The numbers of the alerts that the query lists, in order.
+fn listed(query: Str) -> List<Int> {
+  page = office().get("/alerts?{query}")
+  List.filled_by(page.int_at("items.size"), i => page.int_at("items.{i}.number"))
+}
+
 fn is_conflict(reply: Reply, code: Str) -> Bool {
   reply.status() == 409 and reply.text_at("error") == code
 }
@@ -86,6 +92,7 @@ test "follow-ups are listed in the order saved, in pages and after a restart" {
 
     for _ in 0..2 {
       expect needs(sam, [], [])
+      expect listed("needs_attention=true").is_empty() and listed("needs_attention=false") == [1]
       expect office().get(path(sam)).json_at("items") == "[{first.body},{second.body}]"
       page = office().get("{path(sam)}?limit=1")
       expect page.json_at("items") == "[{first.body}]"
@@ -222,6 +229,7 @@ test "the alert that's kept in a merge takes over the other's follow-ups" {
     expect follow_up(sam, [22, 23], "2099-01-01", number: 2).status() == 201
     expect follow_up(sam, [8, 9, 10], "2099-06-01").status() == 201
     expect made_on(sam, 1) == [1] and made_on(sam, 2) == [2]
+    expect listed("needs_attention=true") == [2]
 
     miss(sam, [11, 14, 15, 16, 17, 18, 21])
     expect sam.alerts() == "1 open 08-24, 2 merged 22-24"
@@ -232,6 +240,38 @@ test "the alert that's kept in a merge takes over the other's follow-ups" {
     expect sam.alert_field(2, "merged_into") == "1" and needs(sam, [24], [], number: 2)
     expect is_conflict(office().get(path(sam, 2)), "alert_merged")
     expect is_conflict(follow_up(sam, number: 2), "alert_merged")
+  })
+}
+
+test "needs_attention combines with the other filters and with paging" {
+  with_server(() => {
+    sam = raise_alert()
+    expect office().put("/policies/{sep(7)}", policy(window_days: 2, unexcused_days: 2)).status()
+      == 200
+    miss(sam, [15, 16, 21, 22])
+    wait(1s)
+    miss(sam, [24, 25])
+    expect follow_up(sam, [15, 16], number: 2).status() == 201
+    expect follow_up(sam, [8]).status() == 201
+    wait(1s)
+    decide(sam.send_excuse(sep(9), sep(9)), "approve")
+    wait(1s)
+    expect follow_up(sam, [21, 22], number: 3).status() == 201
+
+    expect listed("") == [1, 4, 3, 2]
+    expect listed("needs_attention=true") == [1, 4] and listed("needs_attention=false") == [3, 2]
+    expect listed("needs_attention=true&status=open") == [4]
+    expect listed("needs_attention=true&student={sam.student}&status=") == [1, 4]
+    expect listed("needs_attention=true&student=other").is_empty()
+
+    first = "needs_attention=false&limit=1"
+    second = "{first}&cursor={office().get("/alerts?{first}").text_at("next")}"
+    expect listed(first) == [3] and listed(second) == [2]
+    expect not office().get("/alerts?needs_attention=true&limit=2").contains("next")
+
+    for other in ["maybe", "", "1", "0", "on", "off", "yes", "True", "null"] {
+      expect office().get("/alerts?needs_attention={other}").status() == 400
+    }
   })
 }
 
