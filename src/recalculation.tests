@@ -27,6 +27,7 @@ type ChildAction =
   | decide(Pick, is_approved: Bool)
   | schedule(Day, Classes)
   | remove_schedule(Pick)
+  | follow_up(Pick, days_from: Day, day_count: Pick, review: Pick)
 
 type CalendarAction =
   | close(Day)
@@ -49,6 +50,19 @@ const policies = [
 
 data ModelExcuse { id: Text, from: Int, through: Int, is_long_only: Bool, is_approved: Bool }
 
+// A scene runs on March 1.
+const review_choices: List<Text?> = [none, "2027-02-28", "2027-03-01", "2027-03-02"]
+
+data ModelFollowUp is Json {
+  days: List<Text> = [],
+  review_on: Text?,
+  alert: Int,
+  alert_status: Text,
+}
+
+// What the office has done about an alert. Each follow-up has its place in the order saved.
+data Casework { follow_ups: List<(Int, ModelFollowUp)> = [], review_on: Text? = none }
+
 // The maps go by the day of the month. The short class always has 30 minutes.
 data Calendar {
   policy_from: Map<Int, ModelPolicy> = Map(),
@@ -64,6 +78,9 @@ data Model {
   excuses: List<ModelExcuse> = [],
   alert_dates: List<(Int, Int)> = [],
   alerts_raised: Int = 0,
+  named_days: Set<Text> = Set(),
+  follow_ups_saved: Int = 0,
+  casework: Map<Int, Casework> = Map(),  // by the alert's number
 }
 
 fn latest(starts: [Int], day: Int) -> Int? { starts.filter(from => from <= day).max() }
@@ -212,6 +229,93 @@ fn Model.check_alerts(edit self, school: School) {
   expect shown.filter(alert => alert.status != "merged").sorted_by(alert => alert.from) == expected
 }
 
+// The fields before `merged_into` are taken as they're shown, since `check_alerts` covers them.
+data FollowedAlert is Json {
+  number: Int,
+  status: Text,
+  from: Text,
+  through: Text,
+  unexcused_days: List<Text>,
+  merged_into: Int?,
+  new_days: List<Text>,
+  review_on: Text?,
+  attention: List<Text>,
+}
+
+fn followed_alerts(school: School, query: Str = "") -> List<FollowedAlert> {
+  json.decode<Listed<FollowedAlert>>(
+    office().get("/alerts?student={school.student}{query}").body
+  ).items
+}
+
+// Unlike the server, this moves the follow-ups themselves.
+fn Model.merge(edit self, merged: Int, kept: Int) {
+  given = @casework.swap_remove(merged) else return
+  edit own = @casework.get_or_insert(kept, Casework {})
+  own.follow_ups = (own.follow_ups + given.follow_ups).sorted_by(each => each.0)
+  own.review_on = [own.review_on, given.review_on].filter_map(date => date).min()
+}
+
+fn Model.check_follow_ups(edit self, school: School) {
+  alerts = followed_alerts(school)
+  for alert in alerts {
+    holder = alerts.first_where(
+      other => other.status != "merged" and other.from <= alert.from <= other.through
+    ) else panic("no alert has its dates")
+    expect alert.merged_into == if alert.status == "merged" { some(holder.number) } else { none }
+    if alert.status == "merged" { @merge(alert.number, holder.number) }
+  }
+
+  for alert in alerts {
+    casework = @casework.get(alert.number) else Casework {}
+    follow_ups = casework.follow_ups.map(each => each.1)
+    new_days = alert.unexcused_days.filter(day => not @named_days.has(day))
+    var attention = List<Text>()
+    if alert.status == "open" and not new_days.is_empty() { attention.push("new_days") }
+    if follow_ups.last() is some(last) and last.alert_status != alert.status {
+      attention.push("status_changed")
+    }
+
+    if casework.review_on is some(date) and date <= "2027-03-01" { attention.push("review_due") }
+    expect alert == FollowedAlert { ..alert, new_days, review_on: casework.review_on, attention }
+
+    reply = office().get("/alerts/{school.student}/{alert.number}/follow-ups")
+    if alert.status == "merged" {
+      expect reply.status() == 409
+    } else {
+      expect json.decode<Listed<ModelFollowUp>>(reply.body).items == follow_ups
+    }
+  }
+
+  expect followed_alerts(school, "&needs_attention=true")
+    == alerts.filter(alert => not alert.attention.is_empty())
+}
+
+fn Model.follow_up(edit self, school: School, pick: Pick, days: List<Text>, review_on: Text?) {
+  alerts = followed_alerts(school)
+  if alerts.is_empty() { return }
+
+  alert = alerts[pick % alerts.size]
+  var fields = json.object().put("note", "Called home").put("review_on", review_on)
+  if not days.is_empty() { fields = fields.put("days", days.reversed()) }
+  reply = office().post("/alerts/{school.student}/{alert.number}/follow-ups", fields.finish())
+  if alert.status == "merged" {
+    expect reply.text_at("error") == "alert_merged"
+  } else if not days.all(day => alert.unexcused_days.has(day)) {
+    expect reply.text_at("error") == "not_unexcused_day"
+  } else {
+    expect reply.status() == 201
+    @named_days.extend(days)
+    @follow_ups_saved += 1
+    edit casework = @casework.get_or_insert(alert.number, Casework {})
+    saved = ModelFollowUp { days, review_on, alert: alert.number, alert_status: alert.status }
+    casework.follow_ups.push((@follow_ups_saved, saved))
+    casework.review_on = review_on
+  }
+
+  expect followed_alerts(school).map(each => each.number) == alerts.map(each => each.number)
+}
+
 // Both teachers send the mark, and only the one who has the child that day may.
 fn Model.mark_long(self, school: School, moved: School, day: Int, mark: Str) {
   expect school.mark(school.long, feb(day), mark).status()
@@ -267,6 +371,10 @@ fn Model.act(edit self, school: School, moved: School, action: ChildAction) {
       _ = @classes_from.swap_remove(from)
       expect office().delete("/students/{school.student}/schedules/{feb(from)}").status() == 204
     }
+    :follow_up(pick, from, count, review) => {
+      days = @unexcused_days().filter(day => day >= from).first_items(count).map(feb)
+      @follow_up(school, pick, days, review_choices[review])
+    }
   }
 }
 
@@ -321,6 +429,7 @@ fn compare(first_policy: Pick, actions: [Action]) {
         model.calendar = calendar
         model.check_attendance(children[at])
         model.check_alerts(children[at])
+        model.check_follow_ups(children[at])
       }
     }
   })
@@ -392,4 +501,20 @@ test "the server agrees with the model for children who are mostly away" {
 
   steps += List.filled_by(120, _ => draw_action(edit rng))
   compare(rng.below(4), steps)
+}
+
+// Days are marked in any order under a short window, so alerts are raised apart and then merge.
+test "the server agrees with the model while the office follows up" {
+  set_time_limit(5m)
+  var rng = random.new(each(0..24)), steps = List<Action>()
+  for _ in 0..40 {
+    child = Child.all[rng.below(2)]
+    steps.push(:child(child, :miss(1 + rng.below(12))))
+    steps.push(
+      :child(child, :follow_up(rng.below(4), 1 + rng.below(12), rng.below(4), rng.below(4)))
+    )
+    steps.push(draw_action(edit rng))
+  }
+
+  compare(1, steps)
 }
