@@ -1,5 +1,6 @@
 // The office follows up Sam's alert, in a school with one period a day from September 7 to 25.
 import json
+import tasks
 import server/scenarios { kill, Reply, start, wait }
 import ./school {
   add_class, add_person, add_student, enroll, office, policy, School, sep, with_server,
@@ -76,6 +77,7 @@ test "follow-ups are listed in the order saved, in pages and after a restart" {
     sam = raise_alert()
     expect sam.alert_field(1, "student_name") == `"Sam"` and needs(sam, [8, 9, 10], ["new_days"])
     changed_at = sam.alert_field(1, "changed_at")
+    attendance = office().get("/students/{sam.student}/attendance").body
     first = office().post(path(sam), `{"note":"No answer"}`)
     expect first.status() == 201 and first.text_at("note") == "No answer"
     expect json.parse(first.body).root().get("days") is none
@@ -85,6 +87,7 @@ test "follow-ups are listed in the order saved, in pages and after a restart" {
     expect second.status() == 201 and second.json_at("days") == dates([8, 9, 10])
     expect sam.alerts() == "1 open 08-10" and sam.alert_field(1, "changed_at") == changed_at
     expect sam.alert_field(1, "unexcused_days") == dates([8, 9, 10])
+    expect office().get("/students/{sam.student}/attendance").body == attendance
     for reply in [first, second] {
       expect reply.int_at("alert") == 1 and reply.text_at("alert_status") == "open"
       expect reply.text_at("by") == "clerk" and reply.text_at("at").starts_with("2027-03-01T09:")
@@ -316,5 +319,76 @@ test "a follow-up that's sent twice with one key is saved once" {
     }
 
     expect made_on(sam) == [1]
+  })
+}
+
+// With `only: []`, just the order of the server's tasks changes.
+test "follow-ups that race with a mark are both kept, and don't hide its day" {
+  with_server(() => {
+    sam = raise_alert()
+    statuses = simulate(only: [], () => tasks.map_index(3, i => match i {
+      0 => follow_up(sam, [8, 9], "2099-01-01").status()
+      1 => follow_up(sam, [10], "2099-06-01").status()
+      else => sam.mark(sam.long, sep(11), "absent").status()
+    }))
+
+    expect statuses == [201, 201, 204] and made_on(sam) == [1, 1]
+    expect needs(sam, [11], ["new_days"])
+    expect sam.alert_field(1, "review_on") == office().get(path(sam)).json_at("items.1.review_on")
+  })
+}
+
+// Alert 2 is for the 17th, 18th and 21st, and a mark on the 15th would merge it into alert 1.
+fn raise_two_alerts() -> School {
+  sam = raise_alert()
+  miss(sam, [11, 21, 18, 17])
+  expect sam.alerts() == "1 open 08-11, 2 open 17-21"
+  sam
+}
+
+test "a follow-up that races with a merge is taken over or refused" {
+  with_server(() => {
+    sam = raise_two_alerts()
+    replies = simulate(only: [], () => tasks.map_index(2, i => {
+      if i == 0 {
+        follow_up(sam, [17], today, number: 2)
+      } else {
+        sam.mark(sam.long, sep(15), "absent")
+      }
+    }))
+
+    is_saved = replies[0].status() == 201
+    expect is_saved or is_conflict(replies[0], "alert_merged")
+    expect sam.alerts() == "1 open 08-21, 2 merged 17-21"
+    expect made_on(sam).size == if is_saved { 1 } else { 0 }
+    expect sam.alert_field(1, "attention").contains("review_due") == is_saved
+  })
+}
+
+test "whatever fails, a follow-up is saved whole, and is kept if it was acknowledged" {
+  with_server(() => {
+    sam = raise_alert()
+    reply = simulate(() => follow_up(sam, [8, 9, 10], today))
+
+    is_saved = made_on(sam) == [1]
+    expect is_saved or reply.end is not :status(201)
+    expect if is_saved {
+      needs(sam, [], ["review_due"])
+    } else {
+      needs(sam, [8, 9, 10], ["new_days"])
+    }
+  })
+}
+
+test "whatever fails during a merge, one alert has the follow-up and its review date" {
+  with_server(() => {
+    sam = raise_two_alerts()
+    expect follow_up(sam, [17], today, number: 2).status() == 201
+    _ = simulate(() => sam.mark(sam.long, sep(15), "absent"))
+
+    (holder, other) = if sam.alerts().contains("merged") { (1, 2) } else { (2, 1) }
+    expect made_on(sam, holder) == [2]
+    expect sam.alert_field(holder, "review_on") == json.quote(today)
+    expect sam.alert_field(other, "review_on") == ""
   })
 }

@@ -287,3 +287,22 @@ test "neither a child's teacher nor their other guardian can tell that an excuse
     )
   })
 }
+
+test "neither a child's teacher nor their guardian can tell that the office followed up" {
+  set_time_limit(5m)
+  two_worlds.run(with_server, worlds => {
+    school = open_school(last_day: 3)
+    school.miss([1, 2, 3])
+    call = json.object().put("note", "No answer").put("days", [feb(1)]).put("review_on", feb(8))
+    _ = worlds.secretly(
+      owner: office(),
+      outsiders: [school.teacher.client, school.guardian.client, anonymous()],
+      () => office().post("/alerts/{school.student}/1/follow-ups", call.finish()),
+    )
+
+    // The test finds no arguments for this route by itself.
+    for user in [school.teacher, school.guardian] {
+      expect user.client.delete("/policies/{feb(1)}").status() == 403
+    }
+  })
+}
