@@ -17,7 +17,7 @@ const periods: List<Text> = ["1", "2", "3", "4", "5", "6", "7"]
 data Added is Json { id: Text, token: Text = "" }
 data Period is Json { name: Text, minutes: Int }
 data Mark is Json { student: Text, mark: Text }
-data Alert is Json { status: Text }
+data Alert is Json { student: Text, number: Int, status: Text, new_days: List<Date> }
 data Page<T> { items: List<T>, next: Text? }
 Page<T: Json> is Json
 
@@ -73,16 +73,42 @@ fn set_day(office: web.Client, day: Int) {
   send(office, "PUT", "/days/{date(day)}", body.finish())
 }
 
-fn check_alerts(office: web.Client, open: Int, withdrawn: Int) {
+fn list_alerts(office: web.Client, only_needing_attention: Bool = false) -> List<Alert> {
   var alerts = List<Alert>(), cursor = ""
   loop {
-    page = office.get_json<Page<Alert>>("/alerts?limit=500&cursor={cursor}")
+    path: Url = if only_needing_attention {
+      "/alerts?needs_attention=true&limit=500&cursor={cursor}"
+    } else {
+      "/alerts?limit=500&cursor={cursor}"
+    }
+
+    page = office.get_json<Page<Alert>>(path)
     alerts.extend(page.items)
     cursor = page.next else break
   }
 
+  alerts
+}
+
+fn check_alerts(office: web.Client, open: Int, withdrawn: Int) {
+  alerts = list_alerts(office)
   if alerts.size != open + withdrawn or alerts.count(alert => alert.status == "open") != open {
     panic("the alerts are wrong")
+  }
+}
+
+// Names all of each alert's new days, with the longest note.
+fn follow_up_all(office: web.Client) {
+  for alert in list_alerts(office, only_needing_attention: true) {
+    var fields = json.object().put("note", "a".repeat(2_000)).put("review_on", "9999-12-31")
+    if not alert.new_days.is_empty() { fields = fields.put("days", alert.new_days) }
+    send(office, "POST", "/alerts/{alert.student}/{alert.number}/follow-ups", fields.finish())
+  }
+}
+
+fn check_attention(office: web.Client, needed: Int) {
+  if list_alerts(office, only_needing_attention: true).size != needed {
+    panic("the wrong alerts need attention")
   }
 }
 
@@ -158,6 +184,9 @@ fn main() {
   )
 
   timed("listing the alerts", () => check_alerts(office, open: student_count, withdrawn: 0))
+  check_attention(office, needed: student_count)
+  timed("following up every alert", () => follow_up_all(office))
+  timed("finding that none needs attention", () => check_attention(office, needed: 0))
   timed("a roll", () => _ = marker.get("/classes/{classes[0]}/marks/{date(0)}"))
   timed("a day's attendance", () => _ = office.get("/days/{date(0)}/attendance?limit=500"))
   timed("a student's year", () => _ = office.get("/students/{students[0]}/attendance?limit=500"))
@@ -166,6 +195,7 @@ fn main() {
 
   timed("loosening the policy", () => set_policy(office, 3))
   check_alerts(office, open: 0, withdrawn: student_count)
+  check_attention(office, needed: student_count)
   timed("tightening it again", () => set_policy(office, 2))
 
   dates = json.object().put("from", "0001-01-01").put("through", "9999-12-31")
@@ -179,5 +209,8 @@ fn main() {
   _ = exec.stop(server, :kill, 0s)
   timed("starting again", () => server = start())
   check_alerts(office, open: student_count - 1, withdrawn: 1)
+
+  // Those who were kept away have new days, and the one who was excused has been withdrawn.
+  check_attention(office, needed: largest_roll + 1)
   if exec.stop(server, :term, 10s) is not :exited(0) { panic("the server didn't stop cleanly") }
 }
