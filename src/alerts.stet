@@ -28,6 +28,25 @@ data AlertView is Json {
 }
 
 fn view(state: State, student: Str, number: Int, saved: SavedAlert, today: Date) -> AlertView {
+  // The harm: an absence that nobody has dealt with drops off the office's list.
+  claim every date: Date {
+    if saved.alert.status is :open
+        and saved.alert.span.has(date.day_number())
+        and not attention.is_named(state, student, date)
+        and state.tallies.row((student, date)) is some(tally)
+        and state.policy_on(date) is some(policy)
+        and tally.is_unexcused_day(policy.thresholds) returns true {
+      result.new_days.has(date) and result.attention.has(:new_days)
+    }
+  }
+
+  // The opposite harm: a day that was dealt with comes back.
+  claim every date in result.new_days { not attention.is_named(state, student, date) }
+  claim result.attention.has(:new_days)
+    == (saved.alert.status is :open and result.new_days.size > 0)
+  claim result.attention.has(:review_due)
+    == (state.review_dates.row((student, number)) is some(date) and date <= today)
+
   Alert { span, status } = saved.alert
   unexcused_days = attention.unexcused_days(state, student, saved.alert)
   new_days = attention.new_days(state, student, unexcused_days)

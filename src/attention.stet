@@ -9,13 +9,39 @@ import ./state { FollowUp, State }
 pub type Reason = new_days | status_changed | review_due
 pub Reason is Json
 
+pub spec fn is_named(state: State, student: Str, date: Date) -> Bool {
+  any place: Int {
+    state.follow_ups.row((student, place)) is some(saved) and saved.days.has(date)
+  }
+}
+
 pub fn unexcused_days(state: State, student: Str, alert: Alert) -> List<Date> {
+  claim every date in result {
+    alert.span.has(date.day_number())
+      and state.tallies.row((student, date)) is some(tally)
+      and state.policy_on(date) is some(policy)
+      and tally.is_unexcused_day(policy.thresholds)
+  }
+
+  claim every date: Date {
+    if alert.span.has(date.day_number())
+        and state.tallies.row((student, date)) is some(tally)
+        and state.policy_on(date) is some(policy)
+        and tally.is_unexcused_day(policy.thresholds) returns true {
+      result.has(date)
+    }
+  }
+
   days = recalculation.unexcused_days(state, student).map(((date, _)) => date)
   days.filter(date => alert.span.has(date.day_number()))
 }
 
 // Returns those of the days that none of the student's follow-ups has named.
 pub fn new_days(state: State, student: Str, days: [Date]) -> List<Date> {
+  claim every date: Date {
+    result.has(date) == (days.has(date) and not is_named(state, student, date))
+  }
+
   days.filter(date => state.follow_ups.count_by(it => it.named, (student, date)) == 0)
 }
 
@@ -36,6 +62,9 @@ pub fn reasons(
   review_on: Date?,
   today: Date,
 ) -> List<Reason> {
+  claim result.has(:new_days) == (alert.status is :open and unnamed.size > 0)
+  claim result.has(:review_due) == (review_on is some(date) and date <= today)
+
   var found = List<Reason>()
   if alert.status is :open and not unnamed.is_empty() { found.push(:new_days) }
   if latest_follow_up(state, student, alert) is some(latest)

@@ -89,6 +89,27 @@ fn save(
   by: Str,
   at: Moment,
 ) -> FollowUp {
+  claim identical(state, State {
+    ..old state,
+    follow_ups: state.follow_ups,
+    review_dates: state.review_dates,
+  })
+
+  // It's saved as it was sent. A day that the office didn't name would drop off its list.
+  claim if succeeds {
+    result.note == new.note
+      and result.review_on == new.review_on
+      and result.alert == number
+      and state.alerts.row((student, number))?.alert.status == some(result.alert_status)
+      and (any place: Int { state.follow_ups.row((student, place)) == some(result) })
+      and every date: Date {
+        result.days.has(date) == (new.days is some(sent) and sent.has(date))
+      }
+  }
+
+  claim if succeeds { state.review_dates.row((student, number)) == new.review_on }
+  claim state.review_dates.differs_only_at((old state).review_dates, (student, number))
+
   alert = unmerged_alert(state, student, number)
   days: List<Date> = if new.days is some(named) { named.sorted() } else { [] }
   if not Set.of(attention.unexcused_days(state, student, alert)).has_all(Set.of(days)) {

@@ -42,6 +42,18 @@ fn is_sound(alerts: [Alert]) -> Bool {
   }
 }
 
+// Follow-ups go by `holds`, so each is listed under exactly one alert.
+pub proof fn one_alert_holds_each(alerts: [Alert], made_on: Alert) {
+  require is_sound(alerts), alerts.has(made_on)
+
+  claim any alert in alerts { alert.holds(made_on) }
+  claim every i in 0..alerts.size {
+    every j in 0..i { not (alerts[i].holds(made_on) and alerts[j].holds(made_on)) }
+  }
+
+  claim if made_on.status is not :merged { made_on.holds(made_on) }
+}
+
 spec fn has_open_alert(alerts: [Alert], run: Span) -> Bool {
   any alert in alerts { alert.status is :open and alert.span.covers(run) }
 }

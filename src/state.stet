@@ -180,6 +180,11 @@ pub data FollowUpIndexes { named: store.Index<(Text, Date)> }  // by student and
 
 pub FollowUpIndexes is store.Indexes<(Text, Int), FollowUp> {
   fn add_keys(edit self, key: (Text, Int), follow_up: FollowUp) {
+    claim every other: (Text, Date) {
+      @named.has(other)
+        == ((old @named).has(other) or (other.0 == key.0 and follow_up.days.has(other.1)))
+    }
+
     for date in follow_up.days { @named.add((key.0, date)) }
   }
 }
