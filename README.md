@@ -1,7 +1,8 @@
 # Period Attendance Rollup
 
 An HTTP service that turns class period marks and approved excuses into daily attendance, and
-raises one alert for each run of too many unexcused days.
+raises one alert for each run of too many unexcused days. The office keeps its calls and letters
+beside each alert, and can list those that still need attention.
 
 ## Running it
     stet build
@@ -49,6 +50,10 @@ api $office GET /alerts    # "status":"withdrawn"
 **Limit.** It's meant to hold up to four years of daily absences and excuses for one child. Nothing
 is archived, and with far more, a decision or a schedule change for that child may get 422.
 
+**Upgrading from a release without follow-ups.** Its data opens as it is, with no follow-ups, so
+every open alert needs attention at first. Take a backup, since the earlier release won't start on
+data that has a follow-up.
+
 **Upgrading from a release that saved marks by class.** The first start carries the marks over and
 recalculates the alerts before it listens, which took up to 25 seconds for a million marks. If it's
 cut off, the next start finishes the job. Take a backup first, since the earlier release won't start
@@ -90,7 +95,22 @@ and `through` grow just enough to cover the run. It's `open` while it has a full
 `withdrawn` when it has none, so a stretch alone never raises an alert or keeps one open. If a run
 grows, is split by an excuse, or drops under the limit and passes it again, it keeps its one alert.
 If a run belongs to several alerts, as after a late mark, one takes over their dates and the others
-are `merged`.
+are `merged`. Each of those shows `merged_into`, the number of the alert that now holds its dates.
+
+**Follow-ups.** The office may add one to an open or a withdrawn alert. It has a `note`, and may name
+the `days` that are now dealt with, which have to be among the alert's `unexcused_days`, or the reply
+is 409 `not_unexcused_day`. Its `review_on` replaces the alert's review date, and leaving that out
+clears it. A follow-up excuses nothing, and is never edited or deleted.
+
+An alert's `new_days` are those of its `unexcused_days` that no follow-up for the student has ever
+named. Its `attention` lists whichever of these reasons hold, in this order:
+1. `new_days`: it's open, and has some.
+2. `status_changed`: its status isn't the `alert_status` of its latest follow-up, if it has one.
+3. `review_due`: its `review_on` is today or earlier at the school, even if it's withdrawn.
+
+The alert that's kept in a merge takes over the others' follow-ups, in the order saved, and gets the
+earliest of the review dates. A merged alert has no review date and needs no attention, and its
+follow-up routes give 409 `alert_merged`.
 
 ## Routes
 Send `Authorization: Bearer TOKEN`. Bodies are JSON, and dates look like 2026-09-01. An error has a
@@ -117,7 +137,9 @@ and `?cursor=`, which is the last page's `next`. A write may have an `Idempotenc
 | `POST /excuses` | The student's guardian | `{student, from, through, reason, periods}`. Without `periods`, it's for whole days |
 | `GET /excuses` | Office, or a guardian for those they sent | `?status=` `pending`, `approved` or `denied` |
 | `POST /excuses/:id/approve`, `/deny` | Office | |
-| `GET /alerts` | Office | `?status=&student=`. The latest to change comes first, so one that changes during paging moves to the first page. An alert is known by its `student` and `number` |
+| `GET /alerts` | Office | `?status=&student=&needs_attention=`, where the last is `true` or `false`. The latest to change comes first, so one that changes during paging moves to the first page. An alert is known by its `student` and `number`, and also shows the `student_name` as it is now |
+| `POST /alerts/:student/:number/follow-ups` | Office | `{note, days, review_on}`, where only the note is required. The reply adds `alert`, the number that it was made on, that alert's `alert_status` at the time, `by` and `at` |
+| `GET /alerts/:student/:number/follow-ups` | Office | In the order saved |
 | `GET /healthz` | Anyone | |
 
 ## What's proved, and what's tested
@@ -157,10 +179,23 @@ and `?cursor=`, which is the last page's `next`. A write may have an `Idempotenc
   alert that it belongs to end up inside one open alert. An alert's first and last days, and any
   between them on which the student came, lie among a full window's unexcused days or were already
   in an alert.
+- Whichever route is called, only the office adds a follow-up, under the caller's own name, and
+  nobody changes or removes one. This is also checked at every change.
+- Given the minutes that recalculation saved and the policy for each date, an open alert with an
+  unexcused day that no follow-up has named shows it in `new_days`, and has that reason in
+  `attention`. A day that was named is never in `new_days`. Given today's date, an alert has
+  `review_due` just when its review date has come.
+- A follow-up is saved with the note, days and review date that were sent, and its alert's status.
+  Saving it replaces that alert's review date, and edits no other, nor any mark, excuse or alert.
+  That the recalculation which follows every change then leaves those alone is only tested.
+- Among the alerts that a recalculation gives a student, exactly one that isn't merged holds each
+  one's dates. That follow-ups are listed under that one, and `merged_into` names it, is only tested.
 
 **Checked at every change,** and not proved. A change that fails a check saves nothing.
 - A saved alert is never removed or shortened, and a new one has no day of an earlier one. Every
   school day has a policy, and a class keeps its period.
+- A review date is put off or cleared only in a change that saves a follow-up for that student. So
+  after a merge, the alert that's kept is due no later than any of the others was.
 - A mark that an earlier release saved is removed only once its period has a mark.
 - The open alerts match the marks and excuses, for each student whom the change could affect.
   src/audit.stet chooses those students and counts their windows without the recalculation's code.
@@ -174,13 +209,19 @@ and `?cursor=`, which is the last page's `next`. A write may have an `Idempotenc
   the alerts, and which of several alerts is kept when they merge. Long runs of random edits compare
   two classmates' attendance and alerts with a model that tries every window. The edits add, replace
   and delete days, schedules and dated policies, and move children between two teachers' classes.
-- Upgrading data that the earlier release wrote, and which of several old marks is kept.
+- `status_changed`, today's date at the school, the `needs_attention` filter, which follow-ups are
+  refused, and that a merge leaves just the earliest review date. The model follows up alerts too,
+  as they're withdrawn and merged.
+- Upgrading data that earlier releases wrote, and which of several old marks is kept.
 - That the route for a roll saves the marks that it read, and that `/approve` and `/deny` each record
   their own decision.
 - Privacy. Tests play a scene with and without a child's marks, excuses, schedule change and alert,
-  and other families have to get the same replies and refusals in both. They don't compare timing.
+  and other families have to get the same replies and refusals in both. So do a child's own teacher
+  and guardian, with and without a follow-up. They don't compare timing.
 - Requests that race, and crashes and disk failures in the middle of a write or an upgrade.
 - Size. With a year of 2,000 students and 250,000 marks, recalculating and checking the whole school
   took about 90 ms, and a restart up to 2 seconds. A student who was away all year adds 1 to 3 ms to
   each change that recalculates them. A decision took 170 ms for one with four years of daily
   excuses. `GET /excuses` may read the whole school's, which took 25 ms for 72,000.
+  `needs_attention` may work out every alert, which took 80 ms for that year's 2,000, and 1.3 seconds
+  for 36,000 over four years, or up to 9 seconds on a busy server.
