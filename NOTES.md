@@ -1,13 +1,23 @@
 # Notes
 
 ## Open questions
-None.
+1. **Should the days added to an approved excuse count at once?** The ticket says that attendance
+   and alerts go by the new last date, but then a guardian could excuse any days without the office,
+   against rule 2. So the days that were approved still count, and the excuse is `pending` again
+   until the office decides on the rest.
+2. **Should the office be able to deny just the added days?** Today a decision is on the whole
+   excuse, so a denial also takes back the days that were approved before.
+3. **Should extending a denied excuse put it before the office again?** Today it stays `denied`,
+   since only the office changes a decision. The guardian can send a new one.
+4. **Should an approval name the last date that the office read?** Today it covers the excuse as it
+   stands, including an extension that came after the office listed it. Its reply shows the dates.
 
 ## What must always hold
 1. Only the teacher of the class that a student has in a period, on a date, gives or changes that
    mark.
 2. Only a child's own guardian sends an excuse for them, and it counts only while the office has
-   approved it, as it was sent: for that child, and those dates and periods.
+   approved it, as it was sent: for that child, and those dates and periods. Days that are added
+   after an approval need another.
 3. A day's status follows the minutes that were missed, so a long period weighs more than a short
    one, and missing more never makes a day look better.
 4. A student with too many unexcused days in a window has an open alert, and no alert stays open
@@ -29,6 +39,8 @@ None.
     order.
 13. A saved follow-up is never lost or changed. It's listed under exactly one alert, and only the
     office learns anything of it.
+14. Only the guardian who sent an excuse can extend it, and only while the child is theirs.
+15. Extending an excuse never shortens it, or changes its child, first date, periods or reason.
 
 ## Other rules
 - Half days don't count toward an alert.
@@ -55,7 +67,12 @@ None.
   day. Replacing a policy changes the past days that it covers.
 - A policy has to start on or before the first school day. A window is at least 2 days long.
 - An excuse may be for past or future dates, and covers lateness too. Any periods that it names
-  have to be on the student's schedule for its first date. It can't be edited or taken back.
+  have to be on the student's schedule for its first date. It can be extended, but not
+  otherwise edited or taken back.
+- An approved excuse that's extended is one of its guardian's 200 waiting, so extending it gets 409
+  if they already have that many.
+- A malformed extension gets 400 whoever sends it, and for any id. The office gets 403 for a
+  well-formed one, even if the id is unknown.
 - The office may change its decision on an excuse. A day stays excused while any approved excuse
   covers it.
 - A guardian sees only the excuses that they sent, and only while the child is theirs. Their excuses
