@@ -16,9 +16,7 @@ spec fn is_as_saved(attended: Attended, state: State, student: Str, date: Date) 
 
 spec fn has_approved_excuse(state: State, student: Str, date: Date, period: Str) -> Bool {
   any (_, excuse) in state.excuses.entries() {
-    excuse.letter.student == student
-      and excuse.decision?.is_approved == true
-      and excuse.letter.asks_for(date, period)
+    excuse.letter.student == student and excuse.is_approved_for(date, period)
   }
 }
 

@@ -30,12 +30,12 @@ data ExcuseView is Json {
 }
 
 fn view(id: Str, excuse: Excuse) -> ExcuseView {
-  Letter { student, from, through, periods, reason, by, at } = excuse.letter
+  Letter { student, from, periods, reason, by, at, .. } = excuse.letter
   ExcuseView {
     id,
     student,
     from,
-    through,
+    through: excuse.through(),
     periods,
     reason,
     status: excuse.status(),
@@ -112,8 +112,10 @@ fn deny(caller: Staff<Text>, request: Request, id: Str) -> Response {
 fn decide(caller: Staff<Text>, request: Request, id: Str, is_approved: Bool) -> Response {
   database.write(request, caller, (state, tx) => {
     var excuse = error.found(state.excuses.get(id))
-    if excuse.decision?.is_approved != some(is_approved) {
-      excuse.decision = Decision { is_approved, by: tx.user_id, at: tx.now }
+    wanted: ExcuseStatus = if is_approved { :approved } else { :denied }
+    if excuse.status() != wanted {
+      extended_through = excuse.extension?.through
+      excuse.decision = Decision { is_approved, by: tx.user_id, at: tx.now, extended_through }
       state.excuses.put(id, excuse)
     }
 

@@ -57,19 +57,18 @@ fn changed_keys<K: store.SavedKey, V: Copy + Owned + Equal, By: store.Indexes<K,
   keys
 }
 
-fn is_approved(state: State, excuse: Str) -> Bool {
-  state.excuses.get(excuse)?.status() is some(:approved)
-}
-
 // Returns each student and date whose minutes may have changed. Only a day with a mark can have
 // missed any.
 fn stale_days(before: State, after: State) -> Set<(Text, Date)> {
   var marks = changed_keys(before.period_marks, after.period_marks)
   for id in changed_keys(before.excuses, after.excuses) {
-    if not is_approved(before, id) and not is_approved(after, id) { continue }
-
     // The rules go on to refuse a change that removes or rewrites an excuse.
-    Letter { student, from, through, .. } = after.excuses.get(id)?.letter else continue
+    excuse = after.excuses.get(id) else continue
+    (was, now) = (before.excuses.get(id)?.approved_through(), excuse.approved_through())
+    if was == now { continue }
+
+    Letter { student, from, .. } = excuse.letter
+    through = [was, now].filter_map(last => last).max() else panic("they can't both be none")
     marks.append(after.period_marks.all().from((student, from)).through((student, through)).keys())
   }
 

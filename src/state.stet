@@ -99,7 +99,7 @@ pub data Marking { mark: Mark, by: Text, at: Moment }
 pub type Reason = Text where 1 <= it.size <= 2_000
 pub type PeriodNames = List<PeriodName> where 1 <= it.size <= 50
 
-// What a guardian sent. Without `periods`, it's for whole days.
+// What a guardian first sent. Without `periods`, it's for whole days.
 pub data Letter {
   student: Text,
   from: Date,
@@ -110,46 +110,62 @@ pub data Letter {
   at: Moment,
 }
 
-pub spec fn Letter.asks_for(self, date: Date, period: Str) -> Bool {
-  if date < @from or date > @through { return false }
+// A later last date than the letter's. Only the latest is kept.
+pub data Extension { through: Date, at: Moment }
 
-  named = @periods else return true
-  any name in named { name == period }
+// `extended_through` is how far the excuse had been extended when the office decided, if at all.
+pub data Decision { is_approved: Bool, by: Text, at: Moment, extended_through: Date? = none }
+
+pub data Excuse { letter: Letter, decision: Decision?, extension: Extension? = none }
+
+// The last date that the guardian asks for.
+pub fn Excuse.through(self) -> Date { @extension?.through else @letter.through }
+
+// The last date that counts. It's earlier than `through()` while an extension waits for the office.
+pub fn Excuse.approved_through(self) -> Date? {
+  decision = try @decision
+  if decision.is_approved { decision.extended_through else @letter.through } else { none }
 }
 
-pub data Decision { is_approved: Bool, by: Text, at: Moment }
-pub data Excuse { letter: Letter, decision: Decision? }
+// This doesn't look at `extension`, which the guardian may have changed since the approval.
+pub spec fn Excuse.is_approved_for(self, date: Date, period: Str) -> Bool {
+  decision = @decision else return false
+  last = decision.extended_through else @letter.through
+  if not decision.is_approved or date < @letter.from or date > last { return false }
+
+  named = @letter.periods else return true
+  any name in named { name == period }
+}
 
 pub type ExcuseStatus = pending | approved | denied
 pub ExcuseStatus is Json
 
 pub fn Excuse.status(self) -> ExcuseStatus {
   decision = @decision else return :pending
-  if decision.is_approved { :approved } else { :denied }
+  if not decision.is_approved { return :denied }
+
+  if @approved_through() == some(@through()) { :approved } else { :pending }
 }
 
 pub fn Excuse.covers(self, date: Date, period: Str) -> Bool {
   claim if result { @decision is some(decision) and decision.is_approved }
-  claim if @decision?.is_approved == true { result == @letter.asks_for(date, period) }
+  claim result == @is_approved_for(date, period)
 
-  @status() is :approved
-    and @letter.from <= date <= @letter.through
+  @approved_through() is some(last)
+    and @letter.from <= date <= last
     and (@letter.periods is none
       or @letter.periods is some(periods) and periods.any(name => name == period))
 }
 
 pub data ExcuseIndexes {
-  approved: store.Index<(Text, Date)>,  // by student and last date
+  approved: store.Index<(Text, Date)>,  // by student and last approved date
   pending_from: store.Index<Text>,
 }
 
 pub ExcuseIndexes is store.Indexes<Text, Excuse> {
   fn add_keys(edit self, _id: Text, excuse: Excuse) {
-    match excuse.status() {
-      :approved => @approved.add((excuse.letter.student, excuse.letter.through))
-      :pending => @pending_from.add(excuse.letter.by)
-      :denied => {}
-    }
+    if excuse.approved_through() is some(last) { @approved.add((excuse.letter.student, last)) }
+    if excuse.status() is :pending { @pending_from.add(excuse.letter.by) }
   }
 }
 
@@ -394,12 +410,38 @@ pub State is saved_state.Stored {
       tx.keeps_rule("an excuse stays as the child's own guardian sent it", sent_by_guardian)
     proved require kept_sent_by_guardian
 
+    extended_by_sender = excuses.all_changes(before.excuses, (_, was, now) => match (was, now) {
+      (some(earlier), some(later)) if earlier.extension != later.extension => not is_office
+        and earlier.letter.by == tx.user_id
+        and before.is_guardian(tx.user_id, earlier.letter.student)
+        and later.through() > earlier.through()
+      else => was?.extension == now?.extension
+    })
+
+    kept_extended_by_sender = tx.keeps_rule(
+      "only its sender extends an excuse, to a later date, while the child is theirs",
+      extended_by_sender,
+    )
+    proved require kept_extended_by_sender
+
     office_decides = excuses.all_changes(
       before.excuses,
       (_, was, now) => is_office or was?.decision == now?.decision,
     )
     kept_office_decides = tx.keeps_rule("only the office decides on an excuse", office_decides)
     proved require kept_office_decides
+
+    // The harm: an extension excuses a day that the office never saw, or undoes its approval.
+    approved_as_asked = excuses.all_changes(before.excuses, (_, was, now) => {
+      last = now?.approved_through()
+      last == was?.approved_through() or (is_office and (last is none or last == was?.through()))
+    })
+
+    kept_approved_as_asked = tx.keeps_rule(
+      "only the office changes which dates count, and it approves just those that were asked for",
+      approved_as_asked,
+    )
+    proved require kept_approved_as_asked
 
     one_alert_for_a_run = alerts.all_changes(
       before.alerts,

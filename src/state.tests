@@ -70,9 +70,8 @@ fn school() -> State {
   state
 }
 
-// Returns whether the rules let this user make this edit to `school()`.
-fn is_allowed(user_id: Str, make_edit: fn(edit State)) -> Bool {
-  before = school()
+// Returns whether the rules let this user make this edit.
+fn is_allowed(user_id: Str, before: State = school(), make_edit: fn(edit State)) -> Bool {
   role = if user_id == "office" { office_role } else { 0 }
   var after = copy before, tx = saved_state.fake_tx(user_id, Moment.epoch(), role)
   make_edit(edit after)
@@ -151,6 +150,52 @@ test "an excuse stays as the child's own guardian sent it" {
   expect not is_allowed(user, state => state.excuses.put("first", longer))
 }
 
+fn extended(excuse: Excuse, day: Int) -> Excuse {
+  Excuse { ..excuse, extension: Extension { through: date(day), at: Moment.epoch() } }
+}
+
+test "only its sender extends an excuse, to a later date, while the child is theirs" {
+  (user, is_theirs) = (each("office", "tess", "gil", "gwen", ""), each(false, true))
+  var before = school()
+  guardians: Guardians = if is_theirs { ["gwen", "gil"] } else { ["gwen"] }
+  before.students.put("sam", Student { name: "Sam", guardians })
+  before.excuses.put("first", extended(excuse_by("gil"), 5))
+
+  longer = extended(excuse_by("gil"), 6)
+  expect is_allowed(user, before, state => state.excuses.put("first", longer))
+    == (user == "gil" and is_theirs)
+  expect not is_allowed(user, before, state => state.excuses.put("new", longer))
+
+  var restamped = excuse_by("gil")
+  restamped.extension = Extension { through: date(5), at: Moment.epoch() + 1s }
+  for bad in [excuse_by("gil"), extended(excuse_by("gil"), 4), restamped] {
+    expect not is_allowed(user, before, state => state.excuses.put("first", bad))
+  }
+}
+
+test "an extension changes nothing else about an excuse" {
+  var longer = extended(excuse_by("gil"), 6)
+  slip = each(0..6)
+  match slip {
+    0 => {}
+    1 => longer.letter.student = "zoe"
+    2 => longer.letter.from = date(1)
+    3 => longer.letter.periods = ["1"]
+    4 => longer.letter.reason = "A cough"
+    else => longer = decided(longer, true)
+  }
+
+  expect is_allowed("gil", state => state.excuses.put("first", longer)) == (slip == 0)
+}
+
+test "the office approves just the dates that were asked for" {
+  var before = school()
+  before.excuses.put("first", extended(excuse_by("gil"), 5))
+  day = each(4..=6)
+  approved = extended(decided(extended(excuse_by("gil"), day), true), 5)
+  expect is_allowed("office", before, state => state.excuses.put("first", approved)) == (day == 5)
+}
+
 test "only the office decides on an excuse" {
   user = each("office", "tess", "gil", "")
   approved = Excuse {
@@ -214,7 +259,11 @@ fn recalculated(before: State, make_edit: fn(edit State)) -> State {
 }
 
 fn decided(excuse: Excuse, is_approved: Bool) -> Excuse {
-  Excuse { ..excuse, decision: Decision { is_approved, by: "office", at: Moment.epoch() } }
+  extended_through = excuse.extension?.through
+  Excuse {
+    ..excuse,
+    decision: Decision { is_approved, by: "office", at: Moment.epoch(), extended_through },
+  }
 }
 
 const longer_window = Policy {
@@ -337,6 +386,19 @@ test "an excuse sets off a recalculation only if it's approved, or was" {
   after = recalculated(before, state => state.excuses.put("other", now))
   expect after.tallies.has(("sam", date(2)))
     == (was?.status() is some(:approved) or now.status() is :approved)
+}
+
+test "an extension adds no work until it's approved" {
+  var waiting = excuse_by("gil")
+  waiting.letter.periods = ["2"]
+  excuse = each(waiting, decided(waiting, false), decided(waiting, true))
+  var before = school()
+  before.excuses.put("first", excuse)
+  after = recalculated(before, state => state.excuses.put("first", extended(excuse, 9)))
+  expect not after.tallies.has(("sam", date(2)))
+
+  // This is what's read to add up the 3rd.
+  expect after.excuses.all_by(it => it.approved).under("sam").from(("sam", date(3))).count() == 0
 }
 
 // These lie on both sides of 1970, a new year, a leap day and a carry in the day number's low byte.
