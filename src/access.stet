@@ -67,6 +67,27 @@ pub fn check_may_excuse(state: State, tx: Tx, student: Str) {
   if not state.is_guardian(tx.user_id, student) { fail error.not_found() }
 }
 
+pub fn excuse_to_extend(state: State, tx: Tx, id: Str) -> Excuse {
+  claim succeeds
+    == (tx.role < office_role
+      and state.excuses.row(id) is some(saved)
+      and saved.letter.by == tx.user_id
+      and state.is_guardian(tx.user_id, saved.letter.student))
+
+  claim if succeeds { state.excuses.row(id) == some(result) }
+
+  if tx.role >= office_role {
+    fail error.forbidden("only a guardian extends an excuse", code: "not_the_guardian")
+  }
+
+  excuse = error.found(state.excuses.get(id))
+  if excuse.letter.by != tx.user_id or not state.is_guardian(tx.user_id, excuse.letter.student) {
+    fail error.not_found()
+  }
+
+  excuse
+}
+
 // A reason may be private, so a child's guardians don't see each other's excuses.
 pub fn may_see_excuse(state: State, caller: SignedIn<Text>, excuse: Excuse) -> Bool {
   claim if result and caller.role < office_role {

@@ -1,4 +1,4 @@
-// Guardians send excuses, and the office approves or denies them.
+// Guardians send and extend excuses, and the office approves or denies them.
 import error
 import json { Json }
 import time { Date }
@@ -6,11 +6,14 @@ import server/http { Request, Response, SignedIn, Staff }
 import server/verbs { Verbs }
 import ./access
 import ./paging { Page, PageQuery }
-import ./state { database, Decision, Excuse, ExcuseStatus, Id, Letter, PeriodNames, Reason, State }
+import ./state {
+  database, Decision, Excuse, ExcuseStatus, Extension, Id, Letter, PeriodNames, Reason, State,
+}
 
 pub fn add_routes(edit router: http.Router<Text>) {
   router.read("GET /excuses", list)
   router.write("POST /excuses", send)
+  router.write("POST /excuses/:id/extend", extend)
   router.write("POST /excuses/:id/approve", approve)
   router.write("POST /excuses/:id/deny", deny)
 }
@@ -25,6 +28,8 @@ data ExcuseView is Json {
   status: ExcuseStatus,
   sent_by: Text,
   sent_at: Moment,
+  extended_at: Moment?,
+  approved_through: Date?,  // only while an extension of an approved excuse waits for the office
   decided_by: Text?,
   decided_at: Moment?,
 }
@@ -41,6 +46,8 @@ fn view(id: Str, excuse: Excuse) -> ExcuseView {
     status: excuse.status(),
     sent_by: by,
     sent_at: at,
+    extended_at: excuse.extension?.at,
+    approved_through: if excuse.status() is :pending { excuse.approved_through() } else { none },
     decided_by: excuse.decision?.by,
     decided_at: excuse.decision?.at,
   }
@@ -97,6 +104,22 @@ fn send(caller: SignedIn<Text>, request: Request, new: NewExcuse) -> Response {
     excuse = Excuse { letter, decision: none }
     state.excuses.insert(id, excuse)
     http.json_of(201, view(id, excuse))
+  })
+}
+
+data NewLastDate is Json { through: Date }
+
+// This leaves any decision as it is, so the added days count only once the office approves them.
+fn extend(caller: SignedIn<Text>, request: Request, id: Str, new: NewLastDate) -> Response {
+  database.write(request, caller, (state, tx) => {
+    var excuse = access.excuse_to_extend(state, tx, id)
+    if new.through <= excuse.through() {
+      fail error.conflict("through has to be after the excuse's last date", code: "not_later")
+    }
+
+    excuse.extension = Extension { through: new.through, at: tx.now }
+    state.excuses.put(id, excuse)
+    http.json_of(200, view(id, excuse))
   })
 }
 

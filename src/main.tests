@@ -6,8 +6,8 @@ import server/request_search
 import server/scenarios { TestClient, Reply, anonymous, as_user, kill, start }
 import server/two_worlds
 import ./school {
-  enroll, excuse_json, feb, open_school, School, add_class, add_person, add_student, office, User,
-  policy, with_server,
+  enroll, excuse_json, extend, feb, open_school, School, add_class, add_person, add_student, office,
+  User, policy, with_server,
 }
 
 with scenarios
@@ -189,8 +189,12 @@ test "whatever fails, a policy is saved with every student's alerts, or with nob
 // themselves. If one of them can't make a request work, send that route one here.
 fn set_up_customer(name: Str) -> Customer {
   school = open_school(last_day: 3, name)
-  expect office().post("/excuses/{raise_alert(school)}/approve", "").status() == 200
-  _ = school.send_excuse(feb(1), feb(1), periods: ["1", "2"])
+  approved = raise_alert(school)
+  expect office().post("/excuses/{approved}/approve", "").status() == 200
+  for id in [approved, school.send_excuse(feb(1), feb(1), periods: ["1", "2"])] {
+    expect extend(school.guardian.client, id, feb(3)).status() == 200
+  }
+
   note = json.object()
     .put("note", "Called {name} Gil")
     .put("days", [feb(1), feb(3)])
@@ -203,7 +207,8 @@ fn set_up_customer(name: Str) -> Customer {
     staff_only: [
       "/people/*",
       "/alerts/*",
-      "/excuses/:id/*",
+      "/excuses/:id/approve",
+      "/excuses/:id/deny",
       "/days/:date/*",
       "/policies/:from",
       "/students/:id/schedules/:from",

@@ -116,6 +116,10 @@ pub fn School.send_excuse(self, from: Str, through: Str, periods: List<Text>? = 
   @guardian.client.post("/excuses", excuse_json(@student, from, through, periods)).text_at("id")
 }
 
+pub fn extend(client: TestClient, excuse: Str, through: Str) -> Reply {
+  client.post("/excuses/{excuse}/extend", json.object().put("through", through).finish())
+}
+
 // Marks the student absent from their long class, which is enough for an unexcused day.
 pub fn School.miss(self, days: [Int]) {
   for day in days { expect @mark(@long, feb(day), "absent").status() == 204 }

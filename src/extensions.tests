@@ -1,0 +1,243 @@
+// Gil extends an excuse for Sam, in a school with one period a day from September 7 to 25.
+import json { Json }
+import server/scenarios { anonymous, kill, Reply, start, wait }
+import ./school {
+  add_class, add_person, add_student, enroll, excuse_json, extend, office, policy, School, sep,
+  User, with_server,
+}
+
+with scenarios
+
+// Gil is `sam.guardian`. Gwen is Sam's other guardian, and Hal is another child's.
+data Fever { sam: School, gwen: User, hal: User, excuse: Text }
+
+// Sam has missed the 8th to the 11th, so alert 1 is open. Gil has sent an excuse for the 8th.
+fn fall_ill() -> Fever {
+  expect office().put("/policies/{sep(7)}", policy()).status() == 200
+  for day in 7..=25 {
+    if day % 7 < 5 {
+      expect office().put("/days/{sep(day)}", `{"periods":[{"name":"1","minutes":90}]}`).status()
+        == 200
+    }
+  }
+
+  (teacher, guardian) = (add_person("Tess", "teacher"), add_person("Gil", "guardian"))
+  (gwen, hal) = (add_person("Gwen", "guardian"), add_person("Hal", "guardian"))
+  (class, student) = (add_class("Math", "1", teacher), add_student("Sam", [guardian.id, gwen.id]))
+  _ = add_student("Zoe", [hal.id])
+  expect enroll(student, sep(7), [class]).status() == 200
+  sam = School { teacher, guardian, student, short: class, long: class }
+  fever = Fever { sam, gwen, hal, excuse: sam.send_excuse(sep(8), sep(8)) }
+  fever.miss([8, 9, 10, 11])
+  wait(1s)  // so that a time which is saved again would differ
+  fever
+}
+
+fn Fever.miss(self, days: [Int]) {
+  for day in days {
+    expect @sam.mark(@sam.long, sep(day), "absent").status() == 204
+  }
+}
+
+fn Fever.extend_to(self, day: Int) -> Reply { extend(@sam.guardian.client, @excuse, sep(day)) }
+
+fn Fever.decide(self, decision: Str) -> Reply {
+  reply = office().post("/excuses/{@excuse}/{decision}", "")
+  expect reply.status() == 200
+  reply
+}
+
+fn Fever.remove_gil(self) {
+  family = json.object().put("name", "Sam").put("guardians", [@gwen.id])
+  expect office().put("/students/{@sam.student}", family.finish()).status() == 200
+}
+
+data Day is Json { date: Text, is_unexcused_day: Bool }
+data Days is Json { items: List<Day> }
+
+// Returns the days of the month.
+fn Fever.unexcused_days(self) -> List<Int> {
+  days = json.decode<Days>(office().get("/students/{@sam.student}/attendance").body).items
+  days.filter(day => day.is_unexcused_day).filter_map(day => day.date[8..].to_int())
+}
+
+// The first excuse, as the office lists it.
+fn listed() -> Text { office().get("/excuses").json_at("items.0") }
+
+fn is_refused(reply: Reply, status: Int, code: Str) -> Bool {
+  reply.status() == status and reply.text_at("error") == code
+}
+
+fn extend_and_approve(fever: Fever) {
+  sent = office().get("/excuses")
+  expect not sent.contains("extended_at")
+
+  reply = fever.extend_to(10)
+  expect reply.status() == 200
+  expect reply.text_at("from") == sep(8) and reply.text_at("through") == sep(10)
+  expect reply.text_at("extended_at").starts_with("2027-03-01T09:")
+  expect reply.text_at("extended_at") != reply.text_at("sent_at")
+  for field in ["id", "student", "reason", "status", "sent_by", "sent_at"] {
+    expect reply.text_at(field) == sent.text_at("items.0.{field}")
+  }
+
+  for _ in 0..2 {
+    for client in [fever.sam.guardian.client, office()] {
+      expect client.get("/excuses").json_at("items") == "[{reply.body}]"
+    }
+
+    expect fever.unexcused_days() == [8, 9, 10, 11]
+    kill()
+    start([])
+  }
+
+  expect fever.decide("approve").text_at("status") == "approved"
+  expect fever.unexcused_days() == [11] and fever.sam.alerts() == "1 withdrawn 08-11"
+}
+
+test "an extended excuse is still one excuse, and an approval covers its new days" {
+  with_server(() => extend_and_approve(fall_ill()))
+}
+
+test "an excuse can be extended again, over days that aren't marked yet" {
+  with_server(() => {
+    fever = fall_ill()
+    first = fever.extend_to(10).text_at("extended_at")
+    wait(1s)
+    expect fever.extend_to(15).text_at("extended_at") != first
+    _ = fever.decide("approve")
+    fever.miss([14, 15, 16])
+    expect fever.unexcused_days() == [16] and fever.sam.alerts() == "1 withdrawn 08-11"
+  })
+}
+
+test "an extended excuse keeps its periods, and its place in the list" {
+  with_server(() => {
+    fever = fall_ill()
+    second = Fever { ..fever, excuse: fever.sam.send_excuse(sep(9), sep(9), ["1"]) }
+    (later, earlier) = (second.extend_to(11), fever.extend_to(9))
+    expect office().get("/excuses").json_at("items") == "[{earlier.body},{later.body}]"
+    expect later.json_at("periods") == `["1"]` and not earlier.contains("periods")
+  })
+}
+
+test "an extension takes a later date and nothing else" {
+  with_server(() => {
+    fever = fall_ill()
+    expect is_refused(fever.extend_to(8), 409, "not_later")
+    extended = fever.extend_to(10).body
+    wait(1s)
+    for day in [10, 9, 7] { expect is_refused(fever.extend_to(day), 409, "not_later") }
+    for bad in [
+      `{}`,
+      `{"through":null}`,
+      `{"through":"2026-09-31"}`,
+      `{"through":"2026-09-11","reason":"A cough"}`,
+    ] {
+      expect fever.sam.guardian.client.post("/excuses/{fever.excuse}/extend", bad).status() == 400
+    }
+
+    expect listed() == extended
+    expect extend(fever.sam.guardian.client, fever.excuse, "9999-12-31").status() == 200
+  })
+}
+
+test "only the guardian who sent an excuse extends it, while the child is theirs" {
+  with_server(() => {
+    (fever, sent) = (fall_ill(), listed())
+    unknown = extend(fever.sam.guardian.client, "nothing", sep(10))
+    expect unknown.status() == 404
+    for id in [fever.excuse, "nothing"] {
+      expect is_refused(extend(office(), id, sep(10)), 403, "not_the_guardian")
+      expect extend(anonymous(), id, sep(10)).status() == 401
+    }
+
+    for user in [fever.gwen, fever.hal, fever.sam.teacher, fever.sam.guardian] {
+      if user.id == fever.sam.guardian.id { fever.remove_gil() }
+      for day in [10, 7] {
+        reply = extend(user.client, fever.excuse, sep(day))
+        expect reply.status() == 404 and reply.body == unknown.body
+      }
+    }
+
+    expect listed() == sent
+  })
+}
+
+test "a repeated extension gets the first reply, while the child is the guardian's" {
+  with_server(() => {
+    fever = fall_ill()
+    gil = fever.sam.guardian.client.with_header("idempotency-key", "fever")
+    first = extend(gil, fever.excuse, sep(10))
+    wait(1s)
+    again = extend(gil, fever.excuse, sep(10))
+    expect first.status() == 200 and again.status() == 200
+    expect again.body == first.body and listed() == first.body
+
+    fever.remove_gil()
+    expect is_refused(extend(gil, fever.excuse, sep(10)), 409, "already_done")
+  })
+}
+
+test "the days added to an approved excuse wait for the office, and the others still count" {
+  with_server(() => {
+    fever = fall_ill()
+    approved = fever.decide("approve")
+    alerts = office().get("/alerts").body
+    wait(1s)
+    for day in [9, 10] {
+      reply = fever.extend_to(day)
+      expect reply.text_at("status") == "pending" and reply.text_at("through") == sep(day)
+      expect reply.text_at("approved_through") == sep(8)
+      expect reply.text_at("decided_at") == approved.text_at("decided_at")
+      expect office().get("/excuses?status=pending").json_at("items") == "[{reply.body}]"
+      expect office().get("/excuses?status=approved").int_at("items.size") == 0
+    }
+
+    // Neither a restart nor adding up the days again lets the new ones in.
+    kill()
+    start([])
+    expect enroll(fever.sam.student, sep(8), [fever.sam.long]).status() == 200
+    expect fever.unexcused_days() == [9, 10, 11] and office().get("/alerts").body == alerts
+
+    again = fever.decide("approve")
+    expect again.text_at("status") == "approved" and not again.contains("approved_through")
+    expect again.text_at("decided_at") != approved.text_at("decided_at")
+    expect fever.unexcused_days() == [11] and fever.sam.alerts() == "1 withdrawn 08-11"
+
+    expect fever.extend_to(11).text_at("approved_through") == sep(10)
+    expect fever.unexcused_days() == [11]
+    expect not fever.decide("deny").contains("approved_through")
+    expect fever.unexcused_days() == [8, 9, 10, 11] and fever.sam.alerts() == "1 open 08-11"
+  })
+}
+
+test "a denied excuse stays denied when it's extended, until the office approves it" {
+  with_server(() => {
+    fever = fall_ill()
+    denied_at = fever.decide("deny").text_at("decided_at")
+    wait(1s)
+    expect fever.extend_to(10).text_at("status") == "denied"
+    expect fever.decide("deny").text_at("decided_at") == denied_at
+    expect fever.unexcused_days() == [8, 9, 10, 11]
+
+    _ = fever.decide("approve")
+    expect fever.unexcused_days() == [11]
+  })
+}
+
+test "an approved excuse that's extended is one of the guardian's 200 waiting" {
+  with_server(() => {
+    fever = fall_ill()
+    approved = fever.decide("approve").body
+    waiting = List.filled_by(200, _ => fever.sam.send_excuse(sep(14), sep(14)))
+    expect fever.extend_to(10).status() == 409 and listed() == approved
+
+    other = Fever { ..fever, excuse: waiting[0] }
+    expect other.extend_to(15).status() == 200
+    _ = other.decide("deny")
+    expect fever.extend_to(10).status() == 200
+    one_more = excuse_json(fever.sam.student, sep(14), sep(14))
+    expect fever.sam.guardian.client.post("/excuses", one_more).status() == 409
+  })
+}
