@@ -3,7 +3,7 @@ import json { Json }
 import server/scenarios { anonymous, kill, Reply, start, wait }
 import ./school {
   add_class, add_person, add_student, enroll, excuse_json, extend, office, policy, School, sep,
-  User, with_server,
+  sign_in_again, User, with_server, with_server_on,
 }
 
 with scenarios
@@ -239,5 +239,38 @@ test "an approved excuse that's extended is one of the guardian's 200 waiting" {
     expect fever.extend_to(10).status() == 200
     one_more = excuse_json(fever.sam.student, sep(14), sep(14))
     expect fever.sam.guardian.client.post("/excuses", one_more).status() == 409
+  })
+}
+
+// The last release without extensions wrote these, by the steps of `fall_ill`. In the second, the
+// office then approved the excuse.
+const journal_with_pending: [u8] = embed "old_data/pending_excuse.1"
+const journal_with_approved: [u8] = embed "old_data/approved_excuse.1"
+
+fn saved_fever() -> Fever {
+  users = List.filled_by(4, i => sign_in_again(office().get("/people").text_at("items.{i}.id")))
+  class = office().get("/classes").text_at("items.0.id")
+  student = office().get("/students").text_at("items.0.id")
+  Fever {
+    sam: School { teacher: users[0], guardian: users[1], student, short: class, long: class },
+    gwen: users[2],
+    hal: users[3],
+    excuse: office().get("/excuses").text_at("items.0.id"),
+  }
+}
+
+test "an excuse that an earlier release saved can be extended" {
+  with_server_on([("data/state.1", journal_with_pending)], () => extend_and_approve(saved_fever()))
+}
+
+test "an approval that an earlier release saved covers just the dates that were first sent" {
+  with_server_on([("data/state.1", journal_with_approved)], () => {
+    fever = saved_fever()
+    expect office().get("/excuses").text_at("items.0.status") == "approved"
+    expect fever.extend_to(10).text_at("approved_through") == sep(8)
+    expect fever.unexcused_days() == [9, 10, 11] and fever.sam.alerts() == "1 open 08-11"
+
+    _ = fever.decide("approve")
+    expect fever.unexcused_days() == [11] and fever.sam.alerts() == "1 withdrawn 08-11"
   })
 }

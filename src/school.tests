@@ -35,6 +35,10 @@ pub fn add_person(name: Str, role: Str) -> User {
   User { id: reply.text_at("id"), client: as_user(name).with_login(reply) }
 }
 
+pub fn sign_in_again(id: Str) -> User {
+  User { id, client: as_user(id).with_login(office().post("/people/{id}/token", "")) }
+}
+
 pub fn add_student(name: Str, guardians: [Text]) -> Text {
   office()
     .post("/students", json.object().put("name", name).put("guardians", guardians).finish())

@@ -1,6 +1,6 @@
 import json
-import server/scenarios { as_user, becomes_true, checkpoint, start }
-import ./school { enroll, office, School, sep, User, with_server_on }
+import server/scenarios { becomes_true, checkpoint, start }
+import ./school { enroll, office, School, sep, sign_in_again, with_server_on }
 import ./state { Class, Schedule }
 
 // The last release to save marks by class wrote this, for the school in moves.tests. Sam, Zoe and
@@ -21,10 +21,6 @@ fn saved_students() -> List<School> {
     short: classes.text_at("items.2.id"),
     long: classes.text_at("items.1.id"),
   })
-}
-
-fn sign_in_again(id: Str) -> User {
-  User { id, client: as_user(id).with_login(office().post("/people/{id}/token", "")) }
 }
 
 test "the marks that an earlier release's move left behind count again" with scenarios {
