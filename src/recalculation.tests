@@ -4,7 +4,8 @@ import json { Json }
 import random
 import server/scenarios { kill, start }
 import ./school {
-  add_class, add_person, enroll, feb, office, open_school, policy, School, usual_day, with_server,
+  add_class, add_person, enroll, extend, feb, office, open_school, policy, School, usual_day,
+  with_server,
 }
 
 with scenarios
@@ -24,6 +25,7 @@ type ChildAction =
   | come_late(Day, Lateness)
   | attend(Day)
   | excuse(Day, Pick, is_long_only: Bool)
+  | extend(Pick, Day)
   | decide(Pick, is_approved: Bool)
   | schedule(Day, Classes)
   | remove_schedule(Pick)
@@ -48,7 +50,14 @@ const policies = [
   ModelPolicy { absent_percent: 100, window: 4, too_many: 2 },
 ]
 
-data ModelExcuse { id: Text, from: Int, through: Int, is_long_only: Bool, is_approved: Bool }
+data ModelExcuse {
+  id: Text,
+  from: Int,
+  through: Int,
+  is_long_only: Bool,
+  status: Text = "pending",
+  approved_days: List<Int> = [],
+}
 
 // A scene runs on March 1.
 const review_choices: List<Text?> = [none, "2027-02-28", "2027-03-01", "2027-03-02"]
@@ -104,8 +113,7 @@ fn Model.days_with_class(self) -> List<Int> {
 }
 
 fn Model.minutes(self, day: Int, skips_excused: Bool) -> (Int, Int) {
-  excuses =
-    @excuses.filter(each => skips_excused and each.is_approved and each.from <= day <= each.through)
+  excuses = @excuses.filter(each => skips_excused and each.approved_days.has(day))
   long = if @takes_long(day) { @calendar.long_minutes.get(day) else 0 } else { 0 }
   var missed = 0
   if @missed_long.has(day) and excuses.is_empty() { missed += long }
@@ -203,6 +211,18 @@ fn Model.check_attendance(self, school: School) {
     scheduled_minutes: @minutes(day, false).1,
     missed_minutes: @minutes(day, false).0,
     unexcused_minutes: @minutes(day, true).0,
+  })
+}
+
+data ShownExcuse is Json { id: Text, from: Text, through: Text, status: Text }
+
+fn Model.check_excuses(self, school: School) {
+  shown = json.decode<Listed<ShownExcuse>>(school.guardian.client.get("/excuses").body).items
+  expect shown == @excuses.map(each => ShownExcuse {
+    id: each.id,
+    from: feb(each.from),
+    through: feb(each.through),
+    status: each.status,
   })
 }
 
@@ -345,11 +365,23 @@ fn Model.act(edit self, school: School, moved: School, action: ChildAction) {
     :excuse(from, more, is_long_only) => if @takes_long(from) or not is_long_only {
       through = from + more
       id = school.send_excuse(feb(from), feb(through), if is_long_only { ["2"] } else { none })
-      @excuses.push(ModelExcuse { id, from, through, is_long_only, is_approved: false })
+      @excuses.push(ModelExcuse { id, from, through, is_long_only })
+    }
+    :extend(pick, day) => if not @excuses.is_empty() {
+      edit excuse = @excuses[pick % @excuses.size]
+      is_later = day > excuse.through
+      expect extend(school.guardian.client, excuse.id, feb(day)).status()
+        == if is_later { 200 } else { 409 }
+      if is_later {
+        excuse.through = day
+        if excuse.status == "approved" { excuse.status = "pending" }
+      }
     }
     :decide(pick, is_approved) => if not @excuses.is_empty() {
       edit excuse = @excuses[pick % @excuses.size]
-      excuse.is_approved = is_approved
+      excuse.status = if is_approved { "approved" } else { "denied" }
+      day_count = if is_approved { excuse.through - excuse.from + 1 } else { 0 }
+      excuse.approved_days = List.filled_by(day_count, i => excuse.from + i)
       expect office()
           .post("/excuses/{excuse.id}/{if is_approved { "approve" } else { "deny" }}", "")
           .status()
@@ -428,6 +460,7 @@ fn compare(first_policy: Pick, actions: [Action]) {
       for at, edit model in models {
         model.calendar = calendar
         model.check_attendance(children[at])
+        model.check_excuses(children[at])
         model.check_alerts(children[at])
         model.check_follow_ups(children[at])
       }
@@ -517,4 +550,25 @@ test "the server agrees with the model while the office follows up" {
   }
 
   compare(1, steps)
+}
+
+// The last dates creep forward, so that an excuse is extended both before and after its decisions.
+test "the server agrees with the model while guardians extend their excuses" {
+  set_time_limit(5m)
+  var rng = random.new(each(0..12)), steps = List<Action>()
+  for child in Child.all {
+    for day in 1..=12 { steps.push(:child(child, :miss(day))) }
+    for _ in 0..2 {
+      steps.push(:child(child, :excuse(1 + rng.below(3), 0, rng.below(2) == 0)))
+    }
+  }
+
+  for round in 0..30 {
+    child = Child.all[rng.below(2)]
+    steps.push(:child(child, :decide(rng.below(4), rng.below(4) > 0)))
+    steps.push(:child(child, :extend(rng.below(4), 1 + round / 3 + rng.below(3))))
+    steps.push(draw_action(edit rng))
+  }
+
+  compare(rng.below(4), steps)
 }
