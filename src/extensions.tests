@@ -1,5 +1,6 @@
 // Gil extends an excuse for Sam, in a school with one period a day from September 7 to 25.
 import json { Json }
+import tasks
 import server/scenarios { anonymous, kill, Reply, start, wait }
 import ./school {
   add_class, add_person, add_student, enroll, excuse_json, extend, office, policy, School, sep,
@@ -239,6 +240,61 @@ test "an approved excuse that's extended is one of the guardian's 200 waiting" {
     expect fever.extend_to(10).status() == 200
     one_more = excuse_json(fever.sam.student, sep(14), sep(14))
     expect fever.sam.guardian.client.post("/excuses", one_more).status() == 409
+  })
+}
+
+test "of two extensions that race, the later date wins" {
+  with_server(() => {
+    fever = fall_ill()
+    statuses = simulate(only: [], () => tasks.map_index(2, i => fever.extend_to(10 + i).status()))
+    expect statuses == [200, 200] or statuses == [409, 200]
+    expect office().get("/excuses").text_at("items.0.through") == sep(11)
+  })
+}
+
+test "an approval that races with an extension covers just the dates in its reply" {
+  with_server(() => {
+    fever = fall_ill()
+    last_dates = simulate(only: [], () => tasks.map_index(2, i => {
+      reply = if i == 0 { fever.decide("approve") } else { fever.extend_to(10) }
+      reply.text_at("through")
+    }))
+
+    shown = office().get("/excuses")
+    expect shown.text_at("items.0.through") == sep(10)
+    if last_dates[0] == sep(10) {
+      expect shown.text_at("items.0.status") == "approved" and fever.unexcused_days() == [11]
+    } else {
+      expect shown.text_at("items.0.status") == "pending" and fever.unexcused_days() == [9, 10, 11]
+    }
+  })
+}
+
+test "an extension that races with its guardian's removal is saved first or not at all" {
+  with_server(() => {
+    fever = fall_ill()
+    seen = simulate(only: [], () => tasks.map_index(2, i => {
+      if i == 0 { return fever.extend_to(10).status() == 200 }
+
+      fever.remove_gil()
+      listed().contains("extended_at")
+    }))
+
+    expect seen[0] == seen[1]
+  })
+}
+
+test "whatever fails, an acknowledged extension is kept, and excuses nothing by itself" {
+  with_server(() => {
+    fever = fall_ill()
+    _ = fever.decide("approve")
+    reply = simulate(() => fever.extend_to(10))
+
+    shown = office().get("/excuses")
+    is_saved = shown.text_at("items.0.through") == sep(10)
+    expect is_saved or reply.end is not :status(200)
+    expect shown.text_at("items.0.status") == if is_saved { "pending" } else { "approved" }
+    expect fever.unexcused_days() == [9, 10, 11] and fever.sam.alerts() == "1 open 08-11"
   })
 }
 

@@ -293,6 +293,23 @@ test "neither a child's teacher nor their other guardian can tell that an excuse
   })
 }
 
+test "neither a child's teacher nor their other guardian can tell that an excuse was extended" {
+  set_time_limit(5m)
+  two_worlds.run(with_server, worlds => {
+    (school, pat) = (open_school(last_day: 2), add_person("Pat", "guardian"))
+    both = json.object().put("name", "Sam").put("guardians", [school.guardian.id, pat.id])
+    expect office().put("/students/{school.student}", both.finish()).status() == 200
+    school.miss([1, 2])
+    id = school.send_excuse(feb(1), feb(1))
+    expect office().post("/excuses/{id}/approve", "").status() == 200
+    _ = worlds.secretly(
+      owner: school.guardian.client,
+      outsiders: [school.teacher.client, pat.client],
+      () => extend(school.guardian.client, id, feb(2)),
+    )
+  })
+}
+
 test "neither a child's teacher nor their guardian can tell that the office followed up" {
   set_time_limit(5m)
   two_worlds.run(with_server, worlds => {
