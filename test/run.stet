@@ -136,6 +136,30 @@ fn keep_away(office: web.Client, guardian: Added, teacher: Added, class: Str, st
   )
 }
 
+// Extends an approved excuse each day for a year, and then as far as dates go. That withdraws the
+// student's alert only once it's approved again. Last, it's denied, which leaves them as they were.
+fn extend_all_year(office: web.Client, guardian: Added, student: Str) {
+  sender = client(guardian.token)
+  dates = json.object().put("from", "0001-01-01").put("through", date(0))
+  letter = dates.put("student", student).put("reason", "a".repeat(2_000))
+  id = sender.post_json<Added>("/excuses", letter.finish()).id
+  send(office, "POST", "/excuses/{id}/approve")
+
+  path: Url = "/excuses/{id}/extend"
+  timed(
+    "extending an excuse each day",
+    () => for day in 1..day_count {
+      send(sender, "POST", path, json.object().put("through", date(day)).finish())
+    },
+  )
+
+  timed("the longest extension", () => send(sender, "POST", path, `{"through":"9999-12-31"}`))
+  check_alerts(office, open: student_count, withdrawn: 0)
+  timed("approving it", () => send(office, "POST", "/excuses/{id}/approve"))
+  check_alerts(office, open: student_count - 1, withdrawn: 1)
+  send(office, "POST", "/excuses/{id}/deny")
+}
+
 fn main() {
   var server = start()
   office = client(office_token)
@@ -197,6 +221,8 @@ fn main() {
   check_alerts(office, open: 0, withdrawn: student_count)
   check_attention(office, needed: student_count)
   timed("tightening it again", () => set_policy(office, 2))
+
+  extend_all_year(office, guardian, students[0])
 
   dates = json.object().put("from", "0001-01-01").put("through", "9999-12-31")
   letter = dates.put("student", students[0]).put("reason", "a".repeat(2_000))
