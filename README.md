@@ -50,6 +50,9 @@ api $office GET /alerts    # "status":"withdrawn"
 **Limit.** It's meant to hold up to four years of daily absences and excuses for one child. Nothing
 is archived, and with far more, a decision or a schedule change for that child may get 422.
 
+**Upgrading from a release without extensions.** Its data opens as it is, and its excuses can be
+extended. Take a backup, since the earlier release won't start on data that has an extension.
+
 **Upgrading from a release without follow-ups.** Its data opens as it is, with no follow-ups, so
 every open alert needs attention at first. Take a backup, since the earlier release won't start on
 data that has a follow-up.
@@ -75,6 +78,14 @@ minutes that they're `late`. An unmarked period was attended. The day is `absent
 they missed at least that percentage of their own scheduled minutes, or else `tardy` if they missed
 at least `tardy_minutes`, or else `present`. An excuse doesn't change the status. The day is an
 *unexcused day* if the minutes that no approved excuse covers are enough for `absent` by themselves.
+
+**Extending an excuse.** The guardian who sent it may move its last date later, as often as needed.
+It stays one excuse, and shows `extended_at`, the time of the latest extension. The added days count
+only once the office approves them, and a decision is on the whole excuse as it then stands.
+- A `pending` excuse stays pending, and a `denied` one stays denied.
+- An `approved` excuse is `pending` again, so the office finds it among those waiting. Meanwhile it
+  shows `approved_through`, the last date that still counts, with that approval's `decided_by` and
+  `decided_at`. Denying it takes back those days too.
 
 **Alerts.** A window is `window_days` school days in a row, and it's full if it has at least
 `unexcused_days` unexcused days. Every mark, decision, schedule, school day or policy that's saved
@@ -136,6 +147,7 @@ and `?cursor=`, which is the last page's `next`. A write may have an `Idempotenc
 | `GET /days/:date/attendance` | Office | |
 | `POST /excuses` | The student's guardian | `{student, from, through, reason, periods}`. Without `periods`, it's for whole days |
 | `GET /excuses` | Office, or a guardian for those they sent | `?status=` `pending`, `approved` or `denied` |
+| `POST /excuses/:id/extend` | The guardian who sent it, while the child is theirs | `{through}`, which has to be after its last date, or the reply is 409 `not_later` |
 | `POST /excuses/:id/approve`, `/deny` | Office | |
 | `GET /alerts` | Office | `?status=&student=&needs_attention=`, where the last is `true` or `false`. The latest to change comes first, so one that changes during paging moves to the first page. An alert is known by its `student` and `number`, and also shows the `student_name` as it is now |
 | `POST /alerts/:student/:number/follow-ups` | Office | `{note, days, review_on}`, where only the note is required. The reply adds `alert`, the number that it was made on, that alert's `alert_status` at the time, `by` and `at` |
@@ -145,20 +157,25 @@ and `?cursor=`, which is the last page's `next`. A write may have an `Idempotenc
 ## What's proved, and what's tested
 **Proved,** for every call that returns, and trusting the store to do what its library says:
 - Whichever route is called, only the teacher of a student's class for a date and period changes
-  that mark, only a child's guardian adds an excuse, nobody rewrites or removes one, and only the
-  office decides on one or changes the school's records. These are also checked at every change.
-  They trust sign-in and finding the schedule for a date, which are tested. The upgrade has no
-  caller, and may only carry over a mark that an earlier release saved.
+  that mark, only a child's guardian adds an excuse, nobody removes one or rewrites what was first
+  sent, and only the office decides on one or changes the school's records. These are also checked
+  at every change. They trust sign-in and finding the schedule for a date, which are tested. The
+  upgrade has no caller, and may only carry over a mark that an earlier release saved.
+- Whichever route is called, only an excuse's sender extends it, only while the child is theirs, and
+  only to a later date. Its child, first date, periods and reason never change. Only the office
+  changes which of its dates count, and a new approval runs just to the last date then asked for.
+  These are also checked at every change.
 - Apart from the office, the access checks let in exactly a child's guardians and a class's teacher,
-  and show an excuse just to its sender, while the child is theirs. That each read uses them is only
-  tested.
+  and let just its sender see or extend an excuse, while the child is theirs. That each read uses
+  them is only tested.
 - A mark that's sent is read as that mark, unless it's later than the period is long. Saving a roll
   gives each listed student their mark, and changes no other mark.
-- An approved excuse covers exactly its dates and periods, and any other covers nothing.
+- An excuse whose latest decision is an approval covers exactly the dates and periods that were
+  approved, however it's been extended since. Any other covers nothing.
 - Given the schedule for a date, a student's day has each period in which they have a class, once,
-  with its minutes and their own mark. A period is excused only by an approved excuse for that
-  child, date and period. That every such excuse is found is only tested, and so is that waiting and
-  denied ones add no work.
+  with its minutes and their own mark. A period is excused only by an excuse that was approved
+  for that child, date and period. That every such excuse is found is only tested, and so is that
+  waiting and denied ones, and waiting extensions, add no work.
 - Any two schedules that give a student the same periods on a date give them the same minutes, marks
   and excused periods. That a move then leaves their statuses and alerts alone is only tested.
 - Given a day's periods, its status and whether it's an unexcused day follow the thresholds exactly.
@@ -212,6 +229,8 @@ and `?cursor=`, which is the last page's `next`. A write may have an `Idempotenc
 - `status_changed`, today's date at the school, the `needs_attention` filter, which follow-ups are
   refused, and that a merge leaves just the earliest review date. The model follows up alerts too,
   as they're withdrawn and merged.
+- That an extension saves the date that was sent, and the `status` that the excuse then shows. The
+  model extends excuses too, before and after they're decided.
 - Upgrading data that earlier releases wrote, and which of several old marks is kept.
 - That the route for a roll saves the marks that it read, and that `/approve` and `/deny` each record
   their own decision.
