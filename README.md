@@ -155,58 +155,70 @@ and `?cursor=`, which is the last page's `next`. A write may have an `Idempotenc
 | `GET /healthz` | Anyone | |
 
 ## What's proved, and what's tested
-**Proved,** for every call that returns, and trusting the store to do what its library says:
-- Whichever route is called, only the teacher of a student's class for a date and period changes
-  that mark, only a child's guardian adds an excuse, nobody removes one or rewrites what was first
-  sent, and only the office decides on one or changes the school's records. These are also checked
-  at every change. They trust sign-in and finding the schedule for a date, which are tested. The
-  upgrade has no caller, and may only carry over a mark that an earlier release saved.
-- Whichever route is called, only an excuse's sender extends it, only while the child is theirs, and
-  only to a later date. Its child, first date, periods and reason never change. Only the office
-  changes which of its dates count, and a new approval runs just to the last date then asked for.
-  These are also checked at every change.
-- Apart from the office, the access checks let in exactly a child's guardians and a class's teacher,
-  and let just its sender see or extend an excuse, while the child is theirs. That each read uses
-  them is only tested.
-- A mark that's sent is read as that mark, unless it's later than the period is long. Saving a roll
-  gives each listed student their mark, and changes no other mark.
-- An excuse whose latest decision is an approval covers exactly the dates and periods that were
-  approved, however it's been extended since. Any other covers nothing.
-- Given the schedule for a date, a student's day has each period in which they have a class, once,
-  with its minutes and their own mark. A period is excused only by an excuse that was approved
-  for that child, date and period. That every such excuse is found is only tested, and so is that
-  waiting and denied ones, and waiting extensions, add no work.
-- Any two schedules that give a student the same periods on a date give them the same minutes, marks
-  and excused periods. That a move then leaves their statuses and alerts alone is only tested.
-- Given a day's periods, its status and whether it's an unexcused day follow the thresholds exactly.
-  A longer absence misses more minutes, missing more never gives a better status, and a day whose
-  marks are all excused never counts. The status that's worked out for a stretch is the one that
-  attendance shows, on unmarked days too. Attendance also shows those periods' minutes, and whether
-  they make an unexcused day.
-- A day that's recalculated saves the minutes that attendance shows. Given those and the policy for
-  each date, a student's unexcused days are exactly those that meet their own date's threshold.
-  Given the school days in order, a window is counted back by exactly its number of them.
-- Given a student's unexcused days and the window that each one ends, every full window is inside an
-  open alert, and every open alert has the last day of a full window. No alert loses a day, and no
-  new alert has a day of any other.
-- Given each day's status too, a student gets a new alert only if they came to school between it
-  and every `absent` day in the alerts that they already have. They also came between any two that
-  are raised together.
-- Given the same, a run that belongs to no alert gets a new one, with just its dates. A run and any
-  alert that it belongs to end up inside one open alert. An alert's first and last days, and any
-  between them on which the student came, lie among a full window's unexcused days or were already
-  in an alert.
-- Whichever route is called, only the office adds a follow-up, under the caller's own name, and
-  nobody changes or removes one. This is also checked at every change.
-- Given the minutes that recalculation saved and the policy for each date, an open alert with an
-  unexcused day that no follow-up has named shows it in `new_days`, and has that reason in
-  `attention`. A day that was named is never in `new_days`. Given today's date, an alert has
-  `review_due` just when its review date has come.
+The proofs cover every call that returns, and trust the store to do what its library says. They
+leave out these jobs, which are **only tested**:
+- Signing in, and working out today's date at the school.
+- Looking things up by date: a student's schedule, the policy, the school days in order, and every
+  approved excuse that applies.
+- Choosing whom to recalculate, and passing each step's answer to the next. So the steps from marks
+  to alerts are proved one at a time, and not as a whole.
+- That a route saves what it was sent and shows what was saved, unless a rule below says so. That
+  includes an excuse's dates and periods, an extension's date, and whether the office chose
+  `/approve` or `/deny`.
+
+**Proved: who may change what.** These hold for every route, and are also checked at every change.
+- Only the office changes people, students, classes, schedules, school days and policies.
+- Only the teacher who has a student in a period, on a date, changes that mark. The upgrade is the
+  one exception. That it only carries over marks that an earlier release saved is only tested.
+- Only a child's guardian sends an excuse for them. Nobody removes it, or changes its child, first
+  date, periods or reason.
+- Only its sender extends an excuse, only to a later date, and only while the child is theirs.
+- Only the office decides on an excuse, or changes which of its dates count. An approval runs to the
+  excuse's last date at that moment, which may be later than the one that the office last read.
+- Only the office adds a follow-up, under the caller's own name. Nobody changes or removes one.
+
+**Proved: who may see what.** Apart from the office, the access checks let in exactly a child's
+guardians, a class's teacher, and an excuse's sender while the child is theirs. That each read uses
+those checks is only tested.
+
+**Proved: attendance.**
+- A mark is read as it was sent, and is refused if its lateness is longer than the period. Saving a
+  roll's marks gives each listed student theirs, and changes no other.
+- An excuse covers exactly the dates and periods that were approved, even if it's been extended
+  since. It covers nothing before it's approved, or once it's denied.
+- A student's day has each period in which they have a class, once, with its minutes and their own
+  mark. A period is excused only by an excuse that was approved for that child, date and period.
+- Changing classes within the same periods changes no minutes, marks or excused periods. That the
+  statuses and alerts then stay the same is only tested.
+- A day's status, and whether it's an unexcused day, follow the thresholds exactly. A longer period
+  weighs more, missing more never gives a better status, and a day whose marks are all excused never
+  counts.
+- Attendance shows the same status and total minutes that recalculation works out for the day, and
+  whether they make an unexcused day. The list of periods that it shows is only tested.
+
+**Proved: alerts.**
+- A day is judged by the policy for its own date, and a window counts back by exactly its number of
+  school days.
+- One open alert has all the unexcused days of each full window. Every open alert has the last day
+  of a full window.
+- No alert loses a day, and no new alert has a day of any other.
+- A student gets a new alert only if they came to school between it and every `absent` day in their
+  other alerts. An unmarked day counts as coming to school.
+- A run that belongs to no alert gets a new one, with just its dates. Any other run ends up in one
+  open alert, along with every alert that it belongs to.
+- An alert can't grow over a return to school to hide a separate run. Its first and last days, and
+  any between them on which the student came, were already in an alert or lie among a full window's
+  unexcused days.
+- A merged alert's dates are held by exactly one alert that isn't merged. That `merged_into` names
+  that one, and that it lists the follow-ups, is only tested.
+
+**Proved: follow-ups.**
+- If an open alert has an unexcused day that no follow-up has named, it shows the day in `new_days`,
+  and has that reason in `attention`. A day that was named is never in `new_days`.
+- An alert has `review_due` just when its review date has come.
 - A follow-up is saved with the note, days and review date that were sent, and its alert's status.
   Saving it replaces that alert's review date, and edits no other, nor any mark, excuse or alert.
-  That the recalculation which follows every change then leaves those alone is only tested.
-- Among the alerts that a recalculation gives a student, exactly one that isn't merged holds each
-  one's dates. That follow-ups are listed under that one, and `merged_into` names it, is only tested.
+  That the recalculation afterward leaves the alerts and review dates alone is only tested.
 
 **Checked at every change,** and not proved. A change that fails a check saves nothing.
 - A saved alert is never removed or shortened, and a new one has no day of an earlier one. Every
@@ -218,22 +230,20 @@ and `?cursor=`, which is the last page's `next`. A write may have an `Idempotenc
   src/audit.stet chooses those students and counts their windows without the recalculation's code.
   The two share the code that adds up a day, so this wouldn't notice a slip there.
 
-**Only tested:**
-- Looking things up by a range of dates: the schedule and the policy for a date, the excuses that
-  haven't ended, and the school days in order. The prover couldn't show that the store keeps dates
-  in order, so tests try dates from the year 0 to 9999.
-- Choosing whom to recalculate, handing each proved step's answer to the next, saving and showing
-  the alerts, and which of several alerts is kept when they merge. Long runs of random edits compare
-  two classmates' attendance and alerts with a model that tries every window. The edits add, replace
-  and delete days, schedules and dated policies, and move children between two teachers' classes.
-- `status_changed`, today's date at the school, the `needs_attention` filter, which follow-ups are
-  refused, and that a merge leaves just the earliest review date. The model follows up alerts too,
-  as they're withdrawn and merged.
-- That an extension saves the date that was sent, and the `status` that the excuse then shows. The
-  model extends excuses too, before and after they're decided.
+**Only tested,** with more on the jobs that the proofs leave out:
+- Looking things up by date. The prover couldn't show that the store keeps dates in order, so tests
+  try dates from the year 0 to 9999.
+- The whole way from marks to the alerts that are saved and shown, and which of several alerts is
+  kept when they merge. Long runs of random edits compare two classmates' attendance and alerts with
+  a model that tries every window. The edits add, replace and delete days, schedules and dated
+  policies, and move children between two teachers' classes.
+- `status_changed`, the `needs_attention` filter, which follow-ups are refused, and that a merge
+  leaves just the earliest review date. The model follows up alerts too, as they're withdrawn and
+  merged.
+- The `status` that an extended excuse shows. The model extends excuses too, before and after
+  they're decided.
+- That waiting and denied excuses, and waiting extensions, add no work to a recalculation.
 - Upgrading data that earlier releases wrote, and which of several old marks is kept.
-- That the route for a roll saves the marks that it read, and that `/approve` and `/deny` each record
-  their own decision.
 - Privacy. Tests play a scene with and without a child's marks, excuses, schedule change and alert,
   and other families have to get the same replies and refusals in both. So do a child's own teacher
   and guardian, with and without a follow-up. They don't compare timing.
