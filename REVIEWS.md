@@ -61,3 +61,51 @@ first. The first four start from the ticket's setup, where Gil has sent an excus
 - An upgrade from a build of the previous release, with pending, approved and denied excuses.
 - Four years of 2,000 students, with 738,000 marks and 53,000 excuses. Changing the policy or a past
   day took about 0.3 s at most, and a policy up to 0.7 s beside eight readers.
+
+## 2027-01-07, a second review, at 3e8a3e3
+No new bug. I looked where the review above didn't. The code hasn't changed since, so its bug and
+its eight questions still stand.
+
+### For the owner to decide
+These follow on from the eight above, with the worst first. README.md or NOTES.md gives the rule
+behind each but the last. The policy is the ticket's: absent at 50%, and 3 unexcused days in 5.
+
+9. **A part-time student who never comes may never get an alert.** A child whose one class meets on
+   Tuesdays and Thursdays misses all 24 in 12 weeks. All are unexcused days, but no five school days
+   hold three. Should a window count only the days on which the student has a class?
+10. **A backdated move to another period hides absences.** Sam misses period 1, his only class, on
+    September 7 to 11. The office moves him to a class in period 2 from the 7th. All five days
+    become `present`, and alert 1 is withdrawn and needs no attention. Saving a day with "01" for
+    "1" likewise drops that day's marks until it's corrected. Both get a plain 200. Should a change
+    that stops marks from counting say so?
+11. **Skipping the same classes every day raises no alert.** Missing three of seven equal periods
+    for 60 days gives 60 `half_day`s, and no alert. Should half days add up?
+12. **A child who left and enrolled again can get their old alert back.** Sam misses June 3 to 5,
+    2024, leaves, and misses his first three days back in October 2026. Alert 1 then runs from 2024
+    through 2026, and there's no new one. It does need attention. Should leaving end a stretch?
+13. **The upgrade from marks by class can reopen a false alert.** Sam's move is backdated over three
+    absences, and his new teacher marks them `present`. The upgrade counts them again, and reopens
+    alert 1. Should it list the marks that it brought back, for a teacher to check?
+14. **`/healthz` says `ok` while nothing can be saved.** With the data folder replaced under a
+    running server, marks still got 503 half a minute later, and `/healthz` got 200. Should it fail?
+
+### What I tried, on the built server
+- 60 upgrades of random data from builds of three older releases: the first, the last with marks by
+  class, and the last without follow-ups. I killed the first starts. Minutes and open alerts matched
+  my own count, no excuse or alert was lost, and moving every class within its period then changed
+  no alert.
+- Four years of 3,000 students, a third of them absent over 10% of the time, with 1.5 million marks.
+  A policy that took it to 77,000 alerts was saved in 2.5 s, and a list of alerts took 2.6 s at most.
+- 128 callers on that school at once, marking, excusing, extending, deciding, listing and changing
+  the policy, until a kill. None got an error, though a list took up to 10 s. No saved roll or
+  decision was lost, and paging through 7,600 alerts with one `changed_at` gave each once.
+- 30 classmates who each have four years of daily absences and approved excuses, with reasons of
+  200 bytes. Their roll took 4 s and a policy 4.7 s, of the 10 s that those may use.
+- A guardian who sends 100,000 extensions, each with its own `Idempotency-Key`. They then get 429,
+  and everyone else can still write, even with a memory limit of 256 MB.
+- One key used by two people or for two excuses, cursors from other lists and other families, a
+  guardian listed twice, repeated JSON fields, control characters, odd `OFFICE_TOKENS`, and
+  README.md's example. The log had none of the tokens or reasons that I looked for.
+- Data reached through a link, a journal that can't grow, and a journal or folder that's replaced or
+  removed while in use. Writes that can't be saved get 503 or 507. One mark just after the folder
+  was moved got 204, and was saved in the moved folder.
