@@ -3,8 +3,8 @@ import json { Json }
 import tasks
 import server/scenarios { anonymous, kill, Reply, start, wait }
 import ./school {
-  add_class, add_person, add_student, enroll, excuse_json, extend, office, policy, School, sep,
-  sign_in_again, User, with_server, with_server_on,
+  add_class, add_person, add_student, approve, enroll, excuse_json, extend, office, policy, School,
+  sep, sign_in_again, User, with_server, with_server_on,
 }
 
 with scenarios
@@ -41,6 +41,8 @@ fn Fever.miss(self, days: [Int]) {
 }
 
 fn Fever.extend_to(self, day: Int) -> Reply { extend(@sam.guardian.client, @excuse, sep(day)) }
+
+fn Fever.approve_through(self, day: Int) -> Reply { approve(@excuse, sep(day)) }
 
 fn Fever.decide(self, decision: Str) -> Reply {
   reply = office().post("/excuses/{@excuse}/{decision}", "")
@@ -210,6 +212,54 @@ test "the days added to an approved excuse wait for the office, and the others s
     expect fever.unexcused_days() == [11]
     expect not fever.decide("deny").contains("approved_through")
     expect fever.unexcused_days() == [8, 9, 10, 11] and fever.sam.alerts() == "1 open 08-11"
+  })
+}
+
+test "an approval is refused if the excuse was extended after the office read it" {
+  with_server(() => {
+    fever = fall_ill()
+    extended = extend(fever.sam.guardian.client, fever.excuse, "9999-12-31")
+    for body in ["", `{}`, `{"through":"2026-09-08"}`] {
+      reply = office().post("/excuses/{fever.excuse}/approve", body)
+      expect is_refused(reply, 409, "excuse_changed")
+    }
+
+    expect listed() == extended.body and extended.text_at("status") == "pending"
+    expect fever.unexcused_days() == [8, 9, 10, 11] and fever.sam.alerts() == "1 open 08-11"
+  })
+}
+
+test "an approval names the excuse's last date, and nothing else" {
+  with_server(() => {
+    (fever, sent) = (fall_ill(), listed())
+    path = "/excuses/{fever.excuse}/approve"
+    for day in [7, 9] {
+      expect is_refused(fever.approve_through(day), 409, "excuse_changed")
+    }
+
+    for bad in [
+      `{"through":"2026-09-31"}`,
+      `{"through":"2026-09-08","reason":"A cough"}`,
+      `{"through":""}`,
+      `"2026-09-08"`,
+      "through",
+    ] {
+      expect office().post(path, bad).status() == 400
+    }
+
+    expect listed() == sent
+    expect office().post(path, "").status() == 200
+    expect fever.extend_to(11).status() == 200
+    expect is_refused(office().post(path, ""), 409, "excuse_changed")
+    expect fever.unexcused_days() == [9, 10, 11]
+
+    approved = fever.approve_through(11)
+    expect approved.status() == 200 and fever.sam.alerts() == "1 withdrawn 08-11"
+
+    // An excuse that's approved already is no different.
+    wait(1s)
+    expect is_refused(office().post(path, ""), 409, "excuse_changed")
+    expect fever.approve_through(11).body == approved.body
   })
 }
 

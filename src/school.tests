@@ -124,6 +124,11 @@ pub fn extend(client: TestClient, excuse: Str, through: Str) -> Reply {
   client.post("/excuses/{excuse}/extend", json.object().put("through", through).finish())
 }
 
+// The office approves an excuse that it read with this last date.
+pub fn approve(excuse: Str, through: Str) -> Reply {
+  office().post("/excuses/{excuse}/approve", json.object().put("through", through).finish())
+}
+
 // Marks the student absent from their long class, which is enough for an unexcused day.
 pub fn School.miss(self, days: [Int]) {
   for day in days { expect @mark(@long, feb(day), "absent").status() == 204 }
