@@ -4,8 +4,8 @@ import json { Json }
 import random
 import server/scenarios { kill, start }
 import ./school {
-  add_class, add_person, enroll, extend, feb, office, open_school, policy, School, usual_day,
-  with_server,
+  add_class, add_person, approve, enroll, extend, feb, office, open_school, policy, School,
+  usual_day, with_server,
 }
 
 with scenarios
@@ -27,6 +27,7 @@ type ChildAction =
   | excuse(Day, Pick, is_long_only: Bool)
   | extend(Pick, Day)
   | decide(Pick, is_approved: Bool)
+  | approve_as_read(Pick, extensions_read: Pick)
   | schedule(Day, Classes)
   | remove_schedule(Pick)
   | follow_up(Pick, days_from: Day, day_count: Pick, review: Pick)
@@ -55,8 +56,18 @@ data ModelExcuse {
   from: Int,
   through: Int,
   is_long_only: Bool,
+  last_dates: List<Int>,  // each one that the office could have read, oldest first
   status: Text = "pending",
   approved_days: List<Int> = [],
+}
+
+// Returns the status that an approval which names this date should get.
+fn ModelExcuse.approve(edit self, named: Int) -> Int {
+  if named != @through { return 409 }
+
+  @status = "approved"
+  @approved_days = List.filled_by(named - @from + 1, i => @from + i)
+  200
 }
 
 // A scene runs on March 1.
@@ -365,7 +376,7 @@ fn Model.act(edit self, school: School, moved: School, action: ChildAction) {
     :excuse(from, more, is_long_only) => if @takes_long(from) or not is_long_only {
       through = from + more
       id = school.send_excuse(feb(from), feb(through), if is_long_only { ["2"] } else { none })
-      @excuses.push(ModelExcuse { id, from, through, is_long_only })
+      @excuses.push(ModelExcuse { id, from, through, is_long_only, last_dates: [through] })
     }
     :extend(pick, day) => if not @excuses.is_empty() {
       edit excuse = @excuses[pick % @excuses.size]
@@ -374,18 +385,30 @@ fn Model.act(edit self, school: School, moved: School, action: ChildAction) {
         == if is_later { 200 } else { 409 }
       if is_later {
         excuse.through = day
+        excuse.last_dates.push(day)
         if excuse.status == "approved" { excuse.status = "pending" }
       }
     }
     :decide(pick, is_approved) => if not @excuses.is_empty() {
       edit excuse = @excuses[pick % @excuses.size]
-      excuse.status = if is_approved { "approved" } else { "denied" }
-      day_count = if is_approved { excuse.through - excuse.from + 1 } else { 0 }
-      excuse.approved_days = List.filled_by(day_count, i => excuse.from + i)
-      expect office()
-          .post("/excuses/{excuse.id}/{if is_approved { "approve" } else { "deny" }}", "")
-          .status()
-        == 200
+      if is_approved {
+        expect approve(excuse.id, feb(excuse.through)).status() == excuse.approve(excuse.through)
+      } else {
+        excuse.status = "denied"
+        excuse.approved_days = []
+        expect office().post("/excuses/{excuse.id}/deny", "").status() == 200
+      }
+    }
+    :approve_as_read(pick, extensions_read) => if not @excuses.is_empty() {
+      edit excuse = @excuses[pick % @excuses.size]
+      named = excuse.last_dates[extensions_read % excuse.last_dates.size]
+      reply = if extensions_read == 0 {
+        office().post("/excuses/{excuse.id}/approve", "")
+      } else {
+        approve(excuse.id, feb(named))
+      }
+
+      expect reply.status() == excuse.approve(named)
     }
     :schedule(day, classes) => {
       @classes_from[day] = classes
@@ -567,6 +590,10 @@ test "the server agrees with the model while guardians extend their excuses" {
     child = Child.all[rng.below(2)]
     steps.push(:child(child, :decide(rng.below(4), rng.below(4) > 0)))
     steps.push(:child(child, :extend(rng.below(4), 1 + round / 3 + rng.below(3))))
+    if rng.below(2) == 0 {
+      steps.push(:child(child, :approve_as_read(rng.below(4), rng.below(4))))
+    }
+
     steps.push(draw_action(edit rng))
   }
 
