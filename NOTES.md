@@ -9,8 +9,6 @@
    excuse, so a denial also takes back the days that were approved before.
 3. **Should extending a denied excuse put it before the office again?** Today it stays `denied`,
    since only the office changes a decision. The guardian can send a new one.
-4. **Should an approval name the last date that the office read?** Today it covers the excuse as it
-   stands, including an extension that came after the office listed it. Its reply shows the dates.
 
 ## What must always hold
 1. Only the teacher of the class that a student has in a period, on a date, gives or changes that
@@ -41,6 +39,7 @@
     office learns anything of it.
 14. Only the guardian who sent an excuse can extend it, and only while the child is theirs.
 15. Extending an excuse never shortens it, or changes its child, first date, periods or reason.
+16. An approval never makes a day count that's after the last date that it named.
 
 ## Other rules
 - Half days don't count toward an alert.
@@ -73,6 +72,8 @@
   if they already have that many.
 - A malformed extension gets 400 whoever sends it, and for any id. The office gets 403 for a
   well-formed one, even if the id is unknown.
+- An approval whose `through` is null names no date, like `{}`. A malformed one gets 400 even if
+  the id is unknown.
 - The office may change its decision on an excuse. A day stays excused while any approved excuse
   covers it.
 - A guardian sees only the excuses that they sent, and only while the child is theirs. Their excuses

@@ -79,9 +79,13 @@ they missed at least that percentage of their own scheduled minutes, or else `ta
 at least `tardy_minutes`, or else `present`. An excuse doesn't change the status. The day is an
 *unexcused day* if the minutes that no approved excuse covers are enough for `absent` by themselves.
 
+**Approving an excuse.** An approval names the last date that the office read, as `through`. With no
+body, or `{}`, it names the last date that the excuse was first sent with. If that isn't its last
+date now, the reply is 409 `excuse_changed`, whatever its status, and nothing changes.
+
 **Extending an excuse.** The guardian who sent it may move its last date later, as often as needed.
 It stays one excuse, and shows `extended_at`, the time of the latest extension. The added days count
-only once the office approves them, and a decision is on the whole excuse as it then stands.
+only once the office approves the excuse through its new last date.
 - A `pending` excuse stays pending, and a `denied` one stays denied.
 - An `approved` excuse is `pending` again, so the office finds it among those waiting. Meanwhile it
   shows `approved_through`, the last date that still counts, with that approval's `decided_by` and
@@ -148,7 +152,8 @@ and `?cursor=`, which is the last page's `next`. A write may have an `Idempotenc
 | `POST /excuses` | The student's guardian | `{student, from, through, reason, periods}`. Without `periods`, it's for whole days |
 | `GET /excuses` | Office, or a guardian for those they sent | `?status=` `pending`, `approved` or `denied` |
 | `POST /excuses/:id/extend` | The guardian who sent it, while the child is theirs | `{through}`, which has to be after its last date, or the reply is 409 `not_later` |
-| `POST /excuses/:id/approve`, `/deny` | Office | |
+| `POST /excuses/:id/approve` | Office | `{through}`, which is optional until the excuse is extended |
+| `POST /excuses/:id/deny` | Office | Denies the whole excuse |
 | `GET /alerts` | Office | `?status=&student=&needs_attention=`, where the last is `true` or `false`. The latest to change comes first, so one that changes during paging moves to the first page. An alert is known by its `student` and `number`, and also shows the `student_name` as it is now |
 | `POST /alerts/:student/:number/follow-ups` | Office | `{note, days, review_on}`, where only the note is required. The reply adds `alert`, the number that it was made on, that alert's `alert_status` at the time, `by` and `at` |
 | `GET /alerts/:student/:number/follow-ups` | Office | In the order saved |
@@ -163,8 +168,8 @@ leave out these jobs, which are **only tested**:
 - Choosing whom to recalculate, and passing each step's answer to the next. So the steps from marks
   to alerts are proved one at a time, and not as a whole.
 - That a route saves what it was sent and shows what was saved, unless a rule below says so. That
-  includes an excuse's dates and periods, an extension's date, and whether the office chose
-  `/approve` or `/deny`.
+  includes an excuse's dates and periods, the date in an extension or an approval, and which
+  decision the office chose.
 
 **Proved: who may change what.** These hold for every route, and are also checked at every change.
 - Only the office changes people, students, classes, schedules, school days and policies.
@@ -174,7 +179,7 @@ leave out these jobs, which are **only tested**:
   date, periods or reason.
 - Only its sender extends an excuse, only to a later date, and only while the child is theirs.
 - Only the office decides on an excuse, or changes which of its dates count. An approval runs to the
-  excuse's last date at that moment, which may be later than the one that the office last read.
+  excuse's last date at that moment.
 - Only the office adds a follow-up, under the caller's own name. Nobody changes or removes one.
 
 **Proved: who may see what.** Apart from the office, the access checks let in exactly a child's
@@ -184,6 +189,8 @@ those checks is only tested.
 **Proved: attendance.**
 - A mark is read as it was sent, and is refused if its lateness is longer than the period. Saving a
   roll's marks gives each listed student theirs, and changes no other.
+- An approval is refused just when the date that it names isn't the excuse's last. Otherwise it
+  approves the excuse, which then covers no later day.
 - An excuse covers exactly the dates and periods that were approved, even if it's been extended
   since. It covers nothing before it's approved, or once it's denied.
 - A student's day has each period in which they have a class, once, with its minutes and their own

@@ -3,6 +3,7 @@ import error
 import json { Json }
 import time { Date }
 import server/http { Request, Response, SignedIn, Staff }
+import server/saved_state { Tx }
 import server/verbs { Verbs }
 import ./access
 import ./paging { Page, PageQuery }
@@ -118,30 +119,67 @@ fn extend(caller: SignedIn<Text>, request: Request, id: Str, new: NewLastDate) -
     }
 
     excuse.extension = Extension { through: new.through, at: tx.now }
-    state.excuses.put(id, excuse)
-    http.json_of(200, view(id, excuse))
+    save(edit state, id, excuse)
   })
 }
 
-fn approve(caller: Staff<Text>, request: Request, id: Str) -> Response {
-  decide(caller, request, id, is_approved: true)
+// The last date that the office read. Without one, it's the date that the excuse was first sent
+// with, so that no approval takes in an extension by accident.
+data Approval is Json { through: Date? }
+
+fn approve(
+  caller: Staff<Text>,
+  request: Request,
+  id: Str,
+  body: http.Body,
+  approval: http.Later<Approval>,
+) -> Response {
+  named = if body.bytes.is_empty() { none } else { approval.read().through }
+  database.write(request, caller, (state, tx) => {
+    save(edit state, id, approved(error.found(state.excuses.get(id)), named, tx))
+  })
+}
+
+fn approved(excuse: Excuse, named: Date?, tx: Tx) -> Excuse {
+  claim succeeds == (excuse.through() == (named else excuse.letter.through))
+  claim if succeeds { result.status() is :approved }
+
+  // The harm: a day counts that the office never saw.
+  claim every date: Date, period: Text {
+    if succeeds and result.is_approved_for(date, period) {
+      date <= (named else excuse.letter.through)
+    }
+  }
+
+  if excuse.through() != (named else excuse.letter.through) {
+    fail error.conflict(
+      "that isn't the excuse's last date now, so read it again and send its through",
+      code: "excuse_changed",
+    )
+  }
+
+  decided(excuse, is_approved: true, tx)
 }
 
 fn deny(caller: Staff<Text>, request: Request, id: Str) -> Response {
-  decide(caller, request, id, is_approved: false)
+  database.write(request, caller, (state, tx) => {
+    save(edit state, id, decided(error.found(state.excuses.get(id)), is_approved: false, tx))
+  })
 }
 
 // The office may change its mind. Repeating a decision keeps the record of who made it first.
-fn decide(caller: Staff<Text>, request: Request, id: Str, is_approved: Bool) -> Response {
-  database.write(request, caller, (state, tx) => {
-    var excuse = error.found(state.excuses.get(id))
-    wanted: ExcuseStatus = if is_approved { :approved } else { :denied }
-    if excuse.status() != wanted {
-      extended_through = excuse.extension?.through
-      excuse.decision = Decision { is_approved, by: tx.user_id, at: tx.now, extended_through }
-      state.excuses.put(id, excuse)
-    }
+fn decided(excuse: Excuse, is_approved: Bool, tx: Tx) -> Excuse {
+  wanted: ExcuseStatus = if is_approved { :approved } else { :denied }
+  if excuse.status() == wanted { return excuse }
 
-    http.json_of(200, view(id, excuse))
-  })
+  extended_through = excuse.extension?.through
+  Excuse {
+    ..excuse,
+    decision: Decision { is_approved, by: tx.user_id, at: tx.now, extended_through },
+  }
+}
+
+fn save(edit state: State, id: Str, excuse: Excuse) -> Response {
+  state.excuses.put(id, excuse)
+  http.json_of(200, view(id, excuse))
 }

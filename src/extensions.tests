@@ -94,7 +94,7 @@ fn extend_and_approve(fever: Fever) {
     start([])
   }
 
-  expect fever.decide("approve").text_at("status") == "approved"
+  expect fever.approve_through(10).text_at("status") == "approved"
   expect fever.unexcused_days() == [11] and fever.sam.alerts() == "1 withdrawn 08-11"
 }
 
@@ -108,7 +108,7 @@ test "an excuse can be extended again, over days that aren't marked yet" {
     first = fever.extend_to(10).text_at("extended_at")
     wait(1s)
     expect fever.extend_to(15).text_at("extended_at") != first
-    _ = fever.decide("approve")
+    expect fever.approve_through(15).status() == 200
     fever.miss([14, 15, 16])
     expect fever.unexcused_days() == [16] and fever.sam.alerts() == "1 withdrawn 08-11"
   })
@@ -203,7 +203,7 @@ test "the days added to an approved excuse wait for the office, and the others s
     expect enroll(fever.sam.student, sep(8), [fever.sam.long]).status() == 200
     expect fever.unexcused_days() == [9, 10, 11] and office().get("/alerts").body == alerts
 
-    again = fever.decide("approve")
+    again = fever.approve_through(10)
     expect again.text_at("status") == "approved" and not again.contains("approved_through")
     expect again.text_at("decided_at") != approved.text_at("decided_at")
     expect fever.unexcused_days() == [11] and fever.sam.alerts() == "1 withdrawn 08-11"
@@ -272,7 +272,7 @@ test "a denied excuse stays denied when it's extended, until the office approves
     expect fever.decide("deny").text_at("decided_at") == denied_at
     expect fever.unexcused_days() == [8, 9, 10, 11]
 
-    _ = fever.decide("approve")
+    expect fever.approve_through(10).status() == 200
     expect fever.unexcused_days() == [11]
   })
 }
@@ -302,20 +302,20 @@ test "of two extensions that race, the later date wins" {
   })
 }
 
-test "an approval that races with an extension covers just the dates in its reply" {
+test "an approval that races with an extension never covers the added days" {
   with_server(() => {
     fever = fall_ill()
-    last_dates = simulate(only: [], () => tasks.map_index(2, i => {
-      reply = if i == 0 { fever.decide("approve") } else { fever.extend_to(10) }
-      reply.text_at("through")
+    statuses = simulate(only: [], () => tasks.map_index(2, i => {
+      if i == 0 { fever.approve_through(8).status() } else { fever.extend_to(10).status() }
     }))
 
     shown = office().get("/excuses")
     expect shown.text_at("items.0.through") == sep(10)
-    if last_dates[0] == sep(10) {
-      expect shown.text_at("items.0.status") == "approved" and fever.unexcused_days() == [11]
+    expect shown.text_at("items.0.status") == "pending"
+    if statuses == [200, 200] {
+      expect fever.unexcused_days() == [9, 10, 11]
     } else {
-      expect shown.text_at("items.0.status") == "pending" and fever.unexcused_days() == [9, 10, 11]
+      expect statuses == [409, 200] and fever.unexcused_days() == [8, 9, 10, 11]
     }
   })
 }
@@ -376,7 +376,7 @@ test "an approval that an earlier release saved covers just the dates that were 
     expect fever.extend_to(10).text_at("approved_through") == sep(8)
     expect fever.unexcused_days() == [9, 10, 11] and fever.sam.alerts() == "1 open 08-11"
 
-    _ = fever.decide("approve")
+    expect fever.approve_through(10).status() == 200
     expect fever.unexcused_days() == [11] and fever.sam.alerts() == "1 withdrawn 08-11"
   })
 }

@@ -153,9 +153,10 @@ fn extend_all_year(office: web.Client, guardian: Added, student: Str) {
     },
   )
 
-  timed("the longest extension", () => send(sender, "POST", path, `{"through":"9999-12-31"}`))
+  for_good = `{"through":"9999-12-31"}`
+  timed("the longest extension", () => send(sender, "POST", path, for_good))
   check_alerts(office, open: student_count, withdrawn: 0)
-  timed("approving it", () => send(office, "POST", "/excuses/{id}/approve"))
+  timed("approving it", () => send(office, "POST", "/excuses/{id}/approve", for_good))
   check_alerts(office, open: student_count - 1, withdrawn: 1)
   send(office, "POST", "/excuses/{id}/deny")
 }
