@@ -3,8 +3,8 @@ import json { Json }
 import tasks
 import server/scenarios { anonymous, kill, Reply, start, wait }
 import ./school {
-  add_class, add_person, add_student, approve, enroll, excuse_json, extend, office, policy, School,
-  sep, sign_in_again, User, with_server, with_server_on,
+  add_class, add_person, add_student, approve, deny_extension, enroll, excuse_json, extend, office,
+  policy, School, sep, sign_in_again, User, with_server, with_server_on,
 }
 
 with scenarios
@@ -261,6 +261,75 @@ test "an approval names the excuse's last date, and nothing else" {
     expect is_refused(office().post(path, ""), 409, "excuse_changed")
     expect fever.approve_through(11).body == approved.body
   })
+}
+
+test "the office denies an extension, and the days that it approved stand" {
+  with_server(() => {
+    fever = fall_ill()
+    expect fever.extend_to(10).status() == 200
+    approved = fever.approve_through(10)
+    expect fever.sam.alerts() == "1 withdrawn 08-11"
+    alerts = office().get("/alerts").body
+    wait(1s)
+    mistyped = extend(fever.sam.guardian.client, fever.excuse, "2062-09-11")
+    wait(1s)
+
+    reply = fever.decide("deny-extension")
+    expect reply.text_at("status") == "approved" and reply.text_at("through") == sep(10)
+    expect reply.text_at("denied_through") == "2062-09-11"
+    expect reply.text_at("extended_at") == mistyped.text_at("extended_at")
+    expect not reply.contains("approved_through")
+    for field in ["decided_by", "decided_at"] {
+      expect reply.text_at(field) == approved.text_at(field)
+    }
+
+    for _ in 0..2 {
+      expect fever.sam.guardian.client.get("/excuses").json_at("items") == "[{reply.body}]"
+      expect office().get("/excuses?status=pending").int_at("items.size") == 0
+      expect fever.unexcused_days() == [11] and office().get("/alerts").body == alerts
+      kill()
+      start([])
+    }
+
+    expect is_refused(approve(fever.excuse, "2062-09-11"), 409, "excuse_changed")
+    expect is_refused(fever.extend_to(10), 409, "not_later")
+    again = fever.extend_to(11)
+    expect again.text_at("status") == "pending" and again.text_at("approved_through") == sep(10)
+    expect not again.contains("denied_through")
+    _ = fever.decide("deny")
+    expect fever.unexcused_days() == [8, 9, 10, 11]
+  })
+}
+
+test "only the office denies an extension, and only while an approved excuse's added days wait" {
+  with_server(() => {
+    fever = fall_ill()
+    expect_no_added_days(fever)
+    expect fever.extend_to(9).status() == 200
+    expect_no_added_days(fever)
+    expect fever.approve_through(9).status() == 200
+    expect_no_added_days(fever)
+
+    waiting = fever.extend_to(10).body
+    for user in [fever.sam.guardian, fever.sam.teacher] {
+      expect deny_extension(user.client, fever.excuse).status() == 403
+    }
+
+    expect deny_extension(anonymous(), fever.excuse).status() == 401
+    expect deny_extension(office(), "nothing").status() == 404
+    expect listed() == waiting
+
+    _ = fever.decide("deny-extension")
+    expect_no_added_days(fever)
+    expect fever.decide("deny").text_at("denied_through") == sep(10)
+    expect_no_added_days(fever)
+  })
+}
+
+fn expect_no_added_days(fever: Fever) {
+  before = listed()
+  expect is_refused(deny_extension(office(), fever.excuse), 409, "no_added_days")
+  expect listed() == before
 }
 
 test "a denied excuse stays denied when it's extended, until the office approves it" {

@@ -129,6 +129,10 @@ pub fn approve(excuse: Str, through: Str) -> Reply {
   office().post("/excuses/{excuse}/approve", json.object().put("through", through).finish())
 }
 
+pub fn deny_extension(client: TestClient, excuse: Str) -> Reply {
+  client.post("/excuses/{excuse}/deny-extension", "")
+}
+
 // Marks the student absent from their long class, which is enough for an unexcused day.
 pub fn School.miss(self, days: [Int]) {
   for day in days { expect @mark(@long, feb(day), "absent").status() == 204 }
