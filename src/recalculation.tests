@@ -4,8 +4,8 @@ import json { Json }
 import random
 import server/scenarios { kill, start }
 import ./school {
-  add_class, add_person, approve, enroll, extend, feb, office, open_school, policy, School,
-  usual_day, with_server,
+  add_class, add_person, approve, deny_extension, enroll, extend, feb, office, open_school, policy,
+  School, usual_day, with_server,
 }
 
 with scenarios
@@ -28,6 +28,7 @@ type ChildAction =
   | extend(Pick, Day)
   | decide(Pick, is_approved: Bool)
   | approve_as_read(Pick, extensions_read: Pick)
+  | deny_extension(Pick)
   | schedule(Day, Classes)
   | remove_schedule(Pick)
   | follow_up(Pick, days_from: Day, day_count: Pick, review: Pick)
@@ -59,6 +60,7 @@ data ModelExcuse {
   last_dates: List<Int>,  // each one that the office could have read, oldest first
   status: Text = "pending",
   approved_days: List<Int> = [],
+  denied_through: Int? = none,
 }
 
 // Returns the status that an approval which names this date should get.
@@ -67,6 +69,17 @@ fn ModelExcuse.approve(edit self, named: Int) -> Int {
 
   @status = "approved"
   @approved_days = List.filled_by(named - @from + 1, i => @from + i)
+  200
+}
+
+// Returns the status that the request should get. The approved days are left alone.
+fn ModelExcuse.deny_extension(edit self) -> Int {
+  approved_through = @approved_days.last() else return 409
+  if @status != "pending" { return 409 }
+
+  @status = "approved"
+  @denied_through = @through
+  @through = approved_through
   200
 }
 
@@ -225,7 +238,13 @@ fn Model.check_attendance(self, school: School) {
   })
 }
 
-data ShownExcuse is Json { id: Text, from: Text, through: Text, status: Text }
+data ShownExcuse is Json {
+  id: Text,
+  from: Text,
+  through: Text,
+  status: Text,
+  denied_through: Text?,
+}
 
 fn Model.check_excuses(self, school: School) {
   shown = json.decode<Listed<ShownExcuse>>(school.guardian.client.get("/excuses").body).items
@@ -234,6 +253,7 @@ fn Model.check_excuses(self, school: School) {
     from: feb(each.from),
     through: feb(each.through),
     status: each.status,
+    denied_through: each.denied_through.map(feb),
   })
 }
 
@@ -386,6 +406,7 @@ fn Model.act(edit self, school: School, moved: School, action: ChildAction) {
       if is_later {
         excuse.through = day
         excuse.last_dates.push(day)
+        excuse.denied_through = none
         if excuse.status == "approved" { excuse.status = "pending" }
       }
     }
@@ -409,6 +430,10 @@ fn Model.act(edit self, school: School, moved: School, action: ChildAction) {
       }
 
       expect reply.status() == excuse.approve(named)
+    }
+    :deny_extension(pick) => if not @excuses.is_empty() {
+      edit excuse = @excuses[pick % @excuses.size]
+      expect deny_extension(office(), excuse.id).status() == excuse.deny_extension()
     }
     :schedule(day, classes) => {
       @classes_from[day] = classes
@@ -590,6 +615,7 @@ test "the server agrees with the model while guardians extend their excuses" {
     child = Child.all[rng.below(2)]
     steps.push(:child(child, :decide(rng.below(4), rng.below(4) > 0)))
     steps.push(:child(child, :extend(rng.below(4), 1 + round / 3 + rng.below(3))))
+    if rng.below(3) == 0 { steps.push(:child(child, :deny_extension(rng.below(4)))) }
     if rng.below(2) == 0 {
       steps.push(:child(child, :approve_as_read(rng.below(4), rng.below(4))))
     }
