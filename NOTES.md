@@ -5,9 +5,7 @@
    and alerts go by the new last date, but then a guardian could excuse any days without the office,
    against rule 2. So the days that were approved still count, and the excuse is `pending` again
    until the office decides on the rest.
-2. **Should the office be able to deny just the added days?** Today a decision is on the whole
-   excuse, so a denial also takes back the days that were approved before.
-3. **Should extending a denied excuse put it before the office again?** Today it stays `denied`,
+2. **Should extending a denied excuse put it before the office again?** Today it stays `denied`,
    since only the office changes a decision. The guardian can send a new one.
 
 ## What must always hold
@@ -40,6 +38,8 @@
 14. Only the guardian who sent an excuse can extend it, and only while the child is theirs.
 15. Extending an excuse never shortens it, or changes its child, first date, periods or reason.
 16. An approval never makes a day count that's after the last date that it named.
+17. Only the office denies an extension. That changes no attendance or alert, and every day that was
+    approved stays so.
 
 ## Other rules
 - Half days don't count toward an alert.
@@ -74,6 +74,8 @@
   well-formed one, even if the id is unknown.
 - An approval whose `through` is null names no date, like `{}`. A malformed one gets 400 even if
   the id is unknown.
+- Denying an extension names no date, so it refuses all the added days that are waiting then. Who
+  did it, and when, isn't kept. A later `/deny` or `/approve` leaves `denied_through` as it is.
 - The office may change its decision on an excuse. A day stays excused while any approved excuse
   covers it.
 - A guardian sees only the excuses that they sent, and only while the child is theirs. Their excuses

@@ -50,6 +50,10 @@ api $office GET /alerts    # "status":"withdrawn"
 **Limit.** It's meant to hold up to four years of daily absences and excuses for one child. Nothing
 is archived, and with far more, a decision or a schedule change for that child may get 422.
 
+**Upgrading from a release without `/deny-extension`.** Its data opens as it is. A client that
+approves an extended excuse now has to send `through`. Take a backup, since the earlier release won't
+start on data that has a `denied_through`.
+
 **Upgrading from a release without extensions.** Its data opens as it is, and its excuses can be
 extended. Take a backup, since the earlier release won't start on data that has an extension.
 
@@ -89,7 +93,11 @@ only once the office approves the excuse through its new last date.
 - A `pending` excuse stays pending, and a `denied` one stays denied.
 - An `approved` excuse is `pending` again, so the office finds it among those waiting. Meanwhile it
   shows `approved_through`, the last date that still counts, with that approval's `decided_by` and
-  `decided_at`. Denying it takes back those days too.
+  `decided_at`. `/deny` takes back those days too.
+- `/deny-extension` refuses just the added days. The excuse is `approved` again, with that approval's
+  `decided_by` and `decided_at`, and its `through` goes back to the approved date. It keeps
+  `extended_at`, and shows the refused date as `denied_through` until it's next extended, which may
+  be to any date after `through`.
 
 **Alerts.** A window is `window_days` school days in a row, and it's full if it has at least
 `unexcused_days` unexcused days. Every mark, decision, schedule, school day or policy that's saved
@@ -154,6 +162,7 @@ and `?cursor=`, which is the last page's `next`. A write may have an `Idempotenc
 | `POST /excuses/:id/extend` | The guardian who sent it, while the child is theirs | `{through}`, which has to be after its last date, or the reply is 409 `not_later` |
 | `POST /excuses/:id/approve` | Office | `{through}`, which is optional until the excuse is extended |
 | `POST /excuses/:id/deny` | Office | Denies the whole excuse |
+| `POST /excuses/:id/deny-extension` | Office | For an approved excuse whose added days are waiting. Any other gets 409 `no_added_days` |
 | `GET /alerts` | Office | `?status=&student=&needs_attention=`, where the last is `true` or `false`. The latest to change comes first, so one that changes during paging moves to the first page. An alert is known by its `student` and `number`, and also shows the `student_name` as it is now |
 | `POST /alerts/:student/:number/follow-ups` | Office | `{note, days, review_on}`, where only the note is required. The reply adds `alert`, the number that it was made on, that alert's `alert_status` at the time, `by` and `at` |
 | `GET /alerts/:student/:number/follow-ups` | Office | In the order saved |
@@ -178,6 +187,8 @@ leave out these jobs, which are **only tested**:
 - Only a child's guardian sends an excuse for them. Nobody removes it, or changes its child, first
   date, periods or reason.
 - Only its sender extends an excuse, only to a later date, and only while the child is theirs.
+- Only the office denies an extension. That takes the excuse back to exactly its approved date, and
+  leaves the approval as it was. That attendance and alerts then stay the same is only tested.
 - Only the office decides on an excuse, or changes which of its dates count. An approval runs to the
   excuse's last date at that moment.
 - Only the office adds a follow-up, under the caller's own name. Nobody changes or removes one.

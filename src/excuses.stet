@@ -17,6 +17,7 @@ pub fn add_routes(edit router: http.Router<Text>) {
   router.write("POST /excuses/:id/extend", extend)
   router.write("POST /excuses/:id/approve", approve)
   router.write("POST /excuses/:id/deny", deny)
+  router.write("POST /excuses/:id/deny-extension", deny_extension)
 }
 
 data ExcuseView is Json {
@@ -31,6 +32,7 @@ data ExcuseView is Json {
   sent_at: Moment,
   extended_at: Moment?,
   approved_through: Date?,  // only while an extension of an approved excuse waits for the office
+  denied_through: Date?,
   decided_by: Text?,
   decided_at: Moment?,
 }
@@ -49,6 +51,7 @@ fn view(id: Str, excuse: Excuse) -> ExcuseView {
     sent_at: at,
     extended_at: excuse.extension?.at,
     approved_through: if excuse.status() is :pending { excuse.approved_through() } else { none },
+    denied_through: excuse.extension?.denied_through,
     decided_by: excuse.decision?.by,
     decided_at: excuse.decision?.at,
   }
@@ -177,6 +180,41 @@ fn decided(excuse: Excuse, is_approved: Bool, tx: Tx) -> Excuse {
     ..excuse,
     decision: Decision { is_approved, by: tx.user_id, at: tx.now, extended_through },
   }
+}
+
+fn deny_extension(caller: Staff<Text>, request: Request, id: Str) -> Response {
+  database.write(request, caller, (state, _) => {
+    save(edit state, id, without_added_days(error.found(state.excuses.get(id))))
+  })
+}
+
+fn without_added_days(excuse: Excuse) -> Excuse {
+  claim succeeds
+    == (excuse.extension is some(asked)
+      and excuse.approved_through() is some(last)
+      and last < asked.through)
+  claim if succeeds { result.status() is :approved }
+
+  // The harm: a day that was approved stops counting, or one that was refused starts to.
+  claim every date: Date, period: Text {
+    if succeeds {
+      result.is_approved_for(date, period) == excuse.is_approved_for(date, period)
+    }
+  }
+
+  if excuse.extension is some(asked)
+      and excuse.approved_through() is some(last)
+      and last < asked.through {
+    return Excuse {
+      ..excuse,
+      extension: Extension { ..asked, through: last, denied_through: asked.through },
+    }
+  }
+
+  fail error.conflict(
+    "that isn't an approved excuse with added days waiting",
+    code: "no_added_days",
+  )
 }
 
 fn save(edit state: State, id: Str, excuse: Excuse) -> Response {

@@ -6,8 +6,8 @@ import server/request_search
 import server/scenarios { TestClient, Reply, anonymous, as_user, kill, start }
 import server/two_worlds
 import ./school {
-  enroll, excuse_json, extend, feb, open_school, School, add_class, add_person, add_student, office,
-  User, policy, with_server,
+  deny_extension, enroll, excuse_json, extend, feb, open_school, School, add_class, add_person,
+  add_student, office, User, policy, with_server,
 }
 
 with scenarios
@@ -191,6 +191,8 @@ fn set_up_customer(name: Str) -> Customer {
   school = open_school(last_day: 3, name)
   approved = raise_alert(school)
   expect office().post("/excuses/{approved}/approve", "").status() == 200
+  expect extend(school.guardian.client, approved, feb(4)).status() == 200
+  expect deny_extension(office(), approved).status() == 200
   for id in [approved, school.send_excuse(feb(1), feb(1), periods: ["1", "2"])] {
     expect extend(school.guardian.client, id, feb(3)).status() == 200
   }
@@ -209,6 +211,7 @@ fn set_up_customer(name: Str) -> Customer {
       "/alerts/*",
       "/excuses/:id/approve",
       "/excuses/:id/deny",
+      "/excuses/:id/deny-extension",
       "/days/:date/*",
       "/policies/:from",
       "/students/:id/schedules/:from",

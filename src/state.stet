@@ -110,8 +110,9 @@ pub data Letter {
   at: Moment,
 }
 
-// A later last date than the letter's. Only the latest is kept.
-pub data Extension { through: Date, at: Moment }
+// A last date in place of the letter's. Only the latest is kept. If the office denies it, `through`
+// goes back to the approved date, and `denied_through` is the one that was asked for.
+pub data Extension { through: Date, at: Moment, denied_through: Date? = none }
 
 // `extended_through` is how far the excuse had been extended when the office decided, if at all.
 pub data Decision { is_approved: Bool, by: Text, at: Moment, extended_through: Date? = none }
@@ -411,10 +412,12 @@ pub State is saved_state.Stored {
     proved require kept_sent_by_guardian
 
     extended_by_sender = excuses.all_changes(before.excuses, (_, was, now) => match (was, now) {
-      (some(earlier), some(later)) if earlier.extension != later.extension => not is_office
+      (some(earlier), some(later)) if later.through() > earlier.through() => not is_office
         and earlier.letter.by == tx.user_id
         and before.is_guardian(tx.user_id, earlier.letter.student)
-        and later.through() > earlier.through()
+        and later.extension?.denied_through is none
+      // the next rule's
+      (some(earlier), some(later)) if later.through() < earlier.through() => true
       else => was?.extension == now?.extension
     })
 
@@ -423,6 +426,24 @@ pub State is saved_state.Stored {
       extended_by_sender,
     )
     proved require kept_extended_by_sender
+
+    office_denies_extension = excuses.all_changes(
+      before.excuses,
+      (_, was, now) => match (was, now) {
+        (some(earlier), some(later)) if later.through() < earlier.through() => is_office
+          and later.decision == earlier.decision
+          and earlier.approved_through() == some(later.through())
+          and later.extension?.denied_through == some(earlier.through())
+          and later.extension?.at == earlier.extension?.at
+        else => true
+      },
+    )
+
+    kept_office_denies_extension = tx.keeps_rule(
+      "only the office denies an extension, which takes off just the days that weren't approved",
+      office_denies_extension,
+    )
+    proved require kept_office_denies_extension
 
     office_decides = excuses.all_changes(
       before.excuses,

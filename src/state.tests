@@ -196,6 +196,32 @@ test "the office approves just the dates that were asked for" {
   expect is_allowed("office", before, state => state.excuses.put("first", approved)) == (day == 5)
 }
 
+fn denied_back_to(excuse: Excuse, day: Int) -> Excuse {
+  extension = Extension { through: date(day), at: Moment.epoch(), denied_through: excuse.through() }
+  Excuse { ..excuse, extension }
+}
+
+test "only the office denies an extension, which takes off just the days that weren't approved" {
+  user = each("office", "tess", "gil", "")
+  waiting = extended(decided(extended(excuse_by("gil"), 4), true), 6)
+  var before = school(), denied = denied_back_to(waiting, 4)
+  before.excuses.put("first", waiting)
+  slip = each(0..8)
+  match slip {
+    0 => {}
+    1 => denied = denied_back_to(waiting, 3)
+    2 => denied = denied_back_to(waiting, 5)
+    3 => denied = denied_back_to(waiting, 7)
+    4 => denied = extended(waiting, 4)
+    5 => denied = decided(denied, false)
+    6 => if edit denied.extension is some(extension) { extension.at += 1s }
+    else => before.excuses.put("first", extended(excuse_by("gil"), 6))
+  }
+
+  expect is_allowed(user, before, state => state.excuses.put("first", denied))
+    == (user == "office" and slip == 0)
+}
+
 test "only the office decides on an excuse" {
   user = each("office", "tess", "gil", "")
   approved = Excuse {
@@ -399,6 +425,17 @@ test "an extension adds no work until it's approved" {
 
   // This is what's read to add up the 3rd.
   expect after.excuses.all_by(it => it.approved).under("sam").from(("sam", date(3))).count() == 0
+}
+
+// Any recalculation might join alerts that an earlier release saved apart.
+test "denying an extension sets off no recalculation" {
+  var approved = decided(excuse_by("gil"), true)
+  approved.letter.periods = ["2"]
+  waiting = extended(approved, 9)
+  var before = school()
+  before.excuses.put("first", waiting)
+  after = recalculated(before, state => state.excuses.put("first", denied_back_to(waiting, 2)))
+  expect not after.tallies.has(("sam", date(2)))
 }
 
 // These lie on both sides of 1970, a new year, a leap day and a carry in the day number's low byte.
