@@ -2,7 +2,7 @@
 // words of SPEC.md and README.md. The model tries every window, and shares no code with the server.
 import json { Json }
 import random
-import server/scenarios { kill, start }
+import server/scenarios { kill, Reply, start }
 import ./school {
   add_class, add_person, approve, deny_extension, enroll, extend, feb, office, open_school, policy,
   School, usual_day, with_server,
@@ -36,8 +36,8 @@ type ChildAction =
 type CalendarAction =
   | close(Day)
   | open(Day, is_short: Bool)
-  | set_policy(Day, Pick)
-  | remove_policy(Pick)
+  | set_policy(Day, Pick, may_merge: Bool)
+  | remove_policy(Pick, may_merge: Bool)
 
 type Action = child(Child, ChildAction) | calendar(CalendarAction) | crash
 
@@ -257,7 +257,7 @@ fn Model.check_excuses(self, school: School) {
   })
 }
 
-fn Model.check_alerts(edit self, school: School) {
+fn Model.revise_alerts(edit self) {
   full = @full_windows()
   runs = join_overlaps(full.filter_map(window => @widened(window, full)))
   var dates = copy @alert_dates
@@ -268,6 +268,18 @@ fn Model.check_alerts(edit self, school: School) {
   }
 
   @alert_dates = join_overlaps(dates)
+}
+
+// Whether two of the child's alerts would become one under that calendar.
+fn Model.would_merge(self, calendar: Calendar) -> Bool {
+  var trial = Model { ..self, calendar }
+  trial.revise_alerts()
+  trial.alert_dates.any(((first, last)) => @alert_dates.count(each => first <= each.0 <= last) > 1)
+}
+
+fn Model.check_alerts(edit self, school: School) {
+  @revise_alerts()
+  full = @full_windows()
   expected = @alert_dates.map(((first, last)) => {
     status = if full.any(window => first <= window.0 <= last) { "open" } else { "withdrawn" }
     unexcused_days = @unexcused_days().filter(day => first <= day <= last).map(feb)
@@ -458,7 +470,26 @@ fn Model.act(edit self, school: School, moved: School, action: ChildAction) {
   }
 }
 
-fn Calendar.act(edit self, action: CalendarAction) {
+// Takes on the changed policies if the server should have, and returns the `outcome` that's due.
+fn Calendar.adopt(edit self, changed: Calendar, models: [Model], may_merge: Bool, ok: Int) -> Text {
+  if changed.long_minutes.keys().any(day => changed.policy(day) is none) { return "no_policy" }
+  if not may_merge and models.any(model => model.would_merge(changed)) {
+    return "would_merge_alerts"
+  }
+
+  self = changed
+  "{ok}"
+}
+
+fn outcome(reply: Reply) -> Text {
+  if reply.status() == 409 { reply.text_at("error") } else { "{reply.status()}" }
+}
+
+fn policy_path(from: Int, may_merge: Bool) -> Text {
+  "/policies/{feb(from)}{if may_merge { "?merge=true" } else { "" }}"
+}
+
+fn Calendar.act(edit self, action: CalendarAction, models: [Model]) {
   match action {
     :close(day) => if @long_minutes.swap_remove(day) is not none {
       expect office().delete("/days/{feb(day)}").status() == 204
@@ -470,18 +501,20 @@ fn Calendar.act(edit self, action: CalendarAction) {
       reply = office().put("/days/{feb(day)}", usual_day.replace("90", "{minutes}"))
       expect reply.status() == if has_policy { 200 } else { 409 }
     }
-    :set_policy(from, pick) => {
+    :set_policy(from, pick, may_merge) => {
       rule = policies[pick]
-      @policy_from[from] = rule
+      var changed = copy self
+      changed.policy_from[from] = rule
       fields = policy(rule.absent_percent, rule.window, rule.too_many)
-      expect office().put("/policies/{feb(from)}", fields).status() == 200
+      expect outcome(office().put(policy_path(from, may_merge), fields))
+        == @adopt(changed, models, may_merge, ok: 200)
     }
-    :remove_policy(pick) => if not @policy_from.is_empty() {
+    :remove_policy(pick, may_merge) => if not @policy_from.is_empty() {
       from = @policy_from.keys()[pick % @policy_from.size]
-      others = @policy_from.keys().filter(other => other != from)
-      is_needed = @long_minutes.keys().any(day => latest(others, day) is none)
-      if not is_needed { _ = @policy_from.swap_remove(from) }
-      expect office().delete("/policies/{feb(from)}").status() == if is_needed { 409 } else { 204 }
+      var changed = copy self
+      _ = changed.policy_from.swap_remove(from)
+      expect outcome(office().delete(policy_path(from, may_merge)))
+        == @adopt(changed, models, may_merge, ok: 204)
     }
   }
 }
@@ -495,10 +528,10 @@ fn compare(first_policy: Pick, actions: [Action]) {
     other_long = add_class("Math B", "2", uma)
     moved = children.map(child => School { ..child, teacher: uma, long: other_long })
     var calendar = Calendar {}, models = [Model {}, Model {}]
-    for action in [Action.calendar(:set_policy(1, first_policy))] + actions {
+    for action in [Action.calendar(:set_policy(1, first_policy, false))] + actions {
       match action {
         :child(child, step) => models[Int(child)].act(children[Int(child)], moved[Int(child)], step)
-        :calendar(step) => calendar.act(step)
+        :calendar(step) => calendar.act(step, models)
         :crash => {
           kill()
           start([])
@@ -551,9 +584,9 @@ fn draw_action(edit rng: random.Rng) -> Action {
   match rng.below(32) {
     0 => :calendar(:close(day))
     1..=2 => :calendar(:open(day, heads))
-    3 => :calendar(:set_policy(1, pick))
-    4 => :calendar(:set_policy(day, pick))
-    5 => :calendar(:remove_policy(pick))
+    3 => :calendar(:set_policy(1, pick, heads))
+    4 => :calendar(:set_policy(day, pick, heads))
+    5 => :calendar(:remove_policy(pick, heads))
     else => :child(if heads { :sam } else { :zoe }, draw_child_action(edit rng))
   }
 }
@@ -624,4 +657,31 @@ test "the server agrees with the model while guardians extend their excuses" {
   }
 
   compare(rng.below(4), steps)
+}
+
+// Scattered absences under a short window raise alerts that a longer one joins. So can a lower
+// threshold, which turns a missed short class between them into an absence.
+test "the server agrees with the model while the office changes its policies" {
+  set_time_limit(5m)
+  var rng = random.new(each(0..24)), steps = List<Action>()
+  for child in Child.all {
+    for day in 1..=12 {
+      match rng.below(4) {
+        0..=1 => steps.push(:child(child, :miss(day)))
+        2 => steps.push(:child(child, :miss_short(day)))
+        else => {}
+      }
+    }
+  }
+
+  for _ in 0..24 {
+    (pick, may_merge) = (rng.below(4), rng.below(8) == 0)
+    steps.push(:calendar(match rng.below(3) {
+      0 => :set_policy(1, pick, may_merge)
+      1 => :set_policy(1 + rng.below(12), pick, may_merge)
+      else => :remove_policy(pick, may_merge)
+    }))
+  }
+
+  compare(rng.below(2), steps)
 }
