@@ -40,13 +40,15 @@
 16. An approval never makes a day count that's after the last date that it named.
 17. Only the office denies an extension. That changes no attendance or alert, and every day that was
     approved stays so.
+18. A change of policy merges no alerts unless the office says that it may.
 
 ## Other rules
 - Half days don't count toward an alert.
 - The window rolls on across any holiday, and across school years.
 - The office doesn't mark. It can give the class to another teacher, who then may.
 - Alerts that were saved apart in one stretch are joined when the student is next recalculated, as
-  by a changed mark, and only if a run belongs to them.
+  by a changed mark, and only if a run belongs to them. A change of policy that would join them
+  needs `?merge=true`, like any other.
 - A class can't be marked for a date that hasn't come in the school's time zone, and such a date has
   no status. Any earlier school day can be marked or corrected.
 - Marks that are sent together are all saved or all refused. Students who aren't listed keep theirs.

@@ -120,6 +120,11 @@ grows, is split by an excuse, or drops under the limit and passes it again, it k
 If a run belongs to several alerts, as after a late mark, one takes over their dates and the others
 are `merged`. Each of those shows `merged_into`, the number of the alert that now holds its dates.
 
+**Changing a policy.** Correcting a policy never parts or shortens alerts, so a merge is for good.
+Saving or deleting one gets 409 `would_merge_alerts`, and changes nothing, if it would turn any alert
+to `merged`, unless the request has `?merge=true`. It may still raise, lengthen, withdraw or reopen
+alerts without that. Other changes merge alerts without asking.
+
 **Follow-ups.** The office may add one to an open or a withdrawn alert. It has a `note`, and may name
 the `days` that are now dealt with, which have to be among the alert's `unexcused_days`, or the reply
 is 409 `not_unexcused_day`. Its `review_on` replaces the alert's review date, and leaving that out
@@ -148,7 +153,7 @@ and `?cursor=`, which is the last page's `next`. A write may have an `Idempotenc
 | `GET /students` | Office, or a guardian for their children | |
 | `POST /classes`, `PUT /classes/:id` | Office | `{name, teacher, period}`. A class keeps its period, so PUT leaves that out |
 | `GET /classes` | Office, or a teacher for their own | |
-| `PUT`, `DELETE /policies/:from` | Office | `{thresholds, alert}`, as above. It holds until the next one |
+| `PUT`, `DELETE /policies/:from` | Office | `{thresholds, alert}`, as above. It holds until the next one. Both take `?merge=`, which is `true` or `false` |
 | `PUT`, `DELETE /days/:date` | Office | `{periods: [{name, minutes}]}`. A class meets on each day that has its period |
 | `GET /policies`, `GET /days` | Anyone signed in | |
 | `PUT`, `DELETE /students/:id/schedules/:from` | Office | `{classes}`. It holds until the next one, and is empty for a student who leaves |
@@ -241,6 +246,8 @@ those checks is only tested.
 **Checked at every change,** and not proved. A change that fails a check saves nothing.
 - A saved alert is never removed or shortened, and a new one has no day of an earlier one. Every
   school day has a policy, and a class keeps its period.
+- A change of policy turns no alert to `merged` without the office's consent. That just `?merge=true`
+  gives it is only tested.
 - A review date is put off or cleared only in a change that saves a follow-up for that student. So
   after a merge, the alert that's kept is due no later than any of the others was.
 - A mark that an earlier release saved is removed only once its period has a mark.

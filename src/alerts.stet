@@ -7,6 +7,7 @@ import ./attention { Reason }
 import ./calendar
 import ./history { Alert, Status }
 import ./paging { Page, PageQuery }
+import ./query { TrueOrFalse }
 import ./state { database, SavedAlert, State }
 
 pub fn add_routes(edit router: http.Router<Text>) { router.read("GET /alerts", list) }
@@ -69,9 +70,6 @@ fn view(state: State, student: Str, number: Int, saved: SavedAlert, today: Date)
 }
 
 data Filter is http.Query { status: Status?, student: Text? }
-
-// A Bool would take other words too, such as 1.
-type TrueOrFalse = Text where it == "true" or it == "false", "has to be true or false"
 
 // This is apart from `Filter`, where an empty value filters nothing. Here it gets 400.
 data AttentionFilter { needs_attention: TrueOrFalse? }

@@ -8,6 +8,7 @@ import zone { Zone }
 import server/http { Request, Response, SignedIn, Staff }
 import server/verbs { Verbs }
 import ./paging { Page, PageQuery }
+import ./query { TrueOrFalse }
 import ./rollup { Thresholds }
 import ./state { AlertRule, database, Period, Periods, Policy, SchoolDay, State }
 
@@ -50,19 +51,37 @@ fn list_policies(_: SignedIn<Text>, request: Request, query: PageQuery) -> Page<
 
 data PolicyFields is Json { thresholds: Thresholds, alert: AlertRule }
 
-fn put_policy(caller: Staff<Text>, request: Request, from: Date, fields: PolicyFields) -> Response {
+// A merge is for good, so `State.rules` refuses a change of policy that makes one without this.
+data Consent { merge: TrueOrFalse? }
+Consent is http.Query { null_is_none = false }
+
+fn Consent.record(self, edit state: State, by: Str) {
+  if @merge is some(word) and word == "true" {
+    state.merge_consents.put(by, (state.merge_consents.get(by) else 0) + 1)
+  }
+}
+
+fn put_policy(
+  caller: Staff<Text>,
+  request: Request,
+  from: Date,
+  consent: Consent,
+  fields: PolicyFields,
+) -> Response {
   policy = Policy { thresholds: fields.thresholds, alert: fields.alert }
-  database.write(request, caller, (state, _) => {
+  database.write(request, caller, (state, tx) => {
     state.policies.put(from, policy)
+    consent.record(edit state, tx.user_id)
     http.json_of(200, policy_view(from, policy))
   })
 }
 
-fn remove_policy(caller: Staff<Text>, request: Request, from: Date) -> Response {
-  database.write(request, caller, (state, _) => {
+fn remove_policy(caller: Staff<Text>, request: Request, from: Date, consent: Consent) -> Response {
+  database.write(request, caller, (state, tx) => {
     if not state.policies.has(from) { fail error.not_found() }
 
     state.policies.remove(from)
+    consent.record(edit state, tx.user_id)
     check_days_have_policy(state)
     http.empty(204)
   })

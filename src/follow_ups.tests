@@ -212,7 +212,7 @@ test "a merge keeps the earliest review date, and goes by the latest follow-up" 
       expect follow_up(sam, review_on: review_dates[number - 1], number: number).status() == 201
     }
 
-    expect office().put("/policies/{sep(7)}", policy(window_days: 15)).status() == 200
+    expect office().put("/policies/{sep(7)}?merge=true", policy(window_days: 15)).status() == 200
     expect sam.alerts() == "1 merged 08-10, 2 open 08-25, 3 merged 24-25"
     expect made_on(sam, 2) == [3, 2, 1]
     expect sam.alert_field(2, "attention").starts_with(`["new_days","status_changed"`)

@@ -1,7 +1,8 @@
 // The office mistypes a policy, in a school with one period a day from September 7 to October 30.
-import server/scenarios { Reply }
+import tasks
+import server/scenarios { kill, Reply, start }
 import ./school {
-  add_class, add_person, add_student, enroll, office, policy, School, sep, with_server,
+  add_class, add_person, add_student, approve, enroll, office, policy, School, sep, with_server,
 }
 
 with scenarios
@@ -75,6 +76,55 @@ test "correcting a policy never parts or shortens alerts" {
     sam = raise_two_alerts()
     expect mistype("?merge=true").status() == 200
     expect office().put("/policies/{sep(7)}", policy()).status() == 200
+    expect sam.alerts() == "1 open 08-21, 2 merged 19-21"
+  })
+}
+
+test "consent to merge is just for the request that has it" {
+  with_server(() => {
+    sam = raise_two_alerts()
+    for absent_percent in [50, 60] {
+      expect office().put("/policies/{sep(7)}?merge=true", policy(absent_percent)).status() == 200
+      expect would_merge(mistype())
+    }
+
+    expect office().delete("/policies/{sep(7)}?merge=true").text_at("error") == "no_policy"
+    expect would_merge(mistype())
+    kill()
+    start([])
+    expect would_merge(mistype()) and sam.alerts() == "1 open 08-11, 2 open 19-21"
+  })
+}
+
+test "one request's consent to merge doesn't cover another that races with it" {
+  with_server(() => {
+    sam = raise_two_alerts()
+    statuses = simulate(only: [], () => tasks.map_index(2, i => {
+      reply = if i == 0 {
+        mistype()
+      } else {
+        office().put("/policies/{oct(30)}?merge=true", policy())
+      }
+
+      reply.status()
+    }))
+
+    expect statuses == [409, 200] and sam.alerts() == "1 open 08-11, 2 open 19-21"
+  })
+}
+
+test "a policy that would merge a withdrawn alert is refused too, and a school day isn't" {
+  with_server(() => {
+    sam = raise_two_alerts()
+    expect approve(sam.send_excuse(oct(21), oct(21)), oct(21)).status() == 200
+    expect sam.alerts() == "1 open 08-11, 2 withdrawn 19-21"
+    expect would_merge(mistype())
+
+    for day in 14..=46 {
+      date = if day <= 30 { sep(day) } else { oct(day - 30) }
+      if day % 7 < 5 { expect office().delete("/days/{date}").status() == 204 }
+    }
+
     expect sam.alerts() == "1 open 08-21, 2 merged 19-21"
   })
 }

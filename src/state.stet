@@ -235,6 +235,10 @@ pub type State {
   // By alert. A follow-up sets or clears its date, and a merge hands it to the alert that's kept.
   pub review_dates: store.Table<(Text, Int), Date> = store.Table(),
 
+  // By member of staff, how often they've said that a change of policy may merge alerts. This is
+  // only to tell the rules, which can't see a request.
+  pub merge_consents: store.Table<Text, Int, store.Unsaved> = store.Table(),
+
   // An earlier release's marks, by student, date and class. upgrade.stet empties this at the start.
   pub class_marks: store.Table<(Text, Date, Text), Marking> = store.Table(),
 }
@@ -355,6 +359,7 @@ pub State is saved_state.Stored {
       alerts,
       follow_ups,
       review_dates,
+      merge_consents,
       class_marks,
     } = after
 
@@ -476,6 +481,17 @@ pub State is saved_state.Stored {
       },
     )
     tx.guard_rule("an alert keeps its days, and no new alert has any of them", one_alert_for_a_run)
+
+    // A request may break this rule. It fails, since `guard_rule` can't give an error its own code.
+    merges_only_if_told = policies.all_changes(before.policies, (_, _, _) => false)
+      or merge_consents.get(tx.user_id) != before.merge_consents.get(tx.user_id)
+      or alerts.all_changes(before.alerts, (_, _, now) => now?.alert.status is not some(:merged))
+    if not merges_only_if_told {
+      fail error.conflict(
+        "that would merge alerts for good, so send it with ?merge=true if you mean it",
+        code: "would_merge_alerts",
+      )
+    }
 
     office_follows_up = follow_ups.all_changes(
       before.follow_ups,

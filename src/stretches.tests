@@ -176,7 +176,10 @@ test "the office's edits mend a stretch even if every later day is excused" {
     match edit_made {
       0 => expect office().delete("/days/{sep(21)}").status() == 204
       1 => set_day(21, "3")
-      2 => expect office().put("/policies/{sep(21)}", policy(absent_percent: 30)).status() == 200
+      2 => expect office()
+          .put("/policies/{sep(21)}?merge=true", policy(absent_percent: 30))
+          .status()
+        == 200
       else => {
         expect enroll(school.student, sep(22), [school.long]).status() == 200
         expect enroll(school.student, sep(21), []).status() == 200
