@@ -332,15 +332,26 @@ fn expect_no_added_days(fever: Fever) {
   expect listed() == before
 }
 
-test "a denied excuse stays denied when it's extended, until the office approves it" {
+test "a denied excuse can't be extended, unless the office approves it after all" {
   with_server(() => {
     fever = fall_ill()
-    denied_at = fever.decide("deny").text_at("decided_at")
+    denied = fever.decide("deny").body
     wait(1s)
-    expect fever.extend_to(10).text_at("status") == "denied"
-    expect fever.decide("deny").text_at("decided_at") == denied_at
+    for day in [11, 8, 7] {
+      reply = fever.extend_to(day)
+      expect is_refused(reply, 409, "excuse_denied")
+      expect reply.text_at("message").contains("send a new excuse")
+      expect extend(fever.gwen.client, fever.excuse, sep(day)).status() == 404
+      expect extend(office(), fever.excuse, sep(day)).status() == 403
+    }
+
+    expect fever.extend_to(31).status() == 400
+    expect listed() == denied and not denied.contains("extended_at")
+    expect fever.decide("deny").body == denied
     expect fever.unexcused_days() == [8, 9, 10, 11]
 
+    _ = fever.decide("approve")
+    expect fever.extend_to(10).text_at("status") == "pending"
     expect fever.approve_through(10).status() == 200
     expect fever.unexcused_days() == [11]
   })
