@@ -72,6 +72,18 @@ fn ModelExcuse.approve(edit self, named: Int) -> Int {
   200
 }
 
+// Returns the `outcome` that the request should have.
+fn ModelExcuse.extend(edit self, day: Int) -> Text {
+  if @status == "denied" { return "excuse_denied" }
+  if day <= @through { return "not_later" }
+
+  @status = "pending"
+  @through = day
+  @last_dates.push(day)
+  @denied_through = none
+  "200"
+}
+
 // Returns the status that the request should get. The approved days are left alone.
 fn ModelExcuse.deny_extension(edit self) -> Int {
   approved_through = @approved_days.last() else return 409
@@ -412,15 +424,7 @@ fn Model.act(edit self, school: School, moved: School, action: ChildAction) {
     }
     :extend(pick, day) => if not @excuses.is_empty() {
       edit excuse = @excuses[pick % @excuses.size]
-      is_later = day > excuse.through
-      expect extend(school.guardian.client, excuse.id, feb(day)).status()
-        == if is_later { 200 } else { 409 }
-      if is_later {
-        excuse.through = day
-        excuse.last_dates.push(day)
-        excuse.denied_through = none
-        if excuse.status == "approved" { excuse.status = "pending" }
-      }
+      expect outcome(extend(school.guardian.client, excuse.id, feb(day))) == excuse.extend(day)
     }
     :decide(pick, is_approved) => if not @excuses.is_empty() {
       edit excuse = @excuses[pick % @excuses.size]

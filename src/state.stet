@@ -450,6 +450,13 @@ pub State is saved_state.Stored {
     )
     proved require kept_office_denies_extension
 
+    // The harm: a guardian is told that their request is saved, and the office never finds it.
+    reaches_office = excuses.all_changes(
+      before.excuses,
+      (_, _, now) => is_office or now?.status() is some(:pending),
+    )
+    tx.guard_rule("whatever a guardian sends or extends waits for the office", reaches_office)
+
     office_decides = excuses.all_changes(
       before.excuses,
       (_, was, now) => is_office or was?.decision == now?.decision,

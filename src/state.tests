@@ -188,6 +188,15 @@ test "an extension changes nothing else about an excuse" {
   expect is_allowed("gil", state => state.excuses.put("first", longer)) == (slip == 0)
 }
 
+test "whatever a guardian sends or extends waits for the office" {
+  sent = excuse_by("gil")
+  excuse = each(sent, decided(sent, true), decided(sent, false))
+  var before = school()
+  before.excuses.put("first", excuse)
+  expect is_allowed("gil", before, state => state.excuses.put("first", extended(excuse, 6)))
+    == (excuse.status() is not :denied)
+}
+
 test "the office approves just the dates that were asked for" {
   var before = school()
   before.excuses.put("first", extended(excuse_by("gil"), 5))
