@@ -1,12 +1,7 @@
 # Notes
 
 ## Open questions
-1. **Should the days added to an approved excuse count at once?** The ticket says that attendance
-   and alerts go by the new last date, but then a guardian could excuse any days without the office,
-   against rule 2. So the days that were approved still count, and the excuse is `pending` again
-   until the office decides on the rest.
-2. **Should extending a denied excuse put it before the office again?** Today it stays `denied`,
-   since only the office changes a decision. The guardian can send a new one.
+None.
 
 ## What must always hold
 1. Only the teacher of the class that a student has in a period, on a date, gives or changes that
@@ -41,6 +36,7 @@
 17. Only the office denies an extension. That changes no attendance or alert, and every day that was
     approved stays so.
 18. A change of policy merges no alerts unless the office says that it may.
+19. Whatever a guardian sends or extends waits for the office.
 
 ## Other rules
 - Half days don't count toward an alert.

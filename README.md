@@ -90,7 +90,8 @@ date now, the reply is 409 `excuse_changed`, whatever its status, and nothing ch
 **Extending an excuse.** The guardian who sent it may move its last date later, as often as needed.
 It stays one excuse, and shows `extended_at`, the time of the latest extension. The added days count
 only once the office approves the excuse through its new last date.
-- A `pending` excuse stays pending, and a `denied` one stays denied.
+- A `pending` excuse stays pending.
+- A `denied` one can't be extended, so the guardian has to send a new excuse.
 - An `approved` excuse is `pending` again, so the office finds it among those waiting. Meanwhile it
   shows `approved_through`, the last date that still counts, with that approval's `decided_by` and
   `decided_at`. `/deny` takes back those days too.
@@ -164,7 +165,7 @@ and `?cursor=`, which is the last page's `next`. A write may have an `Idempotenc
 | `GET /days/:date/attendance` | Office | |
 | `POST /excuses` | The student's guardian | `{student, from, through, reason, periods}`. Without `periods`, it's for whole days |
 | `GET /excuses` | Office, or a guardian for those they sent | `?status=` `pending`, `approved` or `denied` |
-| `POST /excuses/:id/extend` | The guardian who sent it, while the child is theirs | `{through}`, which has to be after its last date, or the reply is 409 `not_later` |
+| `POST /excuses/:id/extend` | The guardian who sent it, while the child is theirs | `{through}`, which has to be after its last date, or the reply is 409 `not_later`. A denied excuse gets 409 `excuse_denied` for any date |
 | `POST /excuses/:id/approve` | Office | `{through}`, which is optional until the excuse is extended |
 | `POST /excuses/:id/deny` | Office | Denies the whole excuse |
 | `POST /excuses/:id/deny-extension` | Office | For an approved excuse whose added days are waiting. Any other gets 409 `no_added_days` |
@@ -248,6 +249,7 @@ those checks is only tested.
   school day has a policy, and a class keeps its period.
 - A change of policy turns no alert to `merged` without the office's consent. That just `?merge=true`
   gives it is only tested.
+- An excuse that a guardian has just sent or extended is `pending`.
 - A review date is put off or cleared only in a change that saves a follow-up for that student. So
   after a merge, the alert that's kept is due no later than any of the others was.
 - A mark that an earlier release saved is removed only once its period has a mark.

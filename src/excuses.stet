@@ -117,6 +117,13 @@ data NewLastDate is Json { through: Date }
 fn extend(caller: SignedIn<Text>, request: Request, id: Str, new: NewLastDate) -> Response {
   database.write(request, caller, (state, tx) => {
     var excuse = access.excuse_to_extend(state, tx, id)
+    if excuse.status() is :denied {
+      fail error.conflict(
+        "the office has denied that excuse, so send a new excuse",
+        code: "excuse_denied",
+      )
+    }
+
     if new.through <= excuse.through() {
       fail error.conflict("through has to be after the excuse's last date", code: "not_later")
     }
