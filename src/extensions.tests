@@ -428,6 +428,49 @@ test "whatever fails, an acknowledged extension is kept, and excuses nothing by 
   })
 }
 
+test "if an extension is approved and denied at the same time, just one of those happens" {
+  with_server(() => {
+    fever = fall_ill()
+    _ = fever.decide("approve")
+    expect fever.extend_to(10).status() == 200
+    statuses = simulate(only: [], () => tasks.map_index(2, i => {
+      reply = if i == 0 {
+        fever.approve_through(10)
+      } else {
+        deny_extension(office(), fever.excuse)
+      }
+
+      reply.status()
+    }))
+
+    expect office().get("/excuses").text_at("items.0.status") == "approved"
+    if statuses == [200, 409] {
+      expect fever.unexcused_days() == [11] and not listed().contains("denied_through")
+    } else {
+      expect statuses == [409, 200] and fever.unexcused_days() == [9, 10, 11]
+    }
+  })
+}
+
+test "whatever fails, an extension is denied whole or not at all, and the approved days stand" {
+  with_server(() => {
+    fever = fall_ill()
+    _ = fever.decide("approve")
+    waiting = fever.extend_to(10).body
+    reply = simulate(() => deny_extension(office(), fever.excuse))
+
+    shown = office().get("/excuses")
+    if listed() == waiting {
+      expect reply.end is not :status(200)
+    } else {
+      expect shown.text_at("items.0.through") == sep(8)
+      expect shown.text_at("items.0.denied_through") == sep(10)
+    }
+
+    expect fever.unexcused_days() == [9, 10, 11] and fever.sam.alerts() == "1 open 08-11"
+  })
+}
+
 // The last release without extensions wrote these, by the steps of `fall_ill`. In the second, the
 // office then approved the excuse.
 const journal_with_pending: [u8] = embed "old_data/pending_excuse.1"
@@ -458,5 +501,32 @@ test "an approval that an earlier release saved covers just the dates that were 
 
     expect fever.approve_through(10).status() == 200
     expect fever.unexcused_days() == [11] and fever.sam.alerts() == "1 withdrawn 08-11"
+  })
+}
+
+// The last release without /deny-extension wrote this journal, and listed its excuses like this.
+// After `fall_ill`, the office approved the excuse, and Gil extended it through the 11th. He sent
+// another for the 14th, which the office denied, and extended that through the 15th.
+const journal_with_extended: [u8] = embed "old_data/extended_excuses.1"
+const listed_with_extended: [u8] = embed "old_data/extended_excuses.json"
+
+test "extensions that an earlier release saved are listed as before, and can be decided" {
+  with_server_on([("data/state.1", journal_with_extended)], () => {
+    fever = saved_fever()
+    for client in [office(), fever.sam.guardian.client] {
+      expect client.get("/excuses").body.bytes == listed_with_extended
+    }
+
+    reply = fever.decide("deny-extension")
+    expect reply.text_at("status") == "approved" and reply.text_at("through") == sep(8)
+    expect reply.text_at("denied_through") == sep(11)
+
+    second = Fever { ..fever, excuse: office().get("/excuses").text_at("items.1.id") }
+    expect is_refused(second.extend_to(16), 409, "excuse_denied")
+    expect is_refused(second.approve_through(14), 409, "excuse_changed")
+    expect_no_added_days(second)
+    expect second.approve_through(15).status() == 200
+    fever.miss([14, 15])
+    expect fever.unexcused_days() == [9, 10, 11]
   })
 }
