@@ -1,54 +1,17 @@
 // Runs a large school's year through the built server, with real sockets and files, and then makes
-// the edits that recalculate the most. It's run in an empty folder, with the program's path in
-// PROGRAM, a free port in PORT, and its address in URL.
+// the edits that recalculate the most.
 import exec
 import json { Json }
-import settings
 import time { Date }
 import web
-
-const office_token: Literal = "the-office-token-of-this-script"
+import ./served { Added, client, Mark, office_token, Page, Period, send, start, timed }
 
 const student_count = 2_000
 const day_count = 180
 const largest_roll = 1_000  // This nearly fills a request's body.
 const periods: List<Text> = ["1", "2", "3", "4", "5", "6", "7"]
 
-data Added is Json { id: Text, token: Text = "" }
-data Period is Json { name: Text, minutes: Int }
-data Mark is Json { student: Text, mark: Text }
 data Alert is Json { student: Text, number: Int, status: Text, new_days: List<Date> }
-data Page<T> { items: List<T>, next: Text? }
-Page<T: Json> is Json
-
-// Starts the server, and waits until it says that it's ready.
-fn start() -> exec.Child {
-  program = settings.program("PROGRAM") else panic("PROGRAM isn't set")
-  options = exec.Start {
-    output: :pipe,
-    overrides: exec.any_environment(),
-    settings: [exec.EnvVar { name: "OFFICE_TOKENS", value: "clerk:{office_token}" }],
-  }
-
-  :started(server) = exec.start(program, options) else panic("the server didn't start")
-  if Exec.stream(server, :output)?.next() is none { panic("the server didn't start") }
-  server
-}
-
-fn client(token: Str) -> web.Client {
-  url = settings.url("URL") else panic("URL isn't set")
-  web.Client { site: web.site(url), auth: web.bearer_from_secret(copy token, url) }
-}
-
-fn send(from: web.Client, method: Literal, path: Url, body: Str = "") {
-  _ = from.request(path, web.Request { method, body: :bytes("application/json", copy body.bytes) })
-}
-
-fn timed<E>(what: Str, work: fn() fails E) {
-  started = Clock.monotonic()
-  work()
-  Console.print("{what}: {(Clock.monotonic() - started).ms()} ms")
-}
 
 fn date(day: Int) -> Date {
   Date.of(2025, 9, 1)?.plus_days(day) else panic("that's a date")
