@@ -1,5 +1,5 @@
-// Helpers for the scripts, which run the built server with real sockets and files. Each is run in an
-// empty folder, with the program's path in PROGRAM, a free port in PORT, and its address in URL.
+// Helpers for the scripts, which run the built server with real sockets and files. Each is run in
+// an empty folder, with the program's path in PROGRAM, a free port in PORT, and its address in URL.
 import exec
 import json { Json }
 import settings
