@@ -82,7 +82,8 @@ None.
 - Someone else's student or class gets 404. Teachers see no excuses, and only the office sees alerts.
 - Someone who is both a teacher and a guardian is two people, with two tokens.
 - People, students, classes, excuses and alerts are never deleted. Four years of one child's daily
-  absences and excuses is all that the service has to hold.
+  absences and excuses is all that the service has to hold. Within that, no write for the child
+  gets 422.
 - Alerts stay in order of their latest change, though paging can then miss one.
 - Teachers and guardians get 403 from the follow-up routes, whether or not the alert exists. The
   office gets 404 for an unknown student or number.

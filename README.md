@@ -259,7 +259,7 @@ those checks is only tested.
 
 **Only tested,** with more on the jobs that the proofs leave out:
 - Looking things up by date. The prover couldn't show that the store keeps dates in order, so tests
-  try dates from the year 0 to 9999.
+  try dates from the year 0 to 9999, and excuses of many lengths on each of their days.
 - The whole way from marks to the alerts that are saved and shown, and which of several alerts is
   kept when they merge. Long runs of random edits compare two classmates' attendance and alerts with
   a model that tries every window. The edits add, replace and delete days, schedules and dated
@@ -277,7 +277,9 @@ those checks is only tested.
 - Requests that race, and crashes and disk failures in the middle of a write or an upgrade.
 - Size. With a year of 2,000 students and 250,000 marks, recalculating and checking the whole school
   took about 90 ms, and a restart up to 2 seconds. A student who was away all year adds 1 to 3 ms to
-  each change that recalculates them. A decision took 170 ms for one with four years of daily
-  excuses. `GET /excuses` may read the whole school's, which took 25 ms for 72,000.
+  each change that recalculates them. A script sends every write that can recalculate a child, for
+  six kinds of four-year history. A decision or a schedule change took 20 ms with an excuse for each
+  day, and 0.7 seconds if those all overlap, of the 10 that it may use.
+  `GET /excuses` may read the whole school's, which took 25 ms for 72,000.
   `needs_attention` may work out every alert, which took 80 ms for that year's 2,000, and 1.3 seconds
   for 36,000 over four years, or up to 9 seconds on a busy server.

@@ -15,9 +15,13 @@ pub fn add_routes(edit router: http.Router<Text>) {
   router.read("GET /excuses", list)
   router.write("POST /excuses", send)
   router.write("POST /excuses/:id/extend", extend)
-  router.write("POST /excuses/:id/approve", approve)
-  router.write("POST /excuses/:id/deny", deny)
   router.write("POST /excuses/:id/deny-extension", deny_extension)
+
+  // A decision may recalculate all of a child's four years.
+  router.with(http.Options { cpu: 10s }, group => {
+    group.write("POST /excuses/:id/approve", approve)
+    group.write("POST /excuses/:id/deny", deny)
+  })
 }
 
 data ExcuseView is Json {

@@ -10,8 +10,12 @@ import ./state { ClassIds, database, Schedule, State }
 
 pub fn add_routes(edit router: http.Router<Text>) {
   router.read("GET /students/:id/schedules", list)
-  router.write("PUT /students/:id/schedules/:from", put)
-  router.write("DELETE /students/:id/schedules/:from", remove)
+
+  // One of these may recalculate all of a child's four years.
+  router.with(http.Options { cpu: 10s }, group => {
+    group.write("PUT /students/:id/schedules/:from", put)
+    group.write("DELETE /students/:id/schedules/:from", remove)
+  })
 }
 
 data ScheduleView is Json { from: Date, classes: List<Text> }

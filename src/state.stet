@@ -158,14 +158,25 @@ pub fn Excuse.covers(self, date: Date, period: Str) -> Bool {
       or @letter.periods is some(periods) and periods.any(name => name == period))
 }
 
+// A brief excuse is approved for at most this many days.
+pub const brief_days = 14
+
+// An approved excuse is in one of the first two, by student and last approved day. A day's brief
+// excuses all end soon after it, so it needn't read the rest, and few long ones fit in four years.
 pub data ExcuseIndexes {
-  approved: store.Index<(Text, Date)>,  // by student and last approved date
+  brief: store.Index<(Text, Int)>,
+  long: store.Index<(Text, Int)>,
   pending_from: store.Index<Text>,
 }
 
 pub ExcuseIndexes is store.Indexes<Text, Excuse> {
   fn add_keys(edit self, _id: Text, excuse: Excuse) {
-    if excuse.approved_through() is some(last) { @approved.add((excuse.letter.student, last)) }
+    if excuse.approved_through() is some(last) {
+      key: (Text, Int) = (excuse.letter.student, last.day_number())
+      is_brief = last.day_number() - excuse.letter.from.day_number() < brief_days
+      if is_brief { @brief.add(key) } else { @long.add(key) }
+    }
+
     if excuse.status() is :pending { @pending_from.add(excuse.letter.by) }
   }
 }

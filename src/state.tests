@@ -1,5 +1,6 @@
 // These tests break each rule in `State.rules` on purpose. The routes never do, so nothing else
 // would notice if a rule were weakened or removed.
+import ./daily
 import ./runs
 
 fn date(day: Int) -> Date { Date.of(2027, 2, day) else panic("that's a date") }
@@ -433,7 +434,9 @@ test "an extension adds no work until it's approved" {
   expect not after.tallies.has(("sam", date(2)))
 
   // This is what's read to add up the 3rd.
-  expect after.excuses.all_by(it => it.approved).under("sam").from(("sam", date(3))).count() == 0
+  third = date(3).day_number()
+  expect after.excuses.all_by(it => it.brief).under("sam").from(("sam", third)).count() == 0
+  expect after.excuses.all_by(it => it.long).under("sam").from(("sam", third)).count() == 0
 }
 
 // Any recalculation might join alerts that an earlier release saved apart.
@@ -499,4 +502,40 @@ test "an approval reaches just its own days in any year" {
   excuse.letter = Letter { ..excuse.letter, from: dates[first], through: dates[last] }
   after = recalculated(before, state => state.excuses.put("first", excuse))
   expect after.tallies.all().keys().map(key => key.1) == dates[..first] + dates[last + 1..]
+}
+
+type Offset = Int where 0 <= it <= 40
+
+data Drawn { from: Offset, more_days: Offset, is_approved: Bool, is_other_period: Bool }
+
+// Brief and long excuses are looked up apart, and no proof says that the two lookups miss none.
+fn check_lookup(drawn: [Drawn]) {
+  dates = List.filled_by(82, i => date(2).plus_days(i) else panic("that's a date"))
+  var state = school()
+  for day in dates { state.days.put(day, usual_day) }
+  for at, each in drawn {
+    var excuse = decided(excuse_by("gil"), each.is_approved)
+    excuse.letter.from = dates[each.from]
+    excuse.letter.through = dates[each.from + each.more_days]
+    if each.is_other_period { excuse.letter.periods = ["2"] }
+    state.excuses.put("{at}", excuse)
+  }
+
+  for at, day in dates {
+    expect daily.periods(state, "sam", day)[0].lesson.is_excused == drawn.any(each => {
+      each.is_approved
+        and not each.is_other_period
+        and each.from <= at <= each.from + each.more_days
+    })
+  }
+}
+
+test "an approved excuse of any length is found on each of its days" {
+  check_lookup([
+    Drawn { from: 20, more_days: each(0..=40), is_approved: true, is_other_period: false },
+  ])
+}
+
+test "a day is excused just if one of many excuses covers it" (drawn: List<Drawn>) {
+  check_lookup(drawn)
 }
