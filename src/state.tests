@@ -258,6 +258,21 @@ test "an alert keeps its days, and no new alert has any of them" {
   expect not is_allowed("tess", state => state.alerts.put(("sam", 2), alert(4, 7)))
 }
 
+test "a change of policy merges no alerts unless the office says that it may" {
+  (is_policy_changed, consenter) = (each(false, true), each("office", "another", ""))
+  var before = school()
+  before.alerts.put(("sam", 2), alert(6, 8))
+  before.merge_consents.put("office", 1)  // An earlier request's consent doesn't count.
+  is_saved = is_allowed("office", before, state => {
+    if is_policy_changed { state.policies.put(date(9), usual_policy) }
+    if consenter != "" { state.merge_consents.put(consenter, 2) }
+    state.alerts.put(("sam", 1), alert(2, 8))
+    state.alerts.put(("sam", 2), alert(6, 8, :merged))
+  })
+
+  expect is_saved == (not is_policy_changed or consenter == "office")
+}
+
 test "a follow-up stays as the office saved it, on an alert" {
   user = each("office", "tess", "gil", "")
   own = follow_up_by(user)
