@@ -166,13 +166,13 @@ and `?cursor=`, which is the last page's `next`. A write may have an `Idempotenc
 | `POST /excuses` | The student's guardian | `{student, from, through, reason, periods}`. Without `periods`, it's for whole days |
 | `GET /excuses` | Office, or a guardian for those they sent | `?status=` `pending`, `approved` or `denied` |
 | `POST /excuses/:id/extend` | The guardian who sent it, while the child is theirs | `{through}`, which has to be after its last date, or the reply is 409 `not_later`. A denied excuse gets 409 `excuse_denied` for any date |
-| `POST /excuses/:id/approve` | Office | `{through}`, which is optional until the excuse is extended |
+| `POST /excuses/:id/approve` | Office | Optionally `{through}`, the last date that the office read |
 | `POST /excuses/:id/deny` | Office | Denies the whole excuse |
 | `POST /excuses/:id/deny-extension` | Office | For an approved excuse whose added days are waiting. Any other gets 409 `no_added_days` |
 | `GET /alerts` | Office | `?status=&student=&needs_attention=`, where the last is `true` or `false`. The latest to change comes first, so one that changes during paging moves to the first page. An alert is known by its `student` and `number`, and also shows the `student_name` as it is now |
 | `POST /alerts/:student/:number/follow-ups` | Office | `{note, days, review_on}`, where only the note is required. The reply adds `alert`, the number that it was made on, that alert's `alert_status` at the time, `by` and `at` |
 | `GET /alerts/:student/:number/follow-ups` | Office | In the order saved |
-| `GET /healthz` | Anyone | |
+| `GET /healthz` | Anyone | Says that the service is up. It doesn't check that writes can be saved |
 
 ## What's proved, and what's tested
 The proofs cover every call that returns, and trust the store to do what its library says. They
@@ -267,8 +267,10 @@ those checks is only tested.
 - `status_changed`, the `needs_attention` filter, which follow-ups are refused, and that a merge
   leaves just the earliest review date. The model follows up alerts too, as they're withdrawn and
   merged.
-- The `status` that an extended excuse shows. The model extends excuses too, before and after
-  they're decided.
+- The `status` and `denied_through` that an extended excuse shows, and which extensions are refused.
+  The model extends excuses too, before and after they're decided, denies extensions, and approves
+  dates that were read earlier.
+- That a policy which would merge nothing isn't refused. The model works out which ones would.
 - That waiting and denied excuses, and waiting extensions, add no work to a recalculation.
 - Upgrading data that earlier releases wrote, and which of several old marks is kept.
 - Privacy. Tests play a scene with and without a child's marks, excuses, schedule change and alert,

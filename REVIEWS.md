@@ -1,5 +1,8 @@
 # Reviews
 
+The bug below is fixed, and the owner has settled all 14 questions. README.md and NOTES.md say what
+holds today.
+
 ## 2027-01-07, at 627f81d
 One minor bug, at the edge of the size limit. I found no wrong attendance or alert, no leak and no
 lost data.
