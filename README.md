@@ -206,8 +206,7 @@ those checks is only tested.
 **Proved: attendance.**
 - A mark is read as it was sent, and is refused if its lateness is longer than the period. Saving a
   roll's marks gives each listed student theirs, and changes no other.
-- An approval is refused just when the date that it names isn't the excuse's last. Otherwise it
-  approves the excuse, which then covers no later day.
+- An excuse is approved just if the approval names its last date, and it then covers no later day.
 - An excuse covers exactly the dates and periods that were approved, even if it's been extended
   since. It covers nothing before it's approved, or once it's denied.
 - A student's day has each period in which they have a class, once, with its minutes and their own

@@ -167,7 +167,7 @@ fn approved(excuse: Excuse, named: Date?, tx: Tx) -> Excuse {
 
   if excuse.through() != (named else excuse.letter.through) {
     fail error.conflict(
-      "that isn't the excuse's last date now, so read it again and send its through",
+      "read the excuse again, and send the last date that it has now as through",
       code: "excuse_changed",
     )
   }

@@ -432,7 +432,7 @@ pub State is saved_state.Stored {
         and earlier.letter.by == tx.user_id
         and before.is_guardian(tx.user_id, earlier.letter.student)
         and later.extension?.denied_through is none
-      // the next rule's
+      // The next rule covers a last date that moves back.
       (some(earlier), some(later)) if later.through() < earlier.through() => true
       else => was?.extension == now?.extension
     })
