@@ -150,7 +150,7 @@ test "deleting a policy recalculates the days that it covered" {
     expect office().delete(later).status() == 204 and school.alerts() == "1 open 01-03"
 
     expect office().put(later, policy(unexcused_days: 2)).status() == 200
-    expect school.mark(school.long, feb(1), "present").status() == 204
+    expect school.mark(feb(1), "present").status() == 204
     expect school.alerts() == "1 open 01-03"
     expect office().delete(later).status() == 204 and school.alerts() == "1 withdrawn 01-03"
   })

@@ -8,9 +8,9 @@ with scenarios
 test "a day's status comes from the minutes missed, and an unmarked period was attended" {
   with_server(() => {
     school = open_school()
-    expect school.mark(school.long, feb(2), "late", minutes_late: 10).status() == 204
-    expect school.mark(school.short, feb(3), "absent").status() == 204
-    expect school.mark(school.long, feb(4), "absent").status() == 204
+    expect school.mark(feb(2), "late", minutes_late: 10).status() == 204
+    expect school.short().mark(feb(3), "absent").status() == 204
+    expect school.mark(feb(4), "absent").status() == 204
     expect school.statuses() == "present tardy half_day absent present"
 
     day = school.guardian.client.get(
@@ -29,13 +29,11 @@ test "a day's status comes from the minutes missed, and an unmarked period was a
 test "a day is judged by its own policy, periods and schedule" {
   with_server(() => {
     school = open_school()
-    for day in 1..=5 {
-      expect school.mark(school.short, feb(day), "absent").status() == 204
-    }
+    school.short().miss([1, 2, 3, 4, 5])
 
     expect office().put("/days/{feb(2)}", usual_day.replace("90", "30")).status() == 200
-    expect enroll(school.student, feb(3), [school.long]).status() == 200
-    expect enroll(school.student, feb(4), [school.short, school.long]).status() == 200
+    expect enroll(school.student, feb(3), [school.class]).status() == 200
+    expect enroll(school.student, feb(4), school.classes()).status() == 200
     expect office().put("/policies/{feb(5)}", policy(absent_percent: 25)).status() == 200
     expect school.statuses() == "half_day absent present half_day absent"
   })

@@ -17,9 +17,7 @@ fn unexcused_minutes(school: School, day: Int) -> Int {
 test "an excuse counts only while the office has approved it" {
   with_server(() => {
     school = open_school()
-    for day in 1..=4 {
-      expect school.mark(school.long, feb(day), "absent").status() == 204
-    }
+    school.miss([1, 2, 3, 4])
 
     id = school.send_excuse(feb(2), feb(3))
     for client in [school.guardian.client, school.teacher.client] {
@@ -45,9 +43,7 @@ test "an excuse for some periods leaves the others unexcused, and may come befor
     school = open_school()
     id = school.send_excuse(feb(1), feb(1), periods: ["2"])
     expect office().post("/excuses/{id}/approve", "").status() == 200
-    for class in [school.short, school.long] {
-      expect school.mark(class, feb(1), "absent").status() == 204
-    }
+    for class in [school.short(), school] { class.miss([1]) }
 
     expect unexcused_minutes(school, 1) == 30
   })
@@ -94,11 +90,11 @@ test "no pile of waiting or denied excuses blocks a request about the child" {
     school = open_school()
     first_day = Date.of(2026, 1, 1) else panic("that's a date")
     expect office().put("/policies/{first_day}", policy()).status() == 200
-    expect enroll(school.student, "{first_day}", [school.short, school.long]).status() == 200
+    expect enroll(school.student, "{first_day}", school.classes()).status() == 200
     for day in 0..180 {
       date = "{first_day.plus_days(day) else panic("that's a date")}"
       expect office().put("/days/{date}", usual_day).status() == 200
-      expect school.mark(school.long, date, "absent").status() == 204
+      expect school.mark(date, "absent").status() == 204
     }
 
     illness = school.send_excuse("{first_day}", "2026-12-31")
@@ -118,7 +114,7 @@ test "no pile of waiting or denied excuses blocks a request about the child" {
     expect office().post("/excuses/{illness}/approve", "").status() == 200
     expect office().get("/alerts").text_at("items.0.status") == "withdrawn"
     expect office().post("/excuses/{illness}/deny", "").status() == 200
-    expect enroll(school.student, "{first_day}", [school.long]).status() == 200
+    expect enroll(school.student, "{first_day}", [school.class]).status() == 200
     expect guardians[0].client.get("/students/{school.student}/attendance?limit=500").status()
       == 200
   })

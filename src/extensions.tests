@@ -3,9 +3,10 @@ import json { Json }
 import tasks
 import server/scenarios { anonymous, kill, Reply, start, wait }
 import ./school {
-  add_class, add_person, add_student, approve, deny_extension, enroll, excuse_json, extend, office,
-  policy, School, sep, sign_in_again, User, with_server, with_server_on,
+  add_person, add_student, approve, deny_extension, enroll, excuse_json, extend, office, School,
+  sign_in_again, User, with_server, with_server_on,
 }
+import ./september { one_period, open_in_september, sep }
 
 with scenarios
 
@@ -14,30 +15,15 @@ data Fever { sam: School, gwen: User, hal: User, excuse: Text }
 
 // Sam has missed the 8th to the 11th, so alert 1 is open. Gil has sent an excuse for the 8th.
 fn fall_ill() -> Fever {
-  expect office().put("/policies/{sep(7)}", policy()).status() == 200
-  for day in 7..=25 {
-    if day % 7 < 5 {
-      expect office().put("/days/{sep(day)}", `{"periods":[{"name":"1","minutes":90}]}`).status()
-        == 200
-    }
-  }
-
-  (teacher, guardian) = (add_person("Tess", "teacher"), add_person("Gil", "guardian"))
+  sam = open_in_september(sep(25), one_period())
   (gwen, hal) = (add_person("Gwen", "guardian"), add_person("Hal", "guardian"))
-  (class, student) = (add_class("Math", "1", teacher), add_student("Sam", [guardian.id, gwen.id]))
+  family = json.object().put("name", "Sam").put("guardians", [sam.guardian.id, gwen.id])
+  expect office().put("/students/{sam.student}", family.finish()).status() == 200
   _ = add_student("Zoe", [hal.id])
-  expect enroll(student, sep(7), [class]).status() == 200
-  sam = School { teacher, guardian, student, short: class, long: class }
   fever = Fever { sam, gwen, hal, excuse: sam.send_excuse(sep(8), sep(8)) }
-  fever.miss([8, 9, 10, 11])
+  sam.miss([8, 9, 10, 11])
   wait(1s)  // so that a time which is saved again would differ
   fever
-}
-
-fn Fever.miss(self, days: [Int]) {
-  for day in days {
-    expect @sam.mark(@sam.long, sep(day), "absent").status() == 204
-  }
 }
 
 fn Fever.extend_to(self, day: Int) -> Reply { extend(@sam.guardian.client, @excuse, sep(day)) }
@@ -109,7 +95,7 @@ test "an excuse can be extended again, over days that aren't marked yet" {
     wait(1s)
     expect fever.extend_to(15).text_at("extended_at") != first
     expect fever.approve_through(15).status() == 200
-    fever.miss([14, 15, 16])
+    fever.sam.miss([14, 15, 16])
     expect fever.unexcused_days() == [16] and fever.sam.alerts() == "1 withdrawn 08-11"
   })
 }
@@ -200,7 +186,7 @@ test "the days added to an approved excuse wait for the office, and the others s
     // Neither a restart nor adding up the days again lets the new ones in.
     kill()
     start([])
-    expect enroll(fever.sam.student, sep(8), [fever.sam.long]).status() == 200
+    expect enroll(fever.sam.student, sep(8), [fever.sam.class]).status() == 200
     expect fever.unexcused_days() == [9, 10, 11] and office().get("/alerts").body == alerts
 
     again = fever.approve_through(10)
@@ -481,7 +467,7 @@ fn saved_fever() -> Fever {
   class = office().get("/classes").text_at("items.0.id")
   student = office().get("/students").text_at("items.0.id")
   Fever {
-    sam: School { teacher: users[0], guardian: users[1], student, short: class, long: class },
+    sam: School { teacher: users[0], guardian: users[1], student, class, month: sep },
     gwen: users[2],
     hal: users[3],
     excuse: office().get("/excuses").text_at("items.0.id"),
@@ -526,7 +512,7 @@ test "extensions that an earlier release saved are listed as before, and can be 
     expect is_refused(second.approve_through(14), 409, "excuse_changed")
     expect_no_added_days(second)
     expect second.approve_through(15).status() == 200
-    fever.miss([14, 15])
+    fever.sam.miss([14, 15])
     expect fever.unexcused_days() == [9, 10, 11]
   })
 }

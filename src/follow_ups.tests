@@ -2,10 +2,8 @@
 import json
 import tasks
 import server/scenarios { kill, Reply, start, wait }
-import ./school {
-  add_class, add_person, add_student, enroll, office, policy, School, sep, with_server,
-  with_server_on,
-}
+import ./school { add_student, enroll, office, policy, School, with_server, with_server_on }
+import ./september { one_period, open_in_september, sep }
 
 with scenarios
 
@@ -13,34 +11,17 @@ const today = "2027-03-01"  // when a scene begins
 
 // Sam has missed the 8th, 9th and 10th, so alert 1 is open.
 fn raise_alert() -> School {
-  expect office().put("/policies/{sep(7)}", policy()).status() == 200
-  for day in 7..=25 {
-    if day % 7 < 5 {
-      expect office().put("/days/{sep(day)}", `{"periods":[{"name":"1","minutes":90}]}`).status()
-        == 200
-    }
-  }
-
-  (teacher, guardian) = (add_person("Tess", "teacher"), add_person("Gil", "guardian"))
-  (class, student) = (add_class("Math", "1", teacher), add_student("Sam", [guardian.id]))
-  expect enroll(student, sep(7), [class]).status() == 200
-  sam = School { teacher, guardian, student, short: class, long: class }
-  miss(sam, [8, 9, 10])
+  sam = open_in_september(sep(25), one_period())
+  sam.miss([8, 9, 10])
   wait(1s)  // so that a time which is saved again would differ
   sam
-}
-
-fn miss(child: School, days: [Int]) {
-  for day in days {
-    expect child.mark(child.long, sep(day), "absent").status() == 204
-  }
 }
 
 fn decide(excuse: Str, decision: Str) {
   expect office().post("/excuses/{excuse}/{decision}", "").status() == 200
 }
 
-fn dates(days: [Int]) -> Text { json.encode(days.map(sep)) }
+fn json_dates(days: [Int]) -> Text { json.encode(days.map(sep)) }
 
 fn path(child: School, number: Int = 1) -> Text { "/alerts/{child.student}/{number}/follow-ups" }
 
@@ -58,7 +39,7 @@ fn made_on(child: School, number: Int = 1) -> List<Int> {
 
 // Whether the alert shows just these new days and reasons.
 fn needs(child: School, new_days: [Int], reasons: [Text], number: Int = 1) -> Bool {
-  child.alert_field(number, "new_days") == dates(new_days)
+  child.alert_field(number, "new_days") == json_dates(new_days)
     and child.alert_field(number, "attention") == json.encode(reasons)
 }
 
@@ -84,9 +65,9 @@ test "follow-ups are listed in the order saved, in pages and after a restart" {
     expect needs(sam, [8, 9, 10], ["new_days"])
 
     second = follow_up(sam, [10, 8, 9])
-    expect second.status() == 201 and second.json_at("days") == dates([8, 9, 10])
+    expect second.status() == 201 and second.json_at("days") == json_dates([8, 9, 10])
     expect sam.alerts() == "1 open 08-10" and sam.alert_field(1, "changed_at") == changed_at
-    expect sam.alert_field(1, "unexcused_days") == dates([8, 9, 10])
+    expect sam.alert_field(1, "unexcused_days") == json_dates([8, 9, 10])
     expect office().get("/students/{sam.student}/attendance").body == attendance
     for reply in [first, second] {
       expect reply.int_at("alert") == 1 and reply.text_at("alert_status") == "open"
@@ -110,11 +91,11 @@ test "follow-ups are listed in the order saved, in pages and after a restart" {
 test "a day that's marked meanwhile, or late, is new until it's named" {
   with_server(() => {
     sam = raise_alert()
-    miss(sam, [11])
+    sam.miss([11])
     expect follow_up(sam, [8, 9, 10]).status() == 201 and needs(sam, [11], ["new_days"])
     expect follow_up(sam, [11]).status() == 201 and needs(sam, [], [])
 
-    miss(sam, [7])
+    sam.miss([7])
     expect sam.alerts() == "1 open 07-11" and needs(sam, [7], ["new_days"])
   })
 }
@@ -140,11 +121,11 @@ test "a follow-up counts for no other student, nor for a separate run" {
   with_server(() => {
     sam = raise_alert()
     zoe = School { ..sam, student: add_student("Zoe", []) }
-    expect enroll(zoe.student, sep(7), [zoe.long]).status() == 200
-    miss(zoe, [8, 9, 10])
+    expect enroll(zoe.student, sep(7), [zoe.class]).status() == 200
+    zoe.miss([8, 9, 10])
     decide(sam.send_excuse(sep(9), sep(9)), "approve")
     expect follow_up(sam, [8, 10]).status() == 201
-    miss(sam, [22, 23, 24])
+    sam.miss([22, 23, 24])
 
     expect made_on(zoe).is_empty() and needs(zoe, [8, 9, 10], ["new_days"])
     expect made_on(sam, 2).is_empty() and needs(sam, [22, 23, 24], ["new_days"], number: 2)
@@ -154,7 +135,7 @@ test "a follow-up counts for no other student, nor for a separate run" {
 test "a follow-up names only days that are unexcused, and in its alert" {
   with_server(() => {
     sam = raise_alert()
-    miss(sam, [22])
+    sam.miss([22])
     excuse = sam.send_excuse(sep(9), sep(9))
     decide(excuse, "approve")
     expect sam.alerts() == "1 withdrawn 08-10" and needs(sam, [8, 10], [])
@@ -174,7 +155,7 @@ test "each follow-up replaces the review date, or clears it" {
     expect follow_up(sam, [8, 9, 10], "2099-01-01").text_at("review_on") == "2099-01-01"
     expect sam.alert_field(1, "review_on") == `"2099-01-01"` and needs(sam, [], [])
     expect follow_up(sam, review_on: today).status() == 201 and needs(sam, [], ["review_due"])
-    miss(sam, [11])
+    sam.miss([11])
     expect needs(sam, [11], ["new_days", "review_due"])
 
     expect follow_up(sam, [11]).status() == 201
@@ -205,7 +186,7 @@ test "a merge keeps the earliest review date, and goes by the latest follow-up" 
     sam = raise_alert()
     pairs = policy(window_days: 2, unexcused_days: 2)
     expect office().put("/policies/{sep(7)}", pairs).status() == 200
-    miss(sam, [16, 17, 24, 25])
+    sam.miss([16, 17, 24, 25])
     decide(sam.send_excuse(sep(9), sep(9)), "approve")
     expect sam.alerts() == "1 withdrawn 08-10, 2 open 16-17, 3 open 24-25"
     for number in [3, 2, 1] {
@@ -228,13 +209,13 @@ test "a merge keeps the earliest review date, and goes by the latest follow-up" 
 test "the alert that's kept in a merge takes over the other's follow-ups" {
   with_server(() => {
     sam = raise_alert()
-    miss(sam, [22, 23, 24])
+    sam.miss([22, 23, 24])
     expect follow_up(sam, [22, 23], "2099-01-01", number: 2).status() == 201
     expect follow_up(sam, [8, 9, 10], "2099-06-01").status() == 201
     expect made_on(sam, 1) == [1] and made_on(sam, 2) == [2]
     expect listed("needs_attention=true") == [2]
 
-    miss(sam, [11, 14, 15, 16, 17, 18, 21])
+    sam.miss([11, 14, 15, 16, 17, 18, 21])
     expect sam.alerts() == "1 open 08-24, 2 merged 22-24"
     expect made_on(sam) == [2, 1]
     expect sam.alert_field(1, "review_on") == `"2099-01-01"`
@@ -251,9 +232,9 @@ test "needs_attention combines with the other filters and with paging" {
     sam = raise_alert()
     expect office().put("/policies/{sep(7)}", policy(window_days: 2, unexcused_days: 2)).status()
       == 200
-    miss(sam, [15, 16, 21, 22])
+    sam.miss([15, 16, 21, 22])
     wait(1s)
-    miss(sam, [24, 25])
+    sam.miss([24, 25])
     expect follow_up(sam, [15, 16], number: 2).status() == 201
     expect follow_up(sam, [8]).status() == 201
     wait(1s)
@@ -329,7 +310,7 @@ test "follow-ups that race with a mark are both kept, and don't hide its day" {
     statuses = simulate(only: [], () => tasks.map_index(3, i => match i {
       0 => follow_up(sam, [8, 9], "2099-01-01").status()
       1 => follow_up(sam, [10], "2099-06-01").status()
-      else => sam.mark(sam.long, sep(11), "absent").status()
+      else => sam.mark(sep(11), "absent").status()
     }))
 
     expect statuses == [201, 201, 204] and made_on(sam) == [1, 1]
@@ -341,7 +322,7 @@ test "follow-ups that race with a mark are both kept, and don't hide its day" {
 // Alert 2 is for the 17th, 18th and 21st, and a mark on the 15th would merge it into alert 1.
 fn raise_two_alerts() -> School {
   sam = raise_alert()
-  miss(sam, [11, 21, 18, 17])
+  sam.miss([11, 21, 18, 17])
   expect sam.alerts() == "1 open 08-11, 2 open 17-21"
   sam
 }
@@ -350,11 +331,7 @@ test "a follow-up that races with a merge is taken over or refused" {
   with_server(() => {
     sam = raise_two_alerts()
     replies = simulate(only: [], () => tasks.map_index(2, i => {
-      if i == 0 {
-        follow_up(sam, [17], today, number: 2)
-      } else {
-        sam.mark(sam.long, sep(15), "absent")
-      }
+      if i == 0 { follow_up(sam, [17], today, number: 2) } else { sam.mark(sep(15), "absent") }
     }))
 
     is_saved = replies[0].status() == 201
@@ -384,7 +361,7 @@ test "whatever fails during a merge, one alert has the follow-up and its review 
   with_server(() => {
     sam = raise_two_alerts()
     expect follow_up(sam, [17], today, number: 2).status() == 201
-    _ = simulate(() => sam.mark(sam.long, sep(15), "absent"))
+    _ = simulate(() => sam.mark(sep(15), "absent"))
 
     (holder, other) = if sam.alerts().contains("merged") { (1, 2) } else { (2, 1) }
     expect made_on(sam, holder) == [2]

@@ -102,10 +102,8 @@ fn raise_alert(school: School) -> Text {
 test "marks that arrive at the same time raise one alert" {
   with_server(() => {
     school = open_school()
-    statuses = simulate(
-      only: [],
-      () => tasks.map_index(5, i => school.mark(school.long, feb(i + 1), "absent").status()),
-    )
+    statuses =
+      simulate(only: [], () => tasks.map_index(5, i => school.mark(feb(i + 1), "absent").status()))
     expect statuses.all(status => status == 204)
     expect school.alerts() == "1 open 01-05"
   })
@@ -119,7 +117,7 @@ test "an approval that races with a new absence leaves the one alert open" {
       if i == 0 {
         office().post("/excuses/{id}/approve", "").status()
       } else {
-        school.mark(school.long, feb(4), "absent").status()
+        school.mark(feb(4), "absent").status()
       }
     }))
 
@@ -131,11 +129,9 @@ test "an approval that races with a new absence leaves the one alert open" {
 test "a mark that races with the loss of its token is saved first or not at all" {
   with_server(() => {
     school = open_school()
-    roll = "/classes/{school.long}/marks/{feb(1)}"
+    roll = "/classes/{school.class}/marks/{feb(1)}"
     seen = simulate(only: [], () => tasks.map_index(2, i => {
-      if i == 0 {
-        return school.mark(school.long, feb(1), "absent").status() == 204
-      }
+      if i == 0 { return school.mark(feb(1), "absent").status() == 204 }
 
       expect office().delete("/people/{school.teacher.id}/token").status() == 204
       office().get(roll).contains("absent")
@@ -162,7 +158,7 @@ test "whatever fails, a mark that's sent again raises one alert" {
   with_server(() => {
     school = open_school()
     school.miss([1, 2])
-    reply = simulate(() => school.mark(school.long, feb(3), "absent"))
+    reply = simulate(() => school.mark(feb(3), "absent"))
     if reply.end is :status(204) { expect school.alerts() == "1 open 01-03" }
 
     school.miss([3])
@@ -249,11 +245,7 @@ test "no other guardian or teacher can tell that a child was absent or excused" 
   two_worlds.run(with_server, worlds => {
     (own, other) = (open_school(last_day: 1, "ann"), open_school(last_day: 1, "bo"))
     outsiders: List<TestClient> = [other.guardian.client, other.teacher.client, anonymous()]
-    _ = worlds.secretly(
-      owner: own.teacher.client,
-      outsiders,
-      () => own.mark(own.long, feb(1), "absent"),
-    )
+    _ = worlds.secretly(owner: own.teacher.client, outsiders, () => own.mark(feb(1), "absent"))
     _ = worlds.secretly(
       owner: own.guardian.client,
       outsiders,
@@ -273,7 +265,7 @@ test "a classmate's guardian can't tell that a child was marked, excused or resc
     _ = sam.send_excuse(feb(1), feb(1))
     _ = worlds.secretly(owner: zoe.guardian.client, outsiders: [sam.guardian.client], () => {
       zoe.miss([3])
-      expect enroll(zoe.student, feb(2), [zoe.long]).status() == 200
+      expect enroll(zoe.student, feb(2), [zoe.class]).status() == 200
       office().post("/excuses/{zoe.send_excuse(feb(1), feb(2))}/approve", "")
     })
 

@@ -1,49 +1,32 @@
 // A student moves to another class in the same period, and the office enters it late.
 import tasks
 import server/scenarios { kill, Reply, start, wait }
-import ./school {
-  add_class, add_person, add_student, enroll, office, policy, School, sep, with_server,
-}
+import ./school { add_class, add_person, enroll, office, School, with_server }
+import ./september { open_in_september, sep }
 
 with scenarios
 
-// Sam takes Math A and Art, and misses Math A on the 7th to the 11th. Returns the school with
-// Tess's Math A as its long class, and the same school with Uma's Math B.
+// Sam takes Math A and Art, and misses Math A on the 7th to the 11th. Returns him in Tess's
+// Math A, and in Uma's Math B.
 fn miss_a_week() -> (School, School) {
-  expect office().put("/policies/{sep(7)}", policy(window_days: 10)).status() == 200
-  for day in [7, 8, 9, 10, 11, 14, 15, 16] {
-    periods = `{"periods":[{"name":"1","minutes":90},{"name":"2","minutes":30}]}`
-    expect office().put("/days/{sep(day)}", periods).status() == 200
-  }
-
-  (tess, uma) = (add_person("Tess", "teacher"), add_person("Uma", "teacher"))
-  guardian = add_person("Gil", "guardian")
-  math_a = School {
-    teacher: tess,
-    guardian,
-    student: add_student("Sam", [guardian.id]),
-    short: add_class("Art", "2", tess),
-    long: add_class("Math A", "1", tess),
-  }
-
+  day = `{"periods":[{"name":"1","minutes":90},{"name":"2","minutes":30}]}`
+  var math_a = open_in_september(sep(16), day, window_days: 10)
+  math_a.short_class = add_class("Art", "2", math_a.teacher)
   move_to(math_a)
-  for day in 7..=11 { mark(math_a, day, "absent") }
+  math_a.miss([7, 8, 9, 10, 11])
   expect math_a.alerts() == "1 open 07-11"
 
+  uma = add_person("Uma", "teacher")
   wait(1s)  // so that a time which is saved again would differ
-  (math_a, School { ..math_a, teacher: uma, long: add_class("Math B", "1", uma) })
+  (math_a, School { ..math_a, teacher: uma, class: add_class("Math B", "1", uma) })
 }
 
 fn move_to(math: School) {
-  expect enroll(math.student, sep(7), [math.long, math.short]).status() == 200
-}
-
-fn mark(math: School, day: Int, presence: Str, minutes_late: Int? = none) {
-  expect math.mark(math.long, sep(day), presence, minutes_late).status() == 204
+  expect enroll(math.student, sep(7), [math.class, math.short().class]).status() == 200
 }
 
 fn roll(math: School) -> Reply {
-  math.teacher.client.get("/classes/{math.long}/marks/{sep(7)}")
+  math.teacher.client.get("/classes/{math.class}/marks/{sep(7)}")
 }
 
 // The day's status, and its unexcused, missed and scheduled minutes.
@@ -65,12 +48,12 @@ test "a backdated move keeps the absences, and their run keeps its one alert" {
     for day in 7..=11 {
       expect shown(math_b, day) == ("absent", 90, 90, 120)
       expect office().get("/days/{sep(day)}/attendance").text_at("items.0.periods.0.class")
-        == math_b.long
+        == math_b.class
     }
 
     expect office().get("/alerts").body == alerts
 
-    for day in 14..=16 { mark(math_b, day, "absent") }
+    math_b.miss([14, 15, 16])
     expect math_a.alerts() == "1 open 07-16"
     kill()
     start([])
@@ -83,8 +66,9 @@ test "after a move, the mark is on the new class's roll, and the old teacher can
     (math_a, math_b) = miss_a_week()
     marked_at = roll(math_a).text_at("students.0.marked_at")
     move_to(math_b)
-    expect math_a.mark(math_b.long, sep(7), "present").status() == 404
-    refused = math_a.mark(math_a.long, sep(7), "present")
+    tess_in_math_b = School { ..math_b, teacher: math_a.teacher }
+    expect tess_in_math_b.mark(sep(7), "present").status() == 404
+    refused = math_a.mark(sep(7), "present")
     expect refused.status() == 409 and refused.text_at("error") == "not_in_class"
 
     expect roll(math_a).int_at("students.size") == 0
@@ -99,9 +83,9 @@ test "the new teacher's marks replace the old ones, even if the move is undone" 
   with_server(() => {
     (math_a, math_b) = miss_a_week()
     move_to(math_b)
-    mark(math_b, 7, "absent")
-    mark(math_b, 8, "late", minutes_late: 10)
-    for day in [9, 10] { mark(math_b, day, "present") }
+    math_b.miss([7])
+    expect math_b.mark(sep(8), "late", minutes_late: 10).status() == 204
+    math_b.mark_each([sep(9), sep(10)], "present")
 
     for is_undone in [false, true] {
       if is_undone { move_to(math_a) }
@@ -116,7 +100,7 @@ test "the new teacher's marks replace the old ones, even if the move is undone" 
 test "lateness follows a move" {
   with_server(() => {
     (math_a, math_b) = miss_a_week()
-    mark(math_a, 14, "late", minutes_late: 40)
+    expect math_a.mark(sep(14), "late", minutes_late: 40).status() == 204
     expect shown(math_a, 14) == ("half_day", 40, 40, 120)
     move_to(math_b)
     expect shown(math_b, 14) == ("half_day", 40, 40, 120)
@@ -126,7 +110,7 @@ test "lateness follows a move" {
 test "a mark doesn't count without a class in its period, and counts again after a move to any" {
   with_server(() => {
     (math_a, math_b) = miss_a_week()
-    expect enroll(math_a.student, sep(7), [math_a.short]).status() == 200
+    expect enroll(math_a.student, sep(7), [math_a.short().class]).status() == 200
     for day in 7..=11 { expect shown(math_a, day) == ("present", 0, 0, 30) }
     expect math_a.alerts() == "1 withdrawn 07-11"
 
@@ -170,9 +154,9 @@ test "a teacher's mark that races with a move is saved only while they have the 
   with_server(() => {
     (math_a, math_b) = miss_a_week()
     statuses = simulate(only: [], () => tasks.map_index(3, i => match i {
-      0 => math_a.mark(math_a.long, sep(7), "present").status()
-      1 => enroll(math_b.student, sep(7), [math_b.long, math_b.short]).status()
-      else => math_b.mark(math_b.long, sep(7), "late", minutes_late: 10).status()
+      0 => math_a.mark(sep(7), "present").status()
+      1 => enroll(math_b.student, sep(7), [math_b.class, math_b.short().class]).status()
+      else => math_b.mark(sep(7), "late", minutes_late: 10).status()
     }))
 
     // If both marks were saved, the new teacher's came last.

@@ -1,33 +1,16 @@
 // The office mistypes a policy, in a school with one period a day from September 7 to October 30.
 import tasks
 import server/scenarios { kill, Reply, start }
-import ./school {
-  add_class, add_person, add_student, approve, enroll, office, policy, School, sep, with_server,
-}
+import ./school { approve, office, policy, School, with_server }
+import ./september { oct, one_period, open_in_september, sep, weekdays }
 
 with scenarios
 
-fn oct(day: Int) -> Text { "2026-10-{day.zero_pad(2)}" }
-
-fn miss(sam: School, dates: [Text]) {
-  for date in dates { expect sam.mark(sam.long, date, "absent").status() == 204 }
-}
-
 // Sam has missed September 8 to 11, and October 19 to 21.
 fn raise_two_alerts() -> School {
-  expect office().put("/policies/{sep(7)}", policy()).status() == 200
-  for day in 7..=60 {
-    if day % 7 >= 5 { continue }
-
-    date = if day <= 30 { sep(day) } else { oct(day - 30) }
-    expect office().put("/days/{date}", `{"periods":[{"name":"1","minutes":90}]}`).status() == 200
-  }
-
-  (teacher, guardian) = (add_person("Tess", "teacher"), add_person("Gil", "guardian"))
-  (class, student) = (add_class("Math", "1", teacher), add_student("Sam", [guardian.id]))
-  expect enroll(student, sep(7), [class]).status() == 200
-  sam = School { teacher, guardian, student, short: class, long: class }
-  miss(sam, [8, 9, 10, 11].map(sep) + [19, 20, 21].map(oct))
+  sam = open_in_september(oct(30), one_period())
+  sam.miss([8, 9, 10, 11])
+  sam.mark_each(weekdays(oct(19), oct(21)), "absent")
   expect sam.alerts() == "1 open 08-11, 2 open 19-21"
   sam
 }
@@ -120,9 +103,8 @@ test "a policy that would merge a withdrawn alert is refused too, and a school d
     expect sam.alerts() == "1 open 08-11, 2 withdrawn 19-21"
     expect would_merge(mistype())
 
-    for day in 14..=46 {
-      date = if day <= 30 { sep(day) } else { oct(day - 30) }
-      if day % 7 < 5 { expect office().delete("/days/{date}").status() == 204 }
+    for date in weekdays(sep(14), oct(16)) {
+      expect office().delete("/days/{date}").status() == 204
     }
 
     expect sam.alerts() == "1 open 08-21, 2 merged 19-21"

@@ -393,10 +393,8 @@ fn Model.follow_up(edit self, school: School, pick: Pick, days: List<Text>, revi
 
 // Both teachers send the mark, and only the one who has the child that day may.
 fn Model.mark_long(self, school: School, moved: School, day: Int, mark: Str) {
-  expect school.mark(school.long, feb(day), mark).status()
-    == if @classes(day) is :both { 204 } else { 409 }
-  expect moved.mark(moved.long, feb(day), mark).status()
-    == if @classes(day) is :moved { 204 } else { 409 }
+  expect school.mark(feb(day), mark).status() == if @classes(day) is :both { 204 } else { 409 }
+  expect moved.mark(feb(day), mark).status() == if @classes(day) is :moved { 204 } else { 409 }
 }
 
 fn Model.act(edit self, school: School, moved: School, action: ChildAction) {
@@ -410,11 +408,11 @@ fn Model.act(edit self, school: School, moved: School, action: ChildAction) {
       if @takes_long(day) { @missed_long.retain(other => other != day) }
     }
     :miss_short(day) => if @has_class(day) {
-      expect school.mark(school.short, feb(day), "absent").status() == 204
+      expect school.short().mark(feb(day), "absent").status() == 204
       @minutes_late_short[day] = 30
     }
     :come_late(day, minutes) => if @has_class(day) {
-      expect school.mark(school.short, feb(day), "late", minutes).status() == 204
+      expect school.short().mark(feb(day), "late", minutes).status() == 204
       @minutes_late_short[day] = minutes
     }
     :excuse(from, more, is_long_only) => if @takes_long(from) or not is_long_only {
@@ -454,9 +452,9 @@ fn Model.act(edit self, school: School, moved: School, action: ChildAction) {
     :schedule(day, classes) => {
       @classes_from[day] = classes
       ids: List<Text> = match classes {
-        :both => [school.short, school.long]
-        :moved => [school.short, moved.long]
-        :short_only => [school.short]
+        :both => school.classes()
+        :moved => [school.short().class, moved.class]
+        :short_only => [school.short().class]
         :neither => []
       }
 
@@ -530,7 +528,7 @@ fn compare(first_policy: Pick, actions: [Action]) {
     children = [school, school.classmate("Zoe")]
     uma = add_person("Uma", "teacher")
     other_long = add_class("Math B", "2", uma)
-    moved = children.map(child => School { ..child, teacher: uma, long: other_long })
+    moved = children.map(child => School { ..child, teacher: uma, class: other_long })
     var calendar = Calendar {}, models = [Model {}, Model {}]
     for action in [Action.calendar(:set_policy(1, first_policy, false))] + actions {
       match action {

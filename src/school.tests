@@ -64,17 +64,32 @@ pub fn enroll(student: Str, from: Str, classes: [Text]) -> Reply {
     .put("/students/{student}/schedules/{from}", json.object().put("classes", classes).finish())
 }
 
-// A day of February 2027, which is the month before a scene begins. The 1st is a Monday.
+// February 2027 is the month before a scene begins. The 1st is a Monday.
 pub fn feb(day: Int) -> Text { "2027-02-{day.zero_pad(2)}" }
 
-pub fn sep(day: Int) -> Text { "2026-09-{day.zero_pad(2)}" }
+// One student and their guardian, and a class that they take, with its teacher.
+pub data School {
+  teacher: User,
+  guardian: User,
+  student: Text,
+  class: Text,
+  short_class: Text? = none,  // a second class, in a shorter period
+  month: fn(Int) -> Text,     // gives the dates for `miss`
+}
 
-// One student, who takes a class of 30 minutes and one of 90 from the same teacher.
-pub data School { teacher: User, guardian: User, student: Text, short: Text, long: Text }
+// The same student in their short class.
+pub fn School.short(self) -> School {
+  School { ..self, class: @short_class else panic("the student has just one class") }
+}
+
+pub fn School.classes(self) -> List<Text> {
+  if @short_class is some(short) { [short, @class] } else { [@class] }
+}
 
 pub const usual_day = `{"periods":[{"name":"1","minutes":30},{"name":"2","minutes":90}]}`
 
-// Opens the school on the weekdays from February 1 to `last_day`, under the usual `policy`.
+// Opens the school on the weekdays from February 1 to `last_day`, under the usual `policy`. The
+// student takes a class of 90 minutes and a short one of 30 from the same teacher.
 pub fn open_school(last_day: Int = 5, name: Str = "") -> School {
   expect office().put("/policies/{feb(1)}", policy()).status() == 200
   for day in 1..=last_day {
@@ -87,22 +102,29 @@ pub fn open_school(last_day: Int = 5, name: Str = "") -> School {
   (short, long) = (add_class("{name} Art", "1", teacher), add_class("{name} Math", "2", teacher))
   student = add_student("{name} Sam", [guardian.id])
   expect enroll(student, feb(1), [short, long]).status() == 200
-  School { teacher, guardian, student, short, long }
+  School { teacher, guardian, student, class: long, short_class: short, month: feb }
 }
 
 // Adds a student to the same classes, with a guardian of their own.
 pub fn School.classmate(self, name: Str) -> School {
   guardian = add_person("{name}'s guardian", "guardian")
   student = add_student(name, [guardian.id])
-  expect enroll(student, feb(1), [@short, @long]).status() == 200
+  expect enroll(student, feb(1), @classes()).status() == 200
   School { ..self, guardian, student }
 }
 
-pub fn School.mark(self, class: Str, date: Str, mark: Str, minutes_late: Int? = none) -> Reply {
+pub fn School.mark(self, date: Str, mark: Str, minutes_late: Int? = none) -> Reply {
   fields =
     json.object().put("student", @student).put("mark", mark).put("minutes_late", minutes_late)
-  @teacher.client.post("/classes/{class}/marks/{date}", "\{\"marks\":[{fields.finish()}]}")
+  @teacher.client.post("/classes/{@class}/marks/{date}", "\{\"marks\":[{fields.finish()}]}")
 }
+
+pub fn School.mark_each(self, dates: [Text], mark: Str) {
+  for date in dates { expect @mark(date, mark).status() == 204 }
+}
+
+// Marks the student absent from the class, which is enough for an unexcused day.
+pub fn School.miss(self, days: [Int]) { @mark_each(days.map(@month), "absent") }
 
 // The student's status on each day, in order.
 pub fn School.statuses(self) -> Text {
@@ -131,11 +153,6 @@ pub fn approve(excuse: Str, through: Str) -> Reply {
 
 pub fn deny_extension(client: TestClient, excuse: Str) -> Reply {
   client.post("/excuses/{excuse}/deny-extension", "")
-}
-
-// Marks the student absent from their long class, which is enough for an unexcused day.
-pub fn School.miss(self, days: [Int]) {
-  for day in days { expect @mark(@long, feb(day), "absent").status() == 204 }
 }
 
 // Returns a field of one of the student's alerts as JSON, or "" if it's left out.

@@ -1,7 +1,8 @@
 import json
 import server/scenarios { becomes_true, checkpoint, start }
-import ./school { enroll, office, School, sep, sign_in_again, with_server_on }
+import ./school { enroll, office, School, sign_in_again, with_server_on }
 import ./state { Class, Schedule }
+import ./september { sep }
 
 // The last release to save marks by class wrote this, for the school in moves.tests. Sam, Zoe and
 // Kit each missed Math A on the 7th to the 11th, and were then moved to Math B from the 7th. There,
@@ -9,7 +10,7 @@ import ./state { Class, Schedule }
 // a second alert. Last, Kit was moved back.
 const old_journal: [u8] = embed "old_data/state.1"
 
-// Returns Sam, Zoe and Kit, with Uma's Math B as the long class.
+// Returns Sam, Zoe and Kit, in Uma's Math B.
 fn saved_students() -> List<School> {
   (people, classes) = (office().get("/people"), office().get("/classes"))
   uma = sign_in_again(people.text_at("items.1.id"))
@@ -18,8 +19,9 @@ fn saved_students() -> List<School> {
     teacher: uma,
     guardian: gil,
     student: office().get("/students").text_at("items.{i}.id"),
-    short: classes.text_at("items.2.id"),
-    long: classes.text_at("items.1.id"),
+    class: classes.text_at("items.1.id"),
+    short_class: classes.text_at("items.2.id"),
+    month: sep,
   })
 }
 
@@ -28,7 +30,7 @@ test "the marks that an earlier release's move left behind count again" with sce
     sam = saved_students()[0]
     expect sam.statuses() == "tardy absent absent absent absent present present present"
 
-    expect sam.mark(sam.long, sep(14), "absent").status() == 204
+    expect sam.mark(sep(14), "absent").status() == 204
     expect sam.alerts() == "1 open 07-14"
     expect office().get("/alerts?student={sam.student}").json_at("items.0.unexcused_days")
       == json.encode([8, 9, 10, 11, 14].map(sep))
@@ -40,11 +42,11 @@ test "of two old marks for a period, neither a move nor a correction brings back
   with_server_on([("data/state.1", old_journal)], () => {
     kit = saved_students()[2]
     alerts = office().get("/alerts").body
-    expect enroll(kit.student, sep(7), [kit.long, kit.short]).status() == 200
+    expect enroll(kit.student, sep(7), [kit.class, kit.short().class]).status() == 200
     expect kit.statuses() == "absent absent absent absent absent present present present"
     expect office().get("/alerts").body == alerts
 
-    expect kit.mark(kit.long, sep(7), "present").status() == 204
+    expect kit.mark(sep(7), "present").status() == 204
     start([])
     expect kit.statuses() == "present absent absent absent absent present present present"
   })
