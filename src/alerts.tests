@@ -1,6 +1,6 @@
 // The usual policy raises an alert for 3 unexcused days in 5 school days.
 import server/scenarios { day, wait }
-import ./school { enroll, feb, office, open_school, policy, usual_day, with_server }
+import ./school { approve_excuse, enroll, feb, office, open_school, policy, usual_day, with_server }
 
 with scenarios
 
@@ -31,9 +31,7 @@ test "an excuse approved weeks late withdraws only the alert that no longer hold
     wait(day * 21)
     expect school.alerts() == "1 open 01-03, 2 open 15-18"
 
-    for id in ids {
-      expect office().post("/excuses/{id}/approve", "").status() == 200
-    }
+    for id in ids { expect approve_excuse(office(), id).status() == 200 }
 
     expect school.alerts() == "1 withdrawn 01-03, 2 open 15-18"
     expect office().get("/alerts?status=open").int_at("items.size") == 1
@@ -50,8 +48,7 @@ test "an excuse that splits a run raises no alert for its second half" {
   with_server(() => {
     school = open_school(last_day: 12)
     school.miss([1, 2, 3, 4, 5, 8, 9, 10, 11, 12])
-    expect office().post("/excuses/{school.send_excuse(feb(4), feb(9))}/approve", "").status()
-      == 200
+    _ = school.excuse(feb(4), feb(9))
     expect school.alerts() == "1 open 01-12"
   })
 }
@@ -117,7 +114,7 @@ test "one child's approved excuse covers no other child" {
   with_server(() => {
     sam = open_school()
     (zoe, kit) = (sam.classmate("Zoe"), sam.classmate("Kit"))
-    expect office().post("/excuses/{zoe.send_excuse(feb(1), feb(5))}/approve", "").status() == 200
+    _ = zoe.excuse(feb(1), feb(5))
     for child in [sam, zoe, kit] { child.miss([1, 2, 3]) }
 
     expect zoe.alerts() == ""

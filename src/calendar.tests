@@ -1,17 +1,17 @@
 import server/scenarios
-import ./school { office, policy, usual_day, with_server }
+import ./school { office, outcome, policy, usual_day, with_server }
 
 with scenarios
 
 test "every school day has a policy to be judged by" {
   with_server(() => {
-    expect office().put("/days/2027-02-01", usual_day).text_at("error") == "no_policy"
+    expect outcome(office().put("/days/2027-02-01", usual_day)) == "409 no_policy"
     expect office().put("/policies/2027-02-01", policy()).status() == 200
-    expect office().put("/days/2027-01-31", usual_day).text_at("error") == "no_policy"
+    expect outcome(office().put("/days/2027-01-31", usual_day)) == "409 no_policy"
     expect office().put("/days/2027-02-01", usual_day).status() == 200
     expect office().get("/days").int_at("items.0.periods.1.minutes") == 90
 
-    expect office().delete("/policies/2027-02-01").text_at("error") == "no_policy"
+    expect outcome(office().delete("/policies/2027-02-01")) == "409 no_policy"
     expect office().get("/policies").text_at("items.0.from") == "2027-02-01"
     expect office().delete("/days/2027-02-01").status() == 204
     expect office().delete("/policies/2027-02-01").status() == 204

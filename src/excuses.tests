@@ -1,9 +1,8 @@
-import json
 import time { Date }
 import server/scenarios
 import ./school {
-  add_person, add_student, enroll, excuse_json, feb, office, open_school, policy, School, usual_day,
-  with_server,
+  add_person, add_student, approve_excuse, deny_excuse, enroll, excuse_json, feb, office,
+  open_school, outcome, policy, School, set_guardians, usual_day, with_server,
 }
 
 with scenarios
@@ -21,18 +20,18 @@ test "an excuse counts only while the office has approved it" {
 
     id = school.send_excuse(feb(2), feb(3))
     for client in [school.guardian.client, school.teacher.client] {
-      expect client.post("/excuses/{id}/approve", "").status() == 403
+      expect approve_excuse(client, id).status() == 403
     }
 
     expect unexcused_minutes(school, 2) == 90
     expect office().get("/excuses?status=pending").text_at("items.0.id") == id
 
-    expect office().post("/excuses/{id}/approve", "").text_at("decided_by") == "clerk"
+    expect approve_excuse(office(), id).text_at("decided_by") == "clerk"
     expect [1, 2, 3, 4].map(day => unexcused_minutes(school, day)) == [90, 0, 0, 90]
     expect school.statuses() == "absent absent absent absent present"
     expect office().get("/excuses?status=pending").int_at("items.size") == 0
 
-    expect office().post("/excuses/{id}/deny", "").status() == 200
+    expect deny_excuse(office(), id).status() == 200
     expect unexcused_minutes(school, 2) == 90
     expect school.guardian.client.get("/excuses").text_at("items.0.status") == "denied"
   })
@@ -41,8 +40,7 @@ test "an excuse counts only while the office has approved it" {
 test "an excuse for some periods leaves the others unexcused, and may come before the marks" {
   with_server(() => {
     school = open_school()
-    id = school.send_excuse(feb(1), feb(1), periods: ["2"])
-    expect office().post("/excuses/{id}/approve", "").status() == 200
+    _ = school.excuse(feb(1), feb(1), periods: ["2"])
     for class in [school.short(), school] { class.miss([1]) }
 
     expect unexcused_minutes(school, 1) == 30
@@ -73,8 +71,7 @@ test "guardians send excuses for their own children, and see only those that the
     expect office().post("/excuses", body).status() == 403
     expect gil.client.post("/excuses", body).status() == 201
 
-    to_pat = json.object().put("name", "Sam").put("guardians", [pat.id]).finish()
-    expect office().put("/students/{school.student}", to_pat).status() == 200
+    expect set_guardians(school.student, [pat.id]).status() == 200
     expect gil.client.post("/excuses", body).status() == 404
     for client in [gil.client, pat.client, school.teacher.client] {
       expect client.get("/excuses").int_at("items.size") == 0
@@ -99,21 +96,18 @@ test "no pile of waiting or denied excuses blocks a request about the child" {
 
     illness = school.send_excuse("{first_day}", "2026-12-31")
     guardians = List.filled_by(20, i => add_person("Guardian {i}", "guardian"))
-    family = json.object().put("name", "Sam").put("guardians", guardians.map(each => each.id))
-    expect office().put("/students/{school.student}", family.finish()).status() == 200
+    expect set_guardians(school.student, guardians.map(each => each.id)).status() == 200
     junk = excuse_json(school.student, "9999-12-31", "9999-12-31", List.filled(50, "1"))
     for guardian in guardians {
       for _ in 0..200 {
         id = guardian.client.post("/excuses", junk).text_at("id")
-        if are_denied {
-          expect office().post("/excuses/{id}/deny", "").status() == 200
-        }
+        if are_denied { expect deny_excuse(office(), id).status() == 200 }
       }
     }
 
-    expect office().post("/excuses/{illness}/approve", "").status() == 200
+    expect approve_excuse(office(), illness).status() == 200
     expect office().get("/alerts").text_at("items.0.status") == "withdrawn"
-    expect office().post("/excuses/{illness}/deny", "").status() == 200
+    expect deny_excuse(office(), illness).status() == 200
     expect enroll(school.student, "{first_day}", [school.class]).status() == 200
     expect guardians[0].client.get("/students/{school.student}/attendance?limit=500").status()
       == 200
@@ -123,20 +117,15 @@ test "no pile of waiting or denied excuses blocks a request about the child" {
 test "repeating a request shows its excuse only while the child is the guardian's" {
   with_server(() => {
     (school, pat) = (open_school(), add_person("Pat", "guardian"))
-    (path, family) = ("/students/{school.student}", json.object().put("name", "Sam"))
-    expect office()
-        .put(path, family.put("guardians", [school.guardian.id, pat.id]).finish())
-        .status()
-      == 200
+    expect set_guardians(school.student, [school.guardian.id, pat.id]).status() == 200
     leaver = school.guardian.client.with_header("idempotency-key", "fever")
     stayer = pat.client.with_header("idempotency-key", "fever")
     body = excuse_json(school.student, feb(1), feb(1))
     for client in [leaver, stayer] { expect client.post("/excuses", body).status() == 201 }
 
-    expect office().put(path, family.put("guardians", [pat.id]).finish()).status() == 200
+    expect set_guardians(school.student, [pat.id]).status() == 200
     expect stayer.post("/excuses", body).status() == 201
-    repeated = leaver.post("/excuses", body)
-    expect repeated.status() == 409 and repeated.text_at("error") == "already_done"
+    expect outcome(leaver.post("/excuses", body)) == "409 already_done"
     expect office().get("/excuses").int_at("items.size") == 2
   })
 }

@@ -3,8 +3,8 @@ import json { Json }
 import tasks
 import server/scenarios { anonymous, kill, Reply, start, wait }
 import ./school {
-  add_person, add_student, approve, deny_extension, enroll, excuse_json, extend, office, School,
-  sign_in_again, User, with_server, with_server_on,
+  add_person, add_student, approve_excuse, deny_excuse, deny_extension, enroll, excuse_json, extend,
+  office, outcome, School, set_guardians, sign_in_again, User, with_server, with_server_on,
 }
 import ./september { one_period, open_in_september, sep }
 
@@ -17,8 +17,7 @@ data Fever { sam: School, gwen: User, hal: User, excuse: Text }
 fn fall_ill() -> Fever {
   sam = open_in_september(sep(25), one_period())
   (gwen, hal) = (add_person("Gwen", "guardian"), add_person("Hal", "guardian"))
-  family = json.object().put("name", "Sam").put("guardians", [sam.guardian.id, gwen.id])
-  expect office().put("/students/{sam.student}", family.finish()).status() == 200
+  expect set_guardians(sam.student, [sam.guardian.id, gwen.id]).status() == 200
   _ = add_student("Zoe", [hal.id])
   fever = Fever { sam, gwen, hal, excuse: sam.send_excuse(sep(8), sep(8)) }
   sam.miss([8, 9, 10, 11])
@@ -28,17 +27,17 @@ fn fall_ill() -> Fever {
 
 fn Fever.extend_to(self, day: Int) -> Reply { extend(@sam.guardian.client, @excuse, sep(day)) }
 
-fn Fever.approve_through(self, day: Int) -> Reply { approve(@excuse, sep(day)) }
+fn Fever.approve_through(self, day: Int) -> Reply { approve_excuse(office(), @excuse, sep(day)) }
 
-fn Fever.decide(self, decision: Str) -> Reply {
-  reply = office().post("/excuses/{@excuse}/{decision}", "")
+// Each of these four has to succeed.
+fn Fever.approve(self) -> Reply { accepted(approve_excuse(office(), @excuse)) }
+fn Fever.deny(self) -> Reply { accepted(deny_excuse(office(), @excuse)) }
+fn Fever.deny_extension(self) -> Reply { accepted(deny_extension(office(), @excuse)) }
+fn Fever.remove_gil(self) { _ = accepted(set_guardians(@sam.student, [@gwen.id])) }
+
+fn accepted(reply: Reply) -> Reply {
   expect reply.status() == 200
   reply
-}
-
-fn Fever.remove_gil(self) {
-  family = json.object().put("name", "Sam").put("guardians", [@gwen.id])
-  expect office().put("/students/{@sam.student}", family.finish()).status() == 200
 }
 
 data Day is Json { date: Text, is_unexcused_day: Bool }
@@ -52,10 +51,6 @@ fn Fever.unexcused_days(self) -> List<Int> {
 
 // The first excuse, as the office lists it.
 fn listed() -> Text { office().get("/excuses").json_at("items.0") }
-
-fn is_refused(reply: Reply, status: Int, code: Str) -> Bool {
-  reply.status() == status and reply.text_at("error") == code
-}
 
 fn extend_and_approve(fever: Fever) {
   sent = office().get("/excuses")
@@ -113,10 +108,10 @@ test "an extended excuse keeps its periods, and its place in the list" {
 test "an extension takes a later date and nothing else" {
   with_server(() => {
     fever = fall_ill()
-    expect is_refused(fever.extend_to(8), 409, "not_later")
+    expect outcome(fever.extend_to(8)) == "409 not_later"
     extended = fever.extend_to(10).body
     wait(1s)
-    for day in [10, 9, 7] { expect is_refused(fever.extend_to(day), 409, "not_later") }
+    for day in [10, 9, 7] { expect outcome(fever.extend_to(day)) == "409 not_later" }
     for bad in [
       `{}`,
       `{"through":null}`,
@@ -137,7 +132,7 @@ test "only the guardian who sent an excuse extends it, while the child is theirs
     unknown = extend(fever.sam.guardian.client, "nothing", sep(10))
     expect unknown.status() == 404
     for id in [fever.excuse, "nothing"] {
-      expect is_refused(extend(office(), id, sep(10)), 403, "not_the_guardian")
+      expect outcome(extend(office(), id, sep(10))) == "403 not_the_guardian"
       expect extend(anonymous(), id, sep(10)).status() == 401
     }
 
@@ -164,14 +159,14 @@ test "a repeated extension gets the first reply, while the child is the guardian
     expect again.body == first.body and listed() == first.body
 
     fever.remove_gil()
-    expect is_refused(extend(gil, fever.excuse, sep(10)), 409, "already_done")
+    expect outcome(extend(gil, fever.excuse, sep(10))) == "409 already_done"
   })
 }
 
 test "the days added to an approved excuse wait for the office, and the others still count" {
   with_server(() => {
     fever = fall_ill()
-    approved = fever.decide("approve")
+    approved = fever.approve()
     alerts = office().get("/alerts").body
     wait(1s)
     for day in [9, 10] {
@@ -196,7 +191,7 @@ test "the days added to an approved excuse wait for the office, and the others s
 
     expect fever.extend_to(11).text_at("approved_through") == sep(10)
     expect fever.unexcused_days() == [11]
-    expect not fever.decide("deny").contains("approved_through")
+    expect not fever.deny().contains("approved_through")
     expect fever.unexcused_days() == [8, 9, 10, 11] and fever.sam.alerts() == "1 open 08-11"
   })
 }
@@ -207,7 +202,7 @@ test "an approval is refused if the excuse was extended after the office read it
     extended = extend(fever.sam.guardian.client, fever.excuse, "9999-12-31")
     for body in ["", `{}`, `{"through":"2026-09-08"}`] {
       reply = office().post("/excuses/{fever.excuse}/approve", body)
-      expect is_refused(reply, 409, "excuse_changed")
+      expect outcome(reply) == "409 excuse_changed"
     }
 
     expect listed() == extended.body and extended.text_at("status") == "pending"
@@ -220,7 +215,7 @@ test "an approval names the excuse's last date, and nothing else" {
     (fever, sent) = (fall_ill(), listed())
     path = "/excuses/{fever.excuse}/approve"
     for day in [7, 9] {
-      expect is_refused(fever.approve_through(day), 409, "excuse_changed")
+      expect outcome(fever.approve_through(day)) == "409 excuse_changed"
     }
 
     for bad in [
@@ -234,9 +229,9 @@ test "an approval names the excuse's last date, and nothing else" {
     }
 
     expect listed() == sent
-    expect office().post(path, "").status() == 200
+    expect approve_excuse(office(), fever.excuse).status() == 200
     expect fever.extend_to(11).status() == 200
-    expect is_refused(office().post(path, ""), 409, "excuse_changed")
+    expect outcome(approve_excuse(office(), fever.excuse)) == "409 excuse_changed"
     expect fever.unexcused_days() == [9, 10, 11]
 
     approved = fever.approve_through(11)
@@ -244,7 +239,7 @@ test "an approval names the excuse's last date, and nothing else" {
 
     // An excuse that's approved already is no different.
     wait(1s)
-    expect is_refused(office().post(path, ""), 409, "excuse_changed")
+    expect outcome(approve_excuse(office(), fever.excuse)) == "409 excuse_changed"
     expect fever.approve_through(11).body == approved.body
   })
 }
@@ -260,7 +255,7 @@ test "the office denies an extension, and the days that it approved stand" {
     mistyped = extend(fever.sam.guardian.client, fever.excuse, "2062-09-11")
     wait(1s)
 
-    reply = fever.decide("deny-extension")
+    reply = fever.deny_extension()
     expect reply.text_at("status") == "approved" and reply.text_at("through") == sep(10)
     expect reply.text_at("denied_through") == "2062-09-11"
     expect reply.text_at("extended_at") == mistyped.text_at("extended_at")
@@ -277,12 +272,12 @@ test "the office denies an extension, and the days that it approved stand" {
       start([])
     }
 
-    expect is_refused(approve(fever.excuse, "2062-09-11"), 409, "excuse_changed")
-    expect is_refused(fever.extend_to(10), 409, "not_later")
+    expect outcome(approve_excuse(office(), fever.excuse, "2062-09-11")) == "409 excuse_changed"
+    expect outcome(fever.extend_to(10)) == "409 not_later"
     again = fever.extend_to(11)
     expect again.text_at("status") == "pending" and again.text_at("approved_through") == sep(10)
     expect not again.contains("denied_through")
-    _ = fever.decide("deny")
+    _ = fever.deny()
     expect fever.unexcused_days() == [8, 9, 10, 11]
   })
 }
@@ -305,27 +300,27 @@ test "only the office denies an extension, and only while an approved excuse's a
     expect deny_extension(office(), "nothing").status() == 404
     expect listed() == waiting
 
-    _ = fever.decide("deny-extension")
+    _ = fever.deny_extension()
     expect_no_added_days(fever)
-    expect fever.decide("deny").text_at("denied_through") == sep(10)
+    expect fever.deny().text_at("denied_through") == sep(10)
     expect_no_added_days(fever)
   })
 }
 
 fn expect_no_added_days(fever: Fever) {
   before = listed()
-  expect is_refused(deny_extension(office(), fever.excuse), 409, "no_added_days")
+  expect outcome(deny_extension(office(), fever.excuse)) == "409 no_added_days"
   expect listed() == before
 }
 
 test "a denied excuse can't be extended, unless the office approves it after all" {
   with_server(() => {
     fever = fall_ill()
-    denied = fever.decide("deny").body
+    denied = fever.deny().body
     wait(1s)
     for day in [11, 8, 7] {
       reply = fever.extend_to(day)
-      expect is_refused(reply, 409, "excuse_denied")
+      expect outcome(reply) == "409 excuse_denied"
       expect reply.text_at("message").contains("send a new excuse")
       expect extend(fever.gwen.client, fever.excuse, sep(day)).status() == 404
       expect extend(office(), fever.excuse, sep(day)).status() == 403
@@ -333,10 +328,10 @@ test "a denied excuse can't be extended, unless the office approves it after all
 
     expect fever.extend_to(31).status() == 400
     expect listed() == denied and not denied.contains("extended_at")
-    expect fever.decide("deny").body == denied
+    expect fever.deny().body == denied
     expect fever.unexcused_days() == [8, 9, 10, 11]
 
-    _ = fever.decide("approve")
+    _ = fever.approve()
     expect fever.extend_to(10).text_at("status") == "pending"
     expect fever.approve_through(10).status() == 200
     expect fever.unexcused_days() == [11]
@@ -346,13 +341,13 @@ test "a denied excuse can't be extended, unless the office approves it after all
 test "an approved excuse that's extended is one of the guardian's 200 waiting" {
   with_server(() => {
     fever = fall_ill()
-    approved = fever.decide("approve").body
+    approved = fever.approve().body
     waiting = List.filled_by(200, _ => fever.sam.send_excuse(sep(14), sep(14)))
     expect fever.extend_to(10).status() == 409 and listed() == approved
 
     other = Fever { ..fever, excuse: waiting[0] }
     expect other.extend_to(15).status() == 200
-    _ = other.decide("deny")
+    _ = other.deny()
     expect fever.extend_to(10).status() == 200
     one_more = excuse_json(fever.sam.student, sep(14), sep(14))
     expect fever.sam.guardian.client.post("/excuses", one_more).status() == 409
@@ -403,7 +398,7 @@ test "an extension that races with its guardian's removal is saved first or not 
 test "whatever fails, an acknowledged extension is kept, and excuses nothing by itself" {
   with_server(() => {
     fever = fall_ill()
-    _ = fever.decide("approve")
+    _ = fever.approve()
     reply = simulate(() => fever.extend_to(10))
 
     shown = office().get("/excuses")
@@ -417,7 +412,7 @@ test "whatever fails, an acknowledged extension is kept, and excuses nothing by 
 test "if an extension is approved and denied at the same time, just one of those happens" {
   with_server(() => {
     fever = fall_ill()
-    _ = fever.decide("approve")
+    _ = fever.approve()
     expect fever.extend_to(10).status() == 200
     statuses = simulate(only: [], () => tasks.map_index(2, i => {
       reply = if i == 0 {
@@ -441,7 +436,7 @@ test "if an extension is approved and denied at the same time, just one of those
 test "whatever fails, an extension is denied whole or not at all, and the approved days stand" {
   with_server(() => {
     fever = fall_ill()
-    _ = fever.decide("approve")
+    _ = fever.approve()
     waiting = fever.extend_to(10).body
     reply = simulate(() => deny_extension(office(), fever.excuse))
 
@@ -503,13 +498,13 @@ test "extensions that an earlier release saved are listed as before, and can be 
       expect client.get("/excuses").body.bytes == listed_with_extended
     }
 
-    reply = fever.decide("deny-extension")
+    reply = fever.deny_extension()
     expect reply.text_at("status") == "approved" and reply.text_at("through") == sep(8)
     expect reply.text_at("denied_through") == sep(11)
 
     second = Fever { ..fever, excuse: office().get("/excuses").text_at("items.1.id") }
-    expect is_refused(second.extend_to(16), 409, "excuse_denied")
-    expect is_refused(second.approve_through(14), 409, "excuse_changed")
+    expect outcome(second.extend_to(16)) == "409 excuse_denied"
+    expect outcome(second.approve_through(14)) == "409 excuse_changed"
     expect_no_added_days(second)
     expect second.approve_through(15).status() == 200
     fever.sam.miss([14, 15])

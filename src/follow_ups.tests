@@ -2,7 +2,10 @@
 import json
 import tasks
 import server/scenarios { kill, Reply, start, wait }
-import ./school { add_student, enroll, office, policy, School, with_server, with_server_on }
+import ./school {
+  add_student, approve_excuse, deny_excuse, enroll, office, outcome, policy, School, with_server,
+  with_server_on,
+}
 import ./september { one_period, open_in_september, sep }
 
 with scenarios
@@ -15,10 +18,6 @@ fn raise_alert() -> School {
   sam.miss([8, 9, 10])
   wait(1s)  // so that a time which is saved again would differ
   sam
-}
-
-fn decide(excuse: Str, decision: Str) {
-  expect office().post("/excuses/{excuse}/{decision}", "").status() == 200
 }
 
 fn json_dates(days: [Int]) -> Text { json.encode(days.map(sep)) }
@@ -47,10 +46,6 @@ fn needs(child: School, new_days: [Int], reasons: [Text], number: Int = 1) -> Bo
 fn listed(query: Str) -> List<Int> {
   page = office().get("/alerts?{query}")
   List.filled_by(page.int_at("items.size"), i => page.int_at("items.{i}.number"))
-}
-
-fn is_conflict(reply: Reply, code: Str) -> Bool {
-  reply.status() == 409 and reply.text_at("error") == code
 }
 
 test "follow-ups are listed in the order saved, in pages and after a restart" {
@@ -104,15 +99,14 @@ test "an alert needs attention while its status isn't the one that was last foll
   with_server(() => {
     sam = raise_alert()
     expect follow_up(sam, [8, 9, 10]).status() == 201
-    excuse = sam.send_excuse(sep(9), sep(9))
-    decide(excuse, "approve")
+    excuse = sam.excuse(sep(9), sep(9))
     expect sam.alerts() == "1 withdrawn 08-10" and needs(sam, [], ["status_changed"])
-    decide(excuse, "deny")
+    expect deny_excuse(office(), excuse).status() == 200
     expect sam.alerts() == "1 open 08-10" and needs(sam, [], [])
 
-    decide(excuse, "approve")
+    expect approve_excuse(office(), excuse).status() == 200
     expect follow_up(sam).text_at("alert_status") == "withdrawn" and needs(sam, [], [])
-    decide(excuse, "deny")
+    expect deny_excuse(office(), excuse).status() == 200
     expect needs(sam, [], ["status_changed"])
   })
 }
@@ -123,7 +117,7 @@ test "a follow-up counts for no other student, nor for a separate run" {
     zoe = School { ..sam, student: add_student("Zoe", []) }
     expect enroll(zoe.student, sep(7), [zoe.class]).status() == 200
     zoe.miss([8, 9, 10])
-    decide(sam.send_excuse(sep(9), sep(9)), "approve")
+    _ = sam.excuse(sep(9), sep(9))
     expect follow_up(sam, [8, 10]).status() == 201
     sam.miss([22, 23, 24])
 
@@ -136,15 +130,14 @@ test "a follow-up names only days that are unexcused, and in its alert" {
   with_server(() => {
     sam = raise_alert()
     sam.miss([22])
-    excuse = sam.send_excuse(sep(9), sep(9))
-    decide(excuse, "approve")
+    excuse = sam.excuse(sep(9), sep(9))
     expect sam.alerts() == "1 withdrawn 08-10" and needs(sam, [8, 10], [])
     for other in [9, 11, 22] {
-      expect is_conflict(follow_up(sam, [8, other]), "not_unexcused_day")
+      expect outcome(follow_up(sam, [8, other])) == "409 not_unexcused_day"
     }
 
     expect made_on(sam).is_empty()
-    decide(excuse, "deny")
+    expect deny_excuse(office(), excuse).status() == 200
     expect needs(sam, [8, 9, 10], ["new_days"])
   })
 }
@@ -168,7 +161,7 @@ test "a review falls due at the school's midnight, even for a withdrawn alert" {
   with_server_on([], zone: "HST10", () => {
     sam = raise_alert()
     expect follow_up(sam, [8, 9, 10], today).status() == 201
-    decide(sam.send_excuse(sep(9), sep(9)), "approve")
+    _ = sam.excuse(sep(9), sep(9))
     wait(59m)
     expect needs(sam, [], ["status_changed"])
     wait(1m)
@@ -187,7 +180,7 @@ test "a merge keeps the earliest review date, and goes by the latest follow-up" 
     pairs = policy(window_days: 2, unexcused_days: 2)
     expect office().put("/policies/{sep(7)}", pairs).status() == 200
     sam.miss([16, 17, 24, 25])
-    decide(sam.send_excuse(sep(9), sep(9)), "approve")
+    _ = sam.excuse(sep(9), sep(9))
     expect sam.alerts() == "1 withdrawn 08-10, 2 open 16-17, 3 open 24-25"
     for number in [3, 2, 1] {
       expect follow_up(sam, review_on: review_dates[number - 1], number: number).status() == 201
@@ -222,8 +215,8 @@ test "the alert that's kept in a merge takes over the other's follow-ups" {
       and sam.alert_field(2, "review_on") == ""
     expect needs(sam, [11, 14, 15, 16, 17, 18, 21, 24], ["new_days"])
     expect sam.alert_field(2, "merged_into") == "1" and needs(sam, [24], [], number: 2)
-    expect is_conflict(office().get(path(sam, 2)), "alert_merged")
-    expect is_conflict(follow_up(sam, number: 2), "alert_merged")
+    expect outcome(office().get(path(sam, 2))) == "409 alert_merged"
+    expect outcome(follow_up(sam, number: 2)) == "409 alert_merged"
   })
 }
 
@@ -238,7 +231,7 @@ test "needs_attention combines with the other filters and with paging" {
     expect follow_up(sam, [15, 16], number: 2).status() == 201
     expect follow_up(sam, [8]).status() == 201
     wait(1s)
-    decide(sam.send_excuse(sep(9), sep(9)), "approve")
+    _ = sam.excuse(sep(9), sep(9))
     wait(1s)
     expect follow_up(sam, [21, 22], number: 3).status() == 201
 
@@ -335,7 +328,7 @@ test "a follow-up that races with a merge is taken over or refused" {
     }))
 
     is_saved = replies[0].status() == 201
-    expect is_saved or is_conflict(replies[0], "alert_merged")
+    expect is_saved or outcome(replies[0]) == "409 alert_merged"
     expect sam.alerts() == "1 open 08-21, 2 merged 17-21"
     expect made_on(sam).size == if is_saved { 1 } else { 0 }
     expect sam.alert_field(1, "attention").contains("review_due") == is_saved

@@ -6,8 +6,8 @@ import server/request_search
 import server/scenarios { TestClient, Reply, anonymous, as_user, kill, start }
 import server/two_worlds
 import ./school {
-  deny_extension, enroll, excuse_json, extend, feb, open_school, School, add_class, add_person,
-  add_student, office, User, policy, with_server,
+  add_class, add_person, add_student, approve_excuse, deny_extension, enroll, excuse_json, extend,
+  feb, hand_over, office, open_school, outcome, policy, School, set_guardians, with_server,
 }
 
 with scenarios
@@ -62,19 +62,13 @@ test "a guardian is shown their own children, for as long as they're the guardia
     expect gil.client.get("/students").json_at("items") == "[\{\"id\":\"{sam}\",\"name\":\"Sam\"}]"
     expect tess.client.get("/students").int_at("items.size") == 0
 
-    with_teacher = json.object().put("name", "Sam").put("guardians", [tess.id]).finish()
-    expect office().put("/students/{sam}", with_teacher).text_at("error") == "not_a_guardian"
-    expect office().put("/students/{sam}", `{"name":"Sam","guardians":[]}`).status() == 200
+    expect outcome(set_guardians(sam, [tess.id])) == "400 not_a_guardian"
+    expect set_guardians(sam, []).status() == 200
     expect gil.client.get("/students").int_at("items.size") == 0
     for part in ["attendance", "schedules"] {
       expect gil.client.get("/students/{sam}/{part}").status() == 404
     }
   })
-}
-
-fn hand_over(class: Str, teacher: User) -> Reply {
-  office()
-    .put("/classes/{class}", json.object().put("name", "Art").put("teacher", teacher.id).finish())
 }
 
 test "a teacher is shown their own classes, which the office can hand over" {
@@ -84,7 +78,7 @@ test "a teacher is shown their own classes, which the office can hand over" {
     expect tess.client.get("/classes").contains(art)
       and not tom.client.get("/classes").contains(art)
 
-    expect hand_over(art, add_person("Gil", "guardian")).text_at("error") == "not_a_teacher"
+    expect outcome(hand_over(art, add_person("Gil", "guardian"))) == "400 not_a_teacher"
     expect hand_over(art, tom).status() == 200
     expect tom.client.get("/classes").contains(art)
       and not tess.client.get("/classes").contains(art)
@@ -115,7 +109,7 @@ test "an approval that races with a new absence leaves the one alert open" {
     id = raise_alert(school)
     statuses = simulate(only: [], () => tasks.map_index(2, i => {
       if i == 0 {
-        office().post("/excuses/{id}/approve", "").status()
+        approve_excuse(office(), id).status()
       } else {
         school.mark(feb(4), "absent").status()
       }
@@ -146,7 +140,7 @@ test "whatever fails, an approval is saved with its withdrawal, and is kept if i
   with_server(() => {
     school = open_school()
     id = raise_alert(school)
-    reply = simulate(() => office().post("/excuses/{id}/approve", ""))
+    reply = simulate(() => approve_excuse(office(), id))
 
     is_approved = office().get("/excuses").text_at("items.0.status") == "approved"
     expect is_approved or reply.end is not :status(200)
@@ -186,7 +180,7 @@ test "whatever fails, a policy is saved with every student's alerts, or with nob
 fn set_up_customer(name: Str) -> Customer {
   school = open_school(last_day: 3, name)
   approved = raise_alert(school)
-  expect office().post("/excuses/{approved}/approve", "").status() == 200
+  expect approve_excuse(office(), approved).status() == 200
   expect extend(school.guardian.client, approved, feb(4)).status() == 200
   expect deny_extension(office(), approved).status() == 200
   for id in [approved, school.send_excuse(feb(1), feb(1), periods: ["1", "2"])] {
@@ -266,7 +260,7 @@ test "a classmate's guardian can't tell that a child was marked, excused or resc
     _ = worlds.secretly(owner: zoe.guardian.client, outsiders: [sam.guardian.client], () => {
       zoe.miss([3])
       expect enroll(zoe.student, feb(2), [zoe.class]).status() == 200
-      office().post("/excuses/{zoe.send_excuse(feb(1), feb(2))}/approve", "")
+      approve_excuse(office(), zoe.send_excuse(feb(1), feb(2)))
     })
 
     worlds.also_get(["/excuses?limit=1", "/students?limit=1"])
@@ -277,8 +271,7 @@ test "neither a child's teacher nor their other guardian can tell that an excuse
   set_time_limit(5m)
   two_worlds.run(with_server, worlds => {
     (school, pat) = (open_school(last_day: 1), add_person("Pat", "guardian"))
-    both = json.object().put("name", "Sam").put("guardians", [school.guardian.id, pat.id])
-    expect office().put("/students/{school.student}", both.finish()).status() == 200
+    expect set_guardians(school.student, [school.guardian.id, pat.id]).status() == 200
     school.miss([1])
     _ = worlds.secretly(
       owner: school.guardian.client,
@@ -292,11 +285,9 @@ test "neither a child's teacher nor their other guardian can tell that an excuse
   set_time_limit(5m)
   two_worlds.run(with_server, worlds => {
     (school, pat) = (open_school(last_day: 2), add_person("Pat", "guardian"))
-    both = json.object().put("name", "Sam").put("guardians", [school.guardian.id, pat.id])
-    expect office().put("/students/{school.student}", both.finish()).status() == 200
+    expect set_guardians(school.student, [school.guardian.id, pat.id]).status() == 200
     school.miss([1, 2])
-    id = school.send_excuse(feb(1), feb(1))
-    expect office().post("/excuses/{id}/approve", "").status() == 200
+    id = school.excuse(feb(1), feb(1))
     _ = worlds.secretly(
       owner: school.guardian.client,
       outsiders: [school.teacher.client, pat.client],

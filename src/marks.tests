@@ -1,7 +1,8 @@
 import json
 import server/scenarios { kill, start, wait }
 import ./school {
-  add_class, add_person, add_student, enroll, feb, office, open_school, with_server,
+  add_class, add_person, add_student, enroll, feb, hand_over, office, open_school, outcome,
+  with_server,
 }
 
 with scenarios
@@ -21,8 +22,7 @@ test "only a class's teacher marks it" {
     expect school.teacher.client.post(path, body).status() == 204
     expect office().get(path).text_at("students.0.marked_by") == school.teacher.id
 
-    to_tom = json.object().put("name", "Art").put("teacher", tom.id).finish()
-    expect office().put("/classes/{school.class}", to_tom).status() == 200
+    expect hand_over(school.class, tom).status() == 200
     expect school.teacher.client.post(path, body).status() == 404
     expect tom.client.post(path, body).status() == 204
   })
@@ -75,17 +75,17 @@ test "a roll has the students who take the class that day, and is saved whole or
 test "a class is marked only on a day when it meets, once that has come in the school's time zone" {
   with_server(() => {
     school = open_school()
-    expect school.short().mark(feb(6), "absent").text_at("error") == "no_such_period"
+    expect outcome(school.short().mark(feb(6), "absent")) == "409 no_such_period"
 
     // It's just after 09:00 UTC on March 1.
     only_first = `{"periods":[{"name":"1","minutes":30}]}`
     expect office().put("/days/2027-03-02", only_first).status() == 200
     wait(2h)
-    expect school.short().mark("2027-03-02", "absent").text_at("error") == "future_date"
+    expect outcome(school.short().mark("2027-03-02", "absent")) == "409 future_date"
 
     kill()
     start(["TZ=NZDT-13"])
     expect school.short().mark("2027-03-02", "absent").status() == 204
-    expect school.mark("2027-03-02", "absent").text_at("error") == "no_such_period"
+    expect outcome(school.mark("2027-03-02", "absent")) == "409 no_such_period"
   })
 }

@@ -1,7 +1,7 @@
 // A student moves to another class in the same period, and the office enters it late.
 import tasks
 import server/scenarios { kill, Reply, start, wait }
-import ./school { add_class, add_person, enroll, office, School, with_server }
+import ./school { add_class, add_person, deny_excuse, enroll, office, outcome, School, with_server }
 import ./september { open_in_september, sep }
 
 with scenarios
@@ -68,8 +68,7 @@ test "after a move, the mark is on the new class's roll, and the old teacher can
     move_to(math_b)
     tess_in_math_b = School { ..math_b, teacher: math_a.teacher }
     expect tess_in_math_b.mark(sep(7), "present").status() == 404
-    refused = math_a.mark(sep(7), "present")
-    expect refused.status() == 409 and refused.text_at("error") == "not_in_class"
+    expect outcome(math_a.mark(sep(7), "present")) == "409 not_in_class"
 
     expect roll(math_a).int_at("students.size") == 0
     expect roll(math_b).text_at("students.0.mark") == "absent"
@@ -123,15 +122,14 @@ test "a mark doesn't count without a class in its period, and counts again after
 test "an excuse covers a mark after a move, until it's denied" {
   with_server(() => {
     (math_a, math_b) = miss_a_week()
-    id = math_a.send_excuse(sep(7), sep(9), periods: ["1"])
-    expect office().post("/excuses/{id}/approve", "").status() == 200
+    id = math_a.excuse(sep(7), sep(9), periods: ["1"])
     expect math_a.alerts() == "1 withdrawn 07-11"
 
     move_to(math_b)
     for day in 7..=9 { expect shown(math_b, day) == ("absent", 0, 90, 120) }
     expect math_b.alerts() == "1 withdrawn 07-11"
 
-    expect office().post("/excuses/{id}/deny", "").status() == 200
+    expect deny_excuse(office(), id).status() == 200
     expect math_b.alerts() == "1 open 07-11"
   })
 }

@@ -1,7 +1,7 @@
 // The office mistypes a policy, in a school with one period a day from September 7 to October 30.
 import tasks
 import server/scenarios { kill, Reply, start }
-import ./school { approve, office, policy, School, with_server }
+import ./school { approve_excuse, office, outcome, policy, School, with_server }
 import ./september { oct, one_period, open_in_september, sep, weekdays }
 
 with scenarios
@@ -19,9 +19,7 @@ fn mistype(query: Str = "") -> Reply {
   office().put("/policies/{sep(7)}{query}", policy(window_days: 50))
 }
 
-fn would_merge(reply: Reply) -> Bool {
-  reply.status() == 409 and reply.text_at("error") == "would_merge_alerts"
-}
+const would_merge = "409 would_merge_alerts"
 
 fn policies_and_alerts() -> Text {
   office().get("/policies").body + office().get("/alerts").body
@@ -31,7 +29,7 @@ test "saving or deleting a policy merges alerts only if the office says that it 
   with_server(() => {
     sam = raise_two_alerts()
     before = policies_and_alerts()
-    expect would_merge(mistype()) and would_merge(mistype("?merge=false"))
+    expect outcome(mistype()) == would_merge and outcome(mistype("?merge=false")) == would_merge
     expect mistype("?merge=yes").status() == 400
     expect policies_and_alerts() == before
 
@@ -40,8 +38,8 @@ test "saving or deleting a policy merges alerts only if the office says that it 
     expect mistype().status() == 200 and sam.alerts() == "1 open 08-11, 2 open 19-21"
 
     mistyped = policies_and_alerts()
-    expect would_merge(office().delete(october))
-    expect would_merge(office().delete("{october}?merge=false"))
+    expect outcome(office().delete(october)) == would_merge
+    expect outcome(office().delete("{october}?merge=false")) == would_merge
     for other in ["yes", "", "1", "0", "on", "True", "null", "true&merge=false"] {
       expect mistype("?merge={other}").status() == 400
       expect office().delete("{october}?merge={other}").status() == 400
@@ -68,14 +66,14 @@ test "consent to merge is just for the request that has it" {
     sam = raise_two_alerts()
     for absent_percent in [50, 60] {
       expect office().put("/policies/{sep(7)}?merge=true", policy(absent_percent)).status() == 200
-      expect would_merge(mistype())
+      expect outcome(mistype()) == would_merge
     }
 
-    expect office().delete("/policies/{sep(7)}?merge=true").text_at("error") == "no_policy"
-    expect would_merge(mistype())
+    expect outcome(office().delete("/policies/{sep(7)}?merge=true")) == "409 no_policy"
+    expect outcome(mistype()) == would_merge
     kill()
     start([])
-    expect would_merge(mistype()) and sam.alerts() == "1 open 08-11, 2 open 19-21"
+    expect outcome(mistype()) == would_merge and sam.alerts() == "1 open 08-11, 2 open 19-21"
   })
 }
 
@@ -99,9 +97,9 @@ test "one request's consent to merge doesn't cover another that races with it" {
 test "a policy that would merge a withdrawn alert is refused too, and a school day isn't" {
   with_server(() => {
     sam = raise_two_alerts()
-    expect approve(sam.send_excuse(oct(21), oct(21)), oct(21)).status() == 200
+    expect approve_excuse(office(), sam.send_excuse(oct(21), oct(21)), oct(21)).status() == 200
     expect sam.alerts() == "1 open 08-11, 2 withdrawn 19-21"
-    expect would_merge(mistype())
+    expect outcome(mistype()) == would_merge
 
     for date in weekdays(sep(14), oct(16)) {
       expect office().delete("/days/{date}").status() == 204

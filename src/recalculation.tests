@@ -4,8 +4,8 @@ import json { Json }
 import random
 import server/scenarios { kill, Reply, start }
 import ./school {
-  add_class, add_person, approve, deny_extension, enroll, extend, feb, office, open_school, policy,
-  School, usual_day, with_server,
+  add_class, add_person, approve_excuse, deny_excuse, deny_extension, enroll, extend, feb, office,
+  open_school, outcome, policy, School, usual_day, with_server,
 }
 
 with scenarios
@@ -74,8 +74,8 @@ fn ModelExcuse.approve(edit self, named: Int) -> Int {
 
 // Returns the `outcome` that the request should have.
 fn ModelExcuse.extend(edit self, day: Int) -> Text {
-  if @status == "denied" { return "excuse_denied" }
-  if day <= @through { return "not_later" }
+  if @status == "denied" { return "409 excuse_denied" }
+  if day <= @through { return "409 not_later" }
 
   @status = "pending"
   @through = day
@@ -375,9 +375,9 @@ fn Model.follow_up(edit self, school: School, pick: Pick, days: List<Text>, revi
   if not days.is_empty() { fields = fields.put("days", days.reversed()) }
   reply = office().post("/alerts/{school.student}/{alert.number}/follow-ups", fields.finish())
   if alert.status == "merged" {
-    expect reply.text_at("error") == "alert_merged"
+    expect outcome(reply) == "409 alert_merged"
   } else if not days.all(day => alert.unexcused_days.has(day)) {
-    expect reply.text_at("error") == "not_unexcused_day"
+    expect outcome(reply) == "409 not_unexcused_day"
   } else {
     expect reply.status() == 201
     @named_days.extend(days)
@@ -427,20 +427,21 @@ fn Model.act(edit self, school: School, moved: School, action: ChildAction) {
     :decide(pick, is_approved) => if not @excuses.is_empty() {
       edit excuse = @excuses[pick % @excuses.size]
       if is_approved {
-        expect approve(excuse.id, feb(excuse.through)).status() == excuse.approve(excuse.through)
+        expect approve_excuse(office(), excuse.id, feb(excuse.through)).status()
+          == excuse.approve(excuse.through)
       } else {
         excuse.status = "denied"
         excuse.approved_days = []
-        expect office().post("/excuses/{excuse.id}/deny", "").status() == 200
+        expect deny_excuse(office(), excuse.id).status() == 200
       }
     }
     :approve_as_read(pick, extensions_read) => if not @excuses.is_empty() {
       edit excuse = @excuses[pick % @excuses.size]
       named = excuse.last_dates[extensions_read % excuse.last_dates.size]
       reply = if extensions_read == 0 {
-        office().post("/excuses/{excuse.id}/approve", "")
+        approve_excuse(office(), excuse.id)
       } else {
-        approve(excuse.id, feb(named))
+        approve_excuse(office(), excuse.id, feb(named))
       }
 
       expect reply.status() == excuse.approve(named)
@@ -474,17 +475,13 @@ fn Model.act(edit self, school: School, moved: School, action: ChildAction) {
 
 // Takes on the changed policies if the server should have, and returns the `outcome` that's due.
 fn Calendar.adopt(edit self, changed: Calendar, models: [Model], may_merge: Bool, ok: Int) -> Text {
-  if changed.long_minutes.keys().any(day => changed.policy(day) is none) { return "no_policy" }
+  if changed.long_minutes.keys().any(day => changed.policy(day) is none) { return "409 no_policy" }
   if not may_merge and models.any(model => model.would_merge(changed)) {
-    return "would_merge_alerts"
+    return "409 would_merge_alerts"
   }
 
   self = changed
   "{ok}"
-}
-
-fn outcome(reply: Reply) -> Text {
-  if reply.status() == 409 { reply.text_at("error") } else { "{reply.status()}" }
 }
 
 fn policy_path(from: Int, may_merge: Bool) -> Text {

@@ -1,5 +1,5 @@
 import server/scenarios
-import ./school { add_class, add_person, add_student, enroll, office, with_server }
+import ./school { add_class, add_person, add_student, enroll, office, outcome, with_server }
 
 with scenarios
 
@@ -9,9 +9,9 @@ test "a student takes one class in a period" {
     (art, band, math) =
       (add_class("Art", "1", tess), add_class("Band", "1", tess), add_class("Math", "2", tess))
     sam = add_student("Sam", [])
-    expect enroll(sam, "2027-02-01", [art, band]).text_at("error") == "period_clash"
-    expect enroll(sam, "2027-02-01", [art, art]).text_at("error") == "period_clash"
-    expect enroll(sam, "2027-02-01", ["latin"]).text_at("error") == "unknown_class"
+    expect outcome(enroll(sam, "2027-02-01", [art, band])) == "400 period_clash"
+    expect outcome(enroll(sam, "2027-02-01", [art, art])) == "400 period_clash"
+    expect outcome(enroll(sam, "2027-02-01", ["latin"])) == "400 unknown_class"
     expect enroll("nobody", "2027-02-01", [art]).status() == 404
     expect enroll(sam, "2027-02-01", [art, math]).status() == 200
     expect enroll(sam, "2027-02-08", [band, math]).status() == 200

@@ -27,6 +27,15 @@ pub fn office() -> TestClient {
   as_user("office").with_header("authorization", "Bearer {office_token}")
 }
 
+// The reply's status, and its code if it's a refusal, as in "200" or "409 not_later".
+pub fn outcome(reply: Reply) -> Text {
+  if reply.status() < 400 {
+    "{reply.status()}"
+  } else {
+    "{reply.status()} {reply.text_at("error")}"
+  }
+}
+
 // A teacher or a guardian who is signed in.
 pub data User { id: Text, client: TestClient }
 
@@ -39,15 +48,26 @@ pub fn sign_in_again(id: Str) -> User {
   User { id, client: as_user(id).with_login(office().post("/people/{id}/token", "")) }
 }
 
+pub fn student_json(name: Str, guardians: [Text]) -> Text {
+  json.object().put("name", name).put("guardians", guardians).finish()
+}
+
 pub fn add_student(name: Str, guardians: [Text]) -> Text {
-  office()
-    .post("/students", json.object().put("name", name).put("guardians", guardians).finish())
-    .text_at("id")
+  office().post("/students", student_json(name, guardians)).text_at("id")
+}
+
+pub fn set_guardians(student: Str, guardians: [Text]) -> Reply {
+  office().put("/students/{student}", student_json("Sam", guardians))
 }
 
 pub fn add_class(name: Str, period: Str, teacher: User) -> Text {
   fields = json.object().put("name", name).put("period", period).put("teacher", teacher.id)
   office().post("/classes", fields.finish()).text_at("id")
+}
+
+pub fn hand_over(class: Str, teacher: User) -> Reply {
+  office()
+    .put("/classes/{class}", json.object().put("name", "Art").put("teacher", teacher.id).finish())
 }
 
 pub fn policy(absent_percent: Int = 50, window_days: Int = 5, unexcused_days: Int = 3) -> Text {
@@ -142,13 +162,25 @@ pub fn School.send_excuse(self, from: Str, through: Str, periods: List<Text>? = 
   @guardian.client.post("/excuses", excuse_json(@student, from, through, periods)).text_at("id")
 }
 
+// Sends an excuse and has the office approve it. Returns its id.
+pub fn School.excuse(self, from: Str, through: Str, periods: List<Text>? = none) -> Text {
+  id = @send_excuse(from, through, periods)
+  expect approve_excuse(office(), id).status() == 200
+  id
+}
+
 pub fn extend(client: TestClient, excuse: Str, through: Str) -> Reply {
   client.post("/excuses/{excuse}/extend", json.object().put("through", through).finish())
 }
 
-// The office approves an excuse that it read with this last date.
-pub fn approve(excuse: Str, through: Str) -> Reply {
-  office().post("/excuses/{excuse}/approve", json.object().put("through", through).finish())
+// `through` is the last date that the office read. Without it, the request has no body.
+pub fn approve_excuse(client: TestClient, excuse: Str, through: Text? = none) -> Reply {
+  body = if through is some(last) { json.object().put("through", last).finish() } else { "" }
+  client.post("/excuses/{excuse}/approve", body)
+}
+
+pub fn deny_excuse(client: TestClient, excuse: Str) -> Reply {
+  client.post("/excuses/{excuse}/deny", "")
 }
 
 pub fn deny_extension(client: TestClient, excuse: Str) -> Reply {

@@ -2,7 +2,7 @@
 // alert for 3 unexcused days in 10.
 import random
 import server/scenarios { kill, start, wait }
-import ./school { enroll, office, policy, School, with_server }
+import ./school { deny_excuse, enroll, office, policy, School, with_server }
 import ./september { dates, oct, one_period, open_in_september, sep, weekdays }
 
 with scenarios
@@ -14,11 +14,6 @@ fn swap_period(day: Int) {
   expect office().put("/days/{sep(day)}", one_period(300, name: "3")).status() == 200
 }
 
-fn excuse(school: School, from: Str, through: Str) {
-  id = school.send_excuse(from, through)
-  expect office().post("/excuses/{id}/approve", "").status() == 200
-}
-
 // The unexcused days of the alert that changed last.
 fn unexcused_days() -> Text { office().get("/alerts").json_at("items.0.unexcused_days") }
 
@@ -28,7 +23,7 @@ test "an illness whose excuses are approved each Monday, before the roll, has on
     school.miss([7, 8, 9, 10, 11])
     raised_at = office().get("/alerts").text_at("items.0.raised_at")
     wait(1h)
-    excuse(school, sep(7), sep(11))
+    _ = school.excuse(sep(7), sep(11))
     school.miss([14, 15])
     expect school.alerts() == "1 withdrawn 07-11"
 
@@ -38,13 +33,13 @@ test "an illness whose excuses are approved each Monday, before the roll, has on
     expect office().get("/alerts").text_at("items.0.raised_at") == raised_at
 
     school.miss([17, 18])
-    excuse(school, sep(14), sep(18))
+    _ = school.excuse(sep(14), sep(18))
     school.miss([21, 22, 23, 24, 25])
-    excuse(school, sep(21), sep(25))
+    _ = school.excuse(sep(21), sep(25))
     school.mark_each(weekdays(sep(28), oct(2)), "absent")
     expect school.alerts() == "1 open 07-02"
 
-    excuse(school, sep(28), oct(2))
+    _ = school.excuse(sep(28), oct(2))
     expect school.alerts() == "1 withdrawn 07-02"
 
     shown = office().get("/alerts").body
@@ -57,7 +52,7 @@ test "an illness whose excuses are approved each Monday, before the roll, has on
 test "runs on both sides of a long excuse are one run" {
   with_server(() => {
     school = open_for_four_weeks()
-    excuse(school, sep(10), sep(25))
+    _ = school.excuse(sep(10), sep(25))
     school.mark_each(weekdays(sep(7), sep(29)), "absent")
     expect school.alerts() == "1 open 07-09"
 
@@ -71,7 +66,7 @@ test "runs on both sides of a long excuse are one run" {
 // Leaves September 14 alone, between a week that's excused after its alert and three more absences.
 fn miss_days_around_the_14th(school: School) {
   school.miss([7, 8, 9, 10, 11])
-  excuse(school, sep(7), sep(11))
+  _ = school.excuse(sep(7), sep(11))
   school.miss([15, 16, 17])
 }
 
@@ -130,7 +125,7 @@ test "an alert whose days were corrected to present is in no stretch" {
 test "a stretch alone raises no alert" {
   with_server(() => {
     school = open_for_four_weeks()
-    excuse(school, sep(7), oct(2))
+    _ = school.excuse(sep(7), oct(2))
     school.mark_each(weekdays(sep(7), oct(2)), "absent")
     expect school.alerts() == ""
   })
@@ -142,10 +137,10 @@ test "the office's edits mend a stretch even if every later day is excused" {
     school = open_for_four_weeks()
     school.miss([7, 8, 9])
     expect school.mark(sep(21), "late", 100).status() == 204
-    excuse(school, sep(10), sep(21))
+    _ = school.excuse(sep(10), sep(21))
     school.mark_each(weekdays(sep(10), sep(18)), "absent")
     school.miss([22, 23, 24])
-    excuse(school, sep(22), sep(24))
+    _ = school.excuse(sep(22), sep(24))
     expect school.alerts() == "1 open 07-09, 2 withdrawn 22-24"
 
     match edit_made {
@@ -168,14 +163,13 @@ test "the office's edits mend a stretch even if every later day is excused" {
 test "an alert that has lost its school days is merged only when another grows over it" {
   with_server(() => {
     school = open_for_four_weeks()
-    excuse(school, sep(7), sep(7))
+    excuse = school.excuse(sep(7), sep(7))
     school.miss([7, 8, 9, 10])
     for day in 8..=10 { swap_period(day) }
     school.miss([11, 14, 15])
     expect school.alerts() == "1 withdrawn 08-10, 2 open 11-15"
 
-    excuses = office().get("/excuses")
-    expect office().post("/excuses/{excuses.text_at("items.0.id")}/deny", "").status() == 200
+    expect deny_excuse(office(), excuse).status() == 200
     expect school.alerts() == "1 merged 08-10, 2 open 07-15"
   })
 }
@@ -197,7 +191,7 @@ test "a child who hasn't come back gets no second alert, whenever their excuses 
       if rng.below(5) == 0 {
         first = max(at - rng.below(9), 0)
         last = min(first + rng.below(12), days.size - 1)
-        excuse(school, days[first], days[last])
+        _ = school.excuse(days[first], days[last])
         excused.extend(days[first..last + 1])
       }
 
