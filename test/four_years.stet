@@ -3,12 +3,18 @@
 import exec
 import json { Json }
 import time { Date }
-import web
-import ./served { Added, client, Mark, office_token, Page, Period, send, start, timed }
+import ./served { last_date, open_school, Page, periods, Policy, School, send, start, timed }
 
 const day_count = 1_461
 const last_day = day_count - 1
-const periods: List<Text> = ["1", "2", "3", "4", "5", "6", "7"]
+const first_date = Date.of(2022, 9, 1) else panic("that's a date")
+
+const policy = Policy {
+  half_day_percent: 25,
+  absent_percent: 50,
+  window_days: 5,
+  unexcused_days: 3,
+}
 
 // Each child's `alerts` are those that are open once their first excuse is denied.
 table History | alerts: Int {
@@ -38,105 +44,58 @@ fn History.excuses(self) -> List<Asked> {
 
 fn History.is_absent(self, day: Int) -> Bool { self is not :on_and_off or day % 8 < 3 }
 
-data School { office: web.Client, teacher: web.Client, guardian: web.Client, classes: List<Text> }
 data Child { history: History, id: Text, first_excuse: Text }
 data Alert is Json { number: Int, unexcused_days: List<Date> }
 
-fn date(day: Int) -> Date {
-  Date.of(2022, 9, 1)?.plus_days(day) else panic("that's a date")
-}
-
-fn set_policy(office: web.Client, day: Int, absent_percent: Int) {
-  thresholds = json.object()
-    .put("tardy_minutes", 10)
-    .put("half_day_percent", 25)
-    .put("absent_percent", absent_percent)
-  alert = json.object().put("window_days", 5).put("unexcused_days", 3)
-  policy = json.object().object("thresholds", thresholds).object("alert", alert)
-  send(office, "PUT", "/policies/{date(day)}", policy.finish())
-}
-
-fn set_day(office: web.Client, day: Int) {
-  body = json.object().put("periods", periods.map(name => Period { name, minutes: 45 }))
-  send(office, "PUT", "/days/{date(day)}", body.finish())
-}
-
-fn School.enroll(self, student: Str, day: Int, classes: [Text]) {
-  body = json.object().put("classes", classes).finish()
-  send(@office, "PUT", "/students/{student}/schedules/{date(day)}", body)
-}
-
-fn School.mark(self, class: Str, day: Int, students: [Text], mark: Str) {
-  body = json.object().put("marks", students.map(student => Mark { student, mark })).finish()
-  send(@teacher, "POST", "/classes/{class}/marks/{date(day)}", body)
-}
-
-// Returns the id of the approved excuse, which has the longest reason.
-fn School.excuse(self, student: Str, asked: Asked) -> Text {
-  dates = json.object().put("from", date(asked.0)).put("through", date(asked.1))
-  letter = dates.put("student", student).put("periods", asked.2).put("reason", "a".repeat(2_000))
-  id = @guardian.post_json<Added>("/excuses", letter.finish()).id
-  send(@office, "POST", "/excuses/{id}/approve")
+// Returns the id of the approved excuse.
+fn excuse(school: School, student: Str, asked: Asked) -> Text {
+  id = school.send_excuse(student, school.date(asked.0), school.date(asked.1), asked.2)
+  school.approve(id)
   id
 }
 
-fn School.open_alerts(self, child: Child) -> List<Alert> {
-  @office.get_json<Page<Alert>>("/alerts?student={child.id}&status=open&limit=500").items
+fn open_alerts(school: School, child: Child) -> List<Alert> {
+  school.office.get_json<Page<Alert>>("/alerts?student={child.id}&status=open&limit=500").items
 }
 
-fn School.send_every_write(self, child: Child) {
-  (name, excuse) = (child.history.name, child.first_excuse)
-  timed("{name}: replacing the schedule", () => @enroll(child.id, 0, @classes.reversed()))
-
-  last = json.object().put("through", date(last_day)).finish()
-  send(@guardian, "POST", "/excuses/{excuse}/extend", last)
-  timed("{name}: approving", () => send(@office, "POST", "/excuses/{excuse}/approve", last))
-  if not @open_alerts(child).is_empty() { panic("every day is excused") }
-
-  send(@guardian, "POST", "/excuses/{excuse}/extend", `{"through":"9999-12-31"}`)
-  send(@office, "POST", "/excuses/{excuse}/deny-extension")
-  timed("{name}: denying", () => send(@office, "POST", "/excuses/{excuse}/deny"))
-
-  @enroll(child.id, 1, [])
+fn send_every_write(school: School, child: Child) {
+  (name, id) = (child.history.name, child.first_excuse)
   timed(
-    "{name}: deleting a schedule",
-    () => send(@office, "DELETE", "/students/{child.id}/schedules/{date(1)}"),
+    "{name}: replacing the schedule",
+    () => school.enroll(child.id, 0, school.classes.reversed()),
   )
 
-  timed("{name}: correcting a mark", () => @mark(@classes[0], 1, [child.id], "present"))
-  _ = @excuse(child.id, (3, 3, periods))
+  school.extend(id, school.date(last_day))
+  timed("{name}: approving", () => school.approve(id, school.date(last_day)))
+  if not open_alerts(school, child).is_empty() { panic("every day is excused") }
 
-  alerts = @open_alerts(child)
+  school.extend(id, last_date)
+  send(school.office, "POST", "/excuses/{id}/deny-extension")
+  timed("{name}: denying", () => send(school.office, "POST", "/excuses/{id}/deny"))
+
+  school.enroll(child.id, 1, [])
+  timed(
+    "{name}: deleting a schedule",
+    () => send(school.office, "DELETE", "/students/{child.id}/schedules/{school.date(1)}"),
+  )
+
+  timed("{name}: correcting a mark", () => school.mark(school.classes[0], 1, [child.id], "present"))
+  _ = excuse(school, child.id, (3, 3, periods))
+
+  alerts = open_alerts(school, child)
   if alerts.size != child.history.alerts { panic("the alerts are wrong") }
 
   alert = alerts.first() else return
   follow_up = json.object().put("note", "a".repeat(2_000)).put("days", alert.unexcused_days)
-  send(@office, "POST", "/alerts/{child.id}/{alert.number}/follow-ups", follow_up.finish())
+  send(school.office, "POST", "/alerts/{child.id}/{alert.number}/follow-ups", follow_up.finish())
 }
 
 fn main() {
   server = start()
-  office = client(office_token)
-  teacher = office.post_json<Added>("/people", `{"name":"Tess","role":"teacher"}`)
-  guardian = office.post_json<Added>("/people", `{"name":"Gil","role":"guardian"}`)
-  set_policy(office, 0, absent_percent: 50)
-  for day in 0..day_count { set_day(office, day) }
-
-  school = School {
-    office: client(office_token),
-    teacher: client(teacher.token),
-    guardian: client(guardian.token),
-    classes: periods.map(period => {
-      class = json.object().put("name", "Class").put("period", period).put("teacher", teacher.id)
-      office.post_json<Added>("/classes", class.finish()).id
-    }),
-  }
-
+  school = open_school(first_date, day_count, period_minutes: 45, policy)
   children = History.all.map(history => {
-    family = json.object().put("name", "Sam").put("guardians", [guardian.id])
-    id = office.post_json<Added>("/students", family.finish()).id
-    school.enroll(id, 0, school.classes)
-    excuses = history.excuses().map(asked => school.excuse(id, asked))
+    id = school.add_student()
+    excuses = history.excuses().map(asked => excuse(school, id, asked))
     Child { history, id, first_excuse: excuses[0] }
   })
 
@@ -148,12 +107,12 @@ fn main() {
     },
   )
 
-  for child in children { school.send_every_write(child) }
+  for child in children { send_every_write(school, child) }
 
   // Each of these recalculates all of the children at once.
-  timed("adding a policy", () => set_policy(office, 1, absent_percent: 60))
-  timed("deleting it", () => send(office, "DELETE", "/policies/{date(1)}"))
-  timed("removing the first day", () => send(office, "DELETE", "/days/{date(0)}"))
-  timed("putting it back", () => set_day(office, 0))
+  timed("adding a policy", () => school.set_policy(1, Policy { ..policy, absent_percent: 60 }))
+  timed("deleting it", () => send(school.office, "DELETE", "/policies/{school.date(1)}"))
+  timed("removing the first day", () => send(school.office, "DELETE", "/days/{school.date(0)}"))
+  timed("putting it back", () => school.set_day(0))
   if exec.stop(server, :term, 10s) is not :exited(0) { panic("the server didn't stop cleanly") }
 }

@@ -4,37 +4,22 @@ import exec
 import json { Json }
 import time { Date }
 import web
-import ./served { Added, client, Mark, office_token, Page, Period, send, start, timed }
+import ./served { last_date, open_school, Page, Policy, School, send, start, timed }
 
 const student_count = 2_000
 const day_count = 180
 const largest_roll = 1_000  // This nearly fills a request's body.
-const periods: List<Text> = ["1", "2", "3", "4", "5", "6", "7"]
+const first_date = Date.of(2025, 9, 1) else panic("that's a date")
+const long_ago = Date.of(1, 1, 1) else panic("that's a date")
+
+const policy = Policy {
+  half_day_percent: 10,
+  absent_percent: 50,
+  window_days: 20,
+  unexcused_days: 2,
+}
 
 data Alert is Json { student: Text, number: Int, status: Text, new_days: List<Date> }
-
-fn date(day: Int) -> Date {
-  Date.of(2025, 9, 1)?.plus_days(day) else panic("that's a date")
-}
-
-fn set_policy(office: web.Client, unexcused_days: Int, absent_percent: Int = 50) {
-  thresholds = json.object()
-    .put("tardy_minutes", 10)
-    .put("half_day_percent", 10)
-    .put("absent_percent", absent_percent)
-  alert = json.object().put("window_days", 20).put("unexcused_days", unexcused_days)
-  send(
-    office,
-    "PUT",
-    "/policies/{date(0)}",
-    json.object().object("thresholds", thresholds).object("alert", alert).finish(),
-  )
-}
-
-fn set_day(office: web.Client, day: Int) {
-  body = json.object().put("periods", periods.map(name => Period { name, minutes: 50 }))
-  send(office, "PUT", "/days/{date(day)}", body.finish())
-}
 
 fn list_alerts(office: web.Client, only_needing_attention: Bool = false) -> List<Alert> {
   var alerts = List<Alert>(), cursor = ""
@@ -77,97 +62,56 @@ fn check_attention(office: web.Client, needed: Int) {
 
 // Keeps these students away all year, and excuses all but its ends, which are then two runs in one
 // stretch.
-fn keep_away(office: web.Client, guardian: Added, teacher: Added, class: Str, students: [Text]) {
-  (sender, marker) = (client(guardian.token), client(teacher.token))
+fn keep_away(school: School, students: [Text]) {
   for student in students {
-    dates = json.object().put("from", date(10)).put("through", date(day_count - 11))
-    letter = dates.put("student", student).put("reason", "A long illness")
-    excuse = sender.post_json<Added>("/excuses", letter.finish())
-    send(office, "POST", "/excuses/{excuse.id}/approve")
+    school.approve(school.send_excuse(student, school.date(10), school.date(day_count - 11)))
   }
 
-  marks = json.object().put("marks", students.map(student => Mark { student, mark: "absent" }))
-  body = marks.finish()
-  for day in 0..day_count - 1 {
-    send(marker, "POST", "/classes/{class}/marks/{date(day)}", body)
-  }
+  class = school.classes[0]
+  for day in 0..day_count - 1 { school.mark(class, day, students, "absent") }
 
-  timed("making one class a whole day's absence", () => set_policy(office, 2, absent_percent: 10))
+  timed("making one class a whole day's absence", () => school.set_policy(0, Policy {
+    ..policy,
+    absent_percent: 10,
+  }))
+
   timed(
     "the largest roll, of students who were away all year",
-    () => send(marker, "POST", "/classes/{class}/marks/{date(day_count - 1)}", body),
+    () => school.mark(class, day_count - 1, students, "absent"),
   )
 }
 
 // Extends an approved excuse each day for a year, and then as far as dates go. That withdraws the
 // student's alert only once it's approved again. Last, it's denied, which leaves them as they were.
-fn extend_all_year(office: web.Client, guardian: Added, student: Str) {
-  sender = client(guardian.token)
-  dates = json.object().put("from", "0001-01-01").put("through", date(0))
-  letter = dates.put("student", student).put("reason", "a".repeat(2_000))
-  id = sender.post_json<Added>("/excuses", letter.finish()).id
-  send(office, "POST", "/excuses/{id}/approve")
-
-  path: Url = "/excuses/{id}/extend"
+fn extend_all_year(school: School, student: Str) {
+  id = school.send_excuse(student, long_ago, first_date)
+  school.approve(id)
   timed(
     "extending an excuse each day",
-    () => for day in 1..day_count {
-      send(sender, "POST", path, json.object().put("through", date(day)).finish())
-    },
+    () => for day in 1..day_count { school.extend(id, school.date(day)) },
   )
 
-  for_good = `{"through":"9999-12-31"}`
-  timed("the longest extension", () => send(sender, "POST", path, for_good))
-  check_alerts(office, open: student_count, withdrawn: 0)
-  timed("approving it", () => send(office, "POST", "/excuses/{id}/approve", for_good))
-  check_alerts(office, open: student_count - 1, withdrawn: 1)
-  send(office, "POST", "/excuses/{id}/deny")
+  timed("the longest extension", () => school.extend(id, last_date))
+  check_alerts(school.office, open: student_count, withdrawn: 0)
+  timed("approving it", () => school.approve(id, last_date))
+  check_alerts(school.office, open: student_count - 1, withdrawn: 1)
+  send(school.office, "POST", "/excuses/{id}/deny")
 }
 
 fn main() {
   var server = start()
-  office = client(office_token)
-  teacher = office.post_json<Added>("/people", `{"name":"Tess","role":"teacher"}`)
-  guardian = office.post_json<Added>("/people", `{"name":"Gil","role":"guardian"}`)
-  set_policy(office, 2)
-  for day in 0..day_count { set_day(office, day) }
+  school = open_school(first_date, day_count, period_minutes: 50, policy)
+  office = school.office
 
   // Everyone shares their classes, which takes fewer requests and makes each one harder.
-  classes = periods.map(period => {
-    class = json.object().put("name", "Class").put("period", period).put("teacher", teacher.id)
-    office.post_json<Added>("/classes", class.finish()).id
-  })
-
-  students = List.filled_by(student_count, _ => {
-    student = json.object().put("name", "Sam").put("guardians", [guardian.id])
-    id = office.post_json<Added>("/students", student.finish()).id
-    send(
-      office,
-      "PUT",
-      "/students/{id}/schedules/{date(0)}",
-      json.object().put("classes", classes).finish(),
-    )
-    id
-  })
+  students = List.filled_by(student_count, _ => school.add_student())
 
   // Each student misses every tenth day, which is one run that lasts all year.
-  marker = client(teacher.token)
   timed(
     "marking the year",
     () => for day in 0..day_count {
-      marks = List.filled_by(student_count / 10, i => Mark {
-        student: students[i * 10 + day % 10],
-        mark: "absent",
-      })
-
-      for class in classes {
-        send(
-          marker,
-          "POST",
-          "/classes/{class}/marks/{date(day)}",
-          json.object().put("marks", marks).finish(),
-        )
-      }
+      absent = List.filled_by(student_count / 10, i => copy students[i * 10 + day % 10])
+      for class in school.classes { school.mark(class, day, absent, "absent") }
     },
   )
 
@@ -175,25 +119,23 @@ fn main() {
   check_attention(office, needed: student_count)
   timed("following up every alert", () => follow_up_all(office))
   timed("finding that none needs attention", () => check_attention(office, needed: 0))
-  timed("a roll", () => _ = marker.get("/classes/{classes[0]}/marks/{date(0)}"))
-  timed("a day's attendance", () => _ = office.get("/days/{date(0)}/attendance?limit=500"))
+  timed("a roll", () => _ = school.teacher.get("/classes/{school.classes[0]}/marks/{first_date}"))
+  timed("a day's attendance", () => _ = office.get("/days/{first_date}/attendance?limit=500"))
   timed("a student's year", () => _ = office.get("/students/{students[0]}/attendance?limit=500"))
-  timed("removing a past day", () => send(office, "DELETE", "/days/{date(1)}"))
-  timed("putting it back", () => set_day(office, 1))
+  timed("removing a past day", () => send(office, "DELETE", "/days/{school.date(1)}"))
+  timed("putting it back", () => school.set_day(1))
 
-  timed("loosening the policy", () => set_policy(office, 3))
+  timed("loosening the policy", () => school.set_policy(0, Policy { ..policy, unexcused_days: 3 }))
   check_alerts(office, open: 0, withdrawn: student_count)
   check_attention(office, needed: student_count)
-  timed("tightening it again", () => set_policy(office, 2))
+  timed("tightening it again", () => school.set_policy(0, policy))
 
-  extend_all_year(office, guardian, students[0])
+  extend_all_year(school, students[0])
 
-  dates = json.object().put("from", "0001-01-01").put("through", "9999-12-31")
-  letter = dates.put("student", students[0]).put("reason", "a".repeat(2_000))
-  excuse = client(guardian.token).post_json<Added>("/excuses", letter.finish())
-  timed("approving the longest excuse", () => send(office, "POST", "/excuses/{excuse.id}/approve"))
+  excuse = school.send_excuse(students[0], long_ago, last_date)
+  timed("approving the longest excuse", () => school.approve(excuse))
 
-  keep_away(office, guardian, teacher, classes[0], students.last_items(largest_roll))
+  keep_away(school, students.last_items(largest_roll))
 
   // It's all really on the disk.
   _ = exec.stop(server, :kill, 0s)
