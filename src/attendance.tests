@@ -2,6 +2,7 @@ import server/scenarios
 import ./school {
   add_person, add_student, enroll, feb, office, open_school, policy, usual_day, with_server,
 }
+import ./september { fall_ill, oct, one_period, sep }
 
 with scenarios
 
@@ -36,6 +37,24 @@ test "a day is judged by its own policy, periods and schedule" {
     expect enroll(school.student, feb(4), school.classes()).status() == 200
     expect office().put("/policies/{feb(5)}", policy(absent_percent: 25)).status() == 200
     expect school.statuses() == "half_day absent present half_day absent"
+  })
+}
+
+test "lateness counts as the whole of a period that's shortened, until that's put back" {
+  with_server(() => {
+    sam = fall_ill(oct(30)).sam
+    expect sam.mark(sep(14), "late", minutes_late: 40).status() == 204
+    path = "/students/{sam.student}/attendance?from={sep(14)}"
+    expect office().get(path).text_at("items.0.status") == "half_day"
+
+    for (minutes, status, missed) in [(30, "absent", 30), (90, "half_day", 40)] {
+      expect office().put("/days/{sep(14)}", one_period(minutes)).status() == 200
+      days = office().get(path)
+      expect days.text_at("items.0.status") == status
+      expect days.int_at("items.0.missed_minutes") == missed
+      expect days.int_at("items.0.periods.0.minutes_late") == 40
+      expect sam.alerts() == "1 open 08-14"
+    }
   })
 }
 

@@ -1,53 +1,13 @@
 // Gil extends an excuse for Sam, in a school with one period a day from September 7 to 25.
-import json { Json }
 import tasks
 import server/scenarios { anonymous, kill, Reply, start, wait }
 import ./school {
   add_person, add_student, approve_excuse, deny_excuse, deny_extension, enroll, excuse_json, extend,
-  office, outcome, School, set_guardians, sign_in_again, User, with_server, with_server_on,
+  head, office, outcome, School, sign_in_again, with_server, with_server_on,
 }
-import ./september { one_period, open_in_september, sep }
+import ./september { fall_ill, Fever, oct, sep }
 
 with scenarios
-
-// Gil is `sam.guardian`. Gwen is Sam's other guardian, and Hal is another child's.
-data Fever { sam: School, gwen: User, hal: User, excuse: Text }
-
-// Sam has missed the 8th to the 11th, so alert 1 is open. Gil has sent an excuse for the 8th.
-fn fall_ill() -> Fever {
-  sam = open_in_september(sep(25), one_period())
-  (gwen, hal) = (add_person("Gwen", "guardian"), add_person("Hal", "guardian"))
-  expect set_guardians(sam.student, [sam.guardian.id, gwen.id]).status() == 200
-  _ = add_student("Zoe", [hal.id])
-  fever = Fever { sam, gwen, hal, excuse: sam.send_excuse(sep(8), sep(8)) }
-  sam.miss([8, 9, 10, 11])
-  wait(1s)  // so that a time which is saved again would differ
-  fever
-}
-
-fn Fever.extend_to(self, day: Int) -> Reply { extend(@sam.guardian.client, @excuse, sep(day)) }
-
-fn Fever.approve_through(self, day: Int) -> Reply { approve_excuse(office(), @excuse, sep(day)) }
-
-// Each of these four has to succeed.
-fn Fever.approve(self) -> Reply { accepted(approve_excuse(office(), @excuse)) }
-fn Fever.deny(self) -> Reply { accepted(deny_excuse(office(), @excuse)) }
-fn Fever.deny_extension(self) -> Reply { accepted(deny_extension(office(), @excuse)) }
-fn Fever.remove_gil(self) { _ = accepted(set_guardians(@sam.student, [@gwen.id])) }
-
-fn accepted(reply: Reply) -> Reply {
-  expect reply.status() == 200
-  reply
-}
-
-data Day is Json { date: Text, is_unexcused_day: Bool }
-data Days is Json { items: List<Day> }
-
-// Returns the days of the month.
-fn Fever.unexcused_days(self) -> List<Int> {
-  days = json.decode<Days>(office().get("/students/{@sam.student}/attendance").body).items
-  days.filter(day => day.is_unexcused_day).filter_map(day => day.date[8..].to_int())
-}
 
 // The first excuse, as the office lists it.
 fn listed() -> Text { office().get("/excuses").json_at("items.0") }
@@ -70,13 +30,13 @@ fn extend_and_approve(fever: Fever) {
       expect client.get("/excuses").json_at("items") == "[{reply.body}]"
     }
 
-    expect fever.unexcused_days() == [8, 9, 10, 11]
+    expect fever.sam.unexcused_days() == [8, 9, 10, 11]
     kill()
     start([])
   }
 
   expect fever.approve_through(10).text_at("status") == "approved"
-  expect fever.unexcused_days() == [11] and fever.sam.alerts() == "1 withdrawn 08-11"
+  expect fever.sam.unexcused_days() == [11] and fever.sam.alerts() == "1 withdrawn 08-11"
 }
 
 test "an extended excuse is still one excuse, and an approval covers its new days" {
@@ -91,7 +51,7 @@ test "an excuse can be extended again, over days that aren't marked yet" {
     expect fever.extend_to(15).text_at("extended_at") != first
     expect fever.approve_through(15).status() == 200
     fever.sam.miss([14, 15, 16])
-    expect fever.unexcused_days() == [16] and fever.sam.alerts() == "1 withdrawn 08-11"
+    expect fever.sam.unexcused_days() == [16] and fever.sam.alerts() == "1 withdrawn 08-11"
   })
 }
 
@@ -136,7 +96,9 @@ test "only the guardian who sent an excuse extends it, while the child is theirs
       expect extend(anonymous(), id, sep(10)).status() == 401
     }
 
-    for user in [fever.gwen, fever.hal, fever.sam.teacher, fever.sam.guardian] {
+    hal = add_person("Hal", "guardian")
+    _ = add_student("Zoe", [hal.id])
+    for user in [fever.gwen, hal, fever.sam.teacher, fever.sam.guardian] {
       if user.id == fever.sam.guardian.id { fever.remove_gil() }
       for day in [10, 7] {
         reply = extend(user.client, fever.excuse, sep(day))
@@ -182,17 +144,17 @@ test "the days added to an approved excuse wait for the office, and the others s
     kill()
     start([])
     expect enroll(fever.sam.student, sep(8), [fever.sam.class]).status() == 200
-    expect fever.unexcused_days() == [9, 10, 11] and office().get("/alerts").body == alerts
+    expect fever.sam.unexcused_days() == [9, 10, 11] and office().get("/alerts").body == alerts
 
     again = fever.approve_through(10)
     expect again.text_at("status") == "approved" and not again.contains("approved_through")
     expect again.text_at("decided_at") != approved.text_at("decided_at")
-    expect fever.unexcused_days() == [11] and fever.sam.alerts() == "1 withdrawn 08-11"
+    expect fever.sam.unexcused_days() == [11] and fever.sam.alerts() == "1 withdrawn 08-11"
 
     expect fever.extend_to(11).text_at("approved_through") == sep(10)
-    expect fever.unexcused_days() == [11]
+    expect fever.sam.unexcused_days() == [11]
     expect not fever.deny().contains("approved_through")
-    expect fever.unexcused_days() == [8, 9, 10, 11] and fever.sam.alerts() == "1 open 08-11"
+    expect fever.sam.unexcused_days() == [8, 9, 10, 11] and fever.sam.alerts() == "1 open 08-11"
   })
 }
 
@@ -206,7 +168,7 @@ test "an approval is refused if the excuse was extended after the office read it
     }
 
     expect listed() == extended.body and extended.text_at("status") == "pending"
-    expect fever.unexcused_days() == [8, 9, 10, 11] and fever.sam.alerts() == "1 open 08-11"
+    expect fever.sam.unexcused_days() == [8, 9, 10, 11] and fever.sam.alerts() == "1 open 08-11"
   })
 }
 
@@ -232,7 +194,7 @@ test "an approval names the excuse's last date, and nothing else" {
     expect approve_excuse(office(), fever.excuse).status() == 200
     expect fever.extend_to(11).status() == 200
     expect outcome(approve_excuse(office(), fever.excuse)) == "409 excuse_changed"
-    expect fever.unexcused_days() == [9, 10, 11]
+    expect fever.sam.unexcused_days() == [9, 10, 11]
 
     approved = fever.approve_through(11)
     expect approved.status() == 200 and fever.sam.alerts() == "1 withdrawn 08-11"
@@ -241,6 +203,55 @@ test "an approval names the excuse's last date, and nothing else" {
     wait(1s)
     expect outcome(approve_excuse(office(), fever.excuse)) == "409 excuse_changed"
     expect fever.approve_through(11).body == approved.body
+  })
+}
+
+test "an approval whose date is null names none, and a malformed one gets 400 for any id" {
+  with_server(() => {
+    fever = fall_ill(oct(30))
+    (path, no_date) = ("/excuses/{fever.excuse}/approve", `{"through":null}`)
+    expect approve_excuse(office(), "nothing", "2026-09-31").status() == 400
+    expect office().post("/excuses/nothing/approve", no_date).status() == 404
+    expect office().post(path, no_date).status() == 200
+
+    expect fever.extend_to(9).status() == 200
+    expect outcome(office().post(path, no_date)) == "409 excuse_changed"
+  })
+}
+
+test "an excuse names whoever first made the decision that stands" {
+  with_server(() => {
+    fever = fall_ill(oct(30))
+    by_clerk = fever.approve()
+    expect by_clerk.text_at("decided_by") == "clerk"
+    wait(1s)
+    by_head = approve_excuse(head(), fever.excuse)
+    expect by_head.status() == 200 and by_head.body == by_clerk.body
+
+    for day in [9, 11] { expect fever.extend_to(day).status() == 200 }
+    cut_back = deny_extension(head(), fever.excuse)
+    expect cut_back.text_at("through") == sep(8) and cut_back.text_at("denied_through") == sep(11)
+    expect cut_back.text_at("decided_by") == "clerk" and fever.sam.unexcused_days() == [9, 10, 11]
+
+    expect deny_excuse(head(), fever.excuse).text_at("decided_by") == "head"
+    again = fever.approve()
+    expect again.text_at("status") == "approved" and again.text_at("through") == sep(8)
+    expect again.text_at("decided_by") == "clerk" and again.text_at("denied_through") == sep(11)
+  })
+}
+
+test "an extension still waits for the office after its guardian is removed" {
+  with_server(() => {
+    fever = fall_ill(oct(30))
+    expect fever.extend_to(10).status() == 200
+    fever.remove_gil()
+    expect office().get("/excuses?status=pending").text_at("items.0.id") == fever.excuse
+
+    expect fever.approve_through(10).status() == 200
+    expect fever.sam.unexcused_days() == [11] and fever.sam.alerts() == "1 withdrawn 08-11"
+    for user in [fever.sam.guardian, fever.gwen] {
+      expect user.client.get("/excuses").int_at("items.size") == 0
+    }
   })
 }
 
@@ -267,7 +278,7 @@ test "the office denies an extension, and the days that it approved stand" {
     for _ in 0..2 {
       expect fever.sam.guardian.client.get("/excuses").json_at("items") == "[{reply.body}]"
       expect office().get("/excuses?status=pending").int_at("items.size") == 0
-      expect fever.unexcused_days() == [11] and office().get("/alerts").body == alerts
+      expect fever.sam.unexcused_days() == [11] and office().get("/alerts").body == alerts
       kill()
       start([])
     }
@@ -278,7 +289,7 @@ test "the office denies an extension, and the days that it approved stand" {
     expect again.text_at("status") == "pending" and again.text_at("approved_through") == sep(10)
     expect not again.contains("denied_through")
     _ = fever.deny()
-    expect fever.unexcused_days() == [8, 9, 10, 11]
+    expect fever.sam.unexcused_days() == [8, 9, 10, 11]
   })
 }
 
@@ -329,12 +340,12 @@ test "a denied excuse can't be extended, unless the office approves it after all
     expect fever.extend_to(31).status() == 400
     expect listed() == denied and not denied.contains("extended_at")
     expect fever.deny().body == denied
-    expect fever.unexcused_days() == [8, 9, 10, 11]
+    expect fever.sam.unexcused_days() == [8, 9, 10, 11]
 
     _ = fever.approve()
     expect fever.extend_to(10).text_at("status") == "pending"
     expect fever.approve_through(10).status() == 200
-    expect fever.unexcused_days() == [11]
+    expect fever.sam.unexcused_days() == [11]
   })
 }
 
@@ -374,9 +385,9 @@ test "an approval that races with an extension never covers the added days" {
     expect shown.text_at("items.0.through") == sep(10)
     expect shown.text_at("items.0.status") == "pending"
     if statuses == [200, 200] {
-      expect fever.unexcused_days() == [9, 10, 11]
+      expect fever.sam.unexcused_days() == [9, 10, 11]
     } else {
-      expect statuses == [409, 200] and fever.unexcused_days() == [8, 9, 10, 11]
+      expect statuses == [409, 200] and fever.sam.unexcused_days() == [8, 9, 10, 11]
     }
   })
 }
@@ -405,7 +416,7 @@ test "whatever fails, an acknowledged extension is kept, and excuses nothing by 
     is_saved = shown.text_at("items.0.through") == sep(10)
     expect is_saved or reply.end is not :status(200)
     expect shown.text_at("items.0.status") == if is_saved { "pending" } else { "approved" }
-    expect fever.unexcused_days() == [9, 10, 11] and fever.sam.alerts() == "1 open 08-11"
+    expect fever.sam.unexcused_days() == [9, 10, 11] and fever.sam.alerts() == "1 open 08-11"
   })
 }
 
@@ -426,9 +437,9 @@ test "if an extension is approved and denied at the same time, just one of those
 
     expect office().get("/excuses").text_at("items.0.status") == "approved"
     if statuses == [200, 409] {
-      expect fever.unexcused_days() == [11] and not listed().contains("denied_through")
+      expect fever.sam.unexcused_days() == [11] and not listed().contains("denied_through")
     } else {
-      expect statuses == [409, 200] and fever.unexcused_days() == [9, 10, 11]
+      expect statuses == [409, 200] and fever.sam.unexcused_days() == [9, 10, 11]
     }
   })
 }
@@ -448,7 +459,7 @@ test "whatever fails, an extension is denied whole or not at all, and the approv
       expect shown.text_at("items.0.denied_through") == sep(10)
     }
 
-    expect fever.unexcused_days() == [9, 10, 11] and fever.sam.alerts() == "1 open 08-11"
+    expect fever.sam.unexcused_days() == [9, 10, 11] and fever.sam.alerts() == "1 open 08-11"
   })
 }
 
@@ -458,13 +469,12 @@ const journal_with_pending: [u8] = embed "old_data/pending_excuse.1"
 const journal_with_approved: [u8] = embed "old_data/approved_excuse.1"
 
 fn saved_fever() -> Fever {
-  users = List.filled_by(4, i => sign_in_again(office().get("/people").text_at("items.{i}.id")))
+  users = List.filled_by(3, i => sign_in_again(office().get("/people").text_at("items.{i}.id")))
   class = office().get("/classes").text_at("items.0.id")
   student = office().get("/students").text_at("items.0.id")
   Fever {
     sam: School { teacher: users[0], guardian: users[1], student, class, month: sep },
     gwen: users[2],
-    hal: users[3],
     excuse: office().get("/excuses").text_at("items.0.id"),
   }
 }
@@ -478,10 +488,10 @@ test "an approval that an earlier release saved covers just the dates that were 
     fever = saved_fever()
     expect office().get("/excuses").text_at("items.0.status") == "approved"
     expect fever.extend_to(10).text_at("approved_through") == sep(8)
-    expect fever.unexcused_days() == [9, 10, 11] and fever.sam.alerts() == "1 open 08-11"
+    expect fever.sam.unexcused_days() == [9, 10, 11] and fever.sam.alerts() == "1 open 08-11"
 
     expect fever.approve_through(10).status() == 200
-    expect fever.unexcused_days() == [11] and fever.sam.alerts() == "1 withdrawn 08-11"
+    expect fever.sam.unexcused_days() == [11] and fever.sam.alerts() == "1 withdrawn 08-11"
   })
 }
 
@@ -508,6 +518,6 @@ test "extensions that an earlier release saved are listed as before, and can be 
     expect_no_added_days(second)
     expect second.approve_through(15).status() == 200
     fever.sam.miss([14, 15])
-    expect fever.unexcused_days() == [9, 10, 11]
+    expect fever.sam.unexcused_days() == [9, 10, 11]
   })
 }

@@ -1,8 +1,9 @@
 // The office mistypes a policy, in a school with one period a day from September 7 to October 30.
+import json
 import tasks
 import server/scenarios { kill, Reply, start }
 import ./school { approve_excuse, office, outcome, policy, School, with_server }
-import ./september { oct, one_period, open_in_september, sep, weekdays }
+import ./september { dates, fall_ill, oct, one_period, open_in_september, sep, weekdays }
 
 with scenarios
 
@@ -58,6 +59,20 @@ test "correcting a policy never parts or shortens alerts" {
     expect mistype("?merge=true").status() == 200
     expect office().put("/policies/{sep(7)}", policy()).status() == 200
     expect sam.alerts() == "1 open 08-21, 2 merged 19-21"
+  })
+}
+
+test "a policy lengthens an alert for good without asking" {
+  with_server(() => {
+    sam = fall_ill(oct(30)).sam
+    before = office().get("/alerts").body
+    expect sam.mark(oct(19), "absent").status() == 204
+    expect office().get("/alerts").body == before
+
+    expect mistype().status() == 200
+    expect office().put("/policies/{sep(7)}", policy()).status() == 200
+    expect sam.alerts() == "1 open 08-19" and sam.alert_field(1, "through") == json.quote(oct(19))
+    expect sam.alert_field(1, "unexcused_days") == json.encode(dates(sep(8), sep(11)) + [oct(19)])
   })
 }
 

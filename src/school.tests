@@ -1,9 +1,10 @@
 // Helpers for the tests that run the real server on a simulated network, disk and clock.
-import json
+import json { Json }
 import server/scenarios { Reply, TestClient, as_user }
 import ./main
 
 const office_token = "the-office's-token-in-tests"
+const head_token = "the-head's-token-in-the-tests"
 
 pub fn with_server(scene: fn()) { with_server_on([], autostart: true, scene) }
 
@@ -17,14 +18,20 @@ pub fn with_server_on(
   scenarios.run(
     main.main,
     autostart,
-    settings: ["OFFICE_TOKENS=clerk:{office_token}", "TZ={zone}"],
+    settings: ["OFFICE_TOKENS=clerk:{office_token},head:{head_token}", "TZ={zone}"],
     files: files,
     scene,
   )
 }
 
+// The clerk.
 pub fn office() -> TestClient {
   as_user("office").with_header("authorization", "Bearer {office_token}")
+}
+
+// The office's other member of staff.
+pub fn head() -> TestClient {
+  as_user("head").with_header("authorization", "Bearer {head_token}")
 }
 
 // The reply's status, and its code if it's a refusal, as in "200" or "409 not_later".
@@ -150,6 +157,15 @@ pub fn School.miss(self, days: [Int]) { @mark_each(days.map(@month), "absent") }
 pub fn School.statuses(self) -> Text {
   days = office().get("/students/{@student}/attendance")
   List.filled_by(days.int_at("items.size"), i => days.text_at("items.{i}.status")).join(" ")
+}
+
+data Day is Json { date: Text, is_unexcused_day: Bool }
+data Days is Json { items: List<Day> }
+
+// Returns the days of the month.
+pub fn School.unexcused_days(self) -> List<Int> {
+  days = json.decode<Days>(office().get("/students/{@student}/attendance").body).items
+  days.filter(day => day.is_unexcused_day).filter_map(day => day.date[8..].to_int())
 }
 
 pub fn excuse_json(student: Str, from: Str, through: Str, periods: List<Text>? = none) -> Text {

@@ -2,8 +2,11 @@
 // 2026.
 import json
 import time { Date }
-import server/scenarios
-import ./school { add_class, add_person, add_student, enroll, office, policy, School }
+import server/scenarios { Reply, wait }
+import ./school {
+  add_class, add_person, add_student, approve_excuse, deny_excuse, deny_extension, enroll, extend,
+  office, policy, School, set_guardians, User,
+}
 
 pub fn sep(day: Int) -> Text { "2026-09-{day.zero_pad(2)}" }
 pub fn oct(day: Int) -> Text { "2026-10-{day.zero_pad(2)}" }
@@ -35,4 +38,35 @@ pub fn open_in_september(through: Str, day: Str, window_days: Int = 5) -> School
   (class, student) = (add_class("Math", "1", teacher), add_student("Sam", [guardian.id]))
   expect enroll(student, sep(7), [class]).status() == 200
   School { teacher, guardian, student, class, month: sep }
+}
+
+// Gil is `sam.guardian`, and Gwen is Sam's other guardian.
+pub data Fever { sam: School, gwen: User, excuse: Text }
+
+// Sam has missed the 8th to the 11th, so alert 1 is open. Gil has sent an excuse for the 8th. A
+// simulation tries more orders of a short scene, so by default the school days end on the 25th.
+pub fn fall_ill(last_school_day: Str = "2026-09-25") -> Fever {
+  (sam, gwen) = (open_in_september(last_school_day, one_period()), add_person("Gwen", "guardian"))
+  expect set_guardians(sam.student, [sam.guardian.id, gwen.id]).status() == 200
+  excuse = sam.send_excuse(sep(8), sep(8))
+  sam.miss([8, 9, 10, 11])
+  wait(1s)  // so that a time which is saved again would differ
+  Fever { sam, gwen, excuse }
+}
+
+pub fn Fever.extend_to(self, day: Int) -> Reply { extend(@sam.guardian.client, @excuse, sep(day)) }
+
+pub fn Fever.approve_through(self, day: Int) -> Reply {
+  approve_excuse(office(), @excuse, sep(day))
+}
+
+// Each of these four has to succeed.
+pub fn Fever.approve(self) -> Reply { accepted(approve_excuse(office(), @excuse)) }
+pub fn Fever.deny(self) -> Reply { accepted(deny_excuse(office(), @excuse)) }
+pub fn Fever.deny_extension(self) -> Reply { accepted(deny_extension(office(), @excuse)) }
+pub fn Fever.remove_gil(self) { _ = accepted(set_guardians(@sam.student, [@gwen.id])) }
+
+fn accepted(reply: Reply) -> Reply {
+  expect reply.status() == 200
+  reply
 }
