@@ -6,7 +6,8 @@ import server/auth
 import server/config
 import server/http { SignedIn }
 import server/saved_state { Tx }
-import ./state { Class, database, Excuse, office_role, State }
+import ./excuse_life { Excuse }
+import ./state { Class, database, office_role, State }
 
 // Office staff are named in a setting, so no request can make more of them. Everyone else has a
 // token that the office issued.

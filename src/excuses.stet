@@ -3,13 +3,11 @@ import error
 import json { Json }
 import time { Date }
 import server/http { Request, Response, SignedIn, Staff }
-import server/saved_state { Tx }
 import server/verbs { Verbs }
 import ./access
+import ./excuse_life { Excuse, ExcuseStatus, Letter, PeriodNames, Reason }
 import ./paging { Page, PageQuery }
-import ./state {
-  database, Decision, Excuse, ExcuseStatus, Extension, Id, Letter, PeriodNames, Reason, State,
-}
+import ./state { database, Id, State }
 
 pub fn add_routes(edit router: http.Router<Text>) {
   router.read("GET /excuses", list)
@@ -117,28 +115,12 @@ fn send(caller: SignedIn<Text>, request: Request, new: NewExcuse) -> Response {
 
 data NewLastDate is Json { through: Date }
 
-// This leaves any decision as it is, so the added days count only once the office approves them.
 fn extend(caller: SignedIn<Text>, request: Request, id: Str, new: NewLastDate) -> Response {
   database.write(request, caller, (state, tx) => {
-    var excuse = access.excuse_to_extend(state, tx, id)
-    if excuse.status() is :denied {
-      fail error.conflict(
-        "the office has denied that excuse, so send a new excuse",
-        code: "excuse_denied",
-      )
-    }
-
-    if new.through <= excuse.through() {
-      fail error.conflict("through has to be after the excuse's last date", code: "not_later")
-    }
-
-    excuse.extension = Extension { through: new.through, at: tx.now }
-    save(edit state, id, excuse)
+    save(edit state, id, access.excuse_to_extend(state, tx, id).extended(new.through, tx.now))
   })
 }
 
-// The last date that the office read. Without one, it's the date that the excuse was first sent
-// with, so that no approval takes in an extension by accident.
 data Approval is Json { through: Date? }
 
 fn approve(
@@ -150,82 +132,21 @@ fn approve(
 ) -> Response {
   named = if body.bytes.is_empty() { none } else { approval.read().through }
   database.write(request, caller, (state, tx) => {
-    save(edit state, id, approved(error.found(state.excuses.get(id)), named, tx))
+    excuse = error.found(state.excuses.get(id))
+    save(edit state, id, excuse.approved(named, tx.user_id, tx.now))
   })
-}
-
-fn approved(excuse: Excuse, named: Date?, tx: Tx) -> Excuse {
-  claim succeeds == (excuse.through() == (named else excuse.letter.through))
-  claim if succeeds { result.status() is :approved }
-
-  // The harm: a day counts that the office never saw.
-  claim every date: Date, period: Text {
-    if succeeds and result.is_approved_for(date, period) {
-      date <= (named else excuse.letter.through)
-    }
-  }
-
-  if excuse.through() != (named else excuse.letter.through) {
-    fail error.conflict(
-      "read the excuse again, and send the last date that it has now as through",
-      code: "excuse_changed",
-    )
-  }
-
-  decided(excuse, is_approved: true, tx)
 }
 
 fn deny(caller: Staff<Text>, request: Request, id: Str) -> Response {
   database.write(request, caller, (state, tx) => {
-    save(edit state, id, decided(error.found(state.excuses.get(id)), is_approved: false, tx))
+    save(edit state, id, error.found(state.excuses.get(id)).denied(tx.user_id, tx.now))
   })
-}
-
-// The office may change its mind. Repeating a decision keeps the record of who made it first.
-fn decided(excuse: Excuse, is_approved: Bool, tx: Tx) -> Excuse {
-  wanted: ExcuseStatus = if is_approved { :approved } else { :denied }
-  if excuse.status() == wanted { return excuse }
-
-  extended_through = excuse.extension?.through
-  Excuse {
-    ..excuse,
-    decision: Decision { is_approved, by: tx.user_id, at: tx.now, extended_through },
-  }
 }
 
 fn deny_extension(caller: Staff<Text>, request: Request, id: Str) -> Response {
   database.write(request, caller, (state, _) => {
-    save(edit state, id, without_added_days(error.found(state.excuses.get(id))))
+    save(edit state, id, error.found(state.excuses.get(id)).without_added_days())
   })
-}
-
-fn without_added_days(excuse: Excuse) -> Excuse {
-  claim succeeds
-    == (excuse.extension is some(asked)
-      and excuse.approved_through() is some(last)
-      and last < asked.through)
-  claim if succeeds { result.status() is :approved }
-
-  // The harm: a day that was approved stops counting, or one that was refused starts to.
-  claim every date: Date, period: Text {
-    if succeeds {
-      result.is_approved_for(date, period) == excuse.is_approved_for(date, period)
-    }
-  }
-
-  if excuse.extension is some(asked)
-      and excuse.approved_through() is some(last)
-      and last < asked.through {
-    return Excuse {
-      ..excuse,
-      extension: Extension { ..asked, through: last, denied_through: asked.through },
-    }
-  }
-
-  fail error.conflict(
-    "that isn't an approved excuse with added days waiting",
-    code: "no_added_days",
-  )
 }
 
 fn save(edit state: State, id: Str, excuse: Excuse) -> Response {

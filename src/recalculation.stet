@@ -3,9 +3,10 @@
 import time { Date }
 import server/store
 import ./daily
+import ./excuse_life { Letter }
 import ./history
 import ./runs { Absence }
-import ./state { AlertRule, Letter, SavedAlert, State }
+import ./state { AlertRule, SavedAlert, State }
 
 pub fn run(before: State, edit after: State, now: Moment) {
   claim identical(after, State {

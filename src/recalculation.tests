@@ -1,11 +1,12 @@
 // These test which changes set off a recalculation. The model in model/ tests its answers.
+import ./excuse_life { Decision, Excuse }
 import ./history { Alert }
 import ./rollup { Tally }
 import ./sample_state {
   alert, date, decided, denied_back_to, excuse_by, extended, odd_dates, recalculated, school,
   usual_day, usual_policy,
 }
-import ./state { Class, Decision, Excuse, Marking, Schedule }
+import ./state { Class, Marking, Schedule }
 
 // An earlier release raised an alert for each week of such an absence. Excused days have no tally.
 test "alerts that were saved apart in one stretch are joined by the student's next changed mark" {

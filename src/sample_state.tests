@@ -1,13 +1,14 @@
 // Rows and states, made by hand, for the tests that don't run the server.
 import json
 import time { Date }
+import ./excuse_life { Decision, Excuse, Extension, Letter }
 import ./history { Alert }
 import ./recalculation
 import ./rollup { Thresholds }
 import ./runs
 import ./state {
-  AlertRule, Class, Decision, Excuse, Extension, FollowUp, Letter, Marking, Period, Person, Policy,
-  SavedAlert, Schedule, SchoolDay, State, Student,
+  AlertRule, Class, FollowUp, Marking, Period, Person, Policy, SavedAlert, Schedule, SchoolDay,
+  State, Student,
 }
 
 pub fn date(day: Int) -> Date { Date.of(2027, 2, day) else panic("that's a date") }

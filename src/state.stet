@@ -6,6 +6,7 @@ import time { Date }
 import server/saved_state { Tx }
 import server/store
 import ./audit
+import ./excuse_life { Excuse }
 import ./history { Alert }
 import ./recalculation
 import ./rollup { Mark, Minutes, Tally, Thresholds }
@@ -95,68 +96,6 @@ pub ScheduleIndexes is store.Indexes<(Text, Date), Schedule> {
 }
 
 pub data Marking { mark: Mark, by: Text, at: Moment }
-
-pub type Reason = Text where 1 <= it.size <= 2_000
-pub type PeriodNames = List<PeriodName> where 1 <= it.size <= 50
-
-// What a guardian first sent. Without `periods`, it's for whole days.
-pub data Letter {
-  student: Text,
-  from: Date,
-  through: Date,
-  periods: PeriodNames?,
-  reason: Reason,
-  by: Text,
-  at: Moment,
-}
-
-// A last date in place of the letter's. Only the latest is kept. If the office denies it, `through`
-// goes back to the approved date, and `denied_through` is the one that was asked for.
-pub data Extension { through: Date, at: Moment, denied_through: Date? = none }
-
-// `extended_through` is how far the excuse had been extended when the office decided, if at all.
-pub data Decision { is_approved: Bool, by: Text, at: Moment, extended_through: Date? = none }
-
-pub data Excuse { letter: Letter, decision: Decision?, extension: Extension? = none }
-
-// The last date that the guardian asks for.
-pub fn Excuse.through(self) -> Date { @extension?.through else @letter.through }
-
-// The last date that counts. It's earlier than `through()` while an extension waits for the office.
-pub fn Excuse.approved_through(self) -> Date? {
-  decision = try @decision
-  if decision.is_approved { decision.extended_through else @letter.through } else { none }
-}
-
-// This doesn't look at `extension`, which the guardian may have changed since the approval.
-pub spec fn Excuse.is_approved_for(self, date: Date, period: Str) -> Bool {
-  decision = @decision else return false
-  last = decision.extended_through else @letter.through
-  if not decision.is_approved or date < @letter.from or date > last { return false }
-
-  named = @letter.periods else return true
-  any name in named { name == period }
-}
-
-pub type ExcuseStatus = pending | approved | denied
-pub ExcuseStatus is Json
-
-pub fn Excuse.status(self) -> ExcuseStatus {
-  decision = @decision else return :pending
-  if not decision.is_approved { return :denied }
-
-  if @approved_through() == some(@through()) { :approved } else { :pending }
-}
-
-pub fn Excuse.covers(self, date: Date, period: Str) -> Bool {
-  claim if result { @decision is some(decision) and decision.is_approved }
-  claim result == @is_approved_for(date, period)
-
-  @approved_through() is some(last)
-    and @letter.from <= date <= last
-    and (@letter.periods is none
-      or @letter.periods is some(periods) and periods.any(name => name == period))
-}
 
 // A brief excuse is approved for at most this many days.
 pub const brief_days = 14
