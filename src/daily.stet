@@ -1,7 +1,8 @@
 // Gathers what's stored about one student's day, for rollup.stet to add up.
-import time { Date, DayNumber }
+import time { Date }
+import ./excuse_index { excused_periods, has_approved_excuse }
 import ./rollup { Lesson, Status, Tally }
-import ./state { brief_days, Excuses, Period, State }
+import ./state { State }
 
 pub data Attended { period: Text, class: Text, lesson: Lesson }
 
@@ -12,62 +13,6 @@ spec fn is_as_saved(attended: Attended, state: State, student: Str, date: Date) 
     and state.classes.row(class) is some(found)
     and found.period == period
     and lesson.mark == state.period_marks.row((student, date, period))?.mark
-}
-
-spec fn has_approved_excuse(excuses: Excuses, student: Str, date: Date, period: Str) -> Bool {
-  any (_, excuse) in excuses.entries() {
-    excuse.letter.student == student and excuse.is_approved_for(date, period)
-  }
-}
-
-// These are read for every day that's added up, so a guardian mustn't be able to add to them.
-spec fn are_approved(ids: [Text], excuses: Excuses, student: Str) -> Bool {
-  every id in ids {
-    excuses.row(id) is some(excuse)
-      and excuse.letter.student == student
-      and excuse.decision?.is_approved == true
-  }
-}
-
-fn brief_excuses_ending_soon(excuses: Excuses, student: Str, day: DayNumber) -> List<Text> {
-  claim are_approved(result, excuses, student)
-
-  not_ended = excuses.all_by(it => it.brief).under(student).from((student, day))
-  not_ended.before((student, day + brief_days)).keys()
-}
-
-fn long_excuses_not_ended(excuses: Excuses, student: Str, day: DayNumber) -> List<Text> {
-  claim are_approved(result, excuses, student)
-
-  excuses.all_by(it => it.long).under(student).from((student, day)).keys()
-}
-
-// Returns the periods that no approved excuse covers. Years of excuses may overlap, so this copies
-// none of them, and stops as soon as it can.
-fn not_excused(excuses: Excuses, student: Str, date: Date, periods: [Period]) -> List<Period> {
-  claim every period in periods {
-    result.has(period) or has_approved_excuse(excuses, student, date, period.name)
-  }
-
-  claim if brief_excuses_ending_soon(excuses, student, date.day_number()) returns brief
-      and long_excuses_not_ended(excuses, student, date.day_number()) returns long {
-    every period in result {
-      every id in brief + long {
-        excuses.row(id) is some(excuse) and not excuse.is_approved_for(date, period.name)
-      }
-    }
-  }
-
-  day = date.day_number()
-  ids = brief_excuses_ending_soon(excuses, student, day)
-    + long_excuses_not_ended(excuses, student, day)
-  var left = copy periods
-  for id in ids {
-    _ = excuses.read(id, excuse => left.retain(period => not excuse.covers(date, period.name)))
-    if left.is_empty() { break }
-  }
-
-  left
 }
 
 // Returns the periods in which the student had a class, in the day's order. A mark for any other
@@ -87,12 +32,6 @@ pub fn periods(state: State, student: Str, date: Date) -> List<Attended> {
 
   claim if state.days.row(date) is none { result.is_empty() }
 
-  // A day's periods have different names, so this leaves no room to count one twice.
-  claim if state.days.row(date) is some(day)
-      and state.classes_by_period(student, date) returns taken {
-    result.size == day.periods.count(period => taken.has(period.name))
-  }
-
   // The harm: only an approved excuse for this very child, date and period excuses it.
   claim every each in result {
     if each.lesson.is_excused {
@@ -100,7 +39,8 @@ pub fn periods(state: State, student: Str, date: Date) -> List<Attended> {
     }
   }
 
-  // Neither the order of the lessons nor their excuses depend on which class the student has.
+  // A day's periods have different names, so this leaves no room to count one twice. Neither the
+  // order of the lessons nor their excuses depend on which class the student has.
   claim if state.days.row(date) is some(day)
       and state.classes_by_period(student, date) returns taken {
     result.map(each => (each.period, each.lesson.minutes))
@@ -110,23 +50,20 @@ pub fn periods(state: State, student: Str, date: Date) -> List<Attended> {
   }
 
   claim if state.days.row(date) is some(day)
-      and not_excused(state.excuses, student, date, day.periods) returns unexcused {
-    every each in result {
-      each.lesson.is_excused == unexcused.all(period => period.name != each.period)
-    }
+      and excused_periods(state.excuses, student, date, day.periods) returns excused {
+    every each in result { each.lesson.is_excused == excused.has(each.period) }
   }
 
   day = state.days.get(date) else return []
   classes = state.classes_by_period(student, date)
-  unexcused = not_excused(state.excuses, student, date, day.periods)
+  excused = excused_periods(state.excuses, student, date, day.periods)
   day.periods.filter_map(period => {
     class = try classes.get(period.name)
     mark = state.period_marks.get((student, date, period.name))?.mark
-    is_excused = unexcused.all(other => other.name != period.name)
     Attended {
       period: period.name,
       class,
-      lesson: Lesson { minutes: period.minutes, mark, is_excused },
+      lesson: Lesson { minutes: period.minutes, mark, is_excused: excused.has(period.name) },
     }
   })
 }

@@ -6,7 +6,7 @@ import time { Date }
 import server/saved_state { Tx }
 import server/store
 import ./audit
-import ./excuse_life { Excuse }
+import ./excuse_index { Excuses }
 import ./history { Alert }
 import ./recalculation
 import ./rollup { Mark, Minutes, Tally, Thresholds }
@@ -96,31 +96,6 @@ pub ScheduleIndexes is store.Indexes<(Text, Date), Schedule> {
 }
 
 pub data Marking { mark: Mark, by: Text, at: Moment }
-
-// A brief excuse is approved for at most this many days.
-pub const brief_days = 14
-
-// An approved excuse is in one of the first two, by student and last approved day. A day's brief
-// excuses all end soon after it, so it needn't read the rest, and few long ones fit in four years.
-pub data ExcuseIndexes {
-  brief: store.Index<(Text, Int)>,
-  long: store.Index<(Text, Int)>,
-  pending_from: store.Index<Text>,
-}
-
-pub ExcuseIndexes is store.Indexes<Text, Excuse> {
-  fn add_keys(edit self, _id: Text, excuse: Excuse) {
-    if excuse.approved_through() is some(last) {
-      key: (Text, Int) = (excuse.letter.student, last.day_number())
-      is_brief = last.day_number() - excuse.letter.from.day_number() < brief_days
-      if is_brief { @brief.add(key) } else { @long.add(key) }
-    }
-
-    if excuse.status() is :pending { @pending_from.add(excuse.letter.by) }
-  }
-}
-
-pub type Excuses = store.Table<Text, Excuse, store.InMemory, ExcuseIndexes>
 
 pub data SavedAlert { alert: Alert, raised_at: Moment, changed_at: Moment }
 

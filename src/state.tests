@@ -1,6 +1,6 @@
 // These tests break each rule in `State.rules` on purpose. The routes never do, so nothing else
 // would notice if a rule were weakened or removed.
-import ./excuse_life { Decision, Extension }
+import ./excuse_life { Decision, Excuse, Extension }
 import ./sample_state {
   alert, date, decided, denied_back_to, excuse_by, extended, follow_up_by, school,
   school_with_open_alert, usual_day, usual_policy,
