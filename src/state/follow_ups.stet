@@ -1,0 +1,34 @@
+// The office's follow-ups, and the review dates that they set.
+part of state
+
+pub type Note = Text where 1 <= it.size <= 2_000
+
+// A call or a letter about an alert. `alert` is the number that it was made on, even after a merge.
+pub data FollowUp {
+  note: Note,
+  days: List<Date>,
+  review_on: Date?,
+  alert: Int,
+  alert_status: history.Status,
+  by: Text,
+  at: Moment,
+}
+
+pub data FollowUpIndexes { named: store.Index<(Text, Date)> }  // by student and each of `days`
+
+pub FollowUpIndexes is store.Indexes<(Text, Int), FollowUp> {
+  fn add_keys(edit self, key: (Text, Int), follow_up: FollowUp) {
+    claim every other: (Text, Date) {
+      @named.has(other)
+        == ((old @named).has(other) or (other.0 == key.0 and follow_up.days.has(other.1)))
+    }
+
+    for date in follow_up.days { @named.add((key.0, date)) }
+  }
+}
+
+// Whether the follow-up was made on this alert of the student's, or on one that it has taken over.
+pub fn State.is_under(self, student: Str, follow_up: FollowUp, alert: Alert) -> Bool {
+  made_on = @alerts.get((student, follow_up.alert)) else panic("alerts are never removed")
+  alert.holds(made_on.alert)
+}
