@@ -1,6 +1,7 @@
-// The stored data, and the rules that every change to it follows. Rows are kept in memory, and each
-// change is synced to a log on disk before its response is sent.
-part state/records, state/marks, state/alerts, state/follow_ups
+// The stored data. Rows are kept in memory, and each change is synced to a log on disk before its
+// response is sent. Each part has one subject's rows, their lookups and the rules for changing
+// them.
+part state/records, state/marks, state/excuses, state/alerts, state/follow_ups
 
 import error
 import json { Json }
@@ -9,6 +10,7 @@ import server/saved_state { Tx }
 import server/store
 import ./audit
 import ./excuse_index { Excuses }
+import ./excuse_life { Excuse }
 import ./history { Alert }
 import ./recalculation
 import ./rollup { Mark, Minutes, Tally, Thresholds }
@@ -71,204 +73,38 @@ pub State is saved_state.Stored {
 
   // This runs after every change, whichever route made it. If a rule is broken, nothing is saved.
   fn rules(before: State, after: State, edit tx: Tx) {
-    // A new table won't compile until it's listed here.
+    // A new table won't compile until it's listed here, as a reminder to give it rules.
     State {
-      people,
-      students,
-      classes,
-      days,
-      policies,
-      schedules,
-      period_marks,
-      excuses,
+      people: _,
+      students: _,
+      classes: _,
+      days: _,
+      policies: _,
+      schedules: _,
+      period_marks: _,
+      excuses: _,
       tallies: _,
-      alerts,
-      follow_ups,
-      review_dates,
-      merge_consents,
-      class_marks,
+      alerts: _,
+      follow_ups: _,
+      review_dates: _,
+      merge_consents: _,
+      class_marks: _,
     } = after
 
-    is_office = tx.role >= office_role
-
-    office_keeps_records = people.all_changes(before.people, (_, _, _) => is_office)
-      and students.all_changes(before.students, (_, _, _) => is_office)
-      and classes.all_changes(before.classes, (_, _, _) => is_office)
-      and days.all_changes(before.days, (_, _, _) => is_office)
-      and policies.all_changes(before.policies, (_, _, _) => is_office)
-      and schedules.all_changes(before.schedules, (_, _, _) => is_office)
-    kept_office_keeps_records =
-      tx.keeps_rule("only the office changes the school's records", office_keeps_records)
+    // Keep one `proved require` here. Only then are those in the parts proved of each route, and
+    // not of every possible change.
+    kept_office_keeps_records = tx.keeps_rule(
+      "only the office changes the school's records",
+      only_office_changes_records(before, after, tx),
+    )
     proved require kept_office_keeps_records
 
-    // The upgrade has no caller, and may only carry over a mark that a teacher made.
-    by_own_teacher = period_marks.all_changes(
-      before.period_marks,
-      ((student, date, period), _, now) => {
-        if tx.user_id == ""
-            and now is not none
-            and now == upgrade.mark_to_keep(before, student, date, period) {
-          return true
-        }
-
-        before.teaches_student(tx.user_id, student, date, period)
-      },
-    )
-
-    kept_by_own_teacher = tx.keeps_rule(
-      "only a student's teacher for a date and period changes its mark",
-      by_own_teacher,
-    )
-    proved require kept_by_own_teacher
-
-    only_carried_over = class_marks.all_changes(
-      before.class_marks,
-      ((student, date, class), _, now) => {
-        now is none and period_marks.has((student, date, before.period_of(class)))
-      },
-    )
-    tx.guard_rule(
-      "an old mark is only removed, and only once its period has a mark",
-      only_carried_over,
-    )
-
-    sent_by_guardian = excuses.all_changes(before.excuses, (_, was, now) => match (was, now) {
-      (none, some(new)) =>
-        new.letter.by == tx.user_id and before.is_guardian(tx.user_id, new.letter.student)
-      else => was?.letter == now?.letter
-    })
-
-    kept_sent_by_guardian =
-      tx.keeps_rule("an excuse stays as the child's own guardian sent it", sent_by_guardian)
-    proved require kept_sent_by_guardian
-
-    extended_by_sender = excuses.all_changes(before.excuses, (_, was, now) => match (was, now) {
-      (some(earlier), some(later)) if later.through() > earlier.through() => not is_office
-        and earlier.letter.by == tx.user_id
-        and before.is_guardian(tx.user_id, earlier.letter.student)
-        and later.extension?.denied_through is none
-      // The next rule covers a last date that moves back.
-      (some(earlier), some(later)) if later.through() < earlier.through() => true
-      else => was?.extension == now?.extension
-    })
-
-    kept_extended_by_sender = tx.keeps_rule(
-      "only its sender extends an excuse, to a later date, while the child is theirs",
-      extended_by_sender,
-    )
-    proved require kept_extended_by_sender
-
-    office_denies_extension = excuses.all_changes(
-      before.excuses,
-      (_, was, now) => match (was, now) {
-        (some(earlier), some(later)) if later.through() < earlier.through() => is_office
-          and later.decision == earlier.decision
-          and earlier.approved_through() == some(later.through())
-          and later.extension?.denied_through == some(earlier.through())
-          and later.extension?.at == earlier.extension?.at
-        else => true
-      },
-    )
-
-    kept_office_denies_extension = tx.keeps_rule(
-      "only the office denies an extension, which takes off just the days that weren't approved",
-      office_denies_extension,
-    )
-    proved require kept_office_denies_extension
-
-    // The harm: a guardian is told that their request is saved, and the office never finds it.
-    reaches_office = excuses.all_changes(
-      before.excuses,
-      (_, _, now) => is_office or now?.status() is some(:pending),
-    )
-    tx.guard_rule("whatever a guardian sends or extends waits for the office", reaches_office)
-
-    office_decides = excuses.all_changes(
-      before.excuses,
-      (_, was, now) => is_office or was?.decision == now?.decision,
-    )
-    kept_office_decides = tx.keeps_rule("only the office decides on an excuse", office_decides)
-    proved require kept_office_decides
-
-    // The harm: an extension excuses a day that the office never saw, or undoes its approval.
-    approved_as_asked = excuses.all_changes(before.excuses, (_, was, now) => {
-      last = now?.approved_through()
-      last == was?.approved_through() or (is_office and (last is none or last == was?.through()))
-    })
-
-    kept_approved_as_asked = tx.keeps_rule(
-      "only the office changes which dates count, and it approves just those that were asked for",
-      approved_as_asked,
-    )
-    proved require kept_approved_as_asked
-
-    one_alert_for_a_run = alerts.all_changes(
-      before.alerts,
-      ((student, _), was, now) => match (was, now) {
-        (_, none) => false
-        (some(earlier), some(later)) => later.alert.span.covers(earlier.alert.span)
-        (none, some(new)) => not before.alerts.all()
-          .under(student)
-          .values()
-          .any(earlier => earlier.alert.span.overlaps(new.alert.span))
-      },
-    )
-    tx.guard_rule("an alert keeps its days, and no new alert has any of them", one_alert_for_a_run)
-
-    // A request may break this rule. It fails, since `guard_rule` can't give an error its own code.
-    merges_only_if_told = policies.all_changes(before.policies, (_, _, _) => false)
-      or merge_consents.get(tx.user_id) != before.merge_consents.get(tx.user_id)
-      or alerts.all_changes(before.alerts, (_, _, now) => now?.alert.status is not some(:merged))
-    if not merges_only_if_told {
-      fail error.conflict(
-        "that would merge alerts for good, so send it with ?merge=true if you mean it",
-        code: "would_merge_alerts",
-      )
-    }
-
-    office_follows_up = follow_ups.all_changes(
-      before.follow_ups,
-      ((student, _), was, now) => match (was, now) {
-        (none, some(new)) =>
-          is_office and new.by == tx.user_id and before.alerts.has((student, new.alert))
-        else => was == now
-      },
-    )
-
-    kept_office_follows_up =
-      tx.keeps_rule("a follow-up stays as the office saved it, on an alert", office_follows_up)
-    proved require kept_office_follows_up
-
-    no_review_lost = review_dates.all_changes(before.review_dates, ((student, number), was, _) => {
-      if follow_ups.count_under(student) > before.follow_ups.count_under(student) { return true }
-
-      due = was else return true
-      alerts.get((student, number)) is some(saved)
-        and review_dates.get((student, after.holder_of(student, saved.alert))) is some(kept)
-        and kept <= due
-    })
-
-    tx.guard_rule("only a follow-up puts off or clears a review date", no_review_lost)
-
-    // A request may break this rule. It has a message, so that gets 409 and not 500.
-    tx.guard_rule(
-      "a guardian has at most 200 excuses waiting",
-      excuses.count_by(it => it.pending_from, tx.user_id) <= 200,
-      message: "You have too many excuses waiting for the office.",
-    )
-
-    // Recalculation counts on this, and doesn't look at changes to classes.
-    keeps_period = classes.all_changes(
-      before.classes,
-      (_, was, now) => was is none or was?.period == now?.period,
-    )
-    tx.guard_rule("a class stays, in the period that it began in", keeps_period)
-
-    tx.guard_rule("every school day has a policy", after.every_day_has_policy())
-
-    tx.guard_rule(
-      "the open alerts match the marks and excuses",
-      audit.alerts_match_marks(before, after),
-    )
+    record_rules(before, after, edit tx)
+    mark_rules(before, after, edit tx)
+    excuse_rules(before, after, edit tx)
+    alert_rules(before, after, edit tx)
+    follow_up_rules(before, after, edit tx)
   }
 }
+
+fn is_by_office(tx: Tx) -> Bool { tx.role >= office_role }

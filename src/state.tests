@@ -1,6 +1,6 @@
 // These tests break each rule in `State.rules` on purpose. The routes never do, so nothing else
 // would notice if a rule were weakened or removed.
-import ./excuse_life { Decision, Excuse, Extension }
+import ./excuse_life { Decision, Extension }
 import ./sample_state {
   alert, date, decided, denied_back_to, excuse_by, extended, follow_up_by, school,
   school_with_open_alert, usual_day, usual_policy,
@@ -28,6 +28,12 @@ test "only the office changes the school's records" {
   expect is_allowed(user, state => state.schedules.remove(("sam", date(2)))) == (user == "office")
   expect is_allowed(user, state => state.days.remove(date(2))) == (user == "office")
   expect is_allowed(user, state => state.policies.put(date(3), usual_policy)) == (user == "office")
+}
+
+test "a class stays, in the period that it began in" {
+  moved = Class { name: "Art", period: "2", teacher: "tess" }
+  expect not is_allowed("office", state => state.classes.put("art", moved))
+  expect not is_allowed("office", state => state.classes.remove("art"))
 }
 
 test "every school day has a policy" {
@@ -86,6 +92,41 @@ test "an excuse stays as the child's own guardian sent it" {
   expect not is_allowed(user, state => state.excuses.put("first", longer))
 }
 
+test "whatever a guardian sends or extends waits for the office" {
+  sent = excuse_by("gil")
+  excuse = each(sent, decided(sent, true), decided(sent, false))
+  var before = school()
+  before.excuses.put("first", excuse)
+  expect is_allowed("gil", before, state => state.excuses.put("first", extended(excuse, 6)))
+    == (excuse.status() is not :denied)
+}
+
+test "a guardian has at most 200 excuses waiting" {
+  more = each(199, 200)
+  is_saved =
+    is_allowed("gil", state => for i in 0..more { state.excuses.put("{i}", excuse_by("gil")) })
+  expect is_saved == (more == 199)
+}
+
+test "only the office decides on an excuse" {
+  user = each("office", "tess", "gil", "")
+  approved = Excuse {
+    ..excuse_by("gil"),
+    decision: Decision { is_approved: true, by: user, at: Moment.epoch() },
+  }
+
+  expect is_allowed(user, state => state.excuses.put("first", approved)) == (user == "office")
+  expect not is_allowed(user, state => state.excuses.put("new", approved))
+}
+
+test "the office approves just the dates that were asked for" {
+  var before = school()
+  before.excuses.put("first", extended(excuse_by("gil"), 5))
+  day = each(4..=6)
+  approved = extended(decided(extended(excuse_by("gil"), day), true), 5)
+  expect is_allowed("office", before, state => state.excuses.put("first", approved)) == (day == 5)
+}
+
 test "only its sender extends an excuse, to a later date, while the child is theirs" {
   (user, is_theirs) = (each("office", "tess", "gil", "gwen", ""), each(false, true))
   var before = school()
@@ -120,23 +161,6 @@ test "an extension changes nothing else about an excuse" {
   expect is_allowed("gil", state => state.excuses.put("first", longer)) == (slip == 0)
 }
 
-test "whatever a guardian sends or extends waits for the office" {
-  sent = excuse_by("gil")
-  excuse = each(sent, decided(sent, true), decided(sent, false))
-  var before = school()
-  before.excuses.put("first", excuse)
-  expect is_allowed("gil", before, state => state.excuses.put("first", extended(excuse, 6)))
-    == (excuse.status() is not :denied)
-}
-
-test "the office approves just the dates that were asked for" {
-  var before = school()
-  before.excuses.put("first", extended(excuse_by("gil"), 5))
-  day = each(4..=6)
-  approved = extended(decided(extended(excuse_by("gil"), day), true), 5)
-  expect is_allowed("office", before, state => state.excuses.put("first", approved)) == (day == 5)
-}
-
 test "only the office denies an extension, which takes off just the days that weren't approved" {
   user = each("office", "tess", "gil", "")
   waiting = extended(decided(extended(excuse_by("gil"), 4), true), 6)
@@ -156,24 +180,6 @@ test "only the office denies an extension, which takes off just the days that we
 
   expect is_allowed(user, before, state => state.excuses.put("first", denied))
     == (user == "office" and slip == 0)
-}
-
-test "only the office decides on an excuse" {
-  user = each("office", "tess", "gil", "")
-  approved = Excuse {
-    ..excuse_by("gil"),
-    decision: Decision { is_approved: true, by: user, at: Moment.epoch() },
-  }
-
-  expect is_allowed(user, state => state.excuses.put("first", approved)) == (user == "office")
-  expect not is_allowed(user, state => state.excuses.put("new", approved))
-}
-
-test "a guardian has at most 200 excuses waiting" {
-  more = each(199, 200)
-  is_saved =
-    is_allowed("gil", state => for i in 0..more { state.excuses.put("{i}", excuse_by("gil")) })
-  expect is_saved == (more == 199)
 }
 
 test "an alert keeps its days, and no new alert has any of them" {
@@ -199,6 +205,24 @@ test "a change of policy merges no alerts unless the office says that it may" {
   expect is_saved == (not is_policy_changed or consenter == "office")
 }
 
+test "neither an alert nor a tally can be edited against the marks" {
+  before = school_with_open_alert()
+  var after = copy before
+  match each(0..4) {
+    0 => after.alerts.put(("sam", 1), alert(2, 8, :withdrawn))
+    1 => after.alerts.put(("sam", 2), alert(10, 12, :open))
+    2 => after.tallies.put(("sam", date(4)), Tally { scheduled: 50, missed: 5, unexcused: 5 })
+    else => {
+      after.tallies.remove(("sam", date(3)))
+      after.alerts.put(("sam", 1), alert(2, 8, :withdrawn))
+    }
+  }
+
+  var tx = saved_state.fake_tx("office", Moment.epoch(), office_role)
+  saved_state.run_rules(before, after, edit tx)
+  expect tx.broken_rule is some(rule) and "{rule}".contains("the open alerts match")
+}
+
 test "a follow-up stays as the office saved it, on an alert" {
   user = each("office", "tess", "gil", "")
   own = follow_up_by(user)
@@ -220,28 +244,4 @@ test "only a follow-up puts off or clears a review date" {
   })
 
   expect is_saved == is_followed_up
-}
-
-test "a class stays, in the period that it began in" {
-  moved = Class { name: "Art", period: "2", teacher: "tess" }
-  expect not is_allowed("office", state => state.classes.put("art", moved))
-  expect not is_allowed("office", state => state.classes.remove("art"))
-}
-
-test "neither an alert nor a tally can be edited against the marks" {
-  before = school_with_open_alert()
-  var after = copy before
-  match each(0..4) {
-    0 => after.alerts.put(("sam", 1), alert(2, 8, :withdrawn))
-    1 => after.alerts.put(("sam", 2), alert(10, 12, :open))
-    2 => after.tallies.put(("sam", date(4)), Tally { scheduled: 50, missed: 5, unexcused: 5 })
-    else => {
-      after.tallies.remove(("sam", date(3)))
-      after.alerts.put(("sam", 1), alert(2, 8, :withdrawn))
-    }
-  }
-
-  var tx = saved_state.fake_tx("office", Moment.epoch(), office_role)
-  saved_state.run_rules(before, after, edit tx)
-  expect tx.broken_rule is some(rule) and "{rule}".contains("the open alerts match")
 }

@@ -17,3 +17,36 @@ pub fn State.holder_of(self, student: Str, alert: Alert) -> Int {
 
   panic("an alert is only merged into one that has its days")
 }
+
+fn alert_rules(before: State, after: State, edit tx: Tx) {
+  State { alerts, policies, merge_consents, .. } = after
+
+  one_alert_for_a_run = alerts.all_changes(
+    before.alerts,
+    ((student, _), was, now) => match (was, now) {
+      (_, none) => false
+      (some(earlier), some(later)) => later.alert.span.covers(earlier.alert.span)
+      (none, some(new)) => not before.alerts.all()
+        .under(student)
+        .values()
+        .any(earlier => earlier.alert.span.overlaps(new.alert.span))
+    },
+  )
+  tx.guard_rule("an alert keeps its days, and no new alert has any of them", one_alert_for_a_run)
+
+  // A request may break this rule. It fails, since `guard_rule` can't give an error its own code.
+  merges_only_if_told = policies.all_changes(before.policies, (_, _, _) => false)
+    or merge_consents.get(tx.user_id) != before.merge_consents.get(tx.user_id)
+    or alerts.all_changes(before.alerts, (_, _, now) => now?.alert.status is not some(:merged))
+  if not merges_only_if_told {
+    fail error.conflict(
+      "that would merge alerts for good, so send it with ?merge=true if you mean it",
+      code: "would_merge_alerts",
+    )
+  }
+
+  tx.guard_rule(
+    "the open alerts match the marks and excuses",
+    audit.alerts_match_marks(before, after),
+  )
+}

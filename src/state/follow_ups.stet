@@ -32,3 +32,31 @@ pub fn State.is_under(self, student: Str, follow_up: FollowUp, alert: Alert) -> 
   made_on = @alerts.get((student, follow_up.alert)) else panic("alerts are never removed")
   alert.holds(made_on.alert)
 }
+
+fn follow_up_rules(before: State, after: State, edit tx: Tx) {
+  State { follow_ups, review_dates, alerts, .. } = after
+
+  office_follows_up = follow_ups.all_changes(
+    before.follow_ups,
+    ((student, _), was, now) => match (was, now) {
+      (none, some(new)) =>
+        is_by_office(tx) and new.by == tx.user_id and before.alerts.has((student, new.alert))
+      else => was == now
+    },
+  )
+
+  kept_office_follows_up =
+    tx.keeps_rule("a follow-up stays as the office saved it, on an alert", office_follows_up)
+  proved require kept_office_follows_up
+
+  no_review_lost = review_dates.all_changes(before.review_dates, ((student, number), was, _) => {
+    if follow_ups.count_under(student) > before.follow_ups.count_under(student) { return true }
+
+    due = was else return true
+    alerts.get((student, number)) is some(saved)
+      and review_dates.get((student, after.holder_of(student, saved.alert))) is some(kept)
+      and kept <= due
+  })
+
+  tx.guard_rule("only a follow-up puts off or clears a review date", no_review_lost)
+}

@@ -139,3 +139,24 @@ pub fn State.policy_on(self, date: Date) -> Policy? {
 pub fn State.every_day_has_policy(self) -> Bool {
   @days.all().limit(1).keys().all(first => @policy_on(first) is not none)
 }
+
+fn only_office_changes_records(before: State, after: State, tx: Tx) -> Bool {
+  is_office = is_by_office(tx)
+  after.people.all_changes(before.people, (_, _, _) => is_office)
+    and after.students.all_changes(before.students, (_, _, _) => is_office)
+    and after.classes.all_changes(before.classes, (_, _, _) => is_office)
+    and after.days.all_changes(before.days, (_, _, _) => is_office)
+    and after.policies.all_changes(before.policies, (_, _, _) => is_office)
+    and after.schedules.all_changes(before.schedules, (_, _, _) => is_office)
+}
+
+fn record_rules(before: State, after: State, edit tx: Tx) {
+  // Recalculation counts on this, and doesn't look at changes to classes.
+  keeps_period = after.classes.all_changes(
+    before.classes,
+    (_, was, now) => was is none or was?.period == now?.period,
+  )
+  tx.guard_rule("a class stays, in the period that it began in", keeps_period)
+
+  tx.guard_rule("every school day has a policy", after.every_day_has_policy())
+}
