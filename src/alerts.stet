@@ -4,10 +4,10 @@ import time { Date }
 import server/http { Request, Staff }
 import server/verbs { Verbs }
 import ./attention { Reason }
-import ./calendar
 import ./history { Alert, Status }
 import ./paging { Page, PageQuery }
 import ./query { TrueOrFalse }
+import ./school_clock
 import ./state { database, SavedAlert, State }
 
 pub fn add_routes(edit router: http.Router<Text>) { router.read("GET /alerts", list) }
@@ -83,7 +83,7 @@ fn list(
   by_attention: AttentionFilter,
   query: PageQuery,
 ) -> Page<AlertView> {
-  today = calendar.today()
+  today = school_clock.today()
   database.read(request, state => {
     latest_first = state.alerts.all_by(it => it.changed_at).reversed()
     page = latest_first.page(query.cursor, query.limit, ((student, number), saved) => {

@@ -5,11 +5,11 @@ import time { Date }
 import server/http { Request, SignedIn, Staff }
 import server/verbs { Verbs }
 import ./access
-import ./calendar
 import ./daily
 import ./marks { Presence }
 import ./paging { Page, PageQuery }
 import ./rollup { Status }
+import ./school_clock
 import ./state { database, State }
 
 pub fn add_routes(edit router: http.Router<Text>) {
@@ -85,7 +85,7 @@ fn for_student(
   dates: Dates,
   query: PageQuery,
 ) -> Page<DayView> {
-  today = calendar.today()
+  today = school_clock.today()
   database.read(request, state => {
     access.check_may_see_student(state, caller, id)
     var days = state.days.all()
@@ -97,11 +97,11 @@ fn for_student(
 }
 
 fn for_day(_: Staff<Text>, request: Request, date: Date, query: PageQuery) -> Page<DayView> {
-  today = calendar.today()
+  today = school_clock.today()
   database.read(request, state => {
     if not state.days.has(date) { fail error.not_found() }
 
-    calendar.check_has_come(date, today)
+    school_clock.check_has_come(date, today)
     paging.reply(
       state.students.all().page(query.cursor, query.limit, (id, _) => view(state, id, date))
     )

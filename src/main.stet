@@ -17,6 +17,7 @@ import ./excuses
 import ./follow_ups
 import ./marks
 import ./people
+import ./policies
 import ./schedules
 import ./state { database, office_role }
 import ./students
@@ -26,6 +27,7 @@ fn add_routes(edit router: http.Router<Text>) {
   people.add_routes(edit router)
   students.add_routes(edit router)
   classes.add_routes(edit router)
+  policies.add_routes(edit router)
   calendar.add_routes(edit router)
   schedules.add_routes(edit router)
   marks.add_routes(edit router)

@@ -5,8 +5,8 @@ import time { Date }
 import server/http { Request, Response, SignedIn }
 import server/verbs { Verbs }
 import ./access
-import ./calendar
 import ./rollup { Mark, Minutes }
+import ./school_clock
 import ./state { Class, database, Id, Marking, Period, State }
 
 pub fn add_routes(edit router: http.Router<Text>) {
@@ -83,10 +83,10 @@ fn mark(caller: SignedIn<Text>, request: Request, id: Str, date: Date, new: NewM
     fail error.bad_request("a student is listed twice", code: "repeated_student")
   }
 
-  today = calendar.today()
+  today = school_clock.today()
   database.write(request, caller, (state, tx) => {
     period = period_of(state, access.class_to_mark(state, tx, id), date)
-    calendar.check_has_come(date, today)
+    school_clock.check_has_come(date, today)
     if not new.marks.all(each => state.classes_of(each.student, date).has(id)) {
       fail error.conflict("a student isn't in the class on that date", code: "not_in_class")
     }
