@@ -92,7 +92,7 @@ fn list(
 
       shown = view(state, student, number, saved, today)
       has_reason = not shown.attention.is_empty()
-      if by_attention.needs_attention is some(wanted) and (wanted == "true") != has_reason {
+      if by_attention.needs_attention is some(wanted) and wanted.is_true != has_reason {
         return none
       }
 

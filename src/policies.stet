@@ -4,8 +4,8 @@ import json { Json }
 import time { Date }
 import server/http { Request, Response, SignedIn, Staff }
 import server/verbs { Verbs }
+import ./merge_consent { Consent }
 import ./paging { Page, PageQuery }
-import ./query { TrueOrFalse }
 import ./rollup { Thresholds }
 import ./state { AlertRule, database, Policy, State }
 
@@ -35,16 +35,6 @@ fn list_policies(_: SignedIn<Text>, request: Request, query: PageQuery) -> Page<
 }
 
 data PolicyFields is Json { thresholds: Thresholds, alert: AlertRule }
-
-// A merge is for good, so `State.rules` refuses a change of policy that makes one without this.
-data Consent { merge: TrueOrFalse? }
-Consent is http.Query { null_is_none = false }
-
-fn Consent.record(self, edit state: State, by: Str) {
-  if @merge is some(word) and word == "true" {
-    state.merge_consents.put(by, (state.merge_consents.get(by) else 0) + 1)
-  }
-}
 
 fn put_policy(
   caller: Staff<Text>,

@@ -12,6 +12,7 @@ import ./audit
 import ./excuse_index { Excuses }
 import ./excuse_life { Excuse }
 import ./history { Alert }
+import ./merge_consent
 import ./recalculation
 import ./rollup { Mark, Minutes, Tally, Thresholds }
 import ./upgrade
@@ -48,8 +49,7 @@ pub type State {
   // By alert. A follow-up sets or clears its date, and a merge hands it to the alert that's kept.
   pub review_dates: store.Table<(Text, Int), Date> = store.Table(),
 
-  // By member of staff, how often they've said that a change of policy may merge alerts. This is
-  // only to tell the rules, which can't see a request.
+  // Only merge_consent.stet uses this, and says why it's a count for each member of staff.
   pub merge_consents: store.Table<Text, Int, store.Unsaved> = store.Table(),
 
   // An earlier release's marks, by student, date and class. upgrade.stet empties this at the start.

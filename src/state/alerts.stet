@@ -19,9 +19,7 @@ pub fn State.holder_of(self, student: Str, alert: Alert) -> Int {
 }
 
 fn alert_rules(before: State, after: State, edit tx: Tx) {
-  State { alerts, policies, merge_consents, .. } = after
-
-  one_alert_for_a_run = alerts.all_changes(
+  one_alert_for_a_run = after.alerts.all_changes(
     before.alerts,
     ((student, _), was, now) => match (was, now) {
       (_, none) => false
@@ -34,16 +32,8 @@ fn alert_rules(before: State, after: State, edit tx: Tx) {
   )
   tx.guard_rule("an alert keeps its days, and no new alert has any of them", one_alert_for_a_run)
 
-  // A request may break this rule. It fails, since `guard_rule` can't give an error its own code.
-  merges_only_if_told = policies.all_changes(before.policies, (_, _, _) => false)
-    or merge_consents.get(tx.user_id) != before.merge_consents.get(tx.user_id)
-    or alerts.all_changes(before.alerts, (_, _, now) => now?.alert.status is not some(:merged))
-  if not merges_only_if_told {
-    fail error.conflict(
-      "that would merge alerts for good, so send it with ?merge=true if you mean it",
-      code: "would_merge_alerts",
-    )
-  }
+  // A change of policy merges none unless the office says that it may.
+  merge_consent.check(before, after, tx.user_id)
 
   tx.guard_rule(
     "the open alerts match the marks and excuses",
