@@ -3,8 +3,8 @@ import json { Json }
 import time { Date }
 import server/http { Request, Staff }
 import server/verbs { Verbs }
-import ./attention { Reason }
-import ./history { Alert, Status }
+import ./attention { AttentionReason }
+import ./history { Alert, AlertStatus }
 import ./paging { Page, PageQuery }
 import ./query { TrueOrFalse }
 import ./school_clock
@@ -16,14 +16,14 @@ data AlertView is Json {
   student: Text,
   student_name: Text,
   number: Int,
-  status: Status,
+  status: AlertStatus,
   merged_into: Int?,
   from: Date,
   through: Date,
   unexcused_days: List<Date>,
   new_days: List<Date>,
   review_on: Date?,
-  attention: List<Reason>,
+  attention: List<AttentionReason>,
   raised_at: Moment,
   changed_at: Moment,
 }
@@ -69,7 +69,7 @@ fn view(state: State, student: Str, number: Int, saved: SavedAlert, today: Date)
   }
 }
 
-data Filter is http.Query { status: Status?, student: Text? }
+data Filter is http.Query { status: AlertStatus?, student: Text? }
 
 // This is apart from `Filter`, where an empty value filters nothing. Here it gets 400.
 data AttentionFilter { needs_attention: TrueOrFalse? }

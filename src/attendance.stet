@@ -8,7 +8,7 @@ import ./access
 import ./daily
 import ./marks { Presence }
 import ./paging { Page, PageQuery }
-import ./rollup { Status }
+import ./rollup { DayStatus }
 import ./school_clock
 import ./state { database, State }
 
@@ -29,7 +29,7 @@ data PeriodView is Json {
 data DayView is Json {
   student: Text,
   date: Date,
-  status: Status,
+  status: DayStatus,
   is_unexcused_day: Bool,
   scheduled_minutes: Int,
   missed_minutes: Int,

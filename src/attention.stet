@@ -6,8 +6,8 @@ import ./history { Alert }
 import ./recalculation
 import ./state { FollowUp, State }
 
-pub type Reason = new_days | status_changed | review_due
-pub Reason is Json
+pub type AttentionReason = new_days | status_changed | review_due
+pub AttentionReason is Json
 
 pub spec fn is_named(state: State, student: Str, date: Date) -> Bool {
   any place: Int {
@@ -61,11 +61,11 @@ pub fn reasons(
   unnamed: [Date],
   review_on: Date?,
   today: Date,
-) -> List<Reason> {
+) -> List<AttentionReason> {
   claim result.has(:new_days) == (alert.status is :open and unnamed.size > 0)
   claim result.has(:review_due) == (review_on is some(date) and date <= today)
 
-  var found = List<Reason>()
+  var found = List<AttentionReason>()
   if alert.status is :open and not unnamed.is_empty() { found.push(:new_days) }
   if latest_follow_up(state, student, alert) is some(latest)
       and latest.alert_status != alert.status {

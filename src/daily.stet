@@ -1,7 +1,7 @@
 // Gathers what's stored about one student's day, for rollup.stet to add up.
 import time { Date }
 import ./excuse_index { excused_periods, has_approved_excuse }
-import ./rollup { Lesson, Status, Tally }
+import ./rollup { DayStatus, Lesson, Tally }
 import ./state { State }
 
 pub data Attended { period: Text, class: Text, lesson: Lesson }
@@ -92,7 +92,7 @@ fn has_class(state: State, student: Str, date: Date) -> Bool {
 }
 
 // Returns none if the student had no class that day.
-pub fn status(state: State, student: Str, date: Date) -> Status? {
+pub fn status(state: State, student: Str, date: Date) -> DayStatus? {
   claim if periods(state, student, date) returns attended {
     (result is none) == attended.is_empty()
   }

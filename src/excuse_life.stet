@@ -21,7 +21,7 @@ import json { Json }
 import time { Date }
 import ./state { PeriodName }
 
-pub type Reason = Text where 1 <= it.size <= 2_000
+pub type ExcuseReason = Text where 1 <= it.size <= 2_000
 pub type PeriodNames = List<PeriodName> where 1 <= it.size <= 50
 
 // What a guardian first sent. Without `periods`, it's for whole days.
@@ -30,7 +30,7 @@ pub data Letter {
   from: Date,
   through: Date,
   periods: PeriodNames?,
-  reason: Reason,
+  reason: ExcuseReason,
   by: Text,
   at: Moment,
 }

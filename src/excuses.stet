@@ -5,7 +5,7 @@ import time { Date }
 import server/http { Request, Response, SignedIn, Staff }
 import server/verbs { Verbs }
 import ./access
-import ./excuse_life { Excuse, ExcuseStatus, Letter, PeriodNames, Reason }
+import ./excuse_life { Excuse, ExcuseReason, ExcuseStatus, Letter, PeriodNames }
 import ./paging { Page, PageQuery }
 import ./state { database, Id, State }
 
@@ -82,8 +82,13 @@ fn list(
   })
 }
 
-data NewExcuse { student: Id, from: Date, through: Date, periods: PeriodNames?, reason: Reason }
-  where from <= through, "through can't be before from"
+data NewExcuse {
+  student: Id,
+  from: Date,
+  through: Date,
+  periods: PeriodNames?,
+  reason: ExcuseReason,
+} where from <= through, "through can't be before from"
 
 NewExcuse is Json
 

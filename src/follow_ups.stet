@@ -5,7 +5,7 @@ import time { Date }
 import server/http { Request, Response, Staff }
 import server/verbs { Verbs }
 import ./attention
-import ./history { Alert, Status }
+import ./history { Alert, AlertStatus }
 import ./paging { Page, PageQuery }
 import ./state { database, FollowUp, Note, State }
 
@@ -19,7 +19,7 @@ data FollowUpView is Json {
   days: List<Date>?,
   review_on: Date?,
   alert: Int,
-  alert_status: Status,
+  alert_status: AlertStatus,
   by: Text,
   at: Moment,
 }

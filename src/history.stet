@@ -6,15 +6,15 @@
 // it again.
 import json { Json }
 import time { DayNumber }
-import ./rollup
+import ./rollup { DayStatus }
 import ./runs { Absence, ends_full_window, has_window, is_in_full_window, Span }
 import ./stretches { adjoins, are_all_parted, are_parted, came_between, reaches }
 
 // An alert is `merged`, for good, once its run has joined that of another alert.
-pub type Status = open | withdrawn | merged
-pub Status is Json
+pub type AlertStatus = open | withdrawn | merged
+pub AlertStatus is Json
 
-pub data Alert { span: Span, status: Status }
+pub data Alert { span: Span, status: AlertStatus }
 
 // An alert holds itself until it's merged. From then on, the one that has its days does.
 pub fn Alert.holds(self, other: Alert) -> Bool {
@@ -62,11 +62,7 @@ spec fn keeps_days(before: [Alert], after: [Alert]) -> Bool {
   before.size <= after.size and every i in 0..before.size { after[i].span.covers(before[i].span) }
 }
 
-spec fn is_first_for(
-  span: Span,
-  earlier: [Alert],
-  status_on: fn(DayNumber) -> rollup.Status?,
-) -> Bool {
+spec fn is_first_for(span: Span, earlier: [Alert], status_on: fn(DayNumber) -> DayStatus?) -> Bool {
   opaque
   every alert in earlier {
     not alert.span.overlaps(span)
@@ -81,7 +77,7 @@ spec fn has_day(alerts: [Alert], day: DayNumber) -> Bool {
 spec fn any_reaches(
   alerts: [Alert],
   day: DayNumber,
-  status_on: fn(DayNumber) -> rollup.Status?,
+  status_on: fn(DayNumber) -> DayStatus?,
 ) -> Bool {
   any alert in alerts { reaches(alert.span, day, status_on) }
 }
@@ -91,7 +87,7 @@ spec fn stay_within(
   alerts: [Alert],
   before: [Alert],
   current_runs: [Span],
-  status_on: fn(DayNumber) -> rollup.Status?,
+  status_on: fn(DayNumber) -> DayStatus?,
 ) -> Bool {
   opaque
   every alert in alerts {
@@ -104,7 +100,7 @@ spec fn stay_within(
 }
 
 // Whether the student came to school between the day and the run.
-spec fn is_cut_off(day: DayNumber, run: Span, status_on: fn(DayNumber) -> rollup.Status?) -> Bool {
+spec fn is_cut_off(day: DayNumber, run: Span, status_on: fn(DayNumber) -> DayStatus?) -> Bool {
   came_between(day, run.first, status_on) or came_between(run.last, day, status_on)
 }
 
@@ -112,7 +108,7 @@ spec fn only_grow_along(
   run: Span,
   before: [Alert],
   after: [Alert],
-  status_on: fn(DayNumber) -> rollup.Status?,
+  status_on: fn(DayNumber) -> DayStatus?,
 ) -> Bool {
   opaque
   every alert in after {
@@ -127,7 +123,7 @@ spec fn have_own_alerts(
   current_runs: [Span],
   before: [Alert],
   after: [Alert],
-  status_on: fn(DayNumber) -> rollup.Status?,
+  status_on: fn(DayNumber) -> DayStatus?,
 ) -> Bool {
   opaque
   every run in current_runs {
@@ -142,7 +138,7 @@ spec fn has_one_alert(
   run: Span,
   before: [Alert],
   after: [Alert],
-  status_on: fn(DayNumber) -> rollup.Status?,
+  status_on: fn(DayNumber) -> DayStatus?,
 ) -> Bool {
   opaque
   every alert in before {
@@ -160,7 +156,7 @@ spec fn has_one_alert(
 fn stretch_days_of(
   run: Span,
   alerts: [Alert],
-  status_on: fn(DayNumber) -> rollup.Status?,
+  status_on: fn(DayNumber) -> DayStatus?,
 ) -> List<DayNumber> {
   claim every day in result { adjoins(day, run, status_on) }
   claim every alert in alerts {
@@ -186,7 +182,7 @@ fn stretch_days_of(
 }
 
 // Gives the run one open alert, which is new only if the run belongs to none.
-fn open_for(edit alerts: List<Alert>, run: Span, status_on: fn(DayNumber) -> rollup.Status?) {
+fn open_for(edit alerts: List<Alert>, run: Span, status_on: fn(DayNumber) -> DayStatus?) {
   proved require is_sound(alerts)
   claim is_sound(alerts) and keeps_days(old alerts, alerts) and has_open_alert(alerts, run)
   claim every alert in old alerts {
@@ -281,7 +277,7 @@ fn open_for(edit alerts: List<Alert>, run: Span, status_on: fn(DayNumber) -> rol
 fn revise(
   before: [Alert],
   current_runs: [Span],
-  status_on: fn(DayNumber) -> rollup.Status?,
+  status_on: fn(DayNumber) -> DayStatus?,
 ) -> List<Alert> {
   require is_sound(before)
   proved require are_all_parted(current_runs, status_on)
@@ -358,7 +354,7 @@ fn revise(
 pub fn for_absences(
   before: [Alert],
   absences: [Absence],
-  status_on: fn(DayNumber) -> rollup.Status?,
+  status_on: fn(DayNumber) -> DayStatus?,
 ) -> List<Alert> {
   require is_sound(before)
   claim is_sound(result) and keeps_days(before, result)
@@ -431,7 +427,7 @@ pub fn for_absences(
 proof fn new_run_follows_a_return(
   run: Span,
   before: [Alert],
-  status_on: fn(DayNumber) -> rollup.Status?,
+  status_on: fn(DayNumber) -> DayStatus?,
 ) {
   require is_first_for(run, before, status_on)
 
@@ -450,7 +446,7 @@ proof fn only_full_windows_are_reached(
   current_runs: [Span],
   found: [Span],
   absences: [Absence],
-  status_on: fn(DayNumber) -> rollup.Status?,
+  status_on: fn(DayNumber) -> DayStatus?,
 ) {
   require runs.lie_in_full_windows(found, absences),
     stretches.reach_only(current_runs, found, status_on),
@@ -471,7 +467,7 @@ proof fn later_run_stays_new(
   later: Span,
   before: [Alert],
   after: [Alert],
-  status_on: fn(DayNumber) -> rollup.Status?,
+  status_on: fn(DayNumber) -> DayStatus?,
 ) {
   require came_between(run.last, later.first, status_on),
     is_first_for(later, before, status_on),

@@ -39,7 +39,7 @@ type Day = Int where 0 <= it <= 30
 
 test "revising again for the same runs changes nothing" (
   steps: List<List<Day>>,
-  others: [rollup.Status?; 31],
+  others: [DayStatus?; 31],
 ) {
   var alerts = List<Alert>()
   for days in steps {

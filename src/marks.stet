@@ -34,7 +34,7 @@ pub fn minutes_late(mark: Mark?) -> Int? {
   if mark is some(:late(minutes)) { minutes } else { none }
 }
 
-fn period_of(state: State, class: Class, date: Date) -> Period {
+fn meeting_on(state: State, class: Class, date: Date) -> Period {
   claim if succeeds { result.name == class.period }
 
   state.days.get(date)?.period(class.period)
@@ -54,7 +54,7 @@ data Roll is Json { period: Text, minutes: Int, students: List<RollEntry> }
 
 fn show_roll(caller: SignedIn<Text>, request: Request, id: Str, date: Date) -> Roll {
   database.read(request, state => {
-    period = period_of(state, access.class_to_see(state, caller, id), date)
+    period = meeting_on(state, access.class_to_see(state, caller, id), date)
     students = state.students_in(id, date).map(student => {
       name = state.students.get(student)?.name else panic("students are never removed")
       marking = state.period_marks.get((student, date, period.name))
@@ -85,7 +85,7 @@ fn mark(caller: SignedIn<Text>, request: Request, id: Str, date: Date, new: NewM
 
   today = school_clock.today()
   database.write(request, caller, (state, tx) => {
-    period = period_of(state, access.class_to_mark(state, tx, id), date)
+    period = meeting_on(state, access.class_to_mark(state, tx, id), date)
     school_clock.check_has_come(date, today)
     if not new.marks.all(each => state.classes_of(each.student, date).has(id)) {
       fail error.conflict("a student isn't in the class on that date", code: "not_in_class")

@@ -55,10 +55,10 @@ pub data Thresholds { tardy_minutes: Minutes, half_day_percent: Percent, absent_
 pub Thresholds is Json
 
 // From best to worst.
-pub type Status = present | tardy | half_day | absent
-pub Status is Json
+pub type DayStatus = present | tardy | half_day | absent
+pub DayStatus is Json
 
-fn Thresholds.status(self, missed: Int, scheduled: Int) -> Status {
+fn Thresholds.status(self, missed: Int, scheduled: Int) -> DayStatus {
   if missed == 0 { return :present }
   if missed * 100 >= @absent_percent * scheduled { return :absent }
   if missed * 100 >= @half_day_percent * scheduled { return :half_day }
@@ -66,25 +66,25 @@ fn Thresholds.status(self, missed: Int, scheduled: Int) -> Status {
 }
 
 // An excuse doesn't change the status, since the student still wasn't there.
-pub fn Tally.status(self, thresholds: Thresholds) -> Status {
-  claim (result is :absent) == reaches(@missed, thresholds.absent_percent, @scheduled)
-  claim (Int(result) >= Int(Status.half_day))
-    == reaches(@missed, thresholds.half_day_percent, @scheduled)
+pub fn Tally.status(self, thresholds: Thresholds) -> DayStatus {
+  claim (result is :absent) == is_at_least_percent(@missed, thresholds.absent_percent, @scheduled)
+  claim (Int(result) >= Int(DayStatus.half_day))
+    == is_at_least_percent(@missed, thresholds.half_day_percent, @scheduled)
   claim (result is :present)
     == (@missed < thresholds.tardy_minutes
-      and not reaches(@missed, thresholds.half_day_percent, @scheduled))
+      and not is_at_least_percent(@missed, thresholds.half_day_percent, @scheduled))
 
   thresholds.status(@missed, @scheduled)
 }
 
 // Whether the day counts toward an alert.
 pub fn Tally.is_unexcused_day(self, thresholds: Thresholds) -> Bool {
-  claim result == reaches(@unexcused, thresholds.absent_percent, @scheduled)
+  claim result == is_at_least_percent(@unexcused, thresholds.absent_percent, @scheduled)
 
   thresholds.status(@unexcused, @scheduled) is :absent
 }
 
-spec fn reaches(minutes: Int, percent: Int, scheduled: Int) -> Bool {
+spec fn is_at_least_percent(minutes: Int, percent: Int, scheduled: Int) -> Bool {
   minutes > 0 and 100 * minutes >= percent * scheduled
 }
 

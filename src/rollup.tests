@@ -9,7 +9,7 @@ fn day(short: Mark? = none, middling: Mark? = none, long: Mark? = none) -> List<
   ]
 }
 
-fn status_of(lessons: [Lesson]) -> Status { tally(lessons).status(thresholds) }
+fn status_of(lessons: [Lesson]) -> DayStatus { tally(lessons).status(thresholds) }
 
 test "missing a long period weighs more than missing a short one" {
   expect status_of(day()) == :present
@@ -20,12 +20,12 @@ test "missing a long period weighs more than missing a short one" {
 
 test "a threshold is met at exactly its number of minutes" {
   (late, expected) = each(
-    (9, Status.present),
-    (10, Status.tardy),
-    (49, Status.tardy),
-    (50, Status.half_day),
-    (99, Status.half_day),
-    (100, Status.absent),
+    (9, DayStatus.present),
+    (10, DayStatus.tardy),
+    (49, DayStatus.tardy),
+    (50, DayStatus.half_day),
+    (99, DayStatus.half_day),
+    (100, DayStatus.absent),
   )
   expect status_of(day(long: :late(late))) == expected
 }

@@ -2,7 +2,7 @@
 import json
 import time { Date }
 import ./excuse_life { Decision, Excuse, Extension, Letter }
-import ./history { Alert }
+import ./history { Alert, AlertStatus }
 import ./recalculation
 import ./rollup { Thresholds }
 import ./runs
@@ -59,7 +59,7 @@ pub fn denied_back_to(excuse: Excuse, day: Int) -> Excuse {
   Excuse { ..excuse, extension }
 }
 
-pub fn alert(first: Int, last: Int, status: history.Status = :withdrawn) -> SavedAlert {
+pub fn alert(first: Int, last: Int, status: AlertStatus = :withdrawn) -> SavedAlert {
   span = runs.Span { first: date(first).day_number(), last: date(last).day_number() }
   SavedAlert {
     alert: Alert { span, status },

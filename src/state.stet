@@ -11,7 +11,7 @@ import server/store
 import ./audit
 import ./excuse_index { Excuses }
 import ./excuse_life { Excuse }
-import ./history { Alert }
+import ./history { Alert, AlertStatus }
 import ./merge_consent
 import ./recalculation
 import ./rollup { Mark, Minutes, Tally, Thresholds }

@@ -4,29 +4,29 @@
 // school. `status_on` gives a day's status, which is none if they had no class. It reads the store,
 // so it's asked only about days that could link a run to something else.
 import time { DayNumber }
-import ./rollup { Status }
+import ./rollup { DayStatus }
 import ./runs { is_in_any, Span }
 
 // Whether the student came to school on a day that's after `earlier` and before `later`.
-pub spec fn came_between(earlier: Int, later: Int, status_on: fn(DayNumber) -> Status?) -> Bool {
+pub spec fn came_between(earlier: Int, later: Int, status_on: fn(DayNumber) -> DayStatus?) -> Bool {
   any day: DayNumber {
     earlier < day < later and status_on(day) is some(status) and status is not :absent
   }
 }
 
-pub spec fn are_parted(a: Span, b: Span, status_on: fn(DayNumber) -> Status?) -> Bool {
+pub spec fn are_parted(a: Span, b: Span, status_on: fn(DayNumber) -> DayStatus?) -> Bool {
   came_between(a.last, b.first, status_on) or came_between(b.last, a.first, status_on)
 }
 
 // Whether the spans are in order, and the student came to school between every two.
-pub spec fn are_all_parted(spans: [Span], status_on: fn(DayNumber) -> Status?) -> Bool {
+pub spec fn are_all_parted(spans: [Span], status_on: fn(DayNumber) -> DayStatus?) -> Bool {
   every i in 0..spans.size {
     every j in 0..i { came_between(spans[j].last, spans[i].first, status_on) }
   }
 }
 
 // Whether the student was absent that day, and didn't come to school between it and the run.
-pub spec fn adjoins(day: DayNumber, run: Span, status_on: fn(DayNumber) -> Status?) -> Bool {
+pub spec fn adjoins(day: DayNumber, run: Span, status_on: fn(DayNumber) -> DayStatus?) -> Bool {
   status_on(day) is some(:absent)
     and not came_between(day, run.first, status_on)
     and not came_between(run.last, day, status_on)
@@ -34,13 +34,17 @@ pub spec fn adjoins(day: DayNumber, run: Span, status_on: fn(DayNumber) -> Statu
 
 // Whether the span begins or ends on the day, or has it though the student came to school. So
 // joining two spans along a stretch reaches no new day.
-pub spec fn reaches(span: Span, day: DayNumber, status_on: fn(DayNumber) -> Status?) -> Bool {
+pub spec fn reaches(span: Span, day: DayNumber, status_on: fn(DayNumber) -> DayStatus?) -> Bool {
   day == span.first
     or day == span.last
     or (span.has(day) and status_on(day) is some(status) and status is not :absent)
 }
 
-pub spec fn reach_only(spans: [Span], parts: [Span], status_on: fn(DayNumber) -> Status?) -> Bool {
+pub spec fn reach_only(
+  spans: [Span],
+  parts: [Span],
+  status_on: fn(DayNumber) -> DayStatus?,
+) -> Bool {
   opaque
   every span in spans {
     every day: DayNumber {
@@ -49,7 +53,7 @@ pub spec fn reach_only(spans: [Span], parts: [Span], status_on: fn(DayNumber) ->
   }
 }
 
-fn came_back(earlier: DayNumber, later: DayNumber, status_on: fn(DayNumber) -> Status?) -> Bool {
+fn came_back(earlier: DayNumber, later: DayNumber, status_on: fn(DayNumber) -> DayStatus?) -> Bool {
   claim result == came_between(earlier, later, status_on)
 
   for day in earlier + 1..later {
@@ -60,7 +64,7 @@ fn came_back(earlier: DayNumber, later: DayNumber, status_on: fn(DayNumber) -> S
 }
 
 // Makes one run of those that have days in the same stretch, and returns the runs in order.
-pub fn join(found: [Span], status_on: fn(DayNumber) -> Status?) -> List<Span> {
+pub fn join(found: [Span], status_on: fn(DayNumber) -> DayStatus?) -> List<Span> {
   claim are_all_parted(result, status_on)
   claim every run in found {
     any whole in result { whole.covers(run) }
@@ -99,7 +103,7 @@ pub fn join(found: [Span], status_on: fn(DayNumber) -> Status?) -> List<Span> {
 pub fn days_around(
   run: Span,
   within: Span,
-  status_on: fn(DayNumber) -> Status?,
+  status_on: fn(DayNumber) -> DayStatus?,
 ) -> List<DayNumber> {
   claim every day in result { adjoins(day, run, status_on) }
   claim every day: DayNumber {

@@ -28,7 +28,7 @@ fn carry_over(edit state: State, student: Str) {
 
   before = copy state
   for (_, date, class) in before.class_marks.all().under(student).keys() {
-    period = before.period_of(class)
+    period = before.period_name_of(class)
     kept = mark_to_keep(before, student, date, period) else panic("the period has this mark")
     state.period_marks.put((student, date, period), kept)
     state.class_marks.remove((student, date, class))
@@ -51,7 +51,7 @@ pub fn mark_to_keep(state: State, student: Str, date: Date, period: Str) -> Mark
   state.class_marks.all()
     .under((student, date))
     .to_list()
-    .filter((((_, _, class), _)) => state.period_of(class) == period)
+    .filter((((_, _, class), _)) => state.period_name_of(class) == period)
     .max_by((((_, _, class), marking)) => (own.has(class), marking.at))
     .map(((_, marking)) => marking)
 }

@@ -9,7 +9,7 @@ pub data FollowUp {
   days: List<Date>,
   review_on: Date?,
   alert: Int,
-  alert_status: history.Status,
+  alert_status: AlertStatus,
   by: Text,
   at: Moment,
 }

@@ -38,7 +38,7 @@ fn mark_rules(before: State, after: State, edit tx: Tx) {
   only_carried_over = class_marks.all_changes(
     before.class_marks,
     ((student, date, class), _, now) => {
-      now is none and period_marks.has((student, date, before.period_of(class)))
+      now is none and period_marks.has((student, date, before.period_name_of(class)))
     },
   )
   tx.guard_rule(

@@ -103,7 +103,7 @@ pub fn State.classes_of(self, student: Str, date: Date) -> List<Text> {
   []
 }
 
-pub fn State.period_of(self, class: Str) -> Text {
+pub fn State.period_name_of(self, class: Str) -> Text {
   @classes.get(class)?.period else panic("classes are never removed")
 }
 
