@@ -9,6 +9,7 @@ import ./paging { Page, PageQuery }
 import ./query { TrueOrFalse }
 import ./school_clock
 import ./state { database, SavedAlert, State }
+import ./unexcused
 
 pub fn add_routes(edit router: http.Router<Text>) { router.read("GET /alerts", list) }
 
@@ -34,9 +35,7 @@ fn view(state: State, student: Str, number: Int, saved: SavedAlert, today: Date)
     if saved.alert.status is :open
         and saved.alert.span.has(date.day_number())
         and not attention.is_named(state, student, date)
-        and state.tallies.row((student, date)) is some(tally)
-        and state.policy_on(date) is some(policy)
-        and tally.is_unexcused_day(policy.thresholds) returns true {
+        and unexcused.is_unexcused_on(state, student, date) {
       result.new_days.has(date) and result.attention.has(:new_days)
     }
   }
@@ -49,7 +48,7 @@ fn view(state: State, student: Str, number: Int, saved: SavedAlert, today: Date)
     == (state.review_dates.row((student, number)) is some(date) and date <= today)
 
   Alert { span, status } = saved.alert
-  unexcused_days = attention.unexcused_days(state, student, saved.alert)
+  unexcused_days = unexcused.days_in_alert(state, student, saved.alert)
   new_days = attention.new_days(state, student, unexcused_days)
   review_on = state.review_dates.get((student, number))
   AlertView {

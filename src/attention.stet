@@ -3,7 +3,6 @@
 import json { Json }
 import time { Date }
 import ./history { Alert }
-import ./recalculation
 import ./state { FollowUp, State }
 
 pub type AttentionReason = new_days | status_changed | review_due
@@ -13,27 +12,6 @@ pub spec fn is_named(state: State, student: Str, date: Date) -> Bool {
   any place: Int {
     state.follow_ups.row((student, place)) is some(saved) and saved.days.has(date)
   }
-}
-
-pub fn unexcused_days(state: State, student: Str, alert: Alert) -> List<Date> {
-  claim every date in result {
-    alert.span.has(date.day_number())
-      and state.tallies.row((student, date)) is some(tally)
-      and state.policy_on(date) is some(policy)
-      and tally.is_unexcused_day(policy.thresholds)
-  }
-
-  claim every date: Date {
-    if alert.span.has(date.day_number())
-        and state.tallies.row((student, date)) is some(tally)
-        and state.policy_on(date) is some(policy)
-        and tally.is_unexcused_day(policy.thresholds) returns true {
-      result.has(date)
-    }
-  }
-
-  days = recalculation.unexcused_days(state, student).map(((date, _)) => date)
-  days.filter(date => alert.span.has(date.day_number()))
 }
 
 // Returns those of the days that none of the student's follow-ups has named.

@@ -4,10 +4,10 @@ import json { Json }
 import time { Date }
 import server/http { Request, Response, Staff }
 import server/verbs { Verbs }
-import ./attention
 import ./history { Alert, AlertStatus }
 import ./paging { Page, PageQuery }
 import ./state { database, FollowUp, Note, State }
+import ./unexcused
 
 pub fn add_routes(edit router: http.Router<Text>) {
   router.read("GET /alerts/:student/:number/follow-ups", list)
@@ -112,7 +112,7 @@ fn save(
 
   alert = unmerged_alert(state, student, number)
   days: List<Date> = if new.days is some(named) { named.sorted() } else { [] }
-  if not Set.of(attention.unexcused_days(state, student, alert)).has_all(Set.of(days)) {
+  if not Set.of(unexcused.days_in_alert(state, student, alert)).has_all(Set.of(days)) {
     fail error.conflict("a date isn't one of the alert's unexcused days", code: "not_unexcused_day")
   }
 

@@ -6,7 +6,8 @@ import ./daily
 import ./excuse_life { Letter }
 import ./history
 import ./runs { Absence }
-import ./state { AlertRule, SavedAlert, State }
+import ./state { SavedAlert, State }
+import ./unexcused
 
 pub fn run(before: State, edit after: State, now: Moment) {
   claim identical(after, State {
@@ -96,29 +97,6 @@ fn students_affected_by_calendar(before: State, after: State) -> Set<Text> {
   }))
 }
 
-// Returns the student's unexcused days, in order, each with the rule for the window that it ends.
-pub fn unexcused_days(state: State, student: Str) -> List<(Date, AlertRule)> {
-  claim every (date, rule) in result {
-    state.tallies.row((student, date)) is some(tally)
-      and state.policy_on(date) is some(policy)
-      and tally.is_unexcused_day(policy.thresholds)
-      and rule == policy.alert
-  }
-
-  claim every date: Date {
-    if state.tallies.row((student, date)) is some(tally)
-        and state.policy_on(date) is some(policy)
-        and tally.is_unexcused_day(policy.thresholds) returns true {
-      result.has((date, policy.alert))
-    }
-  }
-
-  state.tallies.all().under(student).to_list().filter_map((((_, date), tally)) => {
-    policy = state.policy_on(date) else panic("every school day has a policy")
-    if tally.is_unexcused_day(policy.thresholds) { (date, policy.alert) } else { none }
-  })
-}
-
 spec fn are_in_order(days: [Date]) -> Bool {
   every i in 0..days.size {
     every j in 0..i { days[j] < days[i] }
@@ -138,7 +116,7 @@ fn window_start(school_days: [Date], last: Date, length: Int) -> Date {
 
 // Goes through the student's whole history, so it doesn't matter how long ago the edited day was.
 fn revise_alerts(edit state: State, student: Str, school_days: [Date], now: Moment) {
-  absences = unexcused_days(state, student).map(((date, rule)) => Absence {
+  absences = unexcused.days_with_rules(state, student).map(((date, rule)) => Absence {
     day: date.day_number(),
     window_start: window_start(school_days, date, rule.window_days).day_number(),
     too_many: rule.unexcused_days,

@@ -84,7 +84,7 @@ pub fn Tally.is_unexcused_day(self, thresholds: Thresholds) -> Bool {
   thresholds.status(@unexcused, @scheduled) is :absent
 }
 
-spec fn is_at_least_percent(minutes: Int, percent: Int, scheduled: Int) -> Bool {
+pub spec fn is_at_least_percent(minutes: Int, percent: Int, scheduled: Int) -> Bool {
   minutes > 0 and 100 * minutes >= percent * scheduled
 }
 
