@@ -86,7 +86,6 @@ pub fn excused_periods(
     + long_excuses_not_ended(excuses, student, day)
   var excused = List<Text>(), is_found = List.filled(periods.size, false)
   for id in ids {
-    invariant is_found.size == periods.size
     invariant every i in 0..periods.size {
       if is_found[i] { excused.has(periods[i].name) }
     }
@@ -94,10 +93,6 @@ pub fn excused_periods(
     _ = excuses.read(
       id,
       excuse => for at, period in periods {
-        invariant every i in 0..periods.size {
-          if is_found[i] { excused.has(periods[i].name) }
-        }
-
         if not is_found[at] and excuse.covers(date, period.name) {
           is_found[at] = true
           excused.push(period.name)
