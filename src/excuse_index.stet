@@ -63,12 +63,8 @@ fn long_excuses_not_ended(excuses: Excuses, student: Str, day: DayNumber) -> Lis
 
 // Returns the names of the periods that an approved excuse covers. Years of excuses may overlap, so
 // this copies none of them, passes over a period once it's found, and stops as soon as it can.
-pub fn excused_periods(
-  excuses: Excuses,
-  student: Str,
-  date: Date,
-  periods: [Period],
-) -> List<Text> {
+pub fn excused_periods(excuses: Excuses, student: Str, date: Date, periods: [Period]) -> List<Str> {
+  from periods
   claim every name in result { has_approved_excuse(excuses, student, date, name) }
   claim if brief_excuses_ending_soon(excuses, student, date.day_number()) returns brief
       and long_excuses_not_ended(excuses, student, date.day_number()) returns long {
@@ -84,23 +80,26 @@ pub fn excused_periods(
   day = date.day_number()
   ids = brief_excuses_ending_soon(excuses, student, day)
     + long_excuses_not_ended(excuses, student, day)
-  var excused = List<Text>(), is_found = List.filled(periods.size, false)
+  var excused = List<Str>(), is_found = List.filled(periods.size, false)
+  excused.reserve(periods.size)
   for id in ids {
+    invariant excused.size == is_found.count(each => each)
     invariant every i in 0..periods.size {
       if is_found[i] { excused.has(periods[i].name) }
     }
 
-    _ = excuses.read(
-      id,
-      excuse => for at, period in periods {
+    _ = excuses.read(id, excuse => {
+      if date < excuse.letter.from { return }
+
+      for at, period in periods {
         if not is_found[at] and excuse.covers(date, period.name) {
           is_found[at] = true
           excused.push(period.name)
         }
-      },
-    )
+      }
+    })
 
-    if not is_found.has(false) { break }
+    if excused.size == periods.size { break }
   }
 
   excused
