@@ -1,12 +1,66 @@
 # Period Attendance Rollup
 
-An HTTP service that turns class period marks and approved excuses into daily attendance, and
-raises one alert for each run of too many unexcused days. The office keeps its calls and letters
-beside each alert, and can list those that still need attention.
+This HTTP service keeps a school's attendance, and tells the office when a child is missing too much
+school. Teachers mark who was absent or late for each class period. Guardians send excuses for their
+own children, and the office approves or denies them.
+
+The service turns those marks into a status for each day, and raises one alert for each run of too
+many unexcused days. If an excuse is approved weeks late, it withdraws the alerts that no longer
+hold. The office keeps its calls and letters beside each alert, and can list those that still need
+attention.
 
 ## Running it
-    stet build
-    OFFICE_TOKENS=clerk:replace-this-with-a-random-token tmp/main
+Build the server and start it, with a token for one member of the office staff:
+
+```sh
+stet build
+OFFICE_TOKENS=clerk:replace-this-with-a-random-token tmp/main
+```
+
+Then run this in another shell, which needs curl and jq. It raises an alert, and then withdraws it.
+
+```sh
+office=replace-this-with-a-random-token
+api() { curl -s -H "Authorization: Bearer $1" -X "$2" "127.0.0.1:8080$3" --json "${4:-}"; }
+show_alerts() { api $office GET /alerts | jq -c '.items[] | {student_name, status, unexcused_days}'; }
+
+# The office sets a policy, and three school days with one period each.
+api $office PUT /policies/2026-09-01 '{
+  "thresholds": {"tardy_minutes": 10, "half_day_percent": 25, "absent_percent": 50},
+  "alert": {"window_days": 5, "unexcused_days": 3}}' > /dev/null
+for day in 01 02 03; do
+  api $office PUT /days/2026-09-$day '{"periods": [{"name": "1", "minutes": 90}]}' > /dev/null
+done
+
+# It adds a teacher and a guardian, who each get a token, and puts Sam in a class.
+tess=$(api $office POST /people '{"name": "Tess", "role": "teacher"}')
+gil=$(api $office POST /people '{"name": "Gil", "role": "guardian"}')
+math=$(api $office POST /classes "$(echo "$tess" | jq '{name: "Math", period: "1", teacher: .id}')" | jq -r .id)
+sam=$(api $office POST /students "$(echo "$gil" | jq '{name: "Sam", guardians: [.id]}')" | jq -r .id)
+api $office PUT /students/$sam/schedules/2026-09-01 '{"classes": ["'$math'"]}' > /dev/null
+
+# Tess marks Sam absent on all three days.
+for day in 01 02 03; do
+  api $(echo "$tess" | jq -r .token) POST /classes/$math/marks/2026-09-$day \
+    '{"marks": [{"student": "'$sam'", "mark": "absent"}]}'
+done
+show_alerts
+
+# Gil sends an excuse for one of them, and the office approves it.
+excuse=$(api $(echo "$gil" | jq -r .token) POST /excuses \
+  '{"student": "'$sam'", "from": "2026-09-02", "through": "2026-09-02", "reason": "A fever"}' | jq -r .id)
+api $office POST /excuses/$excuse/approve > /dev/null
+show_alerts
+```
+
+On a server with no data yet, it prints:
+
+```json
+{"student_name":"Sam","status":"open","unexcused_days":["2026-09-01","2026-09-02","2026-09-03"]}
+{"student_name":"Sam","status":"withdrawn","unexcused_days":["2026-09-01","2026-09-03"]}
+```
+
+The server reads these settings from its environment.
 
 | Setting | What it is | Default |
 |-|-|-|
@@ -16,78 +70,74 @@ beside each alert, and can list those that still need attention.
 | `HOSTS` | The host names that it answers to | Local ones |
 | `DATA` | The folder for its data | `data` |
 
-In another shell, with curl and jq, this raises an alert and then withdraws it:
-
-```sh
-office=replace-this-with-a-random-token
-api() { curl -s -H "Authorization: Bearer $1" -X "$2" "127.0.0.1:8080$3" --json "${4:-}"; echo; }
-
-api $office PUT /policies/2026-09-01 '{
-  "thresholds": {"tardy_minutes": 10, "half_day_percent": 25, "absent_percent": 50},
-  "alert": {"window_days": 10, "unexcused_days": 3}}'
-for day in 01 02 03; do
-  api $office PUT /days/2026-09-$day '{"periods": [{"name": "1", "minutes": 90}]}'
-done
-
-tess=$(api $office POST /people '{"name": "Tess", "role": "teacher"}')
-gil=$(api $office POST /people '{"name": "Gil", "role": "guardian"}')
-math=$(api $office POST /classes "$(echo "$tess" | jq '{name: "Math", period: "1", teacher: .id}')" | jq -r .id)
-sam=$(api $office POST /students "$(echo "$gil" | jq '{name: "Sam", guardians: [.id]}')" | jq -r .id)
-api $office PUT /students/$sam/schedules/2026-09-01 '{"classes": ["'$math'"]}'
-
-for day in 01 02 03; do
-  api $(echo "$tess" | jq -r .token) POST /classes/$math/marks/2026-09-$day \
-    '{"marks": [{"student": "'$sam'", "mark": "absent"}]}'
-done
-api $office GET /alerts    # "status":"open"
-
-excuse=$(api $(echo "$gil" | jq -r .token) POST /excuses \
-  '{"student": "'$sam'", "from": "2026-09-02", "through": "2026-09-02", "reason": "A fever"}' | jq -r .id)
-api $office POST /excuses/$excuse/approve
-api $office GET /alerts    # "status":"withdrawn"
-```
-
-**Limit.** It's meant to hold up to four years of daily absences and excuses for one child. Nothing
-is archived, and with far more, a decision or a schedule change for that child may get 422.
-
-**Upgrading from a release without `/deny-extension`.** Its data opens as it is. A client that
-approves an extended excuse now has to send `through`. Take a backup, since the earlier release won't
-start on data that has a `denied_through`.
-
-**Upgrading from a release without extensions.** Its data opens as it is, and its excuses can be
-extended. Take a backup, since the earlier release won't start on data that has an extension.
-
-**Upgrading from a release without follow-ups.** Its data opens as it is, with no follow-ups, so
-every open alert needs attention at first. Take a backup, since the earlier release won't start on
-data that has a follow-up.
-
-**Upgrading from a release that saved marks by class.** The first start carries the marks over and
-recalculates the alerts before it listens, which took up to 25 seconds for a million marks. If it's
-cut off, the next start finishes the job. Take a backup first, since the earlier release won't start
-on the data afterward.
-- Marks that a move left behind count again. Of several for one student, date and period, it keeps
-  the one in the class that they have on that date, or else the latest made.
-- If the new teacher had marked the student `present`, that left no trace, and can't be honored. The
-  old class's mark counts until they correct it again.
-
 ## How it decides
-**A mark** belongs to the student, the date and the period. It counts while they have any class in
-that period on that date, so it follows a change of class, however late that's entered. Attendance
-and the roll show it under the class that they now have for that date, and that class's teacher may
+This section gives the main rules, and NOTES.md has the finer ones.
+
+### Days
+A student misses all of a period that they're marked `absent` from, and the minutes that they're
+`late`. A period that nobody marked was attended. The school's *policy* then gives the day a status.
+It's `absent` or `half_day` if they missed at least that percentage of their own scheduled minutes,
+or else `tardy` if they missed at least `tardy_minutes`, or else `present`.
+
+An excuse doesn't change the status. The day is an *unexcused day* if the minutes that no approved
+excuse covers are enough for `absent` by themselves. Only those days count toward an alert, so half
+days never do.
+
+For example, take the policy above, and a day with periods of 30 and 90 minutes. Missing the short
+one is 25%, which is a `half_day`. Missing the long one is 75%, which is `absent`.
+
+A mark belongs to the student, the date and the period. It counts while they have any class in that
+period on that date, so it follows a change of class, however late that's entered. Attendance and
+the roll show it under the class that they now have for that date, and that class's teacher may
 replace it for good. If the student or the day no longer has the period, the mark stays, and counts
 again once they do. It never moves to another period.
 
-**A day's status.** A student misses all of a period that they're marked `absent` from, and the
-minutes that they're `late`. An unmarked period was attended. The day is `absent` or `half_day` if
-they missed at least that percentage of their own scheduled minutes, or else `tardy` if they missed
-at least `tardy_minutes`, or else `present`. An excuse doesn't change the status. The day is an
-*unexcused day* if the minutes that no approved excuse covers are enough for `absent` by themselves.
+### Alerts
+A *window* is `window_days` school days in a row, and it's *full* if it has at least
+`unexcused_days` unexcused days.
 
-**Approving an excuse.** An approval names the last date that the office read, as `through`. With no
-body, or `{}`, it names the last date that the excuse was first sent with. If that isn't its last
-date now, the reply is 409 `excuse_changed`, whatever its status, and nothing changes.
+A *stretch* is a student's `absent` days, excused or not, with no `present`, `tardy` or `half_day`
+day between them. Weekends, holidays and days when they have no class don't break it. A day that
+nobody marked was attended, so it breaks a stretch until it's marked.
 
-**Extending an excuse.** The guardian who sent it may move its last date later, as often as needed.
+A *run* is what gets an alert. Full windows that share an unexcused day are one run, and so are runs
+that have days in the same stretch. So a run ends on the last unexcused day of its last full window.
+The next begins only with a full window that shares no unexcused day with it, after the student has
+come back to school.
+
+Here are two school weeks, under a policy of 3 unexcused days in 5. `U` is an unexcused day, `E` is
+an excused absence, and `.` is a day at school.
+
+| The two weeks | Stretches | Runs | Why |
+|-|-|-|-|
+| `UUU.U .....` | 2 | 1 | The child came on Thursday, but Friday is in a full window with the first days. |
+| `UUUEE EEUUU` | 1 | 1 | The two full windows share no day, but the child never came back. |
+| `UUU.. ..UUU` | 2 | 2 | The child came back between them, so each gets its own alert. |
+| `EEEEE EEEUU` | 1 | 0 | No window is full, so there's no alert. |
+
+Every mark, decision, schedule, school day or policy that's saved recalculates the students whom it
+affects, in the same step. Windows and stretches go by the records as they stand now.
+
+An alert remembers every day that its run has ever spanned. A run belongs to it if they share a day,
+or if one stretch has days of both. The alert then keeps its `number` and `raised_at`, and its `from`
+and `through` grow just enough to cover the run. It's `open` while it has a full window and
+`withdrawn` when it has none, so a stretch alone never raises an alert or keeps one open. If a run
+grows, is split by an excuse, or drops under the limit and passes it again, it keeps its one alert.
+If a run belongs to several alerts, as after a late mark, one takes over their dates and the others
+are `merged`. Each of those shows `merged_into`, the number of the alert that now holds its dates.
+
+Correcting a policy never parts or shortens alerts, so a merge is for good. Saving or deleting one
+gets 409 `would_merge_alerts`, and changes nothing, if it would turn any alert to `merged`, unless
+the request has `?merge=true`. It may still raise, lengthen, withdraw or reopen alerts without that.
+Other changes merge alerts without asking.
+
+### Excuses
+An excuse is `pending` until the office approves or denies it. An approval names the last date that
+the office read, as `through`. With no body, or `{}`, it names the last date that the excuse was
+first sent with. If that isn't its last date now, the reply is 409 `excuse_changed`, whatever its
+status, and nothing changes.
+
+The guardian who sent an excuse may *extend* it, by moving its last date later, as often as needed.
 It stays one excuse, and shows `extended_at`, the time of the latest extension. The added days count
 only once the office approves the excuse through its new last date.
 - A `pending` excuse stays pending.
@@ -100,36 +150,11 @@ only once the office approves the excuse through its new last date.
   `extended_at`, and shows the refused date as `denied_through` until it's next extended, which may
   be to any date after `through`.
 
-**Alerts.** A window is `window_days` school days in a row, and it's full if it has at least
-`unexcused_days` unexcused days. Every mark, decision, schedule, school day or policy that's saved
-recalculates the students whom it affects, in the same step.
-
-A *stretch* is a student's `absent` days, excused or not, with no `present`, `tardy` or `half_day`
-day between them. Weekends, holidays and days when they have no class don't break it. **A day that
-nobody marked was attended, so it breaks a stretch until it's marked.** Stretches go by the marks,
-calendar, schedules and policies as they stand now.
-
-Full windows that share an unexcused day are one *run*, and so are runs that have days in the same
-stretch. So a run ends on the last unexcused day of its last full window. The next begins only with
-a full window that shares no unexcused day with it, after the student has come back to school.
-
-An alert remembers every day that its run has ever spanned. A run belongs to it if they share a day,
-or if one stretch has days of both. The alert then keeps its `number` and `raised_at`, and its `from`
-and `through` grow just enough to cover the run. It's `open` while it has a full window and
-`withdrawn` when it has none, so a stretch alone never raises an alert or keeps one open. If a run
-grows, is split by an excuse, or drops under the limit and passes it again, it keeps its one alert.
-If a run belongs to several alerts, as after a late mark, one takes over their dates and the others
-are `merged`. Each of those shows `merged_into`, the number of the alert that now holds its dates.
-
-**Changing a policy.** Correcting a policy never parts or shortens alerts, so a merge is for good.
-Saving or deleting one gets 409 `would_merge_alerts`, and changes nothing, if it would turn any alert
-to `merged`, unless the request has `?merge=true`. It may still raise, lengthen, withdraw or reopen
-alerts without that. Other changes merge alerts without asking.
-
-**Follow-ups.** The office may add one to an open or a withdrawn alert. It has a `note`, and may name
-the `days` that are now dealt with, which have to be among the alert's `unexcused_days`, or the reply
-is 409 `not_unexcused_day`. Its `review_on` replaces the alert's review date, and leaving that out
-clears it. A follow-up excuses nothing, and is never edited or deleted.
+### Follow-ups
+A follow-up records a call or a letter, and the office may add one to an open or a withdrawn alert.
+It has a `note`, and may name the `days` that are now dealt with. Those have to be among the alert's
+`unexcused_days`, or the reply is 409 `not_unexcused_day`. Its `review_on` replaces the alert's review
+date, and leaving that out clears it. A follow-up excuses nothing, and is never edited or deleted.
 
 An alert's `new_days` are those of its `unexcused_days` that no follow-up for the student has ever
 named. Its `attention` lists whichever of these reasons hold, in this order:
@@ -174,36 +199,29 @@ and `?cursor=`, which is the last page's `next`. A write may have an `Idempotenc
 | `GET /alerts/:student/:number/follow-ups` | Office | In the order saved |
 | `GET /healthz` | Anyone | Says that the service is up. It doesn't check that writes can be saved |
 
-## What's proved, and what's tested
-The proofs cover every call that returns, and trust the store to do what its library says. They
-leave out these jobs, which are **only tested**:
-- Signing in, and working out today's date at the school.
-- Looking things up by date: a student's schedule, the policy, the school days in order, and every
-  approved excuse that applies.
-- Choosing whom to recalculate, and passing each step's answer to the next. So the steps from marks
-  to alerts are proved one at a time, and not as a whole.
-- That a route saves what it was sent and shows what was saved, unless a rule below says so. That
-  includes an excuse's dates and periods, the date in an extension or an approval, and which
-  decision the office chose.
+## What's proved, and what's only tested
+`stet prove --thorough` checks the proofs, and `stet test --thorough --scripts` runs the tests.
 
-**Proved: who may change what.** These hold for every route, and are also checked at every change.
+### Proved
+The proofs cover every call that returns, and trust the store to do what its library says. The steps
+from marks to alerts are proved one at a time, and not as a whole.
+
+**Who may change what.** These hold for every route, and are also checked at every change.
 - Only the office changes people, students, classes, schedules, school days and policies.
-- Only the teacher who has a student in a period, on a date, changes that mark. The upgrade is the
-  one exception. That it only carries over marks that an earlier release saved is only tested.
+- Apart from an upgrade, only the teacher who has a student in a period, on a date, changes that mark.
 - Only a child's guardian sends an excuse for them. Nobody removes it, or changes its child, first
   date, periods or reason.
 - Only its sender extends an excuse, only to a later date, and only while the child is theirs.
 - Only the office denies an extension. That takes the excuse back to exactly its approved date, and
-  leaves the approval as it was. That attendance and alerts then stay the same is only tested.
+  leaves the approval as it was.
 - Only the office decides on an excuse, or changes which of its dates count. An approval runs to the
   excuse's last date at that moment.
 - Only the office adds a follow-up, under the caller's own name. Nobody changes or removes one.
 
-**Proved: who may see what.** Apart from the office, the access checks let in exactly a child's
-guardians, a class's teacher, and an excuse's sender while the child is theirs. That each read uses
-those checks is only tested.
+**Who may see what.** Apart from the office, the access checks let in exactly a child's guardians, a
+class's teacher, and an excuse's sender while the child is theirs.
 
-**Proved: attendance.**
+**Attendance.**
 - A mark is read as it was sent, and is refused if its lateness is longer than the period. Saving a
   roll's marks gives each listed student theirs, and changes no other.
 - An excuse is approved just if the approval names its last date, and it then covers no later day.
@@ -211,15 +229,14 @@ those checks is only tested.
   since. It covers nothing before it's approved, or once it's denied.
 - A student's day has each period in which they have a class, once, with its minutes and their own
   mark. A period is excused only by an excuse that was approved for that child, date and period.
-- Changing classes within the same periods changes no minutes, marks or excused periods. That the
-  statuses and alerts then stay the same is only tested.
+- Changing classes within the same periods changes no minutes, marks or excused periods.
 - A day's status, and whether it's an unexcused day, follow the thresholds exactly. A longer period
   weighs more, missing more never gives a better status, and a day whose marks are all excused never
   counts.
 - Attendance shows the same status and total minutes that recalculation works out for the day, and
-  whether they make an unexcused day. The list of periods that it shows is only tested.
+  whether they make an unexcused day.
 
-**Proved: alerts.**
+**Alerts.**
 - A day is judged by the policy for its own date, and a window counts back by exactly its number of
   school days.
 - One open alert has all the unexcused days of each full window. Every open alert has the last day
@@ -232,22 +249,20 @@ those checks is only tested.
 - An alert can't grow over a return to school to hide a separate run. Its first and last days, and
   any between them on which the student came, were already in an alert or lie among a full window's
   unexcused days.
-- A merged alert's dates are held by exactly one alert that isn't merged. That `merged_into` names
-  that one, and that it lists the follow-ups, is only tested.
+- A merged alert's dates are held by exactly one alert that isn't merged.
 
-**Proved: follow-ups.**
+**Follow-ups.**
 - If an open alert has an unexcused day that no follow-up has named, it shows the day in `new_days`,
   and has that reason in `attention`. A day that was named is never in `new_days`.
 - An alert has `review_due` just when its review date has come.
 - A follow-up is saved with the note, days and review date that were sent, and its alert's status.
   Saving it replaces that alert's review date, and edits no other, nor any mark, excuse or alert.
-  That the recalculation afterward leaves the alerts and review dates alone is only tested.
 
-**Checked at every change,** and not proved. A change that fails a check saves nothing.
+### Checked at every change
+These aren't proved, but a change that fails one of them saves nothing.
 - A saved alert is never removed or shortened, and a new one has no day of an earlier one. Every
   school day has a policy, and a class keeps its period.
-- A change of policy turns no alert to `merged` without the office's consent. That just `?merge=true`
-  gives it is only tested.
+- A change of policy turns no alert to `merged` without the office's consent.
 - An excuse that a guardian has just sent or extended is `pending`.
 - A review date is put off or cleared only in a change that saves a follow-up for that student. So
   after a merge, the alert that's kept is due no later than any of the others was.
@@ -256,31 +271,69 @@ those checks is only tested.
   src/audit.stet chooses those students and counts their windows without the recalculation's code.
   The two share the code that adds up a day, so this wouldn't notice a slip there.
 
-**Only tested,** with more on the jobs that the proofs leave out:
-- Looking things up by date. The prover couldn't show that the store keeps dates in order, so tests
-  try dates from the year 0 to 9999, and excuses of many lengths on each of their days.
-- The whole way from marks to the alerts that are saved and shown, and which of several alerts is
-  kept when they merge. Long runs of random edits compare two classmates' attendance and alerts with
-  a model that tries every window. The edits add, replace and delete days, schedules and dated
-  policies, and move children between two teachers' classes.
-- `status_changed`, the `needs_attention` filter, which follow-ups are refused, and that a merge
-  leaves just the earliest review date. The model follows up alerts too, as they're withdrawn and
-  merged.
-- The `status` and `denied_through` that an extended excuse shows, and which extensions are refused.
-  The model extends excuses too, before and after they're decided, denies extensions, and approves
-  dates that were read earlier.
-- That a policy which would merge nothing isn't refused. The model works out which ones would.
-- That waiting and denied excuses, and waiting extensions, add no work to a recalculation.
-- Upgrading data that earlier releases wrote, and which of several old marks is kept.
-- Privacy. Tests play a scene with and without a child's marks, excuses, schedule change and alert,
-  and other families have to get the same replies and refusals in both. So do a child's own teacher
-  and guardian, with and without a follow-up. They don't compare timing.
-- Requests that race, and crashes and disk failures in the middle of a write or an upgrade.
-- Size. With a year of 2,000 students and 250,000 marks, recalculating and checking the whole school
-  took about 90 ms, and a restart up to 2 seconds. A student who was away all year adds 1 to 3 ms to
-  each change that recalculates them. A script sends every write that can recalculate a child, for
-  six kinds of four-year history. A decision or a schedule change took 20 ms with an excuse for each
-  day, and 0.7 seconds if those all overlap, of the 10 that it may use.
-  `GET /excuses` may read the whole school's, which took 25 ms for 72,000.
-  `needs_attention` may work out every alert, which took 80 ms for that year's 2,000, and 1.3 seconds
-  for 36,000 over four years, or up to 9 seconds on a busy server.
+### Only tested
+Much of this is tested against a model of the whole service, which shares no code with it. Long runs
+of random edits compare two classmates' attendance, excuses, alerts and follow-ups with the model's.
+- **Requests.** Tests check signing in, today's date at the school, and that each read uses the
+  access checks. Unless a proof above says so, they're also all that shows that a route saves what it
+  was sent and shows what was saved. That includes an excuse's dates and periods, the date in an
+  extension or an approval, which decision the office chose, and the periods that attendance lists.
+- **Lookups by date.** The prover couldn't show that the store keeps dates in order. So tests find
+  schedules, policies and school days from the year 0 to 9999, and check that no approved excuse is
+  missed on any of its days.
+- **The whole way from marks to alerts.** Tests check whom a change recalculates, and that each
+  step's answer reaches the next. They check that moving a student within a period, or denying an
+  extension, leaves statuses and alerts the same. Waiting and denied excuses, and waiting
+  extensions, have to add no work to a recalculation.
+- **Excuses.** Tests check the `status` and `denied_through` that an extended excuse shows, and which
+  extensions are refused.
+- **Merges.** Tests check which alert is kept, that `merged_into` names it, that it lists the others'
+  follow-ups, and that it has just the earliest review date. They check that only `?merge=true`
+  gives consent, and that a policy which would merge nothing isn't refused.
+- **Follow-ups.** Tests check `status_changed`, the `needs_attention` filter and which follow-ups are
+  refused, and that the recalculation after one leaves alerts and review dates alone.
+- **Privacy.** Tests play a scene with and without a child's marks, excuses, schedule change and
+  alert, and other families have to get the same replies in both. So do a child's own teacher and
+  guardian, with and without a follow-up. They don't compare timing.
+- **Failures.** Tests race requests against each other, and crash the server or fail its disk in the
+  middle of a write or an upgrade.
+- **Upgrades.** Tests open data that earlier releases wrote. They check that only saved marks are
+  carried over, and which of several is kept.
+- **Size.** Two scripts run the built server on a year of 2,000 students, and on six kinds of
+  four-year history for one child.
+
+## Size and speed
+The service is meant to hold up to four years of daily absences and excuses for one child, and within
+that no write for the child gets 422. Nothing is archived, so with far more, a decision or a schedule
+change may pass the 10 seconds that it's allowed, and get 422. These times are from our own runs.
+
+| Job | Time |
+|-|-|
+| Recalculating a year of 2,000 students and 250,000 marks | 0.1 s |
+| Restarting with that year | up to 2 s |
+| Each student in a change who was away all year | 1 to 3 ms more |
+| A decision or a schedule change, with an excuse for each day of four years | 60 ms |
+| The same, if those excuses all overlap | 2.4 s |
+| `GET /excuses`, reading all of 72,000 | 25 ms |
+| `needs_attention`, for that year's 2,000 alerts | 80 ms |
+| The same for 36,000 alerts | 1.3 s, or up to 9 s on a busy server |
+
+## Upgrading
+This release opens the data of every earlier one. Take a backup first, since a release won't start
+on data that uses a feature it lacks. Releases have no numbers, so the table tells them apart by what
+they can do. Read each row that fits yours.
+
+| If your release | Then after the upgrade |
+|-|-|
+| Has no `/deny-extension` route | A client that approves an extended excuse has to send `through`. |
+| Has no `/extend` route | The excuses that it saved can be extended. |
+| Has no follow-up routes | Every open alert needs attention at first, since none has a follow-up. |
+| Stops counting marks when a change of class is backdated over them | The first start carries the marks over, as below. |
+
+That last kind saved marks by class. The first start converts them and recalculates the alerts before
+it listens, which took up to 25 seconds for a million marks. If it's cut off, the next start finishes
+the job. There's no going back without the backup.
+- Marks that a move left behind count again. Of several for one student, date and period, it keeps
+  the one in the class that they have on that date, or else the latest made.
+- If the new teacher had marked the student `present`, that left no trace, and can't be honored. The
+  old class's mark counts until they correct it again.
